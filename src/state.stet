@@ -1,0 +1,38 @@
+// The stored data, and the rules that every change has to follow.
+import server/saved_state { Tx }
+import server/store
+import ./accounts { Role }
+import ./contract { Contract }
+
+const name_bytes = ascii_set_where(c => c is 'a'..='z' | '0'..='9' | '-' | '_')
+
+pub type EndpointName = Text
+  where 1 <= it.size <= 64 and it.bytes.all(byte => name_bytes.has(byte)),
+    "must be 1 to 64 lower-case letters, digits, dashes or underscores"
+
+// One version of an endpoint.
+pub data Script { contract: Contract }
+
+pub type State {
+  // By endpoint and version. Versions count up from 1.
+  pub scripts: store.Table<(Text, Int), Script> = store.Table(),
+}
+
+pub State is store.Tables
+
+pub const database = saved_state.Database<State>.new()
+
+pub State is saved_state.Stored {
+  keeps_members = true
+
+  fn rules(before: State, after: State, edit tx: Tx) {
+    State { scripts } = after
+
+    by_a_lead = scripts.all_changes(before.scripts, (_, _, _) => tx.role >= Role.lead.rank)
+    tx.guard_rule("only a lead can define an endpoint", by_a_lead)
+
+    scripts_are_fixed = scripts.all_old_rows(before.scripts, _ => false)
+    kept_scripts = tx.keeps_rule("a version of an endpoint never changes", scripts_are_fixed)
+    proved require kept_scripts
+  }
+}

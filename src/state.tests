@@ -1,0 +1,29 @@
+// These tests break each rule in `State.rules` on purpose. The routes never do, so nothing else
+// would notice if a rule were weakened.
+
+fn sample_state() -> State {
+  var state = State {}
+  state.scripts.insert(("orders", 1), Script { contract: Contract {} })
+  state
+}
+
+// Returns whether the rules let someone make this edit to the sample state.
+fn is_allowed(user_id: Str, role: Role, make_edit: fn(edit State)) -> Bool {
+  before = sample_state()
+  var after = copy before, tx = saved_state.fake_tx(user_id, Moment.epoch(), role: role.rank)
+  make_edit(edit after)
+  saved_state.run_rules(before, after, edit tx)
+  tx.broken_rule is none
+}
+
+test "only a lead can define an endpoint" {
+  script = Script { contract: Contract {} }
+  expect is_allowed("lia", :lead, state => state.scripts.insert(("orders", 2), script))
+  expect not is_allowed("ann", :developer, state => state.scripts.insert(("orders", 2), script))
+}
+
+test "a version of an endpoint never changes" {
+  script = Script { contract: Contract { tries: 1 } }
+  expect not is_allowed("lia", :lead, state => state.scripts.put(("orders", 1), script))
+  expect not is_allowed("lia", :lead, state => state.scripts.remove(("orders", 1)))
+}
