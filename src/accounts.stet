@@ -1,5 +1,8 @@
 // Joining, logging in and roles.
-import server/http { Anyone, NoLimit, Request, Response, SignedIn }
+import error
+import json { Json }
+import server/account
+import server/http { Anyone, NoLimit, Request, Response, SignedIn, Staff }
 import server/members
 import server/verbs { Verbs }
 import ./state { database }
@@ -12,13 +15,20 @@ pub table Role | rank: Int {
   admin        | 3
 }
 
+pub Role is Json
+
+// A caller whose role is developer or higher. A route for leads takes a `Staff`.
+pub type Developer = verbs.HasRole<Text, 1>
+
 pub fn add_routes(edit router: http.Router<Text>) {
   router.write("POST /logout", log_out)
+  router.write("PUT /people/:name/role", set_role)
 
   // These hash a password, so they get a longer time limit.
   router.with(members.slow, group => {
     group.write("POST /join", join)
     group.write("POST /login", log_in)
+    group.write("PUT /password", change_password)
   })
 }
 
@@ -33,4 +43,28 @@ fn log_in(_: Anyone<NoLimit>, request: Request) -> Response {
 
 fn log_out(caller: SignedIn<Text>, request: Request) -> Response {
   members.log_out(request, caller, database)
+}
+
+data PasswordChange is Json { old_password: account.Password, new_password: account.Password }
+
+fn change_password(caller: SignedIn<Text>, request: Request, change: PasswordChange) -> Response {
+  members.new_password(
+    request,
+    caller,
+    change.old_password,
+    change.new_password,
+    database,
+    (_, member) => member.to_response(),
+  )
+}
+
+data RoleChange is Json { role: Role }
+
+// The library lets a lead give roles up to their own, and only to people below them.
+fn set_role(lead: Staff<Text>, request: Request, name: Str, change: RoleChange) -> Response {
+  database.write(request, lead, (_, tx) => {
+    member = error.found(tx.members.by_name(name))
+    members.set_role(edit tx, member.id, change.role.rank, members.as_staff(lead), database)
+    http.empty(204)
+  })
 }

@@ -1,4 +1,5 @@
 // These tests run the real server on a simulated network, disk and clock.
+import json
 import server/scenarios { TestClient, anonymous, as_user, kill, start }
 
 fn with_server(scene: fn()) {
@@ -10,6 +11,41 @@ fn enter(path: Str, name: Str) -> TestClient {
 }
 
 fn admin() -> TestClient { enter("/login", "admin") }
+
+fn give_role(by: TestClient, name: Str, role: Str) -> Int {
+  by.put("/people/{name}/role", json.object().put("role", role).finish()).status()
+}
+
+fn hire(name: Str, role: Str) -> TestClient {
+  person = enter("/join", name)
+  expect give_role(admin(), name, role) == 204
+  person
+}
+
+// ## Accounts
+
+test "a lead gives roles up to their own, to people below them" with scenarios {
+  with_server(() => {
+    (lia, ann) = (hire("lia", "lead"), hire("ann", "developer"))
+    expect give_role(ann, "ann", "lead") == 403
+    expect give_role(lia, "ann", "admin") == 403
+    expect give_role(lia, "admin", "visitor") == 403
+    expect give_role(lia, "nobody", "developer") == 404
+    expect ann.post("/endpoints", `{"name":"orders"}`).status() == 403
+
+    expect give_role(lia, "ann", "lead") == 204
+    expect ann.post("/endpoints", `{"name":"orders"}`).status() == 201
+  })
+}
+
+test "a new password replaces the old one" with scenarios {
+  with_server(() => {
+    change = `{"old_password":"ann password","new_password":"a better one"}`
+    expect enter("/join", "ann").put("/password", change).status() == 200
+    expect anonymous().post("/login", "name=ann&password=ann+password", :form).status() == 401
+    expect anonymous().post("/login", "name=ann&password=a+better+one", :form).status() == 200
+  })
+}
 
 // ## Endpoints
 
