@@ -1,20 +1,92 @@
-// The routes by which leads define practice endpoints.
+// The routes by which leads define practice endpoints. An edit makes a new version and keeps the
+// old ones, so that a seed which was tried once can always be tried again.
 import error
 import json { Json }
 import server/http { Created, Reply, Request, Response, Staff }
 import server/verbs { Verbs }
+import ./accounts { Developer }
 import ./contract { Contract }
-import ./state { database, EndpointName, Script }
+import ./paging { Paging }
+import ./state { database, EndpointName, Script, State }
 
-pub fn add_routes(edit router: http.Router<Text>) { router.write("POST /endpoints", define) }
+const max_endpoints = 10_000
+const max_versions = 1_000
+
+pub fn add_routes(edit router: http.Router<Text>) {
+  router.read("GET /endpoints", list)
+  router.write("POST /endpoints", define)
+  router.read("GET /endpoints/:name", show)
+  router.write("PUT /endpoints/:name/contract", change_contract)
+}
+
+// Returns that version of the endpoint and its script, or the latest if `wanted` is none.
+pub fn find(state: State, name: Str, wanted: Int?) -> (Int, Script) {
+  version = wanted else error.found(state.latest_versions.get(name))
+  (version, error.found(state.scripts.get((name, version))))
+}
+
+data EndpointView is Json { name: Text, version: Int, contract: Contract }
+
+fn view(name: Str, version: Int, script: Script) -> EndpointView {
+  EndpointView { name, version, contract: script.contract }
+}
+
+data EndpointList { endpoints: List<EndpointView>, next: Text? }
+EndpointList is Json { writes_null = true }
+
+fn list(_: Developer, request: Request, paging: Paging) -> EndpointList {
+  database.read(request, state => {
+    page = state.latest_versions.all().page(paging.cursor, paging.limit, (name, version) => {
+      view(name, version, find(state, name, version).1)
+    })
+
+    EndpointList { endpoints: page.items, next: page.next }
+  })
+}
+
+data WantedVersion is http.Query { version: Int? }
+
+fn show(_: Developer, request: Request, name: EndpointName, wanted: WantedVersion) -> EndpointView {
+  database.read(request, state => {
+    (version, script) = find(state, name, wanted.version)
+    view(name, version, script)
+  })
+}
+
+fn save_version(edit state: State, name: Str, version: Int, script: Script) -> EndpointView {
+  if version > max_versions {
+    fail error.conflict("this endpoint has too many versions, so define another", code: "quota")
+  }
+
+  state.scripts.insert((name, version), script)
+  state.latest_versions.put(name, version)
+  view(name, version, script)
+}
 
 data NewEndpoint is Json { name: EndpointName, contract: Contract = Contract {} }
-data EndpointView is Json { name: Text, version: Int, contract: Contract }
 
 fn define(lead: Staff<Text>, request: Request, new: NewEndpoint) -> Response {
   database.write(request, lead, (state, _) => {
-    if state.scripts.has((new.name, 1)) { fail error.conflict("that name is taken", code: "taken") }
-    state.scripts.insert((new.name, 1), Script { contract: new.contract })
-    Created(EndpointView { name: new.name, version: 1, contract: new.contract }).respond()
+    if state.latest_versions.has(new.name) {
+      fail error.conflict("that name is taken", code: "taken")
+    }
+
+    if state.latest_versions.size() >= max_endpoints {
+      fail error.conflict("there are too many endpoints", code: "quota")
+    }
+
+    Created(save_version(edit state, new.name, 1, Script { contract: new.contract })).respond()
+  })
+}
+
+fn change_contract(
+  lead: Staff<Text>,
+  request: Request,
+  name: EndpointName,
+  contract: Contract,
+) -> Response {
+  database.write(request, lead, (state, _) => {
+    (version, script) = find(state, name, none)
+    http.json_of(200, save_version(edit state, name, version + 1, Script { ..script, contract }))
   })
 }

@@ -77,3 +77,32 @@ test "a stranger or a visitor can't define an endpoint" with scenarios {
     expect enter("/join", "eve").post("/endpoints", `{"name":"orders"}`).status() == 403
   })
 }
+
+test "an edit makes a new version, and the old one stays" with scenarios {
+  with_server(() => {
+    (lead, ann) = (admin(), hire("ann", "developer"))
+    _ = lead.post("/endpoints", `{"name":"orders"}`)
+    expect ann.put("/endpoints/orders/contract", `{"tries":2}`).status() == 403
+    expect lead.put("/endpoints/orders/contract", `{"tries":2}`).int_at("version") == 2
+    expect lead.put("/endpoints/other/contract", `{"tries":2}`).status() == 404
+
+    expect ann.get("/endpoints/orders").int_at("contract.tries") == 2
+    expect ann.get("/endpoints/orders?version=1").int_at("contract.tries") == 5
+    expect ann.get("/endpoints/orders?version=3").status() == 404
+  })
+}
+
+test "developers can list the endpoints, and visitors can't" with scenarios {
+  with_server(() => {
+    (lead, ann) = (admin(), hire("ann", "developer"))
+    for body in [`{"name":"orders"}`, `{"name":"invoices"}`] { _ = lead.post("/endpoints", body) }
+
+    first = ann.get("/endpoints?limit=1")
+    expect first.text_at("endpoints.0.name") == "invoices"
+    second = ann.get("/endpoints?limit=1&cursor={first.text_at("next")}")
+    expect second.text_at("endpoints.0.name") == "orders" and second.json_at("next") == "null"
+
+    expect give_role(lead, "ann", "visitor") == 204
+    expect ann.get("/endpoints").status() == 403 and ann.get("/endpoints/orders").status() == 403
+  })
+}

@@ -16,6 +16,7 @@ pub data Script { contract: Contract }
 pub type State {
   // By endpoint and version. Versions count up from 1.
   pub scripts: store.Table<(Text, Int), Script> = store.Table(),
+  pub latest_versions: store.Table<Text, Int> = store.Table(),
 }
 
 pub State is store.Tables
@@ -26,9 +27,11 @@ pub State is saved_state.Stored {
   keeps_members = true
 
   fn rules(before: State, after: State, edit tx: Tx) {
-    State { scripts } = after
+    State { scripts, latest_versions } = after
 
-    by_a_lead = scripts.all_changes(before.scripts, (_, _, _) => tx.role >= Role.lead.rank)
+    is_lead = tx.role >= Role.lead.rank
+    by_a_lead = scripts.all_changes(before.scripts, (_, _, _) => is_lead)
+      and latest_versions.all_changes(before.latest_versions, (_, _, _) => is_lead)
     tx.guard_rule("only a lead can define an endpoint", by_a_lead)
 
     scripts_are_fixed = scripts.all_old_rows(before.scripts, _ => false)

@@ -20,6 +20,7 @@ test "only a lead can define an endpoint" {
   script = Script { contract: Contract {} }
   expect is_allowed("lia", :lead, state => state.scripts.insert(("orders", 2), script))
   expect not is_allowed("ann", :developer, state => state.scripts.insert(("orders", 2), script))
+  expect not is_allowed("ann", :developer, state => state.latest_versions.put("orders", 2))
 }
 
 test "a version of an endpoint never changes" {
