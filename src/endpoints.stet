@@ -6,17 +6,22 @@ import server/http { Created, Reply, Request, Response, Staff }
 import server/verbs { Verbs }
 import ./accounts { Developer }
 import ./contract { Contract }
+import ./faults { Effect, Fault, Trigger }
 import ./paging { Paging }
 import ./state { database, EndpointName, Script, State }
 
 const max_endpoints = 10_000
 const max_versions = 1_000
+const max_faults = 32
 
 pub fn add_routes(edit router: http.Router<Text>) {
   router.read("GET /endpoints", list)
   router.write("POST /endpoints", define)
   router.read("GET /endpoints/:name", show)
   router.write("PUT /endpoints/:name/contract", change_contract)
+  router.read("GET /endpoints/:name/faults", list_faults)
+  router.write("POST /endpoints/:name/faults", attach_fault)
+  router.write("DELETE /endpoints/:name/faults/:id", detach_fault)
 }
 
 // Returns that version of the endpoint and its script, or the latest if `wanted` is none.
@@ -25,6 +30,7 @@ pub fn find(state: State, name: Str, wanted: Int?) -> (Int, Script) {
   (version, error.found(state.scripts.get((name, version))))
 }
 
+// Developers see this, so it leaves out the faults.
 data EndpointView is Json { name: Text, version: Int, contract: Contract }
 
 fn view(name: Str, version: Int, script: Script) -> EndpointView {
@@ -88,5 +94,55 @@ fn change_contract(
   database.write(request, lead, (state, _) => {
     (version, script) = find(state, name, none)
     http.json_of(200, save_version(edit state, name, version + 1, Script { ..script, contract }))
+  })
+}
+
+// ## Faults
+
+data FaultList is Json { version: Int, faults: List<Fault> }
+
+fn list_faults(
+  _: Staff<Text>,
+  request: Request,
+  name: EndpointName,
+  wanted: WantedVersion,
+) -> FaultList {
+  database.read(request, state => {
+    (version, script) = find(state, name, wanted.version)
+    FaultList { version, faults: script.faults }
+  })
+}
+
+data NewFault is Json { effect: Effect, when: Trigger }
+
+fn attach_fault(
+  lead: Staff<Text>,
+  request: Request,
+  name: EndpointName,
+  new: NewFault,
+) -> Response {
+  database.write(request, lead, (state, _) => {
+    (version, script) = find(state, name, none)
+    if script.faults.size >= max_faults {
+      fail error.conflict("this endpoint has too many faults", code: "quota")
+    }
+
+    fault = Fault { id: version + 1, effect: new.effect, when: new.when }
+    _ = save_version(edit state, name, version + 1, Script {
+      ..script,
+      faults: script.faults + [fault],
+    })
+
+    Created(fault).respond()
+  })
+}
+
+fn detach_fault(lead: Staff<Text>, request: Request, name: EndpointName, id: Int) -> Response {
+  database.write(request, lead, (state, _) => {
+    (version, script) = find(state, name, none)
+    if not script.faults.any(fault => fault.id == id) { fail error.not_found() }
+    kept = script.faults.filter(fault => fault.id != id)
+    _ = save_version(edit state, name, version + 1, Script { ..script, faults: kept })
+    http.empty(204)
   })
 }

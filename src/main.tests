@@ -106,3 +106,54 @@ test "developers can list the endpoints, and visitors can't" with scenarios {
     expect ann.get("/endpoints").status() == 403 and ann.get("/endpoints/orders").status() == 403
   })
 }
+
+// ## Faults
+
+const first_save_is_hidden = `{"effect":{"kind":"save_then_fail"},"when":{"calls":[1]}}`
+
+const first_create_pauses =
+  `{"effect":{"kind":"pause","operation":"create","seconds":30},"when":{"calls":[1]}}`
+
+test "a lead attaches and detaches faults, which developers can't see" with scenarios {
+  with_server(() => {
+    (lead, ann) = (admin(), hire("ann", "developer"))
+    _ = lead.post("/endpoints", `{"name":"orders"}`)
+    expect lead.post("/endpoints/orders/faults", first_save_is_hidden).int_at("id") == 2
+    expect lead.post("/endpoints/orders/faults", first_create_pauses).int_at("id") == 3
+    expect lead.delete("/endpoints/orders/faults/2").status() == 204
+    expect lead.delete("/endpoints/orders/faults/2").status() == 404
+    _ = lead.put("/endpoints/orders/contract", `{"tries":2}`)
+
+    latest = lead.get("/endpoints/orders/faults")
+    expect latest.int_at("version") == 5 and latest.int_at("faults.size") == 1
+    expect latest.text_at("faults.0.effect.kind") == "pause"
+    expect lead.get("/endpoints/orders/faults?version=3").int_at("faults.size") == 2
+
+    expect ann.get("/endpoints/orders/faults").status() == 403
+    expect ann.post("/endpoints/orders/faults", first_save_is_hidden).status() == 403
+    expect not ann.get("/endpoints/orders").contains("pause")
+  })
+}
+
+test "a fault that makes no sense is refused, and so is one too many" with scenarios {
+  with_server(() => {
+    lead = admin()
+    _ = lead.post("/endpoints", `{"name":"orders"}`)
+    bodies = [
+      `{"effect":{"kind":"explode"},"when":{"calls":[1]}}`,
+      `{"effect":{"kind":"save_then_fail","status":400},"when":{"calls":[1]}}`,
+      `{"effect":{"kind":"save_then_fail"},"when":{"calls":[0]}}`,
+      `{"effect":{"kind":"save_then_fail"},"when":{"percent":101}}`,
+      `{"effect":{"kind":"save_then_fail"}}`,
+    ]
+    for body in bodies {
+      expect lead.post("/endpoints/orders/faults", body).status() == 400
+    }
+
+    for _ in 0..32 {
+      expect lead.post("/endpoints/orders/faults", first_create_pauses).status() == 201
+    }
+
+    expect lead.post("/endpoints/orders/faults", first_create_pauses).status() == 409
+  })
+}

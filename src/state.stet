@@ -3,6 +3,7 @@ import server/saved_state { Tx }
 import server/store
 import ./accounts { Role }
 import ./contract { Contract }
+import ./faults { Fault }
 
 const name_bytes = ascii_set_where(c => c is 'a'..='z' | '0'..='9' | '-' | '_')
 
@@ -11,7 +12,7 @@ pub type EndpointName = Text
     "must be 1 to 64 lower-case letters, digits, dashes or underscores"
 
 // One version of an endpoint.
-pub data Script { contract: Contract }
+pub data Script { contract: Contract, faults: List<Fault> = [] }
 
 pub type State {
   // By endpoint and version. Versions count up from 1.

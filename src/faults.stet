@@ -1,0 +1,74 @@
+// The faults that a lead can attach to an endpoint, and which of them a call meets.
+import json { Json }
+import random
+
+pub type Operation = create | list
+
+pub type FailureStatus = u16 where it == 500 or 502 <= it <= 504, "must be 500, 502, 503 or 504"
+
+pub type PauseSeconds = Int where 1 <= it <= 86_400
+pub type RepeatCount = Int where 1 <= it <= 100
+pub type ShortSize = Int where 0 <= it <= 99
+
+pub data Failure { operation: Operation, status: FailureStatus = 500 }
+pub data SaveThenFail { status: FailureStatus = 500 }
+pub data Pause { operation: Operation, seconds: PauseSeconds }
+pub data RepeatRecords { count: RepeatCount }
+pub data ShortPage { size: ShortSize }
+
+pub type Effect =
+  | failure(Failure)
+  | save_then_fail(SaveThenFail)
+  | pause(Pause)
+  | repeat_records(RepeatRecords)
+  | short_page(ShortPage)
+
+pub Effect is Json { tag = :member("kind") }
+
+pub fn Effect.operation(self) -> Operation {
+  match self {
+    :failure(failure) => failure.operation
+    :pause(pause) => pause.operation
+    :save_then_fail(_) => :create
+    :repeat_records(_) | :short_page(_) => :list
+  }
+}
+
+// A call's place among its session's calls of the same operation.
+pub type Turn = Int where it >= 1
+pub type Turns = List<Turn> where 1 <= it.size <= 100, "must list 1 to 100 calls"
+pub type Percent = Int where 1 <= it <= 100
+
+pub type Trigger = calls(Turns) | percent(Percent)
+
+// `id` is the version of the endpoint that added the fault.
+pub data Fault { id: Int, effect: Effect, when: Trigger }
+pub Fault is Json
+
+// Every seed fits in a JavaScript number.
+pub const seed_count = 1 << 53
+pub type Seed = Int where 0 <= it < seed_count
+
+// Each fault has its own draw for each turn. So it doesn't depend on the other faults, or on how
+// creates and lists are mixed. Changing this would change what every saved seed means.
+fn draw(seed: Seed, fault_id: Int, turn: Turn) -> Int {
+  claim 0 <= result < 100
+
+  var rng = random.stream((i128(fault_id) << 53) + i128(seed), turn)
+  rng.below(100)
+}
+
+fn Fault.strikes(self, seed: Seed, operation: Operation, turn: Turn) -> Bool {
+  @effect.operation() == operation and match @when {
+    :calls(turns) => turns.has(turn)
+    :percent(percent) => draw(seed, @id, turn) < percent
+  }
+}
+
+// Returns the fault that this turn meets. If several strike, the one that was attached first wins.
+pub fn fault_for(faults: [Fault], seed: Seed, operation: Operation, turn: Turn) -> Fault?
+    uses nothing {
+  claim if result is some(met) { faults.has(met) and met.effect.operation() == operation }
+
+  faults.first_where(fault => fault.strikes(seed, operation, turn))
+}
