@@ -1,6 +1,6 @@
 // These tests run the real server on a simulated network, disk and clock.
 import json
-import server/scenarios { TestClient, anonymous, as_user, kill, start }
+import server/scenarios { Reply, TestClient, anonymous, as_user, kill, start }
 
 fn with_server(scene: fn()) {
   scenarios.run(main, settings: ["ADMIN_NAME=admin", "ADMIN_PASSWORD=admin password"], scene)
@@ -155,5 +155,77 @@ test "a fault that makes no sense is refused, and so is one too many" with scena
     }
 
     expect lead.post("/endpoints/orders/faults", first_create_pauses).status() == 409
+  })
+}
+
+// ## Sessions
+
+// Defines the endpoint "orders", and returns a developer who can practice on it.
+fn set_up(contract: Str, attached: [Str]) -> TestClient {
+  lead = admin()
+  expect lead.post("/endpoints", `{"name":"orders","contract":` + contract + "}").status() == 201
+  for fault in attached {
+    expect lead.post("/endpoints/orders/faults", fault).status() == 201
+  }
+
+  hire("ann", "developer")
+}
+
+// A developer's client, in one session.
+data Run { client: TestClient, path: Text }
+
+fn begin(client: TestClient, body: Str = `{"endpoint":"orders","seed":7}`) -> Run {
+  Run { client, path: "/sessions/{client.post("/sessions", body).text_at("id")}" }
+}
+
+fn Run.wait(self, ms: Int) -> Reply {
+  @client.post("{@path}/wait", json.object().put("ms", ms).finish())
+}
+
+test "a session's clock moves only when its client waits" with scenarios {
+  with_server(() => {
+    ann = set_up("\{}", [])
+    (run, other) = (begin(ann), begin(ann))
+    expect run.wait(1_500).int_at("clock_ms") == 1_500 and run.wait(1).int_at("clock_ms") == 1_501
+    expect run.wait(-1).status() == 400
+
+    scenarios.wait(1h)
+    expect ann.get(run.path).int_at("clock_ms") == 1_501
+    expect ann.get(other.path).int_at("clock_ms") == 0
+  })
+}
+
+test "a session stays on the version that it began with" with scenarios {
+  with_server(() => {
+    ann = set_up(`{"tries":2}`, [])
+    run = begin(ann, `{"endpoint":"orders"}`)
+    _ = admin().put("/endpoints/orders/contract", `{"tries":3}`)
+    expect ann.get(run.path).int_at("contract.tries") == 2
+    expect ann.get(begin(ann).path).int_at("contract.tries") == 3
+    expect ann.post("/sessions", `{"endpoint":"orders","version":1}`).int_at("contract.tries") == 2
+    expect ann.post("/sessions", `{"endpoint":"orders","version":3}`).status() == 404
+  })
+}
+
+test "nobody else can see or use a session" with scenarios {
+  with_server(() => {
+    run = begin(set_up("\{}", []))
+    for other in [hire("bo", "developer"), admin()] {
+      expect other.get(run.path).status() == 404 and other.delete(run.path).status() == 404
+      expect Run { ..run, client: other }.wait(1).status() == 404
+      expect other.get("/sessions").int_at("sessions.size") == 0
+    }
+
+    expect run.client.get("/sessions").int_at("sessions.size") == 1
+  })
+}
+
+test "a developer has at most 200 sessions, and can delete one to make room" with scenarios {
+  with_server(() => {
+    ann = set_up("\{}", [])
+    runs = List.filled_by(200, _ => begin(ann))
+    expect ann.post("/sessions", `{"endpoint":"orders"}`).status() == 409
+    expect ann.delete(runs[0].path).status() == 204 and ann.get(runs[0].path).status() == 404
+    expect ann.post("/sessions", `{"endpoint":"orders"}`).status() == 201
   })
 }

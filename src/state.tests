@@ -1,9 +1,14 @@
 // These tests break each rule in `State.rules` on purpose. The routes never do, so nothing else
 // would notice if a rule were weakened.
 
+fn session_of(owner: Str, seed: Seed = 1) -> Private<Session> {
+  Private(owner, Session { endpoint: "orders", version: 1, seed, progress: Progress {} })
+}
+
 fn sample_state() -> State {
   var state = State {}
   state.scripts.insert(("orders", 1), Script { contract: Contract {} })
+  state.sessions.insert("open", session_of("ann"))
   state
 }
 
@@ -27,4 +32,11 @@ test "a version of an endpoint never changes" {
   script = Script { contract: Contract { tries: 1 } }
   expect not is_allowed("lia", :lead, state => state.scripts.put(("orders", 1), script))
   expect not is_allowed("lia", :lead, state => state.scripts.remove(("orders", 1)))
+}
+
+test "only its developer can change a session" {
+  expect is_allowed("ann", :developer, state => state.sessions.remove("open"))
+  expect not is_allowed("lia", :lead, state => state.sessions.remove("open"))
+  expect not is_allowed("bo", :developer, state => state.sessions.put("open", session_of("bo")))
+  expect not is_allowed("bo", :developer, state => state.sessions.put("new", session_of("ann")))
 }

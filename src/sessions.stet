@@ -1,0 +1,109 @@
+// The routes by which a developer starts a session, and moves its simulated clock.
+import error
+import json { Json }
+import server/http { Created, Reply, Request, Response }
+import server/private_rows { Private }
+import server/verbs { Verbs }
+import ./access
+import ./accounts { Developer }
+import ./contract { Contract }
+import ./endpoints
+import ./faults { Seed }
+import ./paging { Paging }
+import ./practice { Progress }
+import ./state { database, EndpointName, Script, Session, State }
+
+const max_sessions = 200  // for each developer
+
+pub fn add_routes(edit router: http.Router<Text>) {
+  router.write("POST /sessions", start)
+  router.read("GET /sessions", list)
+  router.read("GET /sessions/:id", show)
+  router.write("DELETE /sessions/:id", delete)
+  router.write("POST /sessions/:id/wait", wait)
+}
+
+pub fn script_of(state: State, session: Session) -> Script {
+  state.scripts.get((session.endpoint, session.version)) else panic("versions are never removed")
+}
+
+data SessionView is Json {
+  id: Text,
+  endpoint: Text,
+  version: Int,
+  seed: Int,
+  contract: Contract,
+  clock_ms: Int,
+}
+
+fn view(state: State, id: Str, session: Session) -> SessionView {
+  SessionView {
+    id,
+    endpoint: session.endpoint,
+    version: session.version,
+    seed: session.seed,
+    contract: script_of(state, session).contract,
+    clock_ms: session.progress.clock_ms,
+  }
+}
+
+data NewSession is Json { endpoint: EndpointName, version: Int?, seed: Seed? }
+
+fn start(developer: Developer, request: Request, new: NewSession) -> Response {
+  database.write(request, developer.caller, (state, tx) => {
+    (version, _) = endpoints.find(state, new.endpoint, new.version)
+    if state.sessions.count_by(it => it.owner, tx.user_id) >= max_sessions {
+      fail error.conflict("you have too many sessions, so delete one", code: "quota")
+    }
+
+    id = tx.new_id()
+    seed: Seed = new.seed else Random.below(faults.seed_count)
+    session = Session { endpoint: new.endpoint, version, seed, progress: Progress {} }
+    state.sessions.insert(id, Private(tx.user_id, session))
+    Created(view(state, id, session)).respond()
+  })
+}
+
+data SessionList { sessions: List<SessionView>, next: Text? }
+SessionList is Json { writes_null = true }
+
+fn list(developer: Developer, request: Request, paging: Paging) -> SessionList {
+  database.read(request, state => {
+    viewer = access.viewer_for(developer.caller)
+    newest_first = state.sessions.all_with_key(it => it.owner, developer.caller.id).reversed()
+    page = newest_first.page(paging.cursor, paging.limit, (id, stored) => {
+      view(state, id, viewer.open(stored))
+    })
+
+    SessionList { sessions: page.items, next: page.next }
+  })
+}
+
+fn show(developer: Developer, request: Request, id: Str) -> SessionView {
+  database.read(request, state => {
+    view(state, id, access.viewer_for(developer.caller).session(state, id))
+  })
+}
+
+fn delete(developer: Developer, request: Request, id: Str) -> Response {
+  database.write(request, developer.caller, (state, tx) => {
+    _ = access.writer_for(tx).session(state, id)
+    state.sessions.remove(id)
+    http.empty(204)
+  })
+}
+
+type WaitLength = Int where 0 <= it <= 2_592_000_000, "must be from 0 to 30 days, in milliseconds"
+data Wait is Json { ms: WaitLength }
+data ClockView is Json { clock_ms: Int }
+
+// A client calls this in place of sleeping. Nothing else moves the clock.
+fn wait(developer: Developer, request: Request, id: Str, wanted: Wait) -> Response {
+  database.write(request, developer.caller, (state, tx) => {
+    var session = access.writer_for(tx).session(state, id)
+    session.progress.clock_ms = Size.of(session.progress.clock_ms + wanted.ms)
+      else fail error.conflict("the clock can't go any further", code: "quota")
+    state.sessions.put(id, Private(tx.user_id, session))
+    http.json_of(200, ClockView { clock_ms: session.progress.clock_ms })
+  })
+}
