@@ -51,14 +51,15 @@ data NewSession is Json { endpoint: EndpointName, version: Int?, seed: Seed? }
 
 fn start(developer: Developer, request: Request, new: NewSession) -> Response {
   database.write(request, developer.caller, (state, tx) => {
-    (version, _) = endpoints.find(state, new.endpoint, new.version)
+    (version, script) = endpoints.find(state, new.endpoint, new.version)
     if state.sessions.count_by(it => it.owner, tx.user_id) >= max_sessions {
       fail error.conflict("you have too many sessions, so delete one", code: "quota")
     }
 
     id = tx.new_id()
     seed: Seed = new.seed else Random.below(faults.seed_count)
-    session = Session { endpoint: new.endpoint, version, seed, progress: Progress {} }
+    progress = Progress { records: script.contract.existing_records }
+    session = Session { endpoint: new.endpoint, version, seed, progress }
     state.sessions.insert(id, Private(tx.user_id, session))
     Created(view(state, id, session)).respond()
   })

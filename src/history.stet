@@ -1,0 +1,20 @@
+// The calls of a session. Calls and records are both numbered from 1, and times are milliseconds on
+// the session's clock.
+
+// `reference` says which piece of work the record is, and `key` is the request key.
+pub data Create { reference: Text, key: Text? }
+
+pub type Ask = create(Create)
+
+pub type Answer =
+  | created(Size)  // the record's id
+  | key_reused     // The key belongs to a record with other fields.
+  | failed(u16)    // The status. The client is told that the call may have taken effect.
+  | paused(Size)   // The time at which the client may call again.
+
+// All that a client could see of one call.
+pub data Exchange { at_ms: Size, ask: Ask, answer: Answer }
+
+// An exchange, and what happened behind it: the id of the fault that it met, and of the record
+// that it saved.
+pub data Call { seen: Exchange, fault: Int? = none, saved: Size? = none }
