@@ -1,6 +1,8 @@
 // The calls of a session. Calls and records are both numbered from 1, and times are milliseconds on
 // the session's clock.
 
+pub const max_calls = 2_000  // in one session
+
 // `reference` says which piece of work the record is, and `key` is the request key.
 pub data Create { reference: Text, key: Text? }
 

@@ -13,6 +13,7 @@ import server/saved_state
 import ./access
 import ./accounts { Role }
 import ./endpoints
+import ./records
 import ./sessions
 import ./state { database }
 
@@ -23,6 +24,7 @@ fn add_routes(edit router: http.Router<Text>) {
   accounts.add_routes(edit router)
   endpoints.add_routes(edit router)
   sessions.add_routes(edit router)
+  records.add_routes(edit router)
   router.health("/healthz", () => true)
 }
 

@@ -1,5 +1,6 @@
 // These tests run the real server on a simulated network, disk and clock.
 import json
+import tasks
 import server/scenarios { Reply, TestClient, anonymous, as_user, kill, start }
 
 fn with_server(scene: fn()) {
@@ -227,5 +228,105 @@ test "a developer has at most 200 sessions, and can delete one to make room" wit
     expect ann.post("/sessions", `{"endpoint":"orders"}`).status() == 409
     expect ann.delete(runs[0].path).status() == 204 and ann.get(runs[0].path).status() == 404
     expect ann.post("/sessions", `{"endpoint":"orders"}`).status() == 201
+  })
+}
+
+// ## Creating records
+
+fn Run.send(self, body: Str, key: Str? = none) -> Reply {
+  client = if key is some(sent) { @client.with_header("idempotency-key", sent) } else { @client }
+  client.post("{@path}/records", body)
+}
+
+fn Run.create(self, reference: Str, key: Str? = none) -> Reply {
+  @send(json.object().put("reference", reference).finish(), key)
+}
+
+test "a retry after a hidden save makes a second record, unless it has the same key"
+    with scenarios {
+  with_server(() => {
+    ann = set_up("\{}", [first_save_is_hidden])
+    (careless, careful) = (begin(ann), begin(ann))
+    expect careless.create("A-1").status() == 500 and careless.create("A-1").int_at("id") == 2
+    expect careful.create("A-1", "k").status() == 500
+
+    // A key outlasts a restart, and any amount of either kind of time.
+    kill()
+    start([])
+    scenarios.wait(72h)
+    _ = careful.wait(2_592_000_000)
+    retry = careful.create("A-1", "k")
+    expect retry.status() == 201 and retry.header("x-call") == "2"
+    expect retry.body == `{"id":1,"fields":{"reference":"A-1"}}`
+  })
+}
+
+test "a key is for one record in one session, however its JSON is laid out" with scenarios {
+  with_server(() => {
+    ann = set_up("\{}", [])
+    run = begin(ann)
+    expect run.send(`{"reference":"A-1","pesos":5}`, "k").int_at("id") == 1
+    expect run.send(`{ "pesos": 5, "reference": "A-1" }`, "k").int_at("id") == 1
+    expect run.send(`{"reference":"A-1","pesos":6}`, "k").text_at("error") == "key_reused"
+    expect run.create("A-2", "other").int_at("id") == 2
+    expect begin(ann).create("B-1", "k").status() == 201
+  })
+}
+
+test "a hidden save is answered exactly as a plain failure is" with scenarios {
+  with_server(() => {
+    plain = `{"effect":{"kind":"failure","operation":"create"},"when":{"calls":[1]}}`
+    ann = set_up("\{}", [first_save_is_hidden])
+    hidden = begin(ann).create("A-1")
+    lead = admin()
+    _ = lead.delete("/endpoints/orders/faults/2")
+    _ = lead.post("/endpoints/orders/faults", plain)
+    run = begin(ann)
+    failed = run.create("A-1")
+    expect failed.status() == hidden.status() and failed.body == hidden.body
+    expect run.create("A-1").int_at("id") == 1
+  })
+}
+
+test "a pause says how long is left" with scenarios {
+  with_server(() => {
+    run = begin(set_up("\{}", [first_create_pauses]))
+    paused = run.create("A-1")
+    expect paused.status() == 429 and paused.header("retry-after") == "30"
+
+    _ = run.wait(28_500)
+    early = run.create("A-1")
+    expect early.header("retry-after") == "2" and early.int_at("retry_at_ms") == 30_000
+    _ = run.wait(1_500)
+    expect run.create("A-1").status() == 201
+  })
+}
+
+test "a malformed create isn't a call, and uses up no fault" with scenarios {
+  with_server(() => {
+    run = begin(set_up(`{"reference_field":"order"}`, [first_save_is_hidden]))
+    bodies = [
+      `{"reference":"A"}`,
+      `{"order":""}`,
+      `{"order":7}`,
+      `{"order":"A","order":"B"}`,
+      "[]",
+      "nope",
+    ]
+    for body in bodies { expect run.send(body).status() == 400 }
+    expect Run { ..run, client: hire("bo", "developer") }.send(`{"order":"A"}`).status() == 404
+
+    first = run.send(`{"order":"A"}`)
+    expect first.status() == 500 and first.header("x-call") == "1"
+  })
+}
+
+test "calls that race under one key make one record" with scenarios {
+  with_server(() => {
+    run = begin(set_up("\{}", [first_save_is_hidden]))
+    replies = simulate(only: [], () => tasks.map_index(3, _ => run.create("A-1", "k")))
+    expect replies.map(reply => reply.status()).sorted() == [201, 201, 500]
+    expect replies.map(reply => reply.header("x-call")).sorted() == ["1", "2", "3"]
+    expect run.create("A-2").int_at("id") == 2
   })
 }

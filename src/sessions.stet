@@ -90,6 +90,8 @@ fn delete(developer: Developer, request: Request, id: Str) -> Response {
   database.write(request, developer.caller, (state, tx) => {
     _ = access.writer_for(tx).session(state, id)
     state.sessions.remove(id)
+    _ = state.calls.remove_range(:under(id))
+    _ = state.records.remove_range(:under(id))
     http.empty(204)
   })
 }

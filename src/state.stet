@@ -5,6 +5,7 @@ import server/store
 import ./accounts { Role }
 import ./contract { Contract }
 import ./faults { Fault, Seed }
+import ./history { Call }
 import ./practice { Progress }
 
 const name_bytes = ascii_set_where(c => c is 'a'..='z' | '0'..='9' | '-' | '_')
@@ -24,11 +25,28 @@ pub SessionIndexes is store.Indexes<Text, Private<Session>> {
   fn add_keys(edit self, _id: Text, stored: Private<Session>) { @owner.add(stored.owner) }
 }
 
+// `fields` is the JSON that the client sent, with its members sorted.
+pub data Record { reference: Text, key: Text?, fields: Text }
+
+pub data RecordIndexes { key: store.Index<(Text, Text)> }
+
+pub RecordIndexes is store.Indexes<(Text, Size), Private<Record>> {
+  // The store refuses any change that would give two of a session's records the same request key.
+  fn add_keys(edit self, id: (Text, Size), stored: Private<Record>) {
+    if stored.read_for_index(@key).key is some(key) { @key.add_unique((id.0, key)) }
+  }
+}
+
 pub type State {
   // By endpoint and version. Versions count up from 1.
   pub scripts: store.Table<(Text, Int), Script> = store.Table(),
   pub latest_versions: store.Table<Text, Int> = store.Table(),
   pub sessions: store.Table<Text, Private<Session>, store.InMemory, SessionIndexes> = store.Table(),
+
+  // These two are by session and number.
+  pub calls: store.Table<(Text, Int), Private<Call>> = store.Table(),
+  pub records: store.Table<(Text, Size), Private<Record>, store.InMemory, RecordIndexes> =
+    store.Table(),
 }
 
 pub State is store.Tables
@@ -39,7 +57,7 @@ pub State is saved_state.Stored {
   keeps_members = true
 
   fn rules(before: State, after: State, edit tx: Tx) {
-    State { scripts, latest_versions, sessions } = after
+    State { scripts, latest_versions, sessions, calls, records } = after
 
     is_lead = tx.role >= Role.lead.rank
     by_a_lead = scripts.all_changes(before.scripts, (_, _, _) => is_lead)
@@ -53,6 +71,24 @@ pub State is saved_state.Stored {
     only_own = changes_only_own(before.sessions, sessions, tx.user_id)
     kept_only_own = tx.keeps_rule("only its developer can change a session", only_own)
     proved require kept_only_own
+
+    only_own_rows = changes_only_own(before.calls, calls, tx.user_id)
+      and changes_only_own(before.records, records, tx.user_id)
+    tx.guard_rule("only their developer can change calls and records", only_own_rows)
+
+    history_only_grows = calls.all_changes(
+      before.calls,
+      ((id, _), old_call, _) => old_call is none or not sessions.has(id),
+    )
+      and records.all_changes(
+        before.records,
+        ((id, _), old_record, _) => old_record is none or not sessions.has(id),
+      )
+    kept_history = tx.keeps_rule(
+      "calls and records stay as they are until their session is deleted",
+      history_only_grows,
+    )
+    proved require kept_history
   }
 }
 
