@@ -6,13 +6,21 @@ pub const max_calls = 2_000  // in one session
 // `reference` says which piece of work the record is, and `key` is the request key.
 pub data Create { reference: Text, key: Text? }
 
-pub type Ask = create(Create)
+// A position in the list is the number of records that come before it. `cursor` is the number of
+// the call whose page led to this one, or none at the start of the list.
+pub data ListFrom { position: Size, cursor: Int? }
+
+pub type Ask = create(Create) | list(ListFrom)
+
+// The records between two positions.
+pub data Page { start: Size, end: Size, has_more: Bool } where start <= end
 
 pub type Answer =
   | created(Size)  // the record's id
-  | key_reused     // The key belongs to a record with other fields.
-  | failed(u16)    // The status. The client is told that the call may have taken effect.
-  | paused(Size)   // The time at which the client may call again.
+  | page(Page)
+  | key_reused    // The key belongs to a record with other fields.
+  | failed(u16)   // The status. The client is told that the call may have taken effect.
+  | paused(Size)  // The time at which the client may call again.
 
 // All that a client could see of one call.
 pub data Exchange { at_ms: Size, ask: Ask, answer: Answer }

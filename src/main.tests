@@ -330,3 +330,94 @@ test "calls that race under one key make one record" with scenarios {
     expect run.create("A-2").int_at("id") == 2
   })
 }
+
+// ## Listing records
+
+const second_page_repeats = `{"effect":{"kind":"repeat_records","count":1},"when":{"calls":[2]}}`
+const third_page_is_empty = `{"effect":{"kind":"short_page","size":0},"when":{"calls":[3]}}`
+
+fn Run.list(self, cursor: Str = "") -> Reply { @client.get("{@path}/records?cursor={cursor}") }
+
+fn ids_on(page: Reply) -> List<Int> {
+  List.filled_by(page.int_at("records.size"), index => page.int_at("records.{index}.id"))
+}
+
+test "the cursors lead through repeated and empty pages to every record" with scenarios {
+  with_server(() => {
+    contract = `{"page_size":2,"existing_records":4}`
+    run = begin(set_up(contract, [second_page_repeats, third_page_is_empty]))
+    first = run.list()
+    expect ids_on(first) == [1, 2] and first.text_at("records.0.fields.reference") == "existing-1"
+
+    expect run.create("A-1").int_at("id") == 5
+    second = run.list(first.text_at("next"))
+    third = run.list(second.text_at("next"))
+    expect ids_on(second) == [2, 3, 4] and ids_on(third).is_empty()
+    expect third.text_at("next") != second.text_at("next")
+    expect run.list(third.text_at("next")).body
+      == `{"records":[{"id":5,"fields":{"reference":"A-1"}}],"next":null}`
+  })
+}
+
+test "a record whose save was hidden is in the list" with scenarios {
+  with_server(() => {
+    run = begin(set_up("\{}", [first_save_is_hidden]))
+    expect run.list().body == `{"records":[],"next":null}`
+    expect run.create("A-1").status() == 500 and ids_on(run.list()) == [1]
+  })
+}
+
+test "a cursor that no page gave is refused" with scenarios {
+  with_server(() => {
+    run = begin(set_up("\{}", []))
+    _ = (run.create("A-1"), run.list())
+    for cursor in ["after-call-1", "after-call-2", "after-call-3", "after-call--1", "10"] {
+      expect run.list(cursor).text_at("error") == "bad_cursor"
+    }
+
+    expect Run { ..run, client: hire("bo", "developer") }.list().status() == 404
+  })
+}
+
+const unlucky = [
+  `{"effect":{"kind":"save_then_fail","status":504},"when":{"percent":30}}`,
+  `{"effect":{"kind":"pause","operation":"create","seconds":2},"when":{"percent":20}}`,
+  `{"effect":{"kind":"failure","operation":"list","status":503},"when":{"percent":30}}`,
+  `{"effect":{"kind":"short_page","size":1},"when":{"percent":30}}`,
+]
+
+// Makes the same calls each time, and returns their replies.
+fn replies_of(run: Run, between_calls: fn(Int)) -> List<Text> {
+  var replies = List<Text>()
+  for step in 0..24 {
+    between_calls(step)
+    reply = if step % 3 == 2 { run.list() } else { run.create("A-{step}") }
+    replies.push("{reply.status()} {reply.body}")
+    _ = run.wait(1_000)
+  }
+
+  replies
+}
+
+test "the same seed and calls meet the same faults, whatever else happens" with scenarios {
+  with_server(() => {
+    ann = set_up("\{}", unlucky)
+    expected = replies_of(begin(ann), _ => {})
+    expect expected != replies_of(begin(ann, `{"endpoint":"orders","seed":8}`), _ => {})
+
+    // Another developer tries it later, beside a busy session, across an edit and a restart.
+    expect admin().delete("/endpoints/orders/faults/2").status() == 204
+    again = begin(hire("bo", "developer"), `{"endpoint":"orders","version":5,"seed":7}`)
+    busy = begin(ann)
+    replayed = replies_of(again, step => {
+      _ = busy.create("B-{step}")
+      scenarios.wait(1m)
+      if step == 10 {
+        kill()
+        start([])
+      }
+    })
+
+    expect replayed == expected
+  })
+}

@@ -1,7 +1,7 @@
 // How a practice endpoint behaves. Nothing here can reach the real clock or a random number, so an
 // answer depends only on the script, the seed and the calls so far.
 import ./faults { Fault, Operation, Seed }
-import ./history { Answer, Ask, Call, Create, Exchange }
+import ./history { Answer, Ask, Call, Create, Exchange, ListFrom, Page }
 import ./state { Script }
 
 // Where a session has got to. Times are milliseconds on its simulated clock, which starts at 0.
@@ -11,6 +11,7 @@ pub data Progress {
   records: Size = 0,
   // A call that's turned away during a pause takes no turn, so hammering can't use up the faults.
   create_turns: Size = 0,
+  list_turns: Size = 0,
 }
 
 // What's known about a create's request key. A create that has none counts as `unused`.
@@ -80,4 +81,42 @@ pub fn Progress.create(edit self, script: Script, seed: Seed, new: Create, key: 
   }
 
   Call { ..@call(ask, answer, met?.id), saved }
+}
+
+pub fn Progress.list(edit self, script: Script, seed: Seed, wanted: ListFrom) -> Call uses nothing {
+  require wanted.position <= @records
+
+  // Whatever the faults, a client that follows the cursors to the end is shown every record.
+  claim if result.seen.answer is :page(page) {
+    page.start <= wanted.position <= page.end <= @records and page.has_more == (page.end < @records)
+  }
+
+  claim result.saved is none and @records == old @records
+
+  // With no pause and no fault in the way, the page is full and repeats nothing.
+  claim if result.fault is none and @clock_ms >= old @paused_until_ms {
+    result.seen.answer is :page(page)
+      and page.start == wanted.position
+      and page.end == min(wanted.position + script.contract.page_size, @records)
+  }
+
+  ask: Ask = :list(wanted)
+  if @clock_ms < @paused_until_ms { return @call(ask, :paused(@paused_until_ms)) }
+
+  @list_turns += 1
+  met = faults.fault_for(script.faults, seed, :list, @list_turns)
+  if met is some(fault) and @refusal(fault) is some(answer) { return @call(ask, answer, fault.id) }
+
+  full_end = min(wanted.position + script.contract.page_size, @records)
+  var start = wanted.position, end = full_end
+  if met?.effect is some(:repeat_records(repeat)) { start = max(start - repeat.count, 0) }
+  if met?.effect is some(:short_page(short)) { end = min(start + short.size, end) }
+
+  // A fault may have nothing to do, as when there's no earlier record to repeat.
+  is_changed = start != wanted.position or end != full_end
+  @call(
+    ask,
+    :page(Page { start, end, has_more: end < @records }),
+    if is_changed { met?.id } else { none },
+  )
 }

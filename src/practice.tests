@@ -1,5 +1,5 @@
 import ./contract { Contract }
-import ./faults { Effect, Failure, Pause, SaveThenFail }
+import ./faults { Effect, Failure, Pause, RepeatRecords, SaveThenFail, ShortPage }
 
 // Each effect strikes one turn: the first strikes turn 1, and so on.
 fn script_with(effects: [Effect]) -> Script {
@@ -50,4 +50,33 @@ test "a pause lasts to the millisecond, and calls during it take no turn" {
   progress.clock_ms = 2_100
   expect progress.order(script).seen.answer == :failed(500)
   expect progress.order(script).seen.answer == :created(1)
+}
+
+fn Progress.page_at(edit self, script: Script, position: Size) -> Call {
+  @list(script, 0, ListFrom { position, cursor: none })
+}
+
+test "a page can repeat earlier records, or come up short" {
+  repeat: Effect = :repeat_records(RepeatRecords { count: 3 })
+  short: Effect = :short_page(ShortPage { size: 0 })
+  script = script_with([repeat, repeat, short])
+  var progress = Progress { records: 25 }
+
+  first = progress.page_at(script, 0)
+  expect first.seen.answer == :page(Page { start: 0, end: 10, has_more: true })
+    and first.fault is none
+  second = progress.page_at(script, 10)
+  expect second.seen.answer == :page(Page { start: 7, end: 20, has_more: true })
+    and second.fault == 3
+  expect progress.page_at(script, 20).seen.answer
+    == :page(Page { start: 20, end: 20, has_more: true })
+  expect progress.page_at(script, 20).seen.answer
+    == :page(Page { start: 20, end: 25, has_more: false })
+}
+
+test "a pause holds up both operations" {
+  script = script_with([:pause(Pause { operation: :list, seconds: 1 })])
+  var progress = Progress {}
+  expect progress.page_at(script, 0).seen.answer == :paused(1_000)
+  expect progress.order(script).seen.answer == :paused(1_000)
 }

@@ -12,7 +12,7 @@ import server/verbs { Verbs }
 import ./access { Viewer }
 import ./accounts { Developer }
 import ./contract { Contract }
-import ./history { Call, Create, Exchange }
+import ./history { Call, Create, Exchange, ListFrom }
 import ./practice { KeyUse }
 import ./sessions
 import ./state { database, Record, Script, Session, State }
@@ -21,6 +21,9 @@ pub fn add_routes(edit router: http.Router<Text>) {
   router.with(http.Options { max_body: 4_096 }, group => {
     group.write("POST /sessions/:id/records", create)
   })
+
+  // This is a write, since the call goes in the history.
+  router.write("GET /sessions/:id/records", list)
 }
 
 fn session_with_room(state: State, viewer: Viewer, id: Str) -> Session {
@@ -55,7 +58,7 @@ fn create(developer: Developer, id: Str, header: KeyHeader, body: json.Doc) -> R
     new = Create { reference: reference_in(body, script.contract), key: header.idempotency_key }
     call = try_create(edit state, viewer, tx, id, edit session, script, new, fields)
     number = add_to_history(edit state, tx, id, session, call)
-    respond(state, viewer, id, number, call.seen)
+    respond(state, viewer, id, script.contract, number, call.seen)
   })
 }
 
@@ -102,24 +105,89 @@ fn key_use(state: State, viewer: Viewer, id: Str, sent: Text?, fields: Str) -> K
   if viewer.open(stored).fields == fields { :same_fields(number) } else { :other_fields }
 }
 
+// ## Listing
+
+data CursorQuery is http.Query { cursor: Text? }
+
+fn list(developer: Developer, id: Str, query: CursorQuery) -> Response {
+  database.change(developer.caller, (state, tx) => {
+    viewer = access.writer_for(tx)
+    var session = session_with_room(state, viewer, id)
+    script = sessions.script_of(state, session)
+    wanted = read_cursor(state, viewer, id, query.cursor)
+      else fail error.bad_request("no page of this session gave that cursor", code: "bad_cursor")
+    call = session.progress.list(script, session.seed, wanted)
+    number = add_to_history(edit state, tx, id, session, call)
+    respond(state, viewer, id, script.contract, number, call.seen)
+  })
+}
+
+// A cursor names the call that gave it out. So a client can't make one up to skip records, and an
+// empty page still gives a new one.
+const cursor_prefix = "after-call-"
+
+fn read_cursor(state: State, viewer: Viewer, id: Str, sent: Text?) -> ListFrom? {
+  cursor = sent else return ListFrom { position: 0, cursor: none }
+  number = try (try cursor.strip_prefix(cursor_prefix)).to_int()
+  :page(page) = viewer.open(try state.calls.get((id, number))).seen.answer else return none
+  if page.has_more { ListFrom { position: page.end, cursor: number } } else { none }
+}
+
 // ## Responses
+
+// The records that a session starts with aren't stored, since the contract says what they are.
+pub fn record(state: State, viewer: Viewer, id: Str, contract: Contract, number: Size) -> Record {
+  if number > contract.existing_records {
+    return viewer.open(state.records.get((id, number)) else panic("records are never removed"))
+  }
+
+  reference = "existing-{number}"
+  Record {
+    reference,
+    key: none,
+    fields: json.object().put(contract.reference_field, reference).finish(),
+  }
+}
 
 data RecordView is Json { id: Int, fields: json.RawJson }
 
-fn record_view(state: State, viewer: Viewer, id: Str, number: Size) -> RecordView {
-  stored = state.records.get((id, number)) else panic("a session's records are never removed")
-  fields = json.RawJson.read_json(viewer.open(stored).fields) else panic("fields are saved as JSON")
-  RecordView { id: number, fields }
+fn record_view(
+  state: State,
+  viewer: Viewer,
+  id: Str,
+  contract: Contract,
+  number: Size,
+) -> RecordView {
+  fields = json.RawJson.read_json(record(state, viewer, id, contract, number).fields)
+  RecordView { id: number, fields: fields else panic("fields are saved as JSON") }
 }
+
+data PageView { records: List<RecordView>, next: Text? }
+PageView is Json { writes_null = true }
 
 data Problem is Json { error: Text, message: Text, retry_at_ms: Int? = none }
 
 fn refuse(status: u16, problem: Problem) -> Response { http.json(status, json.encode(problem)) }
 
 // This is only given what the client may see, so a hidden save looks like any other failure.
-fn respond(state: State, viewer: Viewer, id: Str, number: Int, seen: Exchange) -> Response {
+fn respond(
+  state: State,
+  viewer: Viewer,
+  id: Str,
+  contract: Contract,
+  number: Int,
+  seen: Exchange,
+) -> Response {
   response = match seen.answer {
-    :created(record) => http.json_of(201, record_view(state, viewer, id, record))
+    :created(made) => http.json_of(201, record_view(state, viewer, id, contract, made))
+    :page(page) => {
+      records = List.filled_by(
+        page.end - page.start,
+        index => record_view(state, viewer, id, contract, page.start + index + 1),
+      )
+      next: Text? = if page.has_more { "{cursor_prefix}{number}" } else { none }
+      http.json_of(200, PageView { records, next })
+    }
     :key_reused =>
       refuse(409, Problem { error: "key_reused", message: "that key was used for another record" })
     :failed(status) => refuse(status, Problem {
