@@ -1,5 +1,6 @@
 // The calls of a session. Calls and records are both numbered from 1, and times are milliseconds on
 // the session's clock.
+import ./contract { Contract }
 
 pub const max_calls = 2_000  // in one session
 
@@ -28,3 +29,6 @@ pub data Exchange { at_ms: Size, ask: Ask, answer: Answer }
 // An exchange, and what happened behind it: the id of the fault that it met, and of the record
 // that it saved.
 pub data Call { seen: Exchange, fault: Int? = none, saved: Size? = none }
+
+// All that a client could see of its session.
+pub data Transcript { contract: Contract, calls: List<Exchange> }
