@@ -5,6 +5,8 @@ import ./history { Ask, Call, Exchange, Transcript }
 pub type Finding =
   | duplicate_creation(first: Size, again: Size)
   | impatient_retry(refused: Size, retry: Size)
+  | abandoned_work(List<Size>)  // every try at the record
+  | missed_pages(Size)          // the listing's last call
 
 // Returns the findings in the order of the last call that each cites. `seen` is the part of `calls`
 // that the client could see.
@@ -12,10 +14,25 @@ pub fn study(calls: [Call], seen: Transcript) -> List<Finding> uses nothing {
   require calls.size == seen.calls.size
   claim every finding in result { evidence.proves(calls, seen, finding) }
 
+  // If the session ran out of calls, the client may have meant to go on.
+  had_room = seen.calls.size < history.max_calls
+  lookups = successful_lookups(seen)
+
   var found = List<Finding>()
   for at in 0..calls.size {
     if first_save(calls, at) is some(first) { found.push(:duplicate_creation(first, at)) }
     if ignored_refusal(seen, at) is some(refused) { found.push(:impatient_retry(refused, at)) }
+    if not had_room { continue }
+
+    if unconfirmed_tries(seen, at) is some(tries) and not tried_enough(seen, tries) {
+      found.push(:abandoned_work(tries))
+    }
+
+    if dead_end(seen, at) is some(position)
+        and not lookups.has(at)
+        and not tried_enough(seen, fruitless_tries(seen, position)) {
+      found.push(:missed_pages(at))
+    }
   }
 
   found
@@ -75,4 +92,101 @@ fn ignored_refusal(seen: Transcript, at: Size) -> Size? {
   }
 
   if retry.at_ms < allowed_at_ms { previous } else { none }
+}
+
+// ## Abandoned work
+
+fn indexes_where(calls: [Exchange], is_wanted: pure fn(Exchange) -> Bool) -> List<Size> {
+  claim every at in result { at < calls.size and is_wanted(calls[at]) }
+  claim every at in 0..calls.size {
+    if is_wanted(calls[at]) { result.has(at) }
+  }
+
+  var found = List<Size>()
+  for at, call in calls {
+    if is_wanted(call) { found.push(at) }
+  }
+
+  found
+}
+
+// If this call is the last try at a record that the client never saw confirmed, returns all of the
+// tries. Whether one of them was secretly saved makes no difference, since the client couldn't
+// know.
+fn unconfirmed_tries(seen: Transcript, at: Size) -> List<Size>? {
+  require at < seen.calls.size
+  claim if result is some(tries) and evidence.had_room(seen) { evidence.left_undone(seen, tries) }
+
+  last = seen.calls[at]
+  :create(new) = last.ask else return none
+  if last.answer is :created(_) { return none }
+  if seen.calls[at + 1..].any(later => is_same_work(later.ask, last.ask)) { return none }
+  if seen.listed.has(new.reference) { return none }
+  if seen.calls.any(call => call.answer is :created(_) and is_same_work(call.ask, last.ask)) {
+    return none
+  }
+
+  indexes_where(seen.calls, call => is_same_work(call.ask, last.ask))
+}
+
+// Returns whether the client may give up after these tries. An impatient one doesn't count, and nor
+// does one that the client spoiled by reusing a key.
+fn tried_enough(seen: Transcript, tries: [Size]) -> Bool {
+  claim result or evidence.gave_up_early(seen, tries)
+
+  fair_tries = tries.count(
+    at => seen.calls[at].answer is not :key_reused and ignored_refusal(seen, at) is none
+  )
+  fair_tries >= seen.contract.tries
+}
+
+// ## Missed pages
+
+// Returns the position that a listing had got to after this call.
+fn position_after(call: Exchange) -> Size? {
+  :list(wanted) = call.ask else return none
+  if call.answer is :page(page) { page.end } else { wanted.position }
+}
+
+// If a listing was left unfinished at this call, returns the position that it had got to. A client
+// that starts again from the first page makes up for it by getting as far.
+fn dead_end(seen: Transcript, at: Size) -> Size? {
+  require at < seen.calls.size
+  claim if evidence.had_room(seen) { (result is not none) == evidence.stopped_short(seen, at) }
+
+  last = seen.calls[at]
+  position = try position_after(last)
+  if last.answer is :page(page) and not page.has_more { return none }
+  is_resumed = seen.calls[at + 1..].any(
+    later => position_after(later) is some(reached) and reached >= position
+  )
+  if is_resumed { none } else { position }
+}
+
+// Returns the calls that asked for the records after this position, and got none of them.
+fn fruitless_tries(seen: Transcript, position: Size) -> List<Size> {
+  indexes_where(seen.calls, call => {
+    call.ask is :list(wanted) and wanted.position == position and position_after(call) == position
+  })
+}
+
+// Returns the calls whose page showed a record that the client was in doubt about. A client that's
+// checking whether a failed create was saved has no reason to read on.
+fn successful_lookups(seen: Transcript) -> Set<Int> {
+  var lookups = Set<Int>(), in_doubt = Set<Text>(), confirmed = Set<Text>()
+  for at, call in seen.calls {
+    match (call.ask, call.answer) {
+      (:create(new), :created(_)) => confirmed.add(new.reference)
+      (:create(new), :failed(_) | :key_reused) => in_doubt.add(new.reference)
+      (_, :page(page)) => for reference in seen.listed[page.start..page.end] {
+        if in_doubt.has(reference) and not confirmed.has(reference) {
+          lookups.add(at)
+          confirmed.add(reference)
+        }
+      }
+      else => {}
+    }
+  }
+
+  lookups
 }

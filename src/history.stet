@@ -30,5 +30,6 @@ pub data Exchange { at_ms: Size, ask: Ask, answer: Answer }
 // that it saved.
 pub data Call { seen: Exchange, fault: Int? = none, saved: Size? = none }
 
-// All that a client could see of its session.
-pub data Transcript { contract: Contract, calls: List<Exchange> }
+// All that a client could see of its session. `listed` has the references of the records that any
+// page showed, by position. Cursors can't skip, so those are the start of the list.
+pub data Transcript { contract: Contract, calls: List<Exchange>, listed: List<Text> }
