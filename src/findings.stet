@@ -1,4 +1,5 @@
 // Studies a finished session's history for a client's mistakes. Calls are cited by their index.
+import ./contract { Contract }
 import ./evidence
 import ./history { Ask, Call, Exchange, Transcript }
 
@@ -68,6 +69,15 @@ fn first_save(calls: [Call], at: Size) -> Size? {
 
 // ## Impatient retries
 
+// Returns when the client was told that it could try this call again, if it had to wait at all.
+pub fn retry_time(contract: Contract, call: Exchange) -> Int? {
+  match call.answer {
+    :paused(until_ms) => until_ms
+    :failed(_) => call.at_ms + contract.retry_wait_ms
+    :created(_) | :page(_) | :key_reused => none
+  }
+}
+
 // If this call came before the previous try's wait was over, returns that try. A call for other
 // work is never impatient, since it may have been on its way before the refusal arrived.
 fn ignored_refusal(seen: Transcript, at: Size) -> Size? {
@@ -84,13 +94,7 @@ fn ignored_refusal(seen: Transcript, at: Size) -> Size? {
 
   retry = seen.calls[at]
   previous = try seen.calls[..at].find_last_where(earlier => is_same_work(earlier.ask, retry.ask))
-  refusal = seen.calls[previous]
-  allowed_at_ms = match refusal.answer {
-    :paused(until_ms) => until_ms
-    :failed(_) => refusal.at_ms + seen.contract.retry_wait_ms
-    :created(_) | :page(_) | :key_reused => return none
-  }
-
+  allowed_at_ms = try retry_time(seen.contract, seen.calls[previous])
   if retry.at_ms < allowed_at_ms { previous } else { none }
 }
 

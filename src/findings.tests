@@ -1,4 +1,3 @@
-import ./contract { Contract }
 import ./history { Answer, Create, ListFrom, Page }
 
 fn order(at_ms: Size, reference: Str, answer: Answer, saved: Size? = none) -> Call {

@@ -14,6 +14,7 @@ import ./access
 import ./accounts { Role }
 import ./endpoints
 import ./records
+import ./reports
 import ./sessions
 import ./state { database }
 
@@ -25,6 +26,7 @@ fn add_routes(edit router: http.Router<Text>) {
   endpoints.add_routes(edit router)
   sessions.add_routes(edit router)
   records.add_routes(edit router)
+  reports.add_routes(edit router)
   router.health("/healthz", () => true)
 }
 

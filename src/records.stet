@@ -27,7 +27,7 @@ pub fn add_routes(edit router: http.Router<Text>) {
 }
 
 fn session_with_room(state: State, viewer: Viewer, id: Str) -> Session {
-  session = viewer.session(state, id)
+  session = sessions.unfinished(state, viewer, id)
   if state.calls.count_under(id) >= history.max_calls {
     fail error.conflict("this session can't take any more calls", code: "quota")
   }

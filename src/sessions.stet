@@ -4,11 +4,12 @@ import json { Json }
 import server/http { Created, Reply, Request, Response }
 import server/private_rows { Private }
 import server/verbs { Verbs }
-import ./access
+import ./access { Viewer }
 import ./accounts { Developer }
 import ./contract { Contract }
 import ./endpoints
 import ./faults { Seed }
+import ./grading { Grade }
 import ./paging { Paging }
 import ./practice { Progress }
 import ./state { database, EndpointName, Script, Session, State }
@@ -27,6 +28,15 @@ pub fn script_of(state: State, session: Session) -> Script {
   state.scripts.get((session.endpoint, session.version)) else panic("versions are never removed")
 }
 
+pub fn unfinished(state: State, viewer: Viewer, id: Str) -> Session {
+  session = viewer.session(state, id)
+  if state.remarks.has(id) {
+    fail error.conflict("this session is finished", code: "finished")
+  }
+
+  session
+}
+
 data SessionView is Json {
   id: Text,
   endpoint: Text,
@@ -34,6 +44,7 @@ data SessionView is Json {
   seed: Int,
   contract: Contract,
   clock_ms: Int,
+  grade: Grade?,
 }
 
 fn view(state: State, id: Str, session: Session) -> SessionView {
@@ -44,6 +55,7 @@ fn view(state: State, id: Str, session: Session) -> SessionView {
     seed: session.seed,
     contract: script_of(state, session).contract,
     clock_ms: session.progress.clock_ms,
+    grade: session.grade,
   }
 }
 
@@ -90,6 +102,7 @@ fn delete(developer: Developer, request: Request, id: Str) -> Response {
   database.write(request, developer.caller, (state, tx) => {
     _ = access.writer_for(tx).session(state, id)
     state.sessions.remove(id)
+    state.remarks.remove(id)
     _ = state.calls.remove_range(:under(id))
     _ = state.records.remove_range(:under(id))
     http.empty(204)
@@ -103,7 +116,7 @@ data ClockView is Json { clock_ms: Int }
 // A client calls this in place of sleeping. Nothing else moves the clock.
 fn wait(developer: Developer, request: Request, id: Str, wanted: Wait) -> Response {
   database.write(request, developer.caller, (state, tx) => {
-    var session = access.writer_for(tx).session(state, id)
+    var session = unfinished(state, access.writer_for(tx), id)
     session.progress.clock_ms = Size.of(session.progress.clock_ms + wanted.ms)
       else fail error.conflict("the clock can't go any further", code: "quota")
     state.sessions.put(id, Private(tx.user_id, session))

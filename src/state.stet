@@ -5,6 +5,7 @@ import server/store
 import ./accounts { Role }
 import ./contract { Contract }
 import ./faults { Fault, Seed }
+import ./grading { Grade, Remark }
 import ./history { Call }
 import ./practice { Progress }
 
@@ -17,7 +18,13 @@ pub type EndpointName = Text
 // One version of an endpoint.
 pub data Script { contract: Contract, faults: List<Fault> = [] }
 
-pub data Session { endpoint: Text, version: Int, seed: Seed, progress: Progress }
+pub data Session {
+  endpoint: Text,
+  version: Int,
+  seed: Seed,
+  progress: Progress,
+  grade: Grade? = none,
+}
 
 pub data SessionIndexes { owner: store.Index<Text> }
 
@@ -47,6 +54,9 @@ pub type State {
   pub calls: store.Table<(Text, Int), Private<Call>> = store.Table(),
   pub records: store.Table<(Text, Size), Private<Record>, store.InMemory, RecordIndexes> =
     store.Table(),
+
+  // By session. A session is finished once it has a row here, and it gets its grade at that time.
+  pub remarks: store.Table<Text, Private<List<Remark>>> = store.Table(),
 }
 
 pub State is store.Tables
@@ -57,7 +67,7 @@ pub State is saved_state.Stored {
   keeps_members = true
 
   fn rules(before: State, after: State, edit tx: Tx) {
-    State { scripts, latest_versions, sessions, calls, records } = after
+    State { scripts, latest_versions, sessions, calls, records, remarks } = after
 
     is_lead = tx.role >= Role.lead.rank
     by_a_lead = scripts.all_changes(before.scripts, (_, _, _) => is_lead)
@@ -74,7 +84,8 @@ pub State is saved_state.Stored {
 
     only_own_rows = changes_only_own(before.calls, calls, tx.user_id)
       and changes_only_own(before.records, records, tx.user_id)
-    tx.guard_rule("only their developer can change calls and records", only_own_rows)
+      and changes_only_own(before.remarks, remarks, tx.user_id)
+    tx.guard_rule("only its developer can change a session's rows", only_own_rows)
 
     history_only_grows = calls.all_changes(
       before.calls,
@@ -89,6 +100,23 @@ pub State is saved_state.Stored {
       history_only_grows,
     )
     proved require kept_history
+
+    finished_is_final = sessions.all_changes(
+      before.sessions,
+      (id, old_session, session) => old_session is none
+        or session is none
+        or not before.remarks.has(id),
+    )
+      and calls.all_changes(
+        before.calls,
+        ((id, _), _, call) => call is none or not before.remarks.has(id),
+      )
+      and remarks.all_changes(
+        before.remarks,
+        (id, old_remarks, _) => old_remarks is none or not sessions.has(id),
+      )
+    kept_final = tx.keeps_rule("a finished session can only be deleted", finished_is_final)
+    proved require kept_final
   }
 }
 

@@ -21,6 +21,8 @@ fn sample_state() -> State {
   state.sessions.insert("open", session_of("ann"))
   state.calls.insert(("open", 1), call_of("ann"))
   state.records.insert(("open", 1), record_of("ann"))
+  state.sessions.insert("done", session_of("ann"))
+  state.remarks.insert("done", Private("ann", List<Remark>()))
   state
 }
 
@@ -66,4 +68,18 @@ test "two of a session's records can't have the same request key" {
   expect records.has_conflict(("open", 2), record_of("ann", "k"))
   expect not records.has_conflict(("open", 2), record_of("ann", "another"))
   expect not records.has_conflict(("another", 1), record_of("ann", "k"))
+}
+
+test "a finished session can only be deleted" {
+  expect not is_allowed(
+    "ann",
+    :developer,
+    state => state.sessions.put("done", session_of("ann", 2)),
+  )
+  expect not is_allowed("ann", :developer, state => state.calls.put(("done", 1), call_of("ann")))
+  expect not is_allowed("ann", :developer, state => state.remarks.remove("done"))
+  expect is_allowed("ann", :developer, state => {
+    state.sessions.remove("done")
+    state.remarks.remove("done")
+  })
 }

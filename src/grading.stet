@@ -1,0 +1,97 @@
+// Turns a session's findings into the grade and the words that people read.
+import json { Json }
+import ./findings { Finding }
+import ./history { Call, Transcript }
+
+// `penalty` is what each finding takes off a score of 100.
+pub table Kind       | penalty: Int {
+  duplicate_creation | 25
+  abandoned_work     | 20
+  missed_pages       | 20
+  impatient_retry    | 10
+}
+
+// A finding as it's reported. `calls` has the numbers of the calls that prove it.
+pub data Remark { kind: Kind, calls: List<Int>, message: Text }
+pub Remark is Json
+
+// A session with no findings only passes if it met a fault, and didn't run out of calls.
+pub type Verdict = passed | failed | untested | out_of_calls
+
+pub data Grade { verdict: Verdict, score: Int?, calls: Int, faults_met: Int }
+pub Grade is Json { writes_null = true }
+
+pub fn grade(calls: [Call], remarks: [Remark]) -> Grade {
+  claim (result.verdict is :failed) == (remarks.size > 0)
+  claim if result.verdict is :passed { calls.any(call => call.fault is not none) }
+  claim (result.score == 100) == (result.verdict is :passed)
+
+  faults_met = calls.count(call => call.fault is not none)
+  verdict: Verdict = if remarks.size > 0 {
+    :failed
+  } else if calls.size >= history.max_calls {
+    :out_of_calls
+  } else if faults_met == 0 {
+    :untested
+  } else {
+    :passed
+  }
+
+  score: Int? = match verdict {
+    :passed | :failed => max(100 - remarks.sum(remark => remark.kind.penalty), 0)
+    :untested | :out_of_calls => none
+  }
+
+  Grade { verdict, score, calls: calls.size, faults_met }
+}
+
+pub fn remark_on(seen: Transcript, finding: Finding) -> Remark {
+  match finding {
+    :duplicate_creation(first, again) => {
+      warning = if seen.calls[first].answer is :created(_) {
+        "had already created"
+      } else {
+        "had saved despite its failure"
+      }
+
+      message = "Call {again + 1} made another record for {work_of(seen, again)}, which call {first + 1} {warning}."
+      Remark { kind: :duplicate_creation, calls: [first + 1, again + 1], message }
+    }
+    :impatient_retry(refused, retry) => {
+      refusal = seen.calls[refused]
+      allowed_at_ms = findings.retry_time(seen.contract, refusal) else panic("it was refused")
+      message = "Call {retry + 1} retried {work_of(seen, retry)} at {seen.calls[retry].at_ms} ms, but after call {refused + 1} it had to wait until {allowed_at_ms} ms."
+      Remark { kind: :impatient_retry, calls: [refused + 1, retry + 1], message }
+    }
+    :abandoned_work(tries) => {
+      message = "The client gave up on {work_of(seen, tries[0])} without seeing it confirmed, before it had made {seen.contract.tries.with_noun("patient try", "patient tries")}."
+      Remark { kind: :abandoned_work, calls: tries.map(at => at + 1), message }
+    }
+    :missed_pages(last) => missed_pages(seen, last)
+  }
+}
+
+fn missed_pages(seen: Transcript, last: Size) -> Remark {
+  call = seen.calls[last]
+  if call.answer is :page(_) {
+    message = "Call {last + 1} gave a cursor for more records, but the client never read on."
+    return Remark { kind: :missed_pages, calls: [last + 1], message }
+  }
+
+  var calls: List<Int> = [last + 1]
+  if call.ask is :list(wanted) and wanted.cursor is some(offered_by) { calls.insert(0, offered_by) }
+  message =
+    "Call {last + 1} didn't get {work_of(seen, last)}, and the client gave up on it too soon."
+  Remark { kind: :missed_pages, calls, message }
+}
+
+fn work_of(seen: Transcript, at: Size) -> Text {
+  match seen.calls[at].ask {
+    :create(new) => "'{new.reference}'"
+    :list(wanted) => if wanted.cursor is some(number) {
+      "the page after call {number}"
+    } else {
+      "the first page"
+    }
+  }
+}
