@@ -3,6 +3,9 @@ import error
 import server/http { SignedIn }
 import server/private_rows { Private, Reader }
 import server/saved_state { Tx }
+import ./accounts { Role }
+import ./grading { Remark }
+import ./history { Call }
 import ./state { Session, State }
 
 // The right to read one developer's rows.
@@ -35,4 +38,35 @@ pub fn Viewer.session(self, state: State, id: Str) -> Session {
   }
 
   @open(error.found(state.sessions.get(id)))
+}
+
+pub fn Viewer.calls(self, state: State, id: Str) -> List<Call> {
+  state.calls.all().under(id).values().map(stored => @open(stored))
+}
+
+// The right to read one session and nothing else, which leads get once it's finished.
+pub check Review { viewer: Viewer, id: Text }
+
+pub fn review(state: State, caller: SignedIn<Text>, id: Str) -> Review {
+  claim if succeeds {
+    result.id == id
+      and state.sessions.row(id) is some(stored)
+      and result.viewer.reader.owner == stored.owner
+      and (stored.owner == caller.id
+        or (caller.role >= Role.lead.rank and state.remarks.row(id) is not none))
+  }
+
+  owner = error.found(state.sessions.get(id)).owner
+  is_for_leads = caller.role >= Role.lead.rank and state.remarks.has(id)
+  if owner != caller.id and not is_for_leads { fail error.not_found() }
+  Review { viewer: Viewer { reader: private_rows.read_as(owner) }, id }
+}
+
+pub fn Review.session(self, state: State) -> Session { @viewer.session(state, @id) }
+
+pub fn Review.calls(self, state: State) -> List<Call> { @viewer.calls(state, @id) }
+
+// Returns none until the session is finished.
+pub fn Review.remarks(self, state: State) -> List<Remark>? {
+  @viewer.open(try state.remarks.get(@id))
 }

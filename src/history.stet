@@ -23,6 +23,16 @@ pub type Answer =
   | failed(u16)   // The status. The client is told that the call may have taken effect.
   | paused(Size)  // The time at which the client may call again.
 
+pub fn Answer.status(self) -> u16 {
+  match self {
+    :created(_) => 201
+    :page(_) => 200
+    :key_reused => 409
+    :failed(status) => status
+    :paused(_) => 429
+  }
+}
+
 // All that a client could see of one call.
 pub data Exchange { at_ms: Size, ask: Ask, answer: Answer }
 

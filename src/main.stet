@@ -19,7 +19,7 @@ import ./sessions
 import ./state { database }
 
 // A session's rows can only be read through these functions, whose claims say for whom.
-claim never uses private_rows.read_as except [access.viewer_for, access.writer_for]
+claim never uses private_rows.read_as except [access.viewer_for, access.writer_for, access.review]
 
 fn add_routes(edit router: http.Router<Text>) {
   accounts.add_routes(edit router)

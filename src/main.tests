@@ -506,3 +506,51 @@ test "a call that races with the finish is either graded or refused" with scenar
     expect (replies[0].status(), replies[1].int_at("grade.calls")) is (201, 1) | (409, 0)
   })
 }
+
+// ## Histories and results
+
+test "the history shows what was behind each answer only once the session is finished"
+    with scenarios {
+  with_server(() => {
+    run = begin(set_up("\{}", [first_save_is_hidden]))
+    _ = (run.create("A-1", "k"), run.wait(250), run.list(), run.create("A-1", "k"))
+    seen = `{"number":1,"at_ms":0,"operation":"create","status":500,"reference":"A-1","key":"k"`
+    expect run.client.get("{run.path}/calls").json_at("calls.0") == seen + "}"
+    expect run.client.get("{run.path}/report").status() == 409
+
+    report = run.finish()
+    expect run.client.get("{run.path}/report").body == report.body
+    calls = run.client.get("{run.path}/calls")
+    expect calls.json_at("calls.0") == seen + `,"fault":2,"saved":1}`
+    expect calls.json_at("calls.1.page") == `{"first_record":1,"size":1,"has_more":false}`
+    expect calls.int_at("calls.2.at_ms") == 250 and calls.int_at("calls.2.record") == 1
+  })
+}
+
+test "leads see a session once it's finished, and other developers never do" with scenarios {
+  with_server(() => {
+    run = begin(set_up("\{}", [first_save_is_hidden]))
+    (lia, bo) = (hire("lia", "lead"), hire("bo", "developer"))
+    paths = [run.path, "{run.path}/calls", "{run.path}/report"]
+    _ = run.create("A-1")
+    for path in paths {
+      expect lia.get(path).status() == 404 and bo.get(path).status() == 404
+    }
+
+    expect lia.get("/endpoints/orders/results").int_at("results.size") == 0
+
+    _ = run.finish()
+    for path in paths {
+      expect lia.get(path).status() == 200 and bo.get(path).status() == 404
+    }
+
+    expect lia.delete(run.path).status() == 404
+    results = lia.get("/endpoints/orders/results")
+    expect results.text_at("results.0.developer") == "ann" and results.int_at("results.0.seed") == 7
+    expect results.int_at("results.0.grade.score") == 80
+    expect bo.get("/endpoints/orders/results").status() == 403
+
+    _ = run.client.delete(run.path)
+    expect lia.get("/endpoints/orders/results").int_at("results.size") == 0
+  })
+}

@@ -178,6 +178,7 @@ fn respond(
   number: Int,
   seen: Exchange,
 ) -> Response {
+  status = seen.answer.status()
   response = match seen.answer {
     :created(made) => http.json_of(201, record_view(state, viewer, id, contract, made))
     :page(page) => {
@@ -188,9 +189,11 @@ fn respond(
       next: Text? = if page.has_more { "{cursor_prefix}{number}" } else { none }
       http.json_of(200, PageView { records, next })
     }
-    :key_reused =>
-      refuse(409, Problem { error: "key_reused", message: "that key was used for another record" })
-    :failed(status) => refuse(status, Problem {
+    :key_reused => refuse(status, Problem {
+      error: "key_reused",
+      message: "that key was used for another record",
+    })
+    :failed(_) => refuse(status, Problem {
       error: "failed",
       message: "the call failed, but may have taken effect",
     })
@@ -201,7 +204,7 @@ fn respond(
         retry_at_ms: until_ms,
       }
 
-      refuse(429, problem).header("retry-after", "{(until_ms - seen.at_ms).ceil_div(1_000)}")
+      refuse(status, problem).header("retry-after", "{(until_ms - seen.at_ms).ceil_div(1_000)}")
     }
   }
 

@@ -1,20 +1,26 @@
 // The routes that finish a session and show how it went.
+import error
 import json { Json }
-import server/http { Request, Response }
+import server/http { Request, Response, Staff }
 import server/private_rows { Private }
 import server/verbs { Verbs }
 import ./access { Viewer }
 import ./accounts { Developer }
 import ./contract { Contract }
+import ./faults { Operation }
 import ./findings
 import ./grading { Grade, Remark }
 import ./history { Call, Transcript }
+import ./paging { Paging }
 import ./records
 import ./sessions
-import ./state { database, Session, State }
+import ./state { database, EndpointName, Session, State }
 
 pub fn add_routes(edit router: http.Router<Text>) {
   router.write("POST /sessions/:id/finish", finish)
+  router.read("GET /sessions/:id/report", show_report)
+  router.read("GET /sessions/:id/calls", show_calls)
+  router.read("GET /endpoints/:name/results", list_results)
 }
 
 data Report is Json { grade: Grade, findings: List<Remark> }
@@ -33,7 +39,7 @@ fn finish(developer: Developer, request: Request, id: Str) -> Response {
       return http.json_of(200, report(session, viewer.open(saved)))
     }
 
-    calls = state.calls.all().under(id).values().map(stored => viewer.open(stored))
+    calls = viewer.calls(state, id)
     seen = transcript(state, viewer, id, sessions.script_of(state, session).contract, calls)
     remarks = findings.study(calls, seen).map(finding => grading.remark_on(seen, finding))
     session.grade = grading.grade(calls, remarks)
@@ -60,4 +66,100 @@ fn transcript(
     position => records.record(state, viewer, id, contract, position + 1).reference,
   )
   Transcript { contract, calls: calls.map(call => call.seen), listed }
+}
+
+fn show_report(developer: Developer, request: Request, id: Str) -> Report {
+  database.read(request, state => {
+    review = access.review(state, developer.caller, id)
+    remarks =
+      review.remarks(state) else fail error.conflict("finish the session first", code: "unfinished")
+    report(review.session(state), remarks)
+  })
+}
+
+// ## The history
+
+data CallView is Json {
+  number: Int,
+  at_ms: Int,
+  operation: Operation,
+  status: u16,
+  reference: Text? = none,
+  key: Text? = none,
+  after_call: Int? = none,
+  record: Int? = none,
+  page: PageView? = none,
+  retry_at_ms: Int? = none,
+  fault: Int? = none,
+  saved: Int? = none,
+}
+
+data PageView is Json { first_record: Int?, size: Int, has_more: Bool }
+
+fn call_view(number: Int, call: Call, is_finished: Bool) -> CallView {
+  // What happened behind an answer stays hidden while the client could still use it.
+  claim is_finished or (result.fault is none and result.saved is none)
+
+  seen = call.seen
+  var view = CallView {
+    number,
+    at_ms: seen.at_ms,
+    operation: :create,
+    status: seen.answer.status(),
+  }
+
+  match seen.ask {
+    :create(new) => view = CallView { ..view, reference: new.reference, key: new.key }
+    :list(wanted) => view = CallView { ..view, operation: :list, after_call: wanted.cursor }
+  }
+
+  match seen.answer {
+    :created(record) => view.record = record
+    :page(page) => {
+      first_record: Int? = if page.start < page.end { page.start + 1 } else { none }
+      view.page = PageView { first_record, size: page.end - page.start, has_more: page.has_more }
+    }
+    :paused(until_ms) => view.retry_at_ms = until_ms
+    :failed(_) | :key_reused => {}
+  }
+
+  if is_finished { CallView { ..view, fault: call.fault, saved: call.saved } } else { view }
+}
+
+data CallList is Json { calls: List<CallView> }
+
+fn show_calls(developer: Developer, request: Request, id: Str) -> CallList {
+  database.read(request, state => {
+    calls = access.review(state, developer.caller, id).calls(state)
+    is_finished = state.remarks.has(id)
+    CallList { calls: List.filled_by(calls.size, at => call_view(at + 1, calls[at], is_finished)) }
+  })
+}
+
+// ## Results, for leads
+
+data Result is Json { session: Text, developer: Text, version: Int, seed: Int, grade: Grade? }
+
+data ResultList { results: List<Result>, next: Text? }
+ResultList is Json { writes_null = true }
+
+fn list_results(
+  lead: Staff<Text>,
+  request: Request,
+  name: EndpointName,
+  paging: Paging,
+) -> ResultList {
+  people = database.members()
+  caller = http.caller_of_staff(lead)
+  database.read(request, state => {
+    if not state.latest_versions.has(name) { fail error.not_found() }
+    newest_first = state.sessions.all_with_key(it => it.finished_on, name).reversed()
+    page = newest_first.page(paging.cursor, paging.limit, (id, stored) => {
+      Session { version, seed, grade, .. } = access.review(state, caller, id).session(state)
+      developer = people.get(stored.owner) else panic("accounts are never removed")
+      Result { session: id, developer: developer.name, version, seed, grade }
+    })
+
+    ResultList { results: page.items, next: page.next }
+  })
 }

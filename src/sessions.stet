@@ -94,7 +94,7 @@ fn list(developer: Developer, request: Request, paging: Paging) -> SessionList {
 
 fn show(developer: Developer, request: Request, id: Str) -> SessionView {
   database.read(request, state => {
-    view(state, id, access.viewer_for(developer.caller).session(state, id))
+    view(state, id, access.review(state, developer.caller, id).session(state))
   })
 }
 

@@ -26,10 +26,14 @@ pub data Session {
   grade: Grade? = none,
 }
 
-pub data SessionIndexes { owner: store.Index<Text> }
+pub data SessionIndexes { owner: store.Index<Text>, finished_on: store.Index<Text> }
 
 pub SessionIndexes is store.Indexes<Text, Private<Session>> {
-  fn add_keys(edit self, _id: Text, stored: Private<Session>) { @owner.add(stored.owner) }
+  fn add_keys(edit self, _id: Text, stored: Private<Session>) {
+    @owner.add(stored.owner)
+    session = stored.read_for_index(@finished_on)
+    if session.grade is not none { @finished_on.add(session.endpoint) }
+  }
 }
 
 // `fields` is the JSON that the client sent, with its members sorted.
