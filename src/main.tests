@@ -1,7 +1,11 @@
 // These tests run the real server on a simulated network, disk and clock.
 import json
 import tasks
+import server/access_test { Customer }
+import server/request_search
 import server/scenarios { Reply, TestClient, anonymous, as_user, kill, start }
+import ./contract { Contract, RetryWait }
+import ./faults { Effect, Percent, Seed, Trigger }
 
 fn with_server(scene: fn()) {
   scenarios.run(main, settings: ["ADMIN_NAME=admin", "ADMIN_PASSWORD=admin password"], scene)
@@ -553,4 +557,157 @@ test "leads see a session once it's finished, and other developers never do" wit
     _ = run.client.delete(run.path)
     expect lia.get("/endpoints/orders/results").int_at("results.size") == 0
   })
+}
+
+// ## Any script
+
+data Attached is json.Json { effect: Effect, when: Trigger }
+
+type Script = List<(Effect, Percent)> where it.size <= 5
+type FewRecords = Int where 0 <= it <= 8
+type SmallPage = Int where 1 <= it <= 3
+type FewTries = Int where 1 <= it <= 4
+
+fn begin_with(contract: Contract, script: Script, seed: Seed) -> Run {
+  attached =
+    script.map(((effect, percent)) => json.encode(Attached { effect, when: :percent(percent) }))
+  body = json.object().put("endpoint", "orders").put("seed", seed).finish()
+  begin(set_up(json.encode(contract), attached), body)
+}
+
+// Retries as the README asks, and no more. Returns none if it gives up.
+fn Run.patiently(self, contract: Contract, send: fn() -> Reply) -> Reply? {
+  for _ in 0..contract.tries {
+    reply = send()
+    if reply.status() < 300 { return reply }
+    wait_ms = if reply.status() == 429 {
+      (reply.header("retry-after").to_int() else panic("it's a number")) * 1_000
+    } else {
+      contract.retry_wait_ms
+    }
+
+    _ = @wait(wait_ms)
+  }
+
+  none
+}
+
+// Returns the ids that were listed, or none if it gives up.
+fn Run.read_all(self, contract: Contract) -> Set<Int>? {
+  var ids = Set<Int>(), cursor = "", empty_pages = 0
+  while empty_pages < contract.tries {
+    page = try @patiently(contract, () => @list(cursor))
+    ids.extend(ids_on(page))
+    if page.json_at("next") == "null" { return ids }
+    empty_pages = if ids_on(page).is_empty() { empty_pages + 1 } else { 0 }
+    cursor = page.text_at("next")
+  }
+
+  none
+}
+
+test "a careful client is never blamed, whatever the faults" (
+  script: Script,
+  seed: Seed,
+  existing_records: FewRecords,
+  page_size: SmallPage,
+  tries: FewTries,
+  retry_wait_ms: RetryWait,
+) with scenarios {
+  with_server(() => {
+    contract = Contract { existing_records, page_size, tries, retry_wait_ms }
+    run = begin_with(contract, script, seed)
+    for reference in ["A-1", "A-2", "A-3"] {
+      _ = run.patiently(contract, () => run.create(reference, "key {reference}"))
+    }
+
+    listed = run.read_all(contract)
+    expect findings_in(run.finish()) == []
+
+    saved = run.client.get("{run.path}/calls").body.count(`"saved":`)
+    expect saved <= 3
+    if listed is some(ids) { expect ids.size == existing_records + saved }
+  })
+}
+
+test "a client without keys is blamed once for each extra record" (script: Script, seed: Seed)
+    with scenarios {
+  with_server(() => {
+    contract = Contract { tries: 8 }
+    run = begin_with(contract, script, seed)
+    _ = run.patiently(contract, () => run.create("A-1"))
+    ids = run.read_all(contract) else return
+    found = findings_in(run.finish())
+    expect found.size == max(ids.size - 1, 0)
+    expect found.all(finding => finding.starts_with("duplicate_creation"))
+  })
+}
+
+// ## Real failures
+
+test "whatever really fails, an answered call is kept and a key makes one record" with scenarios {
+  with_server(() => {
+    run = begin(set_up("\{}", [first_save_is_hidden]))
+    replies =
+      simulate(() => tasks.map_index(3, index => run.create("A-{index % 2}", "k{index % 2}")))
+
+    history = run.client.get("{run.path}/calls")
+    for reply in replies {
+      if reply.end is :status(201) {
+        number = reply.header("x-call").to_int() else panic("it's a number")
+        expect history.int_at("calls.{number - 1}.record") == reply.int_at("id")
+      }
+    }
+
+    for index in [0, 0, 1] { _ = run.create("A-{index}", "k{index}") }
+    expect ids_on(run.list()) == [1, 2] and findings_in(run.finish()) == []
+  })
+}
+
+// ## Every route
+
+fn with_endpoint(scene: fn()) {
+  with_server(() => {
+    lead = admin()
+    _ = lead.post("/endpoints", `{"name":"orders","contract":{"page_size":1}}`)
+    _ = lead.post("/endpoints/orders/faults", first_create_pauses.replace("[1]", "[9]"))
+    scene()
+  })
+}
+
+// To the library's tests, each developer is a customer, and leads are staff who serve them all.
+fn set_up_customer(name: Str) -> Customer {
+  password = "{name} password"
+  change = json.object().put("old_password", password).put("new_password", password).finish()
+  _ = hire(name, "developer").put("/password", change)
+
+  (developer, lead) = (enter("/login", name), admin())
+  (open, done) = (begin(developer), begin(developer))
+  for run in [open, done] {
+    _ = (run.create("{name}-1", "{name}-key"), run.create("{name}-1"), run.list(), run.wait(5))
+  }
+
+  _ = done.finish()
+  spare = enter("/login", name)
+  Customer {
+    people: [developer],
+    staff: [lead],
+    staff_only: [
+      "/people/*", "/endpoints/:name/contract", "/endpoints/:name/faults/*",
+      "/endpoints/:name/results",
+    ],
+    leavers: [(spare, spare.new_request("POST", "/logout", ""))],
+  }
+}
+
+test "each route keeps developers apart" with scenarios {
+  set_time_limit(5m)
+  access_test.run(with_endpoint, set_up_customer, [
+    :shared("/endpoints"),
+    :shared("/endpoints/:name"),
+  ])
+}
+
+test "no sequence of requests breaks a rule" (seed: request_search.Seed) with scenarios {
+  request_search.run(with_endpoint, seed, set_up_customer)
 }
