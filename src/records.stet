@@ -89,6 +89,12 @@ fn try_create(
     identical(state.records, old state.records)
   }
 
+  // A record is saved with its key, for a retry to find.
+  claim if succeeds and result.saved is some(number) {
+    state.records.row((id, number)) is some(stored)
+      and stored == Private(tx.user_id, Record { reference: new.reference, key: new.key, fields })
+  }
+
   key = key_use(state, viewer, id, new.key, fields)
   call = session.progress.create(script, session.seed, new, key)
   if call.saved is some(number) {
