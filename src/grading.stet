@@ -45,30 +45,37 @@ pub fn grade(calls: [Call], remarks: [Remark]) -> Grade {
   Grade { verdict, score, calls: calls.size, faults_met }
 }
 
+// ## Remarks
+
 pub fn remark_on(seen: Transcript, finding: Finding) -> Remark {
   match finding {
-    :duplicate_creation(first, again) => {
-      warning = if seen.calls[first].answer is :created(_) {
-        "had already created"
-      } else {
-        "had saved despite its failure"
-      }
-
-      message = "Call {again + 1} made another record for {work_of(seen, again)}, which call {first + 1} {warning}."
-      Remark { kind: :duplicate_creation, calls: [first + 1, again + 1], message }
-    }
-    :impatient_retry(refused, retry) => {
-      refusal = seen.calls[refused]
-      allowed_at_ms = findings.retry_time(seen.contract, refusal) else panic("it was refused")
-      message = "Call {retry + 1} retried {work_of(seen, retry)} at {seen.calls[retry].at_ms} ms, but after call {refused + 1} it had to wait until {allowed_at_ms} ms."
-      Remark { kind: :impatient_retry, calls: [refused + 1, retry + 1], message }
-    }
-    :abandoned_work(tries) => {
-      message = "The client gave up on {work_of(seen, tries[0])} without seeing it confirmed, before it had made {seen.contract.tries.with_noun("patient try", "patient tries")}."
-      Remark { kind: :abandoned_work, calls: tries.map(at => at + 1), message }
-    }
+    :duplicate_creation(first, again) => duplicate_creation(seen, first, again)
+    :impatient_retry(refused, retry) => impatient_retry(seen, refused, retry)
+    :abandoned_work(tries) => abandoned_work(seen, tries)
     :missed_pages(last) => missed_pages(seen, last)
   }
+}
+
+fn duplicate_creation(seen: Transcript, first: Size, again: Size) -> Remark {
+  was_confirmed = seen.calls[first].answer is :created(_)
+  earlier = if was_confirmed { "had already created" } else { "had saved despite its failure" }
+  message = "Call {again + 1} made another record for {work_of(seen, again)}, "
+    + "which call {first + 1} {earlier}."
+  Remark { kind: :duplicate_creation, calls: [first + 1, again + 1], message }
+}
+
+fn impatient_retry(seen: Transcript, refused: Size, retry: Size) -> Remark {
+  allowed_at_ms =
+    findings.retry_time(seen.contract, seen.calls[refused]) else panic("it was refused")
+  message = "Call {retry + 1} retried {work_of(seen, retry)} at {seen.calls[retry].at_ms} ms, "
+    + "but after call {refused + 1} it had to wait until {allowed_at_ms} ms."
+  Remark { kind: :impatient_retry, calls: [refused + 1, retry + 1], message }
+}
+
+fn abandoned_work(seen: Transcript, tries: [Size]) -> Remark {
+  message = "The client gave up on {work_of(seen, tries[0])} without seeing it confirmed, "
+    + "before it had made {seen.contract.tries.with_noun("patient try", "patient tries")}."
+  Remark { kind: :abandoned_work, calls: tries.map(at => at + 1), message }
 }
 
 fn missed_pages(seen: Transcript, last: Size) -> Remark {
