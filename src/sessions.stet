@@ -101,10 +101,7 @@ fn show(developer: Developer, request: Request, id: Str) -> SessionView {
 fn delete(developer: Developer, request: Request, id: Str) -> Response {
   database.write(request, developer.caller, (state, tx) => {
     _ = access.writer_for(tx).session(state, id)
-    state.sessions.remove(id)
-    state.remarks.remove(id)
-    _ = state.calls.remove_range(:under(id))
-    _ = state.records.remove_range(:under(id))
+    state.remove_session(id)
     http.empty(204)
   })
 }

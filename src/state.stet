@@ -67,6 +67,13 @@ pub State is store.Tables
 
 pub const database = saved_state.Database<State>.new()
 
+pub fn State.remove_session(edit self, id: Str) {
+  @sessions.remove(id)
+  @remarks.remove(id)
+  _ = @calls.remove_range(:under(id))
+  _ = @records.remove_range(:under(id))
+}
+
 pub State is saved_state.Stored {
   keeps_members = true
 

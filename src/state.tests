@@ -83,3 +83,11 @@ test "a finished session can only be deleted" {
     state.remarks.remove("done")
   })
 }
+
+test "deleting a session leaves none of its rows, and all of the others'" {
+  var state = sample_state()
+  state.remove_session("done")
+  expect state.remarks.size() == 0 and state.calls.size() == 1 and state.records.size() == 1
+  state.remove_session("open")
+  expect state.sessions.size() == 0 and state.calls.size() == 0 and state.records.size() == 0
+}
