@@ -9,6 +9,10 @@
 - **What has a client seen?** The service can't tell when a reply arrives, or whether the real
   network lost it. It assumes that a second call for the same record or page was sent after the
   reply to the first. It assumes nothing about calls for different ones, which may overlap.
+- **Does a seed outlast an edit?** It gives the same faults on the same version of an endpoint, and
+  every version is kept. A session that names no version gets the latest.
+- **Should mishandling a repeated record be a finding?** It isn't one. The service can't see what a
+  client does with a page, unless that makes it stop early or create something twice.
 - **When may a client give up?** After the number of tries that the endpoint publishes. Otherwise
   an endpoint that always fails would blame every client.
 
@@ -19,3 +23,23 @@
 4. A client is never blamed for something that it had no way to see.
 5. Nobody else can use my session, and no other developer can see it.
 6. A call that was answered stays in the history, and a finished session's grade never changes.
+
+## Other rules
+- A call that's refused as malformed, or for its size, isn't in the history and meets no fault.
+- A call that's turned away during a pause is in the history, but isn't counted by a fault's `when`.
+- A request key belongs to one session, never expires, and is taken only once a record is saved. A
+  retry under it can meet faults. With other fields it gets 409 `key_reused`, though their order and
+  spacing don't matter. An empty key is no key.
+- An impatient try, or one that gets `key_reused`, doesn't count toward `tries`. An empty page does.
+- A cursor works only in the session that gave it. New records go at the end of the list.
+- A fault that changes nothing, such as a repeat on the first page, doesn't count as met.
+- Until a session is finished it has no report, and its history hides faults and hidden saves.
+- A session takes 2,000 calls. If it uses them all, it isn't blamed for abandoned work or missed
+  pages, since it couldn't go on.
+- Deleting a session deletes its grade. Endpoints and accounts are never deleted: to shut someone
+  out, make them a visitor.
+- Any lead can edit any endpoint. Only the admin can change a lead's role.
+- Sizes: 4,096 bytes for a record, 200 for its reference and 255 for a key, 30 days for one wait, a
+  day for a pause, and seeds below 2^53.
+- Quotas: 200 sessions for each developer, 10,000 endpoints, and for each endpoint 1,000 versions
+  and 32 faults. Going over one gets 409 `quota`.
