@@ -6,6 +6,7 @@ import server/request_search
 import server/scenarios { Reply, TestClient, anonymous, as_user, kill, start }
 import ./contract { Contract, RetryWait }
 import ./faults { Effect, Percent, Seed, Trigger }
+import ./runs { Run, begin, findings_in, ids_on }
 
 fn with_server(scene: fn()) {
   scenarios.run(main, settings: ["ADMIN_NAME=admin", "ADMIN_PASSWORD=admin password"], scene)
@@ -176,17 +177,6 @@ fn set_up(contract: Str, attached: [Str]) -> TestClient {
   hire("ann", "developer")
 }
 
-// A developer's client, in one session.
-data Run { client: TestClient, path: Text }
-
-fn begin(client: TestClient, body: Str = `{"endpoint":"orders","seed":7}`) -> Run {
-  Run { client, path: "/sessions/{client.post("/sessions", body).text_at("id")}" }
-}
-
-fn Run.wait(self, ms: Int) -> Reply {
-  @client.post("{@path}/wait", json.object().put("ms", ms).finish())
-}
-
 test "a session's clock moves only when its client waits" with scenarios {
   with_server(() => {
     ann = set_up("\{}", [])
@@ -236,15 +226,6 @@ test "a developer has at most 200 sessions, and can delete one to make room" wit
 }
 
 // ## Creating records
-
-fn Run.send(self, body: Str, key: Str? = none) -> Reply {
-  client = if key is some(sent) { @client.with_header("idempotency-key", sent) } else { @client }
-  client.post("{@path}/records", body)
-}
-
-fn Run.create(self, reference: Str, key: Str? = none) -> Reply {
-  @send(json.object().put("reference", reference).finish(), key)
-}
 
 test "a retry after a hidden save makes a second record, unless it has the same key"
     with scenarios {
@@ -340,12 +321,6 @@ test "calls that race under one key make one record" with scenarios {
 const second_page_repeats = `{"effect":{"kind":"repeat_records","count":1},"when":{"calls":[2]}}`
 const third_page_is_empty = `{"effect":{"kind":"short_page","size":0},"when":{"calls":[3]}}`
 
-fn Run.list(self, cursor: Str = "") -> Reply { @client.get("{@path}/records?cursor={cursor}") }
-
-fn ids_on(page: Reply) -> List<Int> {
-  List.filled_by(page.int_at("records.size"), index => page.int_at("records.{index}.id"))
-}
-
 test "the cursors lead through repeated and empty pages to every record" with scenarios {
   with_server(() => {
     contract = `{"page_size":2,"existing_records":4}`
@@ -427,15 +402,6 @@ test "the same seed and calls meet the same faults, whatever else happens" with 
 }
 
 // ## Grades
-
-fn Run.finish(self) -> Reply { @client.post("{@path}/finish", "") }
-
-// Returns each finding's kind and the calls that it cites.
-fn findings_in(report: Reply) -> List<Text> {
-  List.filled_by(report.int_at("findings.size"), index => {
-    "{report.text_at("findings.{index}.kind")} {report.json_at("findings.{index}.calls")}"
-  })
-}
 
 test "a careless client gets each kind of finding, with the calls that prove it" with scenarios {
   with_server(() => {

@@ -1,0 +1,38 @@
+// The calls that a test's client makes in a session.
+import json
+import server/scenarios { Reply, TestClient }
+
+// A developer's client, in one session.
+pub data Run { client: TestClient, path: Text }
+
+pub fn begin(client: TestClient, body: Str = `{"endpoint":"orders","seed":7}`) -> Run {
+  Run { client, path: "/sessions/{client.post("/sessions", body).text_at("id")}" }
+}
+
+pub fn Run.wait(self, ms: Int) -> Reply {
+  @client.post("{@path}/wait", json.object().put("ms", ms).finish())
+}
+
+pub fn Run.send(self, body: Str, key: Str? = none) -> Reply {
+  client = if key is some(sent) { @client.with_header("idempotency-key", sent) } else { @client }
+  client.post("{@path}/records", body)
+}
+
+pub fn Run.create(self, reference: Str, key: Str? = none) -> Reply {
+  @send(json.object().put("reference", reference).finish(), key)
+}
+
+pub fn Run.list(self, cursor: Str = "") -> Reply { @client.get("{@path}/records?cursor={cursor}") }
+
+pub fn ids_on(page: Reply) -> List<Int> {
+  List.filled_by(page.int_at("records.size"), index => page.int_at("records.{index}.id"))
+}
+
+pub fn Run.finish(self) -> Reply { @client.post("{@path}/finish", "") }
+
+// Returns each finding's kind and the calls that it cites.
+pub fn findings_in(report: Reply) -> List<Text> {
+  List.filled_by(report.int_at("findings.size"), index => {
+    "{report.text_at("findings.{index}.kind")} {report.json_at("findings.{index}.calls")}"
+  })
+}
