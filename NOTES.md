@@ -14,7 +14,14 @@
 - **Should mishandling a repeated record be a finding?** It isn't one. The service can't see what a
   client does with a page, unless that makes it stop early or create something twice.
 - **When may a client give up?** After the number of tries that the endpoint publishes. Otherwise
-  an endpoint that always fails would blame every client.
+  an endpoint that always fails would blame every client. A client that starts a listing again may
+  also give up after its tries at an earlier page. It could have kept its cursor, but it had no way
+  to see that the earlier page would stop coming.
+- **May a client with no request key give up when the list is down too?** We say no: that's
+  abandoned work, since with a key it could have gone on safely.
+- **May a client look up a record that a page has already shown it?** Not if it stops before the
+  list's end. So one that looks for two records in turn, and was shown both the first time, is
+  blamed for missed pages. The service can't tell that from a careless listing.
 
 ## Rules that must always hold
 1. The same seed and calls always meet exactly the same faults.
@@ -31,6 +38,7 @@
   retry under it can meet faults. With other fields it gets 409 `key_reused`, though their order and
   spacing don't matter. An empty key is no key.
 - An impatient try, or one that gets `key_reused`, doesn't count toward `tries`. An empty page does.
+  Tries at a page go by its place in the list, and add up over the whole session.
 - A cursor works only in the session that gave it. New records go at the end of the list.
 - A fault that changes nothing, such as a repeat on the first page, doesn't count as met.
 - Until a session is finished it has no report, and its history hides faults and hidden saves.

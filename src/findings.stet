@@ -18,6 +18,7 @@ pub fn study(calls: [Call], seen: Transcript) -> List<Finding> uses nothing {
   // If the session ran out of calls, the client may have meant to go on.
   had_room = seen.calls.size < history.max_calls
   lookups = successful_lookups(seen)
+  last_hopeless = last_hopeless_try(seen)
 
   var found = List<Finding>()
   for at in 0..calls.size {
@@ -31,6 +32,7 @@ pub fn study(calls: [Call], seen: Transcript) -> List<Finding> uses nothing {
 
     if dead_end(seen, at) is some(position)
         and not lookups.has(at)
+        and not (last_hopeless is some(later) and later > at)
         and not tried_enough(seen, fruitless_tries(seen, position)) {
       found.push(:missed_pages(at))
     }
@@ -167,11 +169,28 @@ fn dead_end(seen: Transcript, at: Size) -> Size? {
   if is_resumed { none } else { position }
 }
 
-// Returns the calls that asked for the records after this position, and got none of them.
+// If a call asked for the records after a position and got none of them, returns that position.
+fn stuck_at(call: Exchange) -> Size? {
+  :list(wanted) = call.ask else return none
+  if position_after(call) == wanted.position { wanted.position } else { none }
+}
+
 fn fruitless_tries(seen: Transcript, position: Size) -> List<Size> {
-  indexes_where(seen.calls, call => {
-    call.ask is :list(wanted) and wanted.position == position and position_after(call) == position
-  })
+  indexes_where(seen.calls, call => stuck_at(call) == position)
+}
+
+// Returns the last try in vain at any page that the client may give up on. If it had started again,
+// that page kept it from making up for the listings before.
+fn last_hopeless_try(seen: Transcript) -> Size? {
+  var counted = Set<Int>()
+  for at, call in reverse seen.calls {
+    position = stuck_at(call) else continue
+    if counted.has(position) { continue }
+    if tried_enough(seen, fruitless_tries(seen, position)) { return at }
+    counted.add(position)
+  }
+
+  none
 }
 
 // Returns the calls whose page showed a record that the client was in doubt about. A client that's

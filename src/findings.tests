@@ -106,6 +106,17 @@ test "a client may give up on a page that never comes" {
   expect found_in(calls, Contract { tries: 3 }) == [:missed_pages(2)]
 }
 
+test "a client that starts again may give up on an earlier page that never comes" {
+  (first, down) = (read_at(0, none, page(0, 2, true)), read_at(0, none, :failed(500)))
+  second = read_at(2, 1, :failed(500))
+  contract = Contract { tries: 2 }
+  expect found_in([first, second, down, down], contract).is_empty()
+  expect found_in([first, second, down], contract) == [:missed_pages(1), :missed_pages(2)]
+
+  // Trouble that it had got past is no excuse.
+  expect found_in([down, down, first], contract) == [:missed_pages(2)]
+}
+
 test "a client that finds the record that it was unsure of may stop reading" {
   (failed, lookup) = (order(0, "2", :failed(500), 2), read_at(0, none, page(0, 2, true)))
   expect found_in([failed, lookup]).is_empty()

@@ -4,8 +4,9 @@ import tasks
 import server/access_test { Customer }
 import server/request_search
 import server/scenarios { Reply, TestClient, anonymous, as_user, kill, start }
+import ./careful_client { CarefulClient, Job }
 import ./contract { Contract, RetryWait }
-import ./faults { Effect, Percent, Seed, Trigger }
+import ./faults { Effect, Failure, Percent, Seed, Trigger }
 import ./runs { Run, begin, findings_in, ids_on }
 
 fn with_server(scene: fn()) {
@@ -606,6 +607,85 @@ test "a client without keys is blamed once for each extra record" (script: Scrip
     found = findings_in(run.finish())
     expect found.size == max(ids.size - 1, 0)
     expect found.all(finding => finding.starts_with("duplicate_creation"))
+  })
+}
+
+// Faults strike by chance, or on a run of calls in a row, as an outage does.
+type EarlyTurn = Int where 1 <= it <= 12
+type Timing = chance(Percent) | stretch(first: EarlyTurn, length: EarlyTurn)
+type TimedScript = List<(Effect, Timing)> where 1 <= it.size <= 5
+
+fn set_up_timed(contract: Contract, script: TimedScript) -> TestClient {
+  attached = script.map(((effect, timing)) => json.encode(Attached {
+    effect,
+    when: match timing {
+      :chance(percent) => :percent(percent)
+      :stretch(first, length) => :calls(List.filled_by(length, index => first + index))
+    },
+  }))
+
+  set_up(json.encode(contract), attached)
+}
+
+fn begin_seeded(client: TestClient, seed: Seed) -> Run {
+  begin(client, json.object().put("endpoint", "orders").put("seed", seed).finish())
+}
+
+// A record with no key can't safely be resent while the list is down. That's the only thing that
+// this client is ever blamed for, since a key would have let it go on.
+fn expect_fair_report(run: Run, contract: Contract, jobs: [Job]) {
+  var client = CarefulClient(run, contract)
+  for job in jobs { client.work(job) }
+
+  report = run.finish()
+  in_doubt = client.left_in_doubt()
+  expect findings_in(report).filter(finding => not finding.starts_with("abandoned_work")) == []
+  expect report.int_at("findings.size") == in_doubt.size
+  for index, reference in in_doubt {
+    expect report.text_at("findings.{index}.message").contains("'{reference}'")
+  }
+}
+
+type Jobs = List<Job> where 1 <= it.size <= 5
+
+test "a careful client isn't blamed, however it mixes its work and recovers" (
+  script: TimedScript,
+  seed: Seed,
+  existing_records: FewRecords,
+  page_size: SmallPage,
+  tries: FewTries,
+  retry_wait_ms: RetryWait,
+  jobs: Jobs,
+) with scenarios {
+  with_server(() => {
+    contract = Contract { existing_records, page_size, tries, retry_wait_ms }
+    ann = set_up_timed(contract, script)
+
+    // Later work can make up for earlier work, so it's graded after each job.
+    for count in 1..=jobs.size {
+      expect_fair_report(begin_seeded(ann, seed), contract, jobs[..count])
+    }
+  })
+}
+
+test "a client that starts its listing again in an outage may give up after its tries"
+    with scenarios {
+  with_server(() => {
+    contract = Contract { existing_records: 2, page_size: 1, tries: 2 }
+    ann = set_up_timed(contract, [(:failure(Failure { operation: :list }), :stretch(2, 3))])
+    expect_fair_report(begin(ann), contract, [:read_all(:start_again)])
+    expect_fair_report(begin(ann), contract, [
+      :create_while_reading(:look_then_resend, :start_again),
+    ])
+  })
+}
+
+test "a record with no key is abandoned if the list can't say whether it was saved" with scenarios {
+  with_server(() => {
+    list_is_down = `{"effect":{"kind":"failure","operation":"list"},"when":{"percent":100}}`
+    run = begin(set_up(`{"tries":2}`, [first_save_is_hidden, list_is_down]))
+    expect_fair_report(run, Contract { tries: 2 }, [:create(:look_without_a_key, :keep_the_cursor)])
+    expect findings_in(run.finish()) == ["abandoned_work [1]"]
   })
 }
 

@@ -1,0 +1,119 @@
+// A client that does what README.md asks and no more, in each of the ways that it allows. It goes
+// only by its replies, and knows nothing of how they're graded.
+import server/scenarios { Reply }
+import ./contract { Contract }
+import ./runs { Run, ids_on }
+
+// What it does when a create fails. It may resend under its key, or look in the list first.
+pub type Recovery = resend | look_then_resend | look_without_a_key
+
+// What it does when a page is refused, or is empty.
+pub type Reading = keep_the_cursor | start_again
+
+pub type Job =
+  | create(Recovery, Reading)
+  | read_all(Reading)
+  | create_while_reading(Recovery, Reading)  // after the first try at the first page
+
+// One trip through the list. `fruitless` counts the tries after each number of records.
+data Listing {
+  reading: Reading,
+  cursor: Text = "",
+  position: Int = 0,
+  fruitless: Map<Int, Int> = Map(),
+  end: ListingEnd? = none,
+}
+
+type ListingEnd = last_page | gave_up
+
+pub type CarefulClient {
+  run: Run,
+  contract: Contract,
+  clock_ms: Int = 0,
+  allowed_at_ms: Map<Text, Int> = Map(),  // by reference or cursor
+  sent: Int = 0,
+  shown: Set<Text> = Set(),
+  // Records that had no key, and that it dared not resend because the list was down too.
+  stranded: List<Text> = [],
+}
+
+pub fn CarefulClient.new(take run: Run, take contract: Contract) -> CarefulClient {
+  CarefulClient { run, contract }
+}
+
+pub fn CarefulClient.work(edit self, job: Job) {
+  match job {
+    :create(recovery, reading) => @create(recovery, reading)
+    :read_all(reading) => {
+      var listing = Listing { reading }
+      while listing.end is none { @read_on(edit listing) }
+    }
+    :create_while_reading(recovery, reading) => {
+      var listing = Listing { reading }
+      @read_on(edit listing)
+      @create(recovery, reading)
+      while listing.end is none { @read_on(edit listing) }
+    }
+  }
+}
+
+// Returns the records that it left in doubt before it had made its tries.
+pub fn CarefulClient.left_in_doubt(self) -> List<Text> {
+  @stranded.filter(reference => not @shown.has(reference))
+}
+
+// It waits only before it repeats the same work, and not a millisecond longer than it has to.
+fn CarefulClient.patiently(edit self, work: Str, send: fn(Run) -> Reply) -> Reply {
+  if @allowed_at_ms.get(work) is some(allowed_at_ms) and @clock_ms < allowed_at_ms {
+    @clock_ms = @run.wait(allowed_at_ms - @clock_ms).int_at("clock_ms")
+  }
+
+  reply = send(@run)
+  expect reply.status() is 200 | 201 | 429 | 500 | 502..=504
+  if reply.status() == 429 { @allowed_at_ms[work] = reply.int_at("retry_at_ms") }
+  if reply.status() >= 500 { @allowed_at_ms[work] = @clock_ms + @contract.retry_wait_ms }
+  reply
+}
+
+fn CarefulClient.create(edit self, recovery: Recovery, reading: Reading) {
+  @sent += 1
+  reference = "A-{@sent}"
+  key: Text? = if recovery is :look_without_a_key { none } else { "key {reference}" }
+  for attempt in 1..=@contract.tries {
+    status = @patiently(reference, run => run.create(reference, key)).status()
+    if status == 201 { return }
+    if status == 429 or recovery is :resend { continue }
+
+    var listing = Listing { reading }
+    while listing.end is none and not @shown.has(reference) { @read_on(edit listing) }
+    if @shown.has(reference) { return }
+    if key is none and listing.end == :gave_up and attempt < @contract.tries {
+      return @stranded.push(reference)
+    }
+  }
+}
+
+fn CarefulClient.read_on(edit self, edit listing: Listing) {
+  reply = @patiently("cursor {listing.cursor}", run => run.list(listing.cursor))
+  if reply.status() == 200 {
+    ids = ids_on(reply)
+    for index in 0..ids.size {
+      @shown.add(reply.text_at("records.{index}.fields.reference"))
+    }
+
+    if reply.json_at("next") == "null" {
+      listing.end = :last_page
+      return
+    }
+
+    listing.cursor = reply.text_at("next")
+    if ids.last() is some(id) {
+      listing.position = id
+      return
+    }
+  }
+
+  listing.fruitless.increment(listing.position)
+  if listing.fruitless.get(listing.position) == @contract.tries { listing.end = :gave_up }
+  if listing.reading is :start_again { listing = Listing { ..listing, cursor: "", position: 0 } }
+}
