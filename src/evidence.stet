@@ -3,6 +3,8 @@
 import ./findings { Finding }
 import ./history { Call, Exchange, Transcript }
 
+// ## Duplicate creations
+
 // Both calls saved a record, and for the same piece of work.
 pub spec fn saved_twice(calls: [Call], first: Int, again: Int) -> Bool {
   0 <= first < again < calls.size
@@ -12,6 +14,8 @@ pub spec fn saved_twice(calls: [Call], first: Int, again: Int) -> Bool {
     and calls[again].seen.ask is :create(other)
     and one.reference == other.reference
 }
+
+// ## Impatient retries
 
 pub spec fn asks_the_same(one: Exchange, other: Exchange) -> Bool {
   match (one.ask, other.ask) {
@@ -34,6 +38,36 @@ pub spec fn retried_early(seen: Transcript, refused: Int, retry: Int) -> Bool {
     }
 }
 
+// A call is judged by the answer to the try just before it, which replaces any earlier one.
+pub spec fn is_next_try(seen: Transcript, previous: Int, at: Int) -> Bool {
+  0 <= previous < at < seen.calls.size
+    and every between in previous + 1..at { not asks_the_same(seen.calls[between], seen.calls[at]) }
+}
+
+pub spec fn was_impatient(seen: Transcript, at: Int) -> Bool {
+  any previous in 0..at {
+    retried_early(seen, previous, at) and is_next_try(seen, previous, at)
+  }
+}
+
+// ## Giving up
+
+// The session could still take a call, so it was the client that chose to stop.
+pub spec fn had_room(seen: Transcript) -> Bool { seen.calls.size < history.max_calls }
+
+pub spec fn was_in_good_order(seen: Transcript, at: Int) -> Bool {
+  0 <= at < seen.calls.size
+    and seen.calls[at].answer is not :key_reused
+    and not was_impatient(seen, at)
+}
+
+// Fewer of these tries were made in good order than the contract asks for.
+pub spec fn gave_up_early(seen: Transcript, tries: [Int]) -> Bool {
+  tries.count(at => was_in_good_order(seen, at)) < seen.contract.tries
+}
+
+// ## Abandoned work
+
 pub spec fn creates(call: Exchange, reference: Str) -> Bool {
   call.ask is :create(new) and new.reference == reference
 }
@@ -45,29 +79,25 @@ pub spec fn never_confirmed(seen: Transcript, reference: Str) -> Bool {
   }
 }
 
-// The session could still take a call, so it was the client that chose to stop.
-pub spec fn had_room(seen: Transcript) -> Bool { seen.calls.size < history.max_calls }
-
-// `tries` are all of the client's tries at one record, and it never learned that the record exists.
-pub spec fn left_undone(seen: Transcript, tries: [Size]) -> Bool {
-  had_room(seen)
-    and tries.size > 0
-    and (every at in tries { at < seen.calls.size })
-    and seen.calls[tries[0]].ask is :create(new)
+// This was the client's last try at a record, and it never learned that the record exists.
+pub spec fn left_undone(seen: Transcript, last: Int) -> Bool {
+  0 <= last < seen.calls.size
+    and seen.calls[last].ask is :create(new)
     and never_confirmed(seen, new.reference)
-    and every at in 0..seen.calls.size { tries.has(at) == creates(seen.calls[at], new.reference) }
+    and every later in last + 1..seen.calls.size { not creates(seen.calls[later], new.reference) }
 }
 
-// Fewer of these tries were made in good order than the contract asks for.
-pub spec fn gave_up_early(seen: Transcript, tries: [Size]) -> Bool {
-  tries.count(at => was_in_good_order(seen, at)) < seen.contract.tries
+// Every try at the work that this call was for, in order.
+pub spec fn tries_like(seen: Transcript, at: Int) -> [Int] {
+  if not (0 <= at < seen.calls.size) { return [] }
+  range_list(0, seen.calls.size).filter(other => asks_the_same(seen.calls[other], seen.calls[at]))
 }
 
-pub spec fn was_in_good_order(seen: Transcript, at: Int) -> Bool {
-  0 <= at < seen.calls.size
-    and seen.calls[at].answer is not :key_reused
-    and every earlier in 0..at { not retried_early(seen, earlier, at) }
+pub spec fn abandoned_work(seen: Transcript, last: Int) -> Bool {
+  had_room(seen) and left_undone(seen, last) and gave_up_early(seen, tries_like(seen, last))
 }
+
+// ## Missed pages
 
 // The position up to which a call took its listing, or -1 if it isn't part of one.
 pub spec fn reach(call: Exchange) -> Int {
@@ -77,8 +107,7 @@ pub spec fn reach(call: Exchange) -> Int {
 
 // This call's answer didn't end the list, and no later call got as far.
 pub spec fn stopped_short(seen: Transcript, last: Int) -> Bool {
-  had_room(seen)
-    and 0 <= last < seen.calls.size
+  0 <= last < seen.calls.size
     and seen.calls[last].ask is :list(_)
     and not (seen.calls[last].answer is :page(page) and not page.has_more)
     and every later in last + 1..seen.calls.size {
@@ -86,12 +115,73 @@ pub spec fn stopped_short(seen: Transcript, last: Int) -> Bool {
     }
 }
 
+// The call asked for the records after this position, and got none of them.
+pub spec fn was_in_vain(call: Exchange, position: Int) -> Bool {
+  call.ask is :list(wanted) and wanted.position == position and reach(call) == position
+}
+
+pub spec fn tries_in_vain(seen: Transcript, position: Int) -> [Int] {
+  range_list(0, seen.calls.size).filter(at => was_in_vain(seen.calls[at], position))
+}
+
+// The call was in vain, and the client made all of its tries at that page.
+pub spec fn was_hopeless(seen: Transcript, at: Int) -> Bool {
+  0 <= at < seen.calls.size
+    and was_in_vain(seen.calls[at], reach(seen.calls[at]))
+    and not gave_up_early(seen, tries_in_vain(seen, reach(seen.calls[at])))
+}
+
+pub spec fn shows(seen: Transcript, at: Int, reference: Str) -> Bool {
+  0 <= at < seen.calls.size
+    and seen.calls[at].answer is :page(page)
+    and page.end <= seen.listed.size
+    and seen.listed[page.start..page.end].has(reference)
+}
+
+// Before this call, a create of the record had been answered in a way that left it in doubt.
+pub spec fn had_doubted(seen: Transcript, before: Int, reference: Str) -> Bool {
+  before <= seen.calls.size and any at in 0..before {
+    creates(seen.calls[at], reference) and seen.calls[at].answer is :failed(_) | :key_reused
+  }
+}
+
+// Before this call, an answer or a page had put an end to any such doubt.
+pub spec fn had_learned(seen: Transcript, before: Int, reference: Str) -> Bool {
+  before <= seen.calls.size and any at in 0..before {
+    (creates(seen.calls[at], reference) and seen.calls[at].answer is :created(_))
+      or (shows(seen, at, reference) and had_doubted(seen, at, reference))
+  }
+}
+
+// This call's page showed a record that the client was unsure of.
+pub spec fn found_its_record(seen: Transcript, at: Int) -> Bool {
+  0 <= at < seen.calls.size
+    and seen.calls[at].answer is :page(page)
+    and page.end <= seen.listed.size
+    and any reference in seen.listed[page.start..page.end] {
+      had_doubted(seen, at, reference) and not had_learned(seen, at, reference)
+    }
+}
+
+// A listing stopped at this call, and the client had none of the good reasons to stop.
+pub spec fn missed_pages(seen: Transcript, last: Int) -> Bool {
+  had_room(seen)
+    and stopped_short(seen, last)
+    and gave_up_early(seen, tries_in_vain(seen, reach(seen.calls[last])))
+    and not found_its_record(seen, last)
+    and every later in last + 1..seen.calls.size { not was_hopeless(seen, later) }
+}
+
+// ## Findings
+
 // Only a duplicate is judged by anything that the client wasn't shown.
 pub spec fn proves(calls: [Call], seen: Transcript, finding: Finding) -> Bool {
   match finding {
     :duplicate_creation(first, again) => saved_twice(calls, first, again)
-    :impatient_retry(refused, retry) => retried_early(seen, refused, retry)
-    :abandoned_work(tries) => left_undone(seen, tries) and gave_up_early(seen, tries)
-    :missed_pages(last) => stopped_short(seen, last)
+    :impatient_retry(refused, retry) =>
+      retried_early(seen, refused, retry) and is_next_try(seen, refused, retry)
+    :abandoned_work(tries) =>
+      tries.last() is some(last) and abandoned_work(seen, last) and tries == tries_like(seen, last)
+    :missed_pages(last) => missed_pages(seen, last)
   }
 }

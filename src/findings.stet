@@ -84,15 +84,11 @@ pub fn retry_time(contract: Contract, call: Exchange) -> Int? {
 // work is never impatient, since it may have been on its way before the refusal arrived.
 fn ignored_refusal(seen: Transcript, at: Size) -> Size? {
   require at < seen.calls.size
-  claim if result is some(refused) { evidence.retried_early(seen, refused, at) }
-  claim every previous in 0..at {
-    if evidence.retried_early(seen, previous, at)
-        and (every between in previous + 1..at {
-          not evidence.asks_the_same(seen.calls[between], seen.calls[at])
-        }) {
-      result == previous
-    }
+  claim if result is some(refused) {
+    evidence.retried_early(seen, refused, at) and evidence.is_next_try(seen, refused, at)
   }
+
+  claim (result is not none) == evidence.was_impatient(seen, at)
 
   retry = seen.calls[at]
   previous = try seen.calls[..at].find_last_where(earlier => is_same_work(earlier.ask, retry.ask))
@@ -103,9 +99,9 @@ fn ignored_refusal(seen: Transcript, at: Size) -> Size? {
 // ## Abandoned work
 
 fn indexes_where(calls: [Exchange], is_wanted: pure fn(Exchange) -> Bool) -> List<Size> {
-  claim every at in result { at < calls.size and is_wanted(calls[at]) }
+  claim result == range_list(0, calls.size).filter(at => is_wanted(calls[at]))
   claim every at in 0..calls.size {
-    if is_wanted(calls[at]) { result.has(at) }
+    if is_wanted(calls[at]) { result.last() is some(last) and at <= last }
   }
 
   var found = List<Size>()
@@ -121,7 +117,10 @@ fn indexes_where(calls: [Exchange], is_wanted: pure fn(Exchange) -> Bool) -> Lis
 // know.
 fn unconfirmed_tries(seen: Transcript, at: Size) -> List<Size>? {
   require at < seen.calls.size
-  claim if result is some(tries) and evidence.had_room(seen) { evidence.left_undone(seen, tries) }
+  claim (result is not none) == evidence.left_undone(seen, at)
+  claim if result is some(tries) {
+    tries == evidence.tries_like(seen, at) and tries.last() == at
+  }
 
   last = seen.calls[at]
   :create(new) = last.ask else return none
@@ -138,7 +137,7 @@ fn unconfirmed_tries(seen: Transcript, at: Size) -> List<Size>? {
 // Returns whether the client may give up after these tries. An impatient one doesn't count, and nor
 // does one that the client spoiled by reusing a key.
 fn tried_enough(seen: Transcript, tries: [Size]) -> Bool {
-  claim result or evidence.gave_up_early(seen, tries)
+  claim result == not evidence.gave_up_early(seen, tries)
 
   fair_tries = tries.count(
     at => seen.calls[at].answer is not :key_reused and ignored_refusal(seen, at) is none
@@ -158,7 +157,8 @@ fn position_after(call: Exchange) -> Size? {
 // that starts again from the first page makes up for it by getting as far.
 fn dead_end(seen: Transcript, at: Size) -> Size? {
   require at < seen.calls.size
-  claim if evidence.had_room(seen) { (result is not none) == evidence.stopped_short(seen, at) }
+  claim (result is not none) == evidence.stopped_short(seen, at)
+  claim if result is some(position) { position == evidence.reach(seen.calls[at]) }
 
   last = seen.calls[at]
   position = try position_after(last)
@@ -176,14 +176,26 @@ fn stuck_at(call: Exchange) -> Size? {
 }
 
 fn fruitless_tries(seen: Transcript, position: Size) -> List<Size> {
+  claim result == evidence.tries_in_vain(seen, position)
+
   indexes_where(seen.calls, call => stuck_at(call) == position)
 }
 
 // Returns the last try in vain at any page that the client may give up on. If it had started again,
 // that page kept it from making up for the listings before.
 fn last_hopeless_try(seen: Transcript) -> Size? {
+  claim if result is some(last) { evidence.was_hopeless(seen, last) }
+  claim every at in 0..seen.calls.size {
+    if evidence.was_hopeless(seen, at) { result is some(last) and at <= last }
+  }
+
   var counted = Set<Int>()
   for at, call in reverse seen.calls {
+    invariant every later in at..seen.calls.size { not evidence.was_hopeless(seen, later) }
+    invariant every position in counted {
+      evidence.gave_up_early(seen, evidence.tries_in_vain(seen, position))
+    }
+
     position = stuck_at(call) else continue
     if counted.has(position) { continue }
     if tried_enough(seen, fruitless_tries(seen, position)) { return at }
@@ -196,20 +208,49 @@ fn last_hopeless_try(seen: Transcript) -> Size? {
 // Returns the calls whose page showed a record that the client was in doubt about. A client that's
 // checking whether a failed create was saved has no reason to read on.
 fn successful_lookups(seen: Transcript) -> Set<Int> {
+  claim every at in 0..seen.calls.size { result.has(at) == evidence.found_its_record(seen, at) }
+
   var lookups = Set<Int>(), in_doubt = Set<Text>(), confirmed = Set<Text>()
   for at, call in seen.calls {
+    invariant every reference: Text {
+      in_doubt.has(reference) == evidence.had_doubted(seen, at, reference)
+    }
+
+    invariant every reference: Text {
+      confirmed.has(reference) == evidence.had_learned(seen, at, reference)
+    }
+
+    invariant every lookup in lookups { lookup < at }
+    invariant every earlier in 0..at {
+      lookups.has(earlier) == evidence.found_its_record(seen, earlier)
+    }
+
     match (call.ask, call.answer) {
       (:create(new), :created(_)) => confirmed.add(new.reference)
       (:create(new), :failed(_) | :key_reused) => in_doubt.add(new.reference)
-      (_, :page(page)) => for reference in seen.listed[page.start..page.end] {
-        if in_doubt.has(reference) and not confirmed.has(reference) {
-          lookups.add(at)
-          confirmed.add(reference)
-        }
+      (_, :page(page)) => {
+        shown = seen.listed[page.start..page.end]
+        if settle_doubts(shown, in_doubt, edit confirmed) { lookups.add(at) }
       }
       else => {}
     }
   }
 
   lookups
+}
+
+// Confirms each record on a page that was in doubt, and returns whether there was one.
+fn settle_doubts(shown: [Text], in_doubt: Set<Text>, edit confirmed: Set<Text>) -> Bool {
+  claim result == any reference in shown {
+    in_doubt.has(reference) and not (old confirmed).has(reference)
+  }
+
+  claim every reference: Text {
+    confirmed.has(reference)
+      == ((old confirmed).has(reference) or (shown.has(reference) and in_doubt.has(reference)))
+  }
+
+  found = shown.filter(reference => in_doubt.has(reference) and not confirmed.has(reference))
+  confirmed.extend(found)
+  found.size > 0
 }
