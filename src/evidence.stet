@@ -1,6 +1,7 @@
 // What it takes for calls to prove a finding. These definitions are only for claims. They share no
 // code with findings.stet, so that one slip can't change both.
 import ./findings { Finding }
+import ./grading { Kind }
 import ./history { Call, Exchange, Transcript }
 
 // ## Duplicate creations
@@ -173,6 +174,36 @@ pub spec fn missed_pages(seen: Transcript, last: Int) -> Bool {
 }
 
 // ## Findings
+
+// Whether the client made this kind of mistake, and this call was the last of it.
+pub spec fn is_mistake(calls: [Call], seen: Transcript, kind: Kind, at: Int) -> Bool {
+  match kind {
+    :duplicate_creation => any first in 0..at { saved_twice(calls, first, at) }
+    :impatient_retry => was_impatient(seen, at)
+    :abandoned_work => abandoned_work(seen, at)
+    :missed_pages => missed_pages(seen, at)
+  }
+}
+
+pub spec fn kind_of(finding: Finding) -> Kind {
+  match finding {
+    :duplicate_creation(_, _) => :duplicate_creation
+    :impatient_retry(_, _) => :impatient_retry
+    :abandoned_work(_) => :abandoned_work
+    :missed_pages(_) => :missed_pages
+  }
+}
+
+pub spec fn last_call(finding: Finding) -> Int {
+  match finding {
+    :duplicate_creation(_, last) | :impatient_retry(_, last) | :missed_pages(last) => last
+    :abandoned_work(tries) => tries.last() else -1
+  }
+}
+
+pub spec fn times_found(found: [Finding], kind: Kind, at: Int) -> Int {
+  found.count(finding => kind_of(finding) == kind and last_call(finding) == at)
+}
 
 // Only a duplicate is judged by anything that the client wasn't shown.
 pub spec fn proves(calls: [Call], seen: Transcript, finding: Finding) -> Bool {

@@ -1,6 +1,7 @@
 // Studies a finished session's history for a client's mistakes. Calls are cited by their index.
 import ./contract { Contract }
 import ./evidence
+import ./grading { Kind }
 import ./history { Ask, Call, Exchange, Transcript }
 
 pub type Finding =
@@ -15,6 +16,13 @@ pub fn study(calls: [Call], seen: Transcript) -> List<Finding> uses nothing {
   require calls.size == seen.calls.size
   claim every finding in result { evidence.proves(calls, seen, finding) }
 
+  // Every mistake is found, and none is charged twice.
+  claim every kind: Kind {
+    every at in 0..calls.size {
+      evidence.times_found(result, kind, at) == Int(evidence.is_mistake(calls, seen, kind, at))
+    }
+  }
+
   // If the session ran out of calls, the client may have meant to go on.
   had_room = seen.calls.size < history.max_calls
   lookups = successful_lookups(seen)
@@ -22,6 +30,13 @@ pub fn study(calls: [Call], seen: Transcript) -> List<Finding> uses nothing {
 
   var found = List<Finding>()
   for at in 0..calls.size {
+    invariant every kind: Kind {
+      every other in 0..calls.size {
+        evidence.times_found(found, kind, other)
+          == Int(other < at and evidence.is_mistake(calls, seen, kind, other))
+      }
+    }
+
     if first_save(calls, at) is some(first) { found.push(:duplicate_creation(first, at)) }
     if ignored_refusal(seen, at) is some(refused) { found.push(:impatient_retry(refused, at)) }
     if not had_room { continue }
