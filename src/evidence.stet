@@ -1,7 +1,7 @@
 // What it takes for calls to prove a finding. These definitions are only for claims. They share no
 // code with findings.stet, so that one slip can't change both.
 import ./findings { Finding }
-import ./grading { Kind }
+import ./grading { Kind, Remark }
 import ./history { Call, Exchange, Transcript }
 
 // ## Duplicate creations
@@ -214,5 +214,43 @@ pub spec fn proves(calls: [Call], seen: Transcript, finding: Finding) -> Bool {
     :abandoned_work(tries) =>
       tries.last() is some(last) and abandoned_work(seen, last) and tries == tries_like(seen, last)
     :missed_pages(last) => missed_pages(seen, last)
+  }
+}
+
+// ## Remarks, which number the calls from 1
+
+pub spec fn cites_its_proof(calls: [Call], seen: Transcript, remark: Remark) -> Bool {
+  numbers = remark.calls
+  match (remark.kind, numbers[..]) {
+    (:duplicate_creation, [first, again]) => saved_twice(calls, first - 1, again - 1)
+    (:impatient_retry, [refused, retry]) =>
+      retried_early(seen, refused - 1, retry - 1) and is_next_try(seen, refused - 1, retry - 1)
+    (:abandoned_work, [.., last]) =>
+      abandoned_work(seen, last - 1) and numbers == tries_like(seen, last - 1).map(at => at + 1)
+
+    // One call shows that there was more to read if it got a page, or asked for the first one.
+    // Otherwise it takes the call that gave it its cursor too.
+    (:missed_pages, [last]) => missed_pages(seen, last - 1)
+      and (seen.calls[last - 1].answer is :page(_) or cursor_of(seen.calls[last - 1]) is none)
+    (:missed_pages, [offered_by, last]) =>
+      missed_pages(seen, last - 1) and cursor_of(seen.calls[last - 1]) == offered_by
+    else => false
+  }
+}
+
+pub spec fn cursor_of(call: Exchange) -> Int? {
+  if call.ask is :list(wanted) { wanted.cursor } else { none }
+}
+
+pub spec fn times_reported(remarks: [Remark], kind: Kind, number: Int) -> Int {
+  remarks.count(remark => remark.kind == kind and remark.calls.last() == number)
+}
+
+// Each remark cites the calls that prove it, and each mistake has exactly one remark.
+pub spec fn is_fair_report(calls: [Call], seen: Transcript, remarks: [Remark]) -> Bool {
+  (every remark in remarks { cites_its_proof(calls, seen, remark) }) and every kind: Kind {
+    every at in 0..calls.size {
+      times_reported(remarks, kind, at + 1) == Int(is_mistake(calls, seen, kind, at))
+    }
   }
 }

@@ -1,3 +1,4 @@
+import ./grading
 import ./history { Answer, Create, ListFrom, Page }
 
 fn order(at_ms: Size, reference: Str, answer: Answer, saved: Size? = none) -> Call {
@@ -12,11 +13,15 @@ fn read_at(position: Size, cursor: Int?, answer: Answer, at_ms: Size = 0) -> Cal
 
 fn page(start: Size, end: Size, has_more: Bool) -> Answer { :page(Page { start, end, has_more }) }
 
-fn found_in(calls: [Call], contract: Contract = Contract {}) -> List<Finding> {
+fn transcript_of(calls: [Call], contract: Contract) -> Transcript {
   // The records are named "1", "2" and so on.
   furthest = calls.map(call => if call.seen.answer is :page(shown) { shown.end } else { 0 }).max()
   listed = List.filled_by(furthest else 0, position => "{position + 1}")
-  study(calls, Transcript { contract, calls: calls.map(call => call.seen), listed })
+  Transcript { contract, calls: calls.map(call => call.seen), listed }
+}
+
+fn found_in(calls: [Call], contract: Contract = Contract {}) -> List<Finding> {
+  study(calls, transcript_of(calls, contract))
 }
 
 test "each extra record is a duplicate of the first, even if its save was hidden" {
@@ -129,4 +134,42 @@ test "a client isn't blamed for what's unfinished when its session runs out of c
   calls += [order(0, "A", :failed(500)), read_at(0, none, :failed(500))]
   expect found_in(calls).size == 2
   expect found_in(calls + [made(0, "B", 2)]).is_empty()
+}
+
+// ## The words of a report, which no claim covers
+
+fn words_for(calls: [Call], contract: Contract = Contract {}) -> List<Text> {
+  grading.remarks_on(calls, transcript_of(calls, contract)).map(remark => remark.message)
+}
+
+test "a duplicate's words say whether the client had been told of the first record" {
+  expect words_for([made(0, "B", 1), made(0, "A", 2), made(0, "A", 3)])
+    == ["Call 3 made another record for 'A', which call 2 had already created."]
+  expect words_for([order(0, "A", :failed(500), 1), made(0, "A", 2)])
+    == ["Call 2 made another record for 'A', which call 1 had saved despite its failure."]
+}
+
+test "an impatient retry's words give its time, and the time that it had to wait for" {
+  calls = [
+    read_at(0, none, page(0, 1, true)),
+    read_at(1, 1, :failed(503), 100),
+    read_at(1, 1, page(1, 2, false), 130),
+  ]
+  expect words_for(calls, Contract { retry_wait_ms: 50 }) == [
+    "Call 3 retried the page after call 1 at 130 ms, but after call 2 it had to wait until 150 ms.",
+  ]
+}
+
+test "the words for giving up say what the client gave up on" {
+  expect words_for([order(0, "A", :paused(5))], Contract { tries: 3 }) == [
+    "The client gave up on 'A' without seeing it confirmed, before it had made 3 patient tries.",
+  ]
+
+  first = read_at(0, none, page(0, 1, true))
+  expect words_for([first])
+    == ["Call 1 gave a cursor for more records, but the client never read on."]
+  expect words_for([first, read_at(1, 1, :failed(500))])
+    == ["Call 2 didn't get the page after call 1, and the client gave up on it too soon."]
+  expect words_for([read_at(0, none, :failed(500))])
+    == ["Call 1 didn't get the first page, and the client gave up on it too soon."]
 }

@@ -1,5 +1,6 @@
 // Turns a session's findings into the grade and the words that people read.
 import json { Json }
+import ./evidence
 import ./findings { Finding }
 import ./history { Call, Transcript }
 
@@ -23,8 +24,13 @@ pub Grade is Json { writes_null = true }
 
 pub fn grade(calls: [Call], remarks: [Remark]) -> Grade {
   claim (result.verdict is :failed) == (remarks.size > 0)
-  claim if result.verdict is :passed { calls.any(call => call.fault is not none) }
   claim (result.score == 100) == (result.verdict is :passed)
+
+  // A client that made no mistake, met a fault and had calls to spare does pass.
+  claim (result.verdict is :passed)
+    == (remarks.size == 0
+      and calls.size < history.max_calls
+      and calls.any(call => call.fault is not none))
 
   faults_met = calls.count(call => call.fault is not none)
   verdict: Verdict = if remarks.size > 0 {
@@ -47,7 +53,21 @@ pub fn grade(calls: [Call], remarks: [Remark]) -> Grade {
 
 // ## Remarks
 
-pub fn remark_on(seen: Transcript, finding: Finding) -> Remark {
+// `seen` is the part of `calls` that the client could see.
+pub fn remarks_on(calls: [Call], seen: Transcript) -> List<Remark> uses nothing {
+  require calls.size == seen.calls.size
+  claim evidence.is_fair_report(calls, seen, result)
+
+  findings.study(calls, seen).map(finding => remark_on(seen, finding))
+}
+
+fn remark_on(seen: Transcript, finding: Finding) -> Remark {
+  claim result.kind == evidence.kind_of(finding)
+  claim result.calls.last() is some(number) and number == evidence.last_call(finding) + 1
+  claim every calls: List<Call> {
+    if evidence.proves(calls, seen, finding) { evidence.cites_its_proof(calls, seen, result) }
+  }
+
   match finding {
     :duplicate_creation(first, again) => duplicate_creation(seen, first, again)
     :impatient_retry(refused, retry) => impatient_retry(seen, refused, retry)

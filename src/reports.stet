@@ -8,7 +8,6 @@ import ./access { Viewer }
 import ./accounts { Developer }
 import ./contract { Contract }
 import ./faults { Operation }
-import ./findings
 import ./grading { Grade, Remark }
 import ./history { Call, Transcript }
 import ./paging { Paging }
@@ -41,7 +40,7 @@ fn finish(developer: Developer, request: Request, id: Str) -> Response {
 
     calls = viewer.calls(state, id)
     seen = transcript(state, viewer, id, sessions.script_of(state, session).contract, calls)
-    remarks = findings.study(calls, seen).map(finding => grading.remark_on(seen, finding))
+    remarks = grading.remarks_on(calls, seen)
     session.grade = grading.grade(calls, remarks)
     state.sessions.put(id, Private(tx.user_id, session))
     state.remarks.insert(id, Private(tx.user_id, remarks))
