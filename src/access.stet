@@ -24,9 +24,15 @@ pub fn writer_for(tx: Tx) -> Viewer {
   Viewer { reader: private_rows.read_as(tx.user_id) }
 }
 
+// The row is there, is this developer's, and holds this value.
+pub spec fn Viewer.sees<T: Copy + Owned>(self, stored: Private<T>?, value: T) -> Bool {
+  stored is some(row) and row.read(@reader) is some(inside) and identical(inside, value)
+}
+
 // Someone else's row gets 404, as if it didn't exist.
 pub fn Viewer.open<T: Copy + Owned>(self, stored: Private<T>) -> T {
   claim succeeds == (stored.owner == @reader.owner)
+  claim if succeeds { @sees(stored, result) }
 
   row = stored.read(@reader) else fail error.not_found()
   copy row
@@ -40,8 +46,18 @@ pub fn Viewer.session(self, state: State, id: Str) -> Session {
   @open(error.found(state.sessions.get(id)))
 }
 
+// Returns the history by the calls' numbers, which are the ones that their replies gave.
 pub fn Viewer.calls(self, state: State, id: Str) -> List<Call> {
-  state.calls.all().under(id).values().map(stored => @open(stored))
+  claim if succeeds { @sees_history(state, id, result) }
+
+  List.filled_by(state.calls.count_under(id), at => {
+    @open(state.calls.get((id, at + 1)) else panic("calls are numbered from 1, with no gaps"))
+  })
+}
+
+pub spec fn Viewer.sees_history(self, state: State, id: Str, calls: [Call]) -> Bool {
+  calls.size == state.calls.count_in(:under(id))
+    and every at in 0..calls.size { @sees(state.calls.row((id, at + 1)), calls[at]) }
 }
 
 // The right to read one session and nothing else, which leads get once it's finished.

@@ -4,6 +4,24 @@ import ./findings { Finding }
 import ./grading { Kind, Remark }
 import ./history { Call, Exchange, Transcript }
 
+// ## What the client saw
+
+pub spec fn is_on_page(call: Exchange, position: Int) -> Bool {
+  call.answer is :page(page) and page.start <= position < page.end
+}
+
+// It has each call as the client saw it, and lists just the positions that its pages showed.
+pub spec fn is_transcript_of(calls: [Call], seen: Transcript) -> Bool {
+  seen.calls.size == calls.size
+    and (every at in 0..calls.size { seen.calls[at] == calls[at].seen })
+    and (every call in seen.calls {
+      if call.answer is :page(page) { page.end <= seen.listed.size }
+    })
+    and every position in 0..seen.listed.size {
+      any call in seen.calls { is_on_page(call, position) }
+    }
+}
+
 // ## Duplicate creations
 
 // Both calls saved a record, and for the same piece of work.

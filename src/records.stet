@@ -12,7 +12,7 @@ import server/verbs { Verbs }
 import ./access { Viewer }
 import ./accounts { Developer }
 import ./contract { Contract }
-import ./history { Call, Create, Exchange, ListFrom }
+import ./history { Call, Create, Exchange, ListFrom, Page }
 import ./practice { KeyUse }
 import ./sessions
 import ./state { database, Record, Script, Session, State }
@@ -143,6 +143,10 @@ fn read_cursor(state: State, viewer: Viewer, id: Str, sent: Text?) -> ListFrom? 
 
 // The records that a session starts with aren't stored, since the contract says what they are.
 pub fn record(state: State, viewer: Viewer, id: Str, contract: Contract, number: Size) -> Record {
+  claim if succeeds and number > contract.existing_records {
+    viewer.sees(state.records.row((id, number)), result)
+  }
+
   if number > contract.existing_records {
     return viewer.open(state.records.get((id, number)) else panic("records are never removed"))
   }
@@ -171,6 +175,33 @@ fn record_view(
 data PageView { records: List<RecordView>, next: Text? }
 PageView is Json { writes_null = true }
 
+// `number` is that of the call which got the page.
+fn page_view(
+  state: State,
+  viewer: Viewer,
+  id: Str,
+  contract: Contract,
+  number: Int,
+  page: Page,
+) -> PageView {
+  // The client is sent just the records that the history says it was, and is told of any more.
+  claim if succeeds {
+    (result.next is not none) == page.has_more
+      and result.records.size == page.end - page.start
+      and every index, sent in result.records {
+        sent.id == page.start + index + 1
+          and json.RawJson.read_json(record(state, viewer, id, contract, sent.id).fields)
+            == sent.fields
+      }
+  }
+
+  records = List.filled_by(
+    page.end - page.start,
+    index => record_view(state, viewer, id, contract, page.start + index + 1),
+  )
+  PageView { records, next: if page.has_more { "{cursor_prefix}{number}" } else { none } }
+}
+
 data Problem is Json { error: Text, message: Text, retry_at_ms: Int? = none }
 
 fn refuse(status: u16, problem: Problem) -> Response { http.json(status, json.encode(problem)) }
@@ -187,14 +218,7 @@ fn respond(
   status = seen.answer.status()
   response = match seen.answer {
     :created(made) => http.json_of(201, record_view(state, viewer, id, contract, made))
-    :page(page) => {
-      records = List.filled_by(
-        page.end - page.start,
-        index => record_view(state, viewer, id, contract, page.start + index + 1),
-      )
-      next: Text? = if page.has_more { "{cursor_prefix}{number}" } else { none }
-      http.json_of(200, PageView { records, next })
-    }
+    :page(page) => http.json_of(200, page_view(state, viewer, id, contract, number, page))
     :key_reused => refuse(status, Problem {
       error: "key_reused",
       message: "that key was used for another record",

@@ -7,6 +7,7 @@ import server/verbs { Verbs }
 import ./access { Viewer }
 import ./accounts { Developer }
 import ./contract { Contract }
+import ./evidence
 import ./faults { Operation }
 import ./grading { Grade, Remark }
 import ./history { Call, Transcript }
@@ -38,14 +39,25 @@ fn finish(developer: Developer, request: Request, id: Str) -> Response {
       return http.json_of(200, report(session, viewer.open(saved)))
     }
 
-    calls = viewer.calls(state, id)
-    seen = transcript(state, viewer, id, sessions.script_of(state, session).contract, calls)
-    remarks = grading.remarks_on(calls, seen)
-    session.grade = grading.grade(calls, remarks)
+    made = assess(state, viewer, id, sessions.script_of(state, session).contract)
+    session.grade = made.grade
     state.sessions.put(id, Private(tx.user_id, session))
-    state.remarks.insert(id, Private(tx.user_id, remarks))
-    http.json_of(200, report(session, remarks))
+    state.remarks.insert(id, Private(tx.user_id, made.findings))
+    http.json_of(200, made)
   })
+}
+
+fn assess(state: State, viewer: Viewer, id: Str, contract: Contract) -> Report {
+  // The report is fair to the stored history, and to the pages that the client was sent.
+  claim if succeeds {
+    calls = viewer.calls(state, id)
+    evidence.is_fair_report(calls, transcript(state, viewer, id, contract, calls), result.findings)
+      and result.grade == grading.grade(calls, result.findings)
+  }
+
+  calls = viewer.calls(state, id)
+  remarks = grading.remarks_on(calls, transcript(state, viewer, id, contract, calls))
+  Report { grade: grading.grade(calls, remarks), findings: remarks }
 }
 
 fn transcript(
@@ -55,9 +67,19 @@ fn transcript(
   contract: Contract,
   calls: [Call],
 ) -> Transcript {
+  claim if succeeds {
+    evidence.is_transcript_of(calls, result)
+      and result.contract == contract
+      and every position, reference in result.listed {
+        records.record(state, viewer, id, contract, position + 1).reference == reference
+      }
+  }
+
   var furthest: Size = 0
   for call in calls {
-    if call.seen.answer is :page(page) { furthest = max(furthest, page.end) }
+    :page(page) = call.seen.answer else continue
+    if page.start > furthest { panic("a cursor never skips a record") }
+    furthest = max(furthest, page.end)
   }
 
   listed = List.filled_by(
