@@ -38,6 +38,12 @@ pub fn Viewer.open<T: Copy + Owned>(self, stored: Private<T>) -> T {
   copy row
 }
 
+// Like `open`, for the store's rules, which can't fail.
+pub fn Viewer.peek<T: Copy + Owned>(self, stored: Private<T>?) -> T? {
+  row = try (try stored).read(@reader)
+  copy row
+}
+
 pub fn Viewer.session(self, state: State, id: Str) -> Session {
   claim if succeeds {
     state.sessions.row(id) is some(stored) and stored.owner == @reader.owner

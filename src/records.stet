@@ -95,6 +95,8 @@ fn try_create(
       and stored == Private(tx.user_id, Record { reference: new.reference, key: new.key, fields })
   }
 
+  claim session == Session { ..old session, progress: session.progress }
+
   key = key_use(state, viewer, id, new.key, fields)
   call = session.progress.create(script, session.seed, new, key)
   if call.saved is some(number) {

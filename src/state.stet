@@ -2,6 +2,7 @@
 import server/private_rows { Private }
 import server/saved_state { Tx }
 import server/store
+import ./access { Viewer }
 import ./accounts { Role }
 import ./contract { Contract }
 import ./faults { Fault, Seed }
@@ -24,6 +25,14 @@ pub data Session {
   seed: Seed,
   progress: Progress,
   grade: Grade? = none,
+}
+
+// With another script or seed, the same calls would meet other faults.
+fn Session.follows(self, earlier: Session) -> Bool {
+  @endpoint == earlier.endpoint
+    and @version == earlier.version
+    and @seed == earlier.seed
+    and @progress.clock_ms >= earlier.progress.clock_ms
 }
 
 pub data SessionIndexes { owner: store.Index<Text>, finished_on: store.Index<Text> }
@@ -98,6 +107,32 @@ pub State is saved_state.Stored {
       and changes_only_own(before.remarks, remarks, tx.user_id)
     tx.guard_rule("only its developer can change a session's rows", only_own_rows)
 
+    kept_in_own_session = tx.keeps_rule(
+      "only its developer can add to a session",
+      adds_only_to_own(before, after, tx.user_id),
+    )
+    proved require kept_in_own_session
+
+    viewer = access.writer_for(tx)
+    kept_course = tx.keeps_rule(
+      "a session keeps its script and its seed, and its clock never goes back",
+      stays_on_course(before, after, viewer),
+    )
+    proved require kept_course
+
+    kept_graded = tx.keeps_rule(
+      "a session gets its grade and its report together",
+      is_graded_with_report(before, after, viewer),
+    )
+    proved require kept_graded
+
+    has_no_gaps = calls.all_changes(
+      before.calls,
+      ((id, number), _, call) => call is none or 1 <= number <= calls.count_under(id),
+    )
+    kept_numbers = tx.keeps_rule("calls are numbered with no gaps", has_no_gaps)
+    proved require kept_numbers
+
     history_only_grows = calls.all_changes(
       before.calls,
       ((id, _), old_call, _) => old_call is none or not sessions.has(id),
@@ -122,6 +157,10 @@ pub State is saved_state.Stored {
         before.calls,
         ((id, _), _, call) => call is none or not before.remarks.has(id),
       )
+      and records.all_changes(
+        before.records,
+        ((id, _), _, record) => record is none or not before.remarks.has(id),
+      )
       and remarks.all_changes(
         before.remarks,
         (id, old_remarks, _) => old_remarks is none or not sessions.has(id),
@@ -129,6 +168,46 @@ pub State is saved_state.Stored {
     kept_final = tx.keeps_rule("a finished session can only be deleted", finished_is_final)
     proved require kept_final
   }
+}
+
+fn adds_only_to_own(before: State, after: State, user_id: Str) -> Bool {
+  after.calls.all_changes(
+    before.calls,
+    ((id, _), _, row) => row is none or after.is_own(id, user_id),
+  )
+    and after.records.all_changes(
+      before.records,
+      ((id, _), _, row) => row is none or after.is_own(id, user_id),
+    )
+    and after.remarks.all_changes(
+      before.remarks,
+      (id, _, row) => row is none or after.is_own(id, user_id),
+    )
+}
+
+fn State.is_own(self, id: Str, user_id: Str) -> Bool { @sessions.get(id)?.owner == user_id }
+
+// This rule and the next can't see into others' sessions, but no change may touch those.
+fn stays_on_course(before: State, after: State, viewer: Viewer) -> Bool {
+  after.sessions.all_changes(before.sessions, (_, old_row, row) => {
+    match (viewer.peek(old_row), viewer.peek(row)) {
+      (some(earlier), some(later)) => later.follows(earlier)
+      else => true
+    }
+  })
+}
+
+fn is_graded_with_report(before: State, after: State, viewer: Viewer) -> Bool {
+  grade_has_report = after.sessions.all_changes(before.sessions, (id, old_row, row) => {
+    is_new_grade = viewer.peek(old_row)?.grade is none and viewer.peek(row)?.grade is not none
+    not is_new_grade or after.remarks.has(id)
+  })
+
+  report_has_grade = after.remarks.all_changes(before.remarks, (id, _, row) => {
+    row is none or viewer.peek(after.sessions.get(id))?.grade is not none
+  })
+
+  grade_has_report and report_has_grade
 }
 
 fn changes_only_own<K: store.SavedKey, V: store.Row + Copy + Owned + Equal, By: store.Indexes<K, Private<V>>>(

@@ -2,9 +2,19 @@
 // would notice if a rule were weakened.
 import ./history { Ask, Create, Exchange }
 
-fn session_of(owner: Str, seed: Seed = 1) -> Private<Session> {
-  Private(owner, Session { endpoint: "orders", version: 1, seed, progress: Progress {} })
+const sample_session = Session {
+  endpoint: "orders",
+  version: 1,
+  seed: 1,
+  progress: Progress { clock_ms: 5 },
 }
+
+const finished_session = Session {
+  ..sample_session,
+  grade: Grade { verdict: :untested, score: none, calls: 0, faults_met: 0 },
+}
+
+fn session_of(owner: Str) -> Private<Session> { Private(owner, sample_session) }
 
 fn call_of(owner: Str, at_ms: Size = 0) -> Private<Call> {
   ask: Ask = :create(Create { reference: "A-1", key: none })
@@ -21,7 +31,7 @@ fn sample_state() -> State {
   state.sessions.insert("open", session_of("ann"))
   state.calls.insert(("open", 1), call_of("ann"))
   state.records.insert(("open", 1), record_of("ann"))
-  state.sessions.insert("done", session_of("ann"))
+  state.sessions.insert("done", Private("ann", finished_session))
   state.remarks.insert("done", Private("ann", List<Remark>()))
   state
 }
@@ -33,6 +43,10 @@ fn is_allowed(user_id: Str, role: Role, make_edit: fn(edit State)) -> Bool {
   make_edit(edit after)
   saved_state.run_rules(before, after, edit tx)
   tx.broken_rule is none
+}
+
+fn may_become(session: Session) -> Bool {
+  is_allowed("ann", :developer, state => state.sessions.put("open", Private("ann", session)))
 }
 
 test "only a lead can define an endpoint" {
@@ -56,6 +70,56 @@ test "only its developer can change a session" {
   expect not is_allowed("bo", :developer, state => state.calls.put(("open", 2), call_of("ann")))
 }
 
+test "nobody can put rows of their own in another's session, or in none" {
+  for id in ["open", "missing"] {
+    expect not is_allowed("bo", :developer, state => state.calls.put((id, 2), call_of("bo")))
+    expect not is_allowed(
+      "bo",
+      :developer,
+      state => state.records.put((id, 2), record_of("bo", "b")),
+    )
+    expect not is_allowed(
+      "bo",
+      :developer,
+      state => state.remarks.put(id, Private("bo", List<Remark>())),
+    )
+  }
+
+  expect is_allowed(
+    "ann",
+    :developer,
+    state => state.records.put(("open", 2), record_of("ann", "b")),
+  )
+}
+
+test "a session keeps its script and its seed, and its clock never goes back" {
+  expect may_become(Session { ..sample_session, progress: Progress { clock_ms: 6 } })
+  expect not may_become(Session { ..sample_session, progress: Progress { clock_ms: 4 } })
+  expect not may_become(Session { ..sample_session, seed: 2 })
+  expect not may_become(Session { ..sample_session, version: 2 })
+  expect not may_become(Session { ..sample_session, endpoint: "invoices" })
+}
+
+test "a session gets its grade and its report together" {
+  remarks = Private("ann", List<Remark>())
+  expect not may_become(finished_session)
+  expect not is_allowed("ann", :developer, state => state.remarks.put("open", remarks))
+  expect is_allowed("ann", :developer, state => {
+    state.sessions.put("open", Private("ann", finished_session))
+    state.remarks.put("open", remarks)
+  })
+}
+
+test "calls are numbered with no gaps" {
+  for number in [0, 3] {
+    expect not is_allowed(
+      "ann",
+      :developer,
+      state => state.calls.put(("open", number), call_of("ann")),
+    )
+  }
+}
+
 test "calls and records stay as they are until their session is deleted" {
   expect is_allowed("ann", :developer, state => state.calls.put(("open", 2), call_of("ann")))
   expect not is_allowed("ann", :developer, state => state.calls.put(("open", 1), call_of("ann", 5)))
@@ -71,10 +135,12 @@ test "two of a session's records can't have the same request key" {
 }
 
 test "a finished session can only be deleted" {
+  later = Private("ann", Session { ..finished_session, progress: Progress { clock_ms: 6 } })
+  expect not is_allowed("ann", :developer, state => state.sessions.put("done", later))
   expect not is_allowed(
     "ann",
     :developer,
-    state => state.sessions.put("done", session_of("ann", 2)),
+    state => state.records.put(("done", 1), record_of("ann")),
   )
   expect not is_allowed("ann", :developer, state => state.calls.put(("done", 1), call_of("ann")))
   expect not is_allowed("ann", :developer, state => state.remarks.remove("done"))
