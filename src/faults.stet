@@ -70,5 +70,17 @@ pub fn fault_for(faults: [Fault], seed: Seed, operation: Operation, turn: Turn) 
     uses nothing {
   claim if result is some(met) { faults.has(met) and met.effect.operation() == operation }
 
+  // A fault that lists this turn, or whose chance is certain, can only be beaten by another.
+  claim every fault in faults {
+    is_certain = match fault.when {
+      :calls(turns) => turns.has(turn)
+      :percent(percent) => percent == 100
+    }
+
+    if fault.effect.operation() == operation and is_certain { result is not none }
+  }
+
+  claim if result?.when is some(:calls(turns)) { turns.has(turn) }
+
   faults.first_where(fault => fault.strikes(seed, operation, turn))
 }

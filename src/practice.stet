@@ -56,6 +56,10 @@ pub fn Progress.create(edit self, script: Script, seed: Seed, new: Create, key: 
     result.seen.answer == :created(@records)
   }
 
+  claim result.seen.ask == :create(new) and keeps_time(old self, self, result)
+  claim takes_its_turn(old self, self, :create)
+  claim result.fault == fault_due(old self, script, seed, :create)
+
   ask: Ask = :create(new)
   if @clock_ms < @paused_until_ms { return @call(ask, :paused(@paused_until_ms)) }
 
@@ -100,6 +104,12 @@ pub fn Progress.list(edit self, script: Script, seed: Seed, wanted: ListFrom) ->
       and page.end == min(wanted.position + script.contract.page_size, @records)
   }
 
+  claim result.seen.ask == :list(wanted) and keeps_time(old self, self, result)
+  claim takes_its_turn(old self, self, :list)
+  claim if result.fault is not none or result.seen.answer is not :page(_) {
+    result.fault == fault_due(old self, script, seed, :list)
+  }
+
   ask: Ask = :list(wanted)
   if @clock_ms < @paused_until_ms { return @call(ask, :paused(@paused_until_ms)) }
 
@@ -119,4 +129,43 @@ pub fn Progress.list(edit self, script: Script, seed: Seed, wanted: ListFrom) ->
     :page(Page { start, end, has_more: end < @records }),
     if is_changed { met?.id } else { none },
   )
+}
+
+// ## What both operations claim
+
+// The call is dated by the session's clock. A pause lasts just until the time that the client is
+// told, so one that waits until then can only be turned away by a new fault.
+spec fn keeps_time(before: Progress, after: Progress, call: Call) -> Bool {
+  call.seen.at_ms == before.clock_ms
+    and after.clock_ms == before.clock_ms
+    and if call.seen.answer is :paused(until_ms) {
+      until_ms == after.paused_until_ms
+        and until_ms > before.clock_ms
+        and (until_ms == before.paused_until_ms or call.fault is not none)
+    } else {
+      after.paused_until_ms == before.paused_until_ms and before.paused_until_ms <= before.clock_ms
+    }
+}
+
+spec fn turns_taken(progress: Progress, operation: Operation) -> Int {
+  match operation {
+    :create => progress.create_turns
+    :list => progress.list_turns
+  }
+}
+
+// A call takes one turn of its own operation, unless it comes during a pause.
+spec fn takes_its_turn(before: Progress, after: Progress, operation: Operation) -> Bool {
+  is_paused = before.clock_ms < before.paused_until_ms
+  every counted: Operation {
+    turns_taken(after, counted)
+      == turns_taken(before, counted) + Int(counted == operation and not is_paused)
+  }
+}
+
+// The id of the fault that the next call is due. Nothing that the client sends has a say in it.
+fn fault_due(progress: Progress, script: Script, seed: Seed, operation: Operation) -> Int? {
+  if progress.clock_ms < progress.paused_until_ms { return none }
+  taken = if operation is :create { progress.create_turns } else { progress.list_turns }
+  faults.fault_for(script.faults, seed, operation, taken + 1)?.id
 }
