@@ -37,10 +37,31 @@ fn session_with_room(state: State, viewer: Viewer, id: Str) -> Session {
 
 // Returns the call's number.
 fn add_to_history(edit state: State, tx: Tx, id: Str, session: Session, call: Call) -> Int {
+  claim result == (old state).calls.count_in(:under(id)) + 1
+  claim state.calls.row((id, result)) == Private(tx.user_id, call)
+  claim state.sessions.row(id) == Private(tx.user_id, session)
+
   number = state.calls.count_under(id) + 1
   state.calls.insert((id, number), Private(tx.user_id, call))
   state.sessions.put(id, Private(tx.user_id, session))
   number
+}
+
+fn answer(
+  edit state: State,
+  tx: Tx,
+  id: Str,
+  session: Session,
+  contract: Contract,
+  call: Call,
+) -> Response {
+  // A reply is made only from what has gone in the history, and under its number there.
+  claim before respond(number: number, seen: seen) {
+    last add_to_history(call: added) returned numbered and numbered == number and added.seen == seen
+  }
+
+  number = add_to_history(edit state, tx, id, session, call)
+  respond(state, access.writer_for(tx), id, contract, number, call.seen)
 }
 
 // ## Creating
@@ -49,6 +70,8 @@ type RequestKey = Text where it.size <= 255
 data KeyHeader is http.Header { idempotency_key: RequestKey? }
 
 fn create(developer: Developer, id: Str, header: KeyHeader, body: json.Doc) -> Response {
+  claim never uses respond except [answer]
+
   var fields = ""
   body.root().write_sorted_json(edit fields)
   database.change(developer.caller, (state, tx) => {
@@ -57,8 +80,7 @@ fn create(developer: Developer, id: Str, header: KeyHeader, body: json.Doc) -> R
     script = sessions.script_of(state, session)
     new = Create { reference: reference_in(body, script.contract), key: header.idempotency_key }
     call = try_create(edit state, viewer, tx, id, edit session, script, new, fields)
-    number = add_to_history(edit state, tx, id, session, call)
-    respond(state, viewer, id, script.contract, number, call.seen)
+    answer(edit state, tx, id, session, script.contract, call)
   })
 }
 
@@ -89,12 +111,32 @@ fn try_create(
     identical(state.records, old state.records)
   }
 
+  // The same, said of the rows, so that it doesn't rest on how they're indexed.
+  claim every number: Size {
+    if new.key is not none and viewer.peek((old state).records.row((id, number)))?.key == new.key {
+      identical(state.records, old state.records)
+    }
+  }
+
+  // A create with a fresh key, or with none, is saved unless a fault or a pause is in its way.
+  claim if new.key is none
+      or new.key is some(key)
+        and (old state).records.rows_with(it => it.key, (id, key)).size() == 0 {
+    succeeds
+      and (result.saved is not none or result.fault is not none or result.seen.answer is :paused(_))
+  }
+
+  // The history says that a record was saved whenever one was.
+  claim if succeeds and result.saved is none { identical(state.records, old state.records) }
+  claim if succeeds { result.seen.ask == :create(new) }
+
   // A record is saved with its key, for a retry to find.
   claim if succeeds and result.saved is some(number) {
     state.records.row((id, number)) is some(stored)
       and stored == Private(tx.user_id, Record { reference: new.reference, key: new.key, fields })
   }
 
+  // Only the session's progress changes.
   claim session == Session { ..old session, progress: session.progress }
 
   key = key_use(state, viewer, id, new.key, fields)
@@ -118,6 +160,8 @@ fn key_use(state: State, viewer: Viewer, id: Str, sent: Text?, fields: Str) -> K
 data CursorQuery is http.Query { cursor: Text? }
 
 fn list(developer: Developer, id: Str, query: CursorQuery) -> Response {
+  claim never uses respond except [answer]
+
   database.change(developer.caller, (state, tx) => {
     viewer = access.writer_for(tx)
     var session = session_with_room(state, viewer, id)
@@ -125,8 +169,7 @@ fn list(developer: Developer, id: Str, query: CursorQuery) -> Response {
     wanted = read_cursor(state, viewer, id, query.cursor)
       else fail error.bad_request("no page of this session gave that cursor", code: "bad_cursor")
     call = session.progress.list(script, session.seed, wanted)
-    number = add_to_history(edit state, tx, id, session, call)
-    respond(state, viewer, id, script.contract, number, call.seen)
+    answer(edit state, tx, id, session, script.contract, call)
   })
 }
 
@@ -135,6 +178,17 @@ fn list(developer: Developer, id: Str, query: CursorQuery) -> Response {
 const cursor_prefix = "after-call-"
 
 fn read_cursor(state: State, viewer: Viewer, id: Str, sent: Text?) -> ListFrom? {
+  // A listing starts at the top, or just where the page that gave its cursor ended.
+  claim if succeeds and result is some(wanted) {
+    if wanted.cursor is some(number) {
+      viewer.peek(state.calls.row((id, number)))?.seen.answer is some(:page(page))
+        and page.has_more
+        and wanted.position == page.end
+    } else {
+      wanted.position == 0 and sent is none
+    }
+  }
+
   cursor = sent else return ListFrom { position: 0, cursor: none }
   number = try (try cursor.strip_prefix(cursor_prefix)).to_int()
   :page(page) = viewer.open(try state.calls.get((id, number))).seen.answer else return none
