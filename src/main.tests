@@ -4,6 +4,7 @@ import tasks
 import server/access_test { Customer }
 import server/request_search
 import server/scenarios { Reply, TestClient, anonymous, as_user, kill, start }
+import server/two_worlds
 import ./careful_client { CarefulClient, Job }
 import ./contract { Contract, RetryWait }
 import ./faults { Effect, Failure, Percent, Seed, Trigger }
@@ -117,6 +118,9 @@ test "developers can list the endpoints, and visitors can't" with scenarios {
 // ## Faults
 
 const first_save_is_hidden = `{"effect":{"kind":"save_then_fail"},"when":{"calls":[1]}}`
+
+const list_is_down = `{"effect":{"kind":"failure","operation":"list"},"when":{"percent":100}}`
+const first_create_fails = `{"effect":{"kind":"failure","operation":"create"},"when":{"calls":[1]}}`
 
 const first_create_pauses =
   `{"effect":{"kind":"pause","operation":"create","seconds":30},"when":{"calls":[1]}}`
@@ -261,12 +265,11 @@ test "a key is for one record in one session, however its JSON is laid out" with
 
 test "a hidden save is answered exactly as a plain failure is" with scenarios {
   with_server(() => {
-    plain = `{"effect":{"kind":"failure","operation":"create"},"when":{"calls":[1]}}`
     ann = set_up("\{}", [first_save_is_hidden])
     hidden = begin(ann).create("A-1")
     lead = admin()
     _ = lead.delete("/endpoints/orders/faults/2")
-    _ = lead.post("/endpoints/orders/faults", plain)
+    _ = lead.post("/endpoints/orders/faults", first_create_fails)
     run = begin(ann)
     failed = run.create("A-1")
     expect failed.status() == hidden.status() and failed.body == hidden.body
@@ -682,7 +685,6 @@ test "a client that starts its listing again in an outage may give up after its 
 
 test "a record with no key is abandoned if the list can't say whether it was saved" with scenarios {
   with_server(() => {
-    list_is_down = `{"effect":{"kind":"failure","operation":"list"},"when":{"percent":100}}`
     run = begin(set_up(`{"tries":2}`, [first_save_is_hidden, list_is_down]))
     expect_fair_report(run, Contract { tries: 2 }, [:create(:look_without_a_key, :keep_the_cursor)])
     expect findings_in(run.finish()) == ["abandoned_work [1]"]
@@ -707,6 +709,56 @@ test "whatever really fails, an answered call is kept and a key makes one record
 
     for index in [0, 0, 1] { _ = run.create("A-{index}", "k{index}") }
     expect ids_on(run.list()) == [1, 2] and findings_in(run.finish()) == []
+  })
+}
+
+// ## Secrets
+
+// Returns the reply that started the session, which has its id.
+fn practice_a_little(developer: TestClient, then: fn(Run)) -> Reply {
+  started = developer.post("/sessions", `{"endpoint":"orders","seed":7}`)
+  run = Run { client: developer, path: "/sessions/{started.text_at("id")}" }
+  _ = (run.create("A-1", "k"), run.create("A-1", "k"), run.list(), run.wait(5))
+  then(run)
+  started
+}
+
+test "nobody else can tell that an unfinished session exists" with scenarios {
+  two_worlds.run(with_server, worlds => {
+    ann = set_up("\{}", [first_save_is_hidden])
+    (bo, lia) = (hire("bo", "developer"), hire("lia", "lead"))
+    _ = worlds.secretly(owner: ann, outsiders: [bo, lia], () => practice_a_little(ann, _ => {}))
+
+    // These use the same key and reference as the secret session did.
+    _ = practice_a_little(bo, run => _ = run.finish())
+  })
+}
+
+test "another developer can't tell that a finished session exists" with scenarios {
+  two_worlds.run(with_server, worlds => {
+    (ann, bo) = (set_up("\{}", [first_save_is_hidden]), hire("bo", "developer"))
+    _ = worlds.secretly(
+      owner: ann,
+      outsiders: [bo, anonymous()],
+      () => practice_a_little(ann, run => _ = run.finish()),
+    )
+    _ = practice_a_little(bo, _ => {})
+  })
+}
+
+test "a developer can't tell which fault is attached, or whether a failure hid a save"
+    with scenarios {
+  // A page or the next record's id would rightly show the save, and so does finishing.
+  telling = ["POST /sessions/:id/records", "POST /sessions/:id/finish"]
+  two_worlds.run(with_server, except: telling, worlds => {
+    (ann, lead) = (set_up("\{}", [list_is_down]), admin())
+    _ = worlds.secretly_either(
+      owner: lead,
+      outsiders: [ann],
+      () => lead.post("/endpoints/orders/faults", first_save_is_hidden),
+      () => lead.post("/endpoints/orders/faults", first_create_fails),
+    )
+    expect begin(ann).create("A-1", "k").status() == 500
   })
 }
 
