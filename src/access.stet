@@ -78,6 +78,13 @@ pub fn review(state: State, caller: SignedIn<Text>, id: Str) -> Review {
         or (caller.role >= Role.lead.rank and state.remarks.row(id) is not none))
   }
 
+  // Those who may see a session aren't refused.
+  claim if state.sessions.row(id) is some(stored)
+      and (stored.owner == caller.id
+        or (caller.role >= Role.lead.rank and state.remarks.row(id) is not none)) {
+    succeeds
+  }
+
   owner = error.found(state.sessions.get(id)).owner
   is_for_leads = caller.role >= Role.lead.rank and state.remarks.has(id)
   if owner != caller.id and not is_for_leads { fail error.not_found() }

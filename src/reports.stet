@@ -1,7 +1,7 @@
 // The routes that finish a session and show how it went.
 import error
 import json { Json }
-import server/http { Request, Response, Staff }
+import server/http { Request, Response, SignedIn, Staff }
 import server/private_rows { Private }
 import server/verbs { Verbs }
 import ./access { Viewer }
@@ -23,7 +23,7 @@ pub fn add_routes(edit router: http.Router<Text>) {
   router.read("GET /endpoints/:name/results", list_results)
 }
 
-data Report is Json { grade: Grade, findings: List<Remark> }
+pub data Report is Json { grade: Grade, findings: List<Remark> }
 
 fn report(session: Session, remarks: List<Remark>) -> Report {
   Report { grade: session.grade else panic("a finished session has a grade"), findings: remarks }
@@ -90,17 +90,19 @@ fn transcript(
 }
 
 fn show_report(developer: Developer, request: Request, id: Str) -> Report {
-  database.read(request, state => {
-    review = access.review(state, developer.caller, id)
-    remarks =
-      review.remarks(state) else fail error.conflict("finish the session first", code: "unfinished")
-    report(review.session(state), remarks)
-  })
+  database.read(request, state => report_for(state, developer.caller, id))
+}
+
+pub fn report_for(state: State, caller: SignedIn<Text>, id: Str) -> Report {
+  review = access.review(state, caller, id)
+  remarks =
+    review.remarks(state) else fail error.conflict("finish the session first", code: "unfinished")
+  report(review.session(state), remarks)
 }
 
 // ## The history
 
-data CallView is Json {
+pub data CallView is Json {
   number: Int,
   at_ms: Int,
   operation: Operation,
@@ -115,7 +117,7 @@ data CallView is Json {
   saved: Int? = none,
 }
 
-data PageView is Json { first_record: Int?, size: Int, has_more: Bool }
+pub data PageView is Json { first_record: Int?, size: Int, has_more: Bool }
 
 fn call_view(number: Int, call: Call, is_finished: Bool) -> CallView {
   // What happened behind an answer stays hidden while the client could still use it.
@@ -147,14 +149,25 @@ fn call_view(number: Int, call: Call, is_finished: Bool) -> CallView {
   if is_finished { CallView { ..view, fault: call.fault, saved: call.saved } } else { view }
 }
 
-data CallList is Json { calls: List<CallView> }
+pub data CallList is Json { calls: List<CallView> }
 
 fn show_calls(developer: Developer, request: Request, id: Str) -> CallList {
-  database.read(request, state => {
-    calls = access.review(state, developer.caller, id).calls(state)
-    is_finished = state.remarks.has(id)
-    CallList { calls: List.filled_by(calls.size, at => call_view(at + 1, calls[at], is_finished)) }
-  })
+  database.read(request, state => calls_for(state, developer.caller, id))
+}
+
+pub fn calls_for(state: State, caller: SignedIn<Text>, id: Str) -> CallList {
+  // Calls have the numbers that remarks cite. Until the finish, none shows a fault or a hidden
+  // save.
+  claim if succeeds {
+    every at, call in result.calls {
+      call.number == at + 1
+        and (state.remarks.row(id) is not none or (call.fault is none and call.saved is none))
+    }
+  }
+
+  calls = access.review(state, caller, id).calls(state)
+  is_finished = state.remarks.has(id)
+  CallList { calls: List.filled_by(calls.size, at => call_view(at + 1, calls[at], is_finished)) }
 }
 
 // ## Results, for leads

@@ -1,7 +1,7 @@
 // The routes by which a developer starts a session, and moves its simulated clock.
 import error
 import json { Json }
-import server/http { Created, Reply, Request, Response }
+import server/http { Created, Reply, Request, Response, SignedIn }
 import server/private_rows { Private }
 import server/verbs { Verbs }
 import ./access { Viewer }
@@ -37,7 +37,7 @@ pub fn unfinished(state: State, viewer: Viewer, id: Str) -> Session {
   session
 }
 
-data SessionView is Json {
+pub data SessionView is Json {
   id: Text,
   endpoint: Text,
   version: Int,
@@ -93,9 +93,11 @@ fn list(developer: Developer, request: Request, paging: Paging) -> SessionList {
 }
 
 fn show(developer: Developer, request: Request, id: Str) -> SessionView {
-  database.read(request, state => {
-    view(state, id, access.review(state, developer.caller, id).session(state))
-  })
+  database.read(request, state => session_for(state, developer.caller, id))
+}
+
+pub fn session_for(state: State, caller: SignedIn<Text>, id: Str) -> SessionView {
+  view(state, id, access.review(state, caller, id).session(state))
 }
 
 fn delete(developer: Developer, request: Request, id: Str) -> Response {
