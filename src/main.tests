@@ -5,6 +5,7 @@ import server/access_test { Customer }
 import server/request_search
 import server/scenarios { Reply, TestClient, anonymous, as_user, kill, start }
 import server/two_worlds
+import ./any_client { AnyClient, Step }
 import ./careful_client { CarefulClient, Job }
 import ./contract { Contract, RetryWait }
 import ./faults { Effect, Failure, Percent, Seed, Trigger }
@@ -688,6 +689,38 @@ test "a record with no key is abandoned if the list can't say whether it was sav
     run = begin(set_up(`{"tries":2}`, [first_save_is_hidden, list_is_down]))
     expect_fair_report(run, Contract { tries: 2 }, [:create(:look_without_a_key, :keep_the_cursor)])
     expect findings_in(run.finish()) == ["abandoned_work [1]"]
+  })
+}
+
+type Steps = List<Step> where it.size <= 30
+
+data SavedBy is json.Json { saved: Int? }
+data History is json.Json { calls: List<SavedBy> }
+
+test "any client's report agrees with the replies that it got, which a second run repeats" (
+  script: TimedScript,
+  seed: Seed,
+  existing_records: FewRecords,
+  page_size: SmallPage,
+  tries: FewTries,
+  retry_wait_ms: RetryWait,
+  steps: Steps,
+) with scenarios {
+  with_server(() => {
+    contract = Contract { existing_records, page_size, tries, retry_wait_ms }
+    ann = set_up_timed(contract, script)
+    (run, rerun) = (begin_seeded(ann, seed), begin_seeded(ann, seed))
+    var client = AnyClient(run, contract), second = AnyClient(rerun, contract)
+    for step in steps { client.take_step(step) }
+    for step in steps { second.take_step(step) }
+    expect second.replies == client.replies
+
+    report = run.finish()
+    calls = json.decode<History>(ann.get("{run.path}/calls").body).calls
+    expect calls.size == client.replies.size
+    saved = List.filled_by(calls.size, at => at).filter(at => calls[at].saved is not none)
+    client.expect_records_from(saved)
+    expect findings_in(report) == client.expected_findings(saved)
   })
 }
 

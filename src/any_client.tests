@@ -1,0 +1,213 @@
+// A client that does anything at all, and a plain model of README.md's grades that goes by the
+// replies which that client got. It checks what no claim reaches: that requests and replies mean on
+// the wire what the history says that they do.
+import json
+import server/scenarios { Reply }
+import ./contract { Contract }
+import ./runs { Run, ids_on }
+
+// With so few of each, steps often name the same one.
+pub type Reference = a | b | c
+pub type Key = its_own | shared | no_key
+pub type Pause = one_ms | almost_enough | enough
+
+pub type Step =
+  | create(Reference, Key)
+  | first_page
+  | next_page
+  | older_page  // by the cursor before the latest
+  | again
+  | wait(Pause)
+
+// A position is a number of records, and `offered_by` is the number of the call that gave a cursor.
+data Cursor { text: Text = "", position: Int = 0, offered_by: Int? = none }
+type Sent = record(reference: Text, key: Text?) | page(Cursor)
+
+data Logged {
+  sent: Sent,
+  status: Int,
+  at_ms: Int,
+  allowed_at_ms: Int = 0,
+  shown: List<(Int, Text)> = [],  // each record's id and reference
+  has_more: Bool = false,
+}
+
+pub type AnyClient {
+  run: Run,
+  contract: Contract,
+  clock_ms: Int = 0,
+  cursors: List<Cursor> = [Cursor {}],
+  log: List<Logged> = [],
+  pub readonly replies: List<Text> = [],
+}
+
+pub fn AnyClient.new(take run: Run, take contract: Contract) -> AnyClient {
+  AnyClient { run, contract }
+}
+
+pub fn AnyClient.take_step(edit self, step: Step) {
+  match step {
+    :create(reference, key) => @send(:record(reference.name, match key {
+      :its_own => "key {reference.name}"
+      :shared => "shared"
+      :no_key => none
+    }))
+    :first_page => @send(:page(Cursor {}))
+    :next_page => @send(:page(@cursors[@cursors.size - 1]))
+    :older_page => @send(:page(@cursors[max(@cursors.size - 2, 0)]))
+    :again => if @log.last() is some(last) { @send(last.sent) }
+    :wait(pause) => {
+      owed_ms = (@log.last()?.allowed_at_ms else 0) - @clock_ms
+      ms = match pause {
+        :one_ms => 1
+        :almost_enough => max(owed_ms - 1, 0)
+        :enough => max(owed_ms, 0)
+      }
+
+      @clock_ms += ms
+      expect @run.wait(ms).int_at("clock_ms") == @clock_ms
+    }
+  }
+}
+
+fn AnyClient.send(edit self, sent: Sent) {
+  reply = match sent {
+    :record(reference, key) => @run.create(reference, key)
+    :page(cursor) => @run.list(cursor.text)
+  }
+
+  number = @log.size + 1
+  expect reply.header("x-call") == "{number}" and reply.header("x-clock-ms") == "{@clock_ms}"
+  var call = Logged { sent, status: reply.status(), at_ms: @clock_ms }
+  if call.status >= 500 { call.allowed_at_ms = @clock_ms + @contract.retry_wait_ms }
+  if call.status == 429 {
+    call.allowed_at_ms = reply.int_at("retry_at_ms")
+    expect reply.header("retry-after") == "{(call.allowed_at_ms - @clock_ms + 999) / 1_000}"
+  }
+
+  if call.status == 201 {
+    call.shown = [(reply.int_at("id"), reply.text_at("fields.reference"))]
+  }
+
+  if call.status == 200 {
+    for index, id in ids_on(reply) {
+      call.shown.push((id, reply.text_at("records.{index}.fields.reference")))
+    }
+
+    call.has_more = reply.json_at("next") != "null"
+    if call.has_more {
+      @cursors.push(Cursor {
+        text: reply.text_at("next"),
+        position: call.reach(),
+        offered_by: number,
+      })
+    }
+  }
+
+  @replies.push("{call.status} {reply.body}")
+  @log.push(call)
+}
+
+// ## The model
+
+fn Logged.work(self) -> Text {
+  match @sent {
+    :record(reference, _) => reference
+    :page(cursor) => "cursor {cursor.text}"
+  }
+}
+
+fn Logged.reach(self) -> Int {
+  :page(cursor) = @sent else return -1
+  @shown.last()?.0 else cursor.position
+}
+
+fn Logged.is_stuck(self) -> Bool { @sent is :page(_) and @shown.is_empty() }
+
+fn Logged.shows(self, reference: Str) -> Bool { @shown.any(((_, each)) => each == reference) }
+
+fn AnyClient.calls_where(self, is_wanted: fn(Int, Logged) -> Bool) -> List<Int> {
+  List.filled_by(@log.size, at => at).filter(at => is_wanted(at, @log[at]))
+}
+
+fn AnyClient.ignored_refusal(self, at: Int) -> Int? {
+  previous = try @log[..at].find_last_where(call => call.work() == @log[at].work())
+  if @log[at].at_ms < @log[previous].allowed_at_ms { previous } else { none }
+}
+
+fn AnyClient.made_its_tries(self, is_try: fn(Logged) -> Bool) -> Bool {
+  patient =
+    @calls_where((at, call) => is_try(call) and call.status != 409 and @ignored_refusal(at) is none)
+  patient.size >= @contract.tries
+}
+
+fn AnyClient.may_give_up_at(self, position: Int) -> Bool {
+  @made_its_tries(call => call.is_stuck() and call.reach() == position)
+}
+
+fn AnyClient.is_unsure_of(self, reference: Str, before: Int) -> Bool {
+  var has_failed = false
+  for call in @log[..before] {
+    if call.shows(reference) and (has_failed or call.status == 201) { return false }
+    if call.work() == reference and (call.status == 409 or call.status >= 500) { has_failed = true }
+  }
+
+  has_failed
+}
+
+fn AnyClient.missed_pages(self, at: Int) -> Bool {
+  (call, later) = (@log[at], @log[at + 1..])
+  (call.has_more or call.status != 200)
+    and not later.any(other => other.reach() >= call.reach())
+    and not @may_give_up_at(call.reach())
+    and not later.any(other => other.is_stuck() and @may_give_up_at(other.reach()))
+    and not call.shown.any(((_, reference)) => @is_unsure_of(reference, at))
+}
+
+fn cite(kind: Str, indexes: [Int]) -> Text { "{kind} {json.encode(indexes.map(at => at + 1))}" }
+
+// `saved` has the index of the call that saved each record, which no reply always shows.
+pub fn AnyClient.expected_findings(self, saved: [Int]) -> List<Text> {
+  var found = List<Text>()
+  for at, call in @log {
+    tries = @calls_where((_, other) => other.work() == call.work())
+    if saved.has(at)
+        and tries.first_where(other => saved.has(other)) is some(first)
+        and first < at {
+      found.push(cite("duplicate_creation", [first, at]))
+    }
+
+    if @ignored_refusal(at) is some(refused) { found.push(cite("impatient_retry", [refused, at])) }
+
+    match call.sent {
+      :record(reference, _) => if tries.last() == at
+          and not @log.any(other => other.shows(reference))
+          and not @made_its_tries(other => other.work() == reference) {
+        found.push(cite("abandoned_work", tries))
+      }
+      :page(cursor) => if @missed_pages(at) {
+        offer = if call.status == 200 { none } else { cursor.offered_by }
+        found.push(
+          cite("missed_pages", if offer is some(number) { [number - 1, at] } else { [at] })
+        )
+      }
+    }
+  }
+
+  found
+}
+
+// Each record that a reply showed was sent by the call that's said to have saved it, and no two of
+// those calls had the same key.
+pub fn AnyClient.expect_records_from(self, saved: [Int]) {
+  existing = @contract.existing_records
+  for call in @log {
+    for (id, reference) in call.shown {
+      expect reference
+        == if id <= existing { "existing-{id}" } else { @log[saved[id - existing - 1]].work() }
+    }
+  }
+
+  keys = saved.filter_map(at => if @log[at].sent is :record(_, key) { key } else { none })
+  expect Set.of(keys).size == keys.size
+}
