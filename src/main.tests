@@ -3,7 +3,7 @@ import json
 import tasks
 import server/access_test { Customer }
 import server/request_search
-import server/scenarios { Reply, TestClient, anonymous, as_user, kill, start }
+import server/scenarios { Reply, TestClient, anonymous, as_user, kill, power_loss, start }
 import server/two_worlds
 import ./any_client { AnyClient, Step }
 import ./careful_client { CarefulClient, Job }
@@ -261,6 +261,48 @@ test "a key is for one record in one session, however its JSON is laid out" with
     expect run.send(`{"reference":"A-1","pesos":6}`, "k").text_at("error") == "key_reused"
     expect run.create("A-2", "other").int_at("id") == 2
     expect begin(ann).create("B-1", "k").status() == 201
+  })
+}
+
+test "a key works at each edge of what's allowed" with scenarios {
+  with_server(() => {
+    run = begin(set_up("\{}", []))
+    for index, key in ["k".repeat(255), "k", "K", `"k"`, "k, k", "año"] {
+      for _ in 0..2 {
+        expect run.create("A-{index}", key).int_at("id") == index + 1
+      }
+    }
+
+    expect run.create("B-1", "k".repeat(256)).status() == 400
+    expect run.create("B-1", "").int_at("id") == 7 and run.create("B-1", "").int_at("id") == 8
+  })
+}
+
+test "a reference is the same work however its JSON spells it" with scenarios {
+  with_server(() => {
+    run = begin(set_up("\{}", []))
+    (plain, escaped) = (`{"reference":"Año"}`, `{"reference":"A\u00f1o"}`)
+    expect run.send(plain, "k").int_at("id") == 1 and run.send(escaped, "k").int_at("id") == 1
+    expect run.send(escaped).int_at("id") == 2
+    expect findings_in(run.finish()) == ["duplicate_creation [1,3]"]
+  })
+}
+
+fn odd_record(value: Str) -> Text { `{"reference":"A-1","odd":` + value + "}" }
+
+test "an odd record can be retried and listed, unless its JSON is ambiguous" with scenarios {
+  with_server(() => {
+    ann = set_up("\{}", [])
+    for value in ["[".repeat(2_000) + "]".repeat(2_000), "1e999", "-0", "9".repeat(400)] {
+      run = begin(ann)
+      for _ in 0..2 { expect run.send(odd_record(value), "k").status() == 201 }
+      expect run.list().body
+        == `{"records":[{"id":1,"fields":{"odd":` + value + `,"reference":"A-1"}}],"next":null}`
+    }
+
+    for value in [`"\ud800"`, `{"a":1,"a":2}`] {
+      expect begin(ann).send(odd_record(value), "k").status() == 400
+    }
   })
 }
 
@@ -742,6 +784,45 @@ test "whatever really fails, an answered call is kept and a key makes one record
 
     for index in [0, 0, 1] { _ = run.create("A-{index}", "k{index}") }
     expect ids_on(run.list()) == [1, 2] and findings_in(run.finish()) == []
+  })
+}
+
+test "whatever really fails, a scripted failure and a page are kept too" with scenarios {
+  with_server(() => {
+    run = begin(set_up("\{}", [first_save_is_hidden]))
+    replies = simulate(() => [run.create("A-1"), run.list()])
+    _ = run.wait(1)
+    power_loss()
+    start([])
+
+    // A call that a crash cut off has no answer, and a real failure has no call number.
+    history = run.client.get("{run.path}/calls")
+    for reply in replies {
+      if reply.end is not :status(_) or not reply.contains("x-call") { continue }
+      number = reply.header("x-call").to_int() else panic("it's a number")
+      expect history.int_at("calls.{number - 1}.status") == reply.status()
+    }
+
+    // A record and its call are kept or lost together.
+    _ = run.list()
+    _ = run.finish()
+    calls = run.client.get("{run.path}/calls")
+    last = calls.int_at("calls.size") - 1
+    expect calls.int_at("calls.{last}.page.size") == calls.body.count(`"saved":`)
+  })
+}
+
+test "whatever really fails, a report that was given stays the same" with scenarios {
+  with_server(() => {
+    run = begin(set_up("\{}", [first_save_is_hidden]))
+    _ = (run.create("A-1"), run.create("A-1"))
+    given = simulate(() => run.finish())
+
+    // This would be a second duplicate, if the session were open again.
+    is_open = run.create("A-1").status() == 201
+    report = run.finish()
+    expect report.int_at("grade.score") == if is_open { 50 } else { 75 }
+    if given.end is :status(200) { expect report.body == given.body }
   })
 }
 
