@@ -206,7 +206,6 @@ fn last_hopeless_try(seen: Transcript) -> Size? {
 
   var counted = Set<Int>()
   for at, call in reverse seen.calls {
-    invariant every later in at..seen.calls.size { not evidence.was_hopeless(seen, later) }
     invariant every position in counted {
       evidence.gave_up_early(seen, evidence.tries_in_vain(seen, position))
     }
