@@ -40,12 +40,13 @@ class Client:
         assert response.status == status, (method, path, response.status, reply[:200])
         return json.loads(reply) if reply else None
 
-    def begin(self, name, contract, effects=()):
+    def begin(self, name, contract, effects=(), percent=100):
         self.call(201, "POST", "/endpoints", {"name": name, "contract": contract})
         for effect in effects:
-            fault = {"effect": effect, "when": {"percent": 100}}
+            fault = {"effect": effect, "when": {"percent": percent}}
             self.call(201, "POST", f"/endpoints/{name}/faults", fault)
-        return "/sessions/" + self.call(201, "POST", "/sessions", {"endpoint": name})["id"]
+        session = self.call(201, "POST", "/sessions", {"endpoint": name, "seed": 7})
+        return "/sessions/" + session["id"]
 
     def finish(self, session):
         began = time.monotonic()
@@ -109,6 +110,16 @@ def leaves_every_listing(client):
     assert kinds(client.finish(session)) == ["missed_pages"] * 999
 
 
+def stumbles_on_every_page(client):
+    """Each position has a try in vain, and grading counts the tries at every one."""
+    contract = {"page_size": 1, "existing_records": 1000}
+    session = client.begin("stumbling", contract, [{"kind": "short_page", "size": 0}], percent=50)
+    cursor = ""
+    for _ in range(MAX_CALLS - 200):
+        cursor = client.call(200, "GET", f"{session}/records?cursor={cursor}")["next"]
+    assert kinds(client.finish(session)) == ["missed_pages"]
+
+
 def fills_a_session(client):
     contract = {"page_size": 100, "existing_records": 1000}
     effects = [{"kind": "save_then_fail"}, {"kind": "repeat_records", "count": 100}]
@@ -129,6 +140,7 @@ def main():
         abandons_everything(Client(token))
         hammers_one_record(Client(token))
         leaves_every_listing(Client(token))
+        stumbles_on_every_page(Client(token))
         session, report = fills_a_session(Client(token))
 
         server.kill()
