@@ -13,6 +13,7 @@ import server/saved_state
 import ./access
 import ./accounts { Role }
 import ./endpoints
+import ./fairness
 import ./privacy
 import ./records
 import ./reports
