@@ -93,25 +93,65 @@ The score is 100 less the costs, and at least 0. Any finding makes the verdict `
 it's `passed`, or with no score `untested` (it met no fault) or `out_of_calls`.
 
 ## What's proved, and what isn't
-Proved, trusting the store and sign-in:
-- A create whose request key is on one of the session's records adds no record, and a new record
-  is saved with its key. The store also checks on every change that no two share a key. Reading the
-  key from the request, and indexing records by it, are only tested.
-- Choosing a call's fault and its answer uses no real clock, no fresh randomness and nothing else
-  from outside, and a version of an endpoint never changes. That a whole run repeats exactly, across
-  restarts and beside other sessions, is tested.
-- The calls that a finding cites show what it accuses the client of, as src/evidence.stet defines
-  it. Only a duplicate rests on anything that the client wasn't shown, and a record is only ever
-  saved by a call that's answered with success, or with a failure that says it may have taken effect.
-  Work is called abandoned only before the client has made its tries. Loading the history, and
-  turning findings into call numbers and words, are only tested.
-- Whatever the faults, a page never starts past its cursor's place, and says that it's the last
-  only if it is. Reading and writing the cursors is tested.
-- A session's rows can be read only for its developer, or for a lead once it's finished. Only its
-  developer can change or delete it. For its calls, records and report, that's checked on every change.
-- Saved calls and a finished session's grade never change, unless the session is deleted.
+The proofs trust the store, sign-in and the JSON library, and say nothing of a request that panics.
 
-Only tested: that every mistake is found, the excuses for missed pages that rest on tries or on a
-found record, the roles, the limits, and what survives a crash or a full disk. Generated scripts are
-run against a careful client, which must never be blamed, and test/largest.py runs the largest
-sessions through the built server.
+### The same seed and calls meet the same faults
+- **Proved:** A create meets the fault that the script, the seed and its turn give it, and a list
+  call meets that one or, if it gets a page, perhaps none. No real clock or fresh randomness has a
+  say. A call takes one turn unless it comes during a pause, and a pause ends when the client is told
+  that it will. No route changes a version of an endpoint, or a session's version or seed, or sets
+  its clock back.
+- **Only tested:** The draws for a `percent`, which of several faults wins, what each kind does, and
+  that a whole run repeats exactly, across restarts and beside other sessions.
+
+### A request key never makes a second record
+- **Proved:** A create whose key is on one of the session's records adds no record. One with a fresh
+  key or none is saved, with its key, unless it meets a fault or a pause.
+- **Checked on every change:** No two of a session's records share a key.
+- **Only tested:** Reading the key and the reference from the request, and which record a retry is
+  answered with.
+
+### Findings are proved by their calls, and are fair
+src/evidence.stet defines the four mistakes, with every excuse in the table above.
+- **Proved:**
+  - The call numbers in each of a report's findings show that mistake. Every mistake in the stored
+    history is reported, exactly once. A session passes just if it has no finding, met a fault and
+    had calls to spare.
+  - Only a duplicate rests on anything that the client wasn't shown. A record is only ever saved by
+    a call that's answered with success, or with a failure that says it may have taken effect.
+  - A client has no findings if it saves each record once, waits out every refusal, sees each record
+    created, and ends by reading the list to its end.
+  - A reply is made from its call in the history. A page has just the records that the history says
+    it has, and grading takes the client to have been shown all of those.
+  - A cursor resumes where its page ended. Whatever the faults, a page never starts past that place,
+    and says that it's the last only if it is.
+- **Checked whenever a session is graded:** Its calls are numbered with no gaps, and no page skipped
+  a record. So grading takes the client to have been shown nothing else.
+- **Only tested:** A finding's words, and the score short of 100. That the finish route grades by
+  the session's own contract, and saves and sends what it worked out. How an answer is written as a
+  status, headers and JSON, including a cursor's text and `Retry-After`.
+
+Two generated clients go through the whole server, under generated scripts with chance faults and
+outages. A careful one mixes creates with listings, starts listings again and looks for its records
+in the list. It must never be blamed, except for a record with no key when the list is down too. The
+other does anything at all, and its report must match a plain model of the replies that it got.
+
+### Sessions are private
+- **Proved:** A session's rows can be read only for its developer, or for a lead once it's finished.
+  Anyone else who asks for the session, its calls or its report gets just what they would if it
+  didn't exist. Only its developer can change it, add to it or delete it. Until it's finished, its
+  history shows no fault and no hidden save.
+- **Checked on every change:** Nobody edits or removes another's calls, records or report, and only
+  a lead defines an endpoint.
+- **Only tested:** That each handler passes on the real caller. That no other reply, such as a list
+  or the refusal of a write, gives away a session or a fault that hasn't been met. For that, scenes
+  are played with the secret and without it, and their replies compared. Timing isn't checked.
+
+### History and grades last
+- **Proved:** Saved calls and records never change, unless their session is deleted. A session gets
+  its grade and its report together, and after that it can only be deleted.
+- **Only tested:** That answered calls and reports survive a crash, a power loss or a full disk, and
+  that deleting a session leaves none of its rows.
+
+The roles and the limits are only tested too. test/largest.py runs the largest sessions through the
+built server.
