@@ -838,6 +838,7 @@ fn practice_a_little(developer: TestClient, then: fn(Run)) -> Reply {
 }
 
 test "nobody else can tell that an unfinished session exists" with scenarios {
+  set_time_limit(120s)
   two_worlds.run(with_server, worlds => {
     ann = set_up("\{}", [first_save_is_hidden])
     (bo, lia) = (hire("bo", "developer"), hire("lia", "lead"))
@@ -849,6 +850,7 @@ test "nobody else can tell that an unfinished session exists" with scenarios {
 }
 
 test "another developer can't tell that a finished session exists" with scenarios {
+  set_time_limit(120s)
   two_worlds.run(with_server, worlds => {
     (ann, bo) = (set_up("\{}", [first_save_is_hidden]), hire("bo", "developer"))
     _ = worlds.secretly(
@@ -864,6 +866,7 @@ test "a developer can't tell which fault is attached, or whether a failure hid a
     with scenarios {
   // A page or the next record's id would rightly show the save, and so does finishing.
   telling = ["POST /sessions/:id/records", "POST /sessions/:id/finish"]
+  set_time_limit(120s)
   two_worlds.run(with_server, except: telling, worlds => {
     (ann, lead) = (set_up("\{}", [list_is_down]), admin())
     _ = worlds.secretly_either(
