@@ -448,6 +448,35 @@ test "the same seed and calls meet the same faults, whatever else happens" with 
   })
 }
 
+// Many HTTP libraries put a request key on every POST, and not just on a create.
+fn Run.keyed(self, key: Str) -> Run {
+  Run { ..self, client: @client.with_header("idempotency-key", key) }
+}
+
+test "a run whose every request has a key can be repeated" with scenarios {
+  with_server(() => {
+    ann = set_up("\{}", [first_create_pauses])
+    for run in [begin(ann), begin(ann)] {
+      expect run.create("A-1", "k1").status() == 429
+      _ = run.keyed("k2").wait(30_000)
+      expect run.create("A-1", "k1").status() == 201
+      expect run.keyed("k3").finish().text_at("grade.verdict") == "passed"
+      expect run.keyed("k4").client.delete(run.path).status() == 204
+    }
+  })
+}
+
+test "a client that waits under its record's key isn't called impatient" with scenarios {
+  with_server(() => {
+    run = begin(set_up("\{}", [first_create_pauses.replace("[1]", "[1,2]")])).keyed("k")
+    for _ in 0..2 {
+      expect run.create("A-1").status() == 429 and run.wait(30_000).status() == 200
+    }
+
+    expect run.create("A-1").status() == 201 and findings_in(run.finish()) == []
+  })
+}
+
 // ## Grades
 
 test "a careless client gets each kind of finding, with the calls that prove it" with scenarios {
