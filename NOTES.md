@@ -37,6 +37,9 @@
 - A request key belongs to one session, never expires, and is taken only once a record is saved. A
   retry under it can meet faults. With other fields it gets 409 `key_reused`, though their order and
   spacing don't matter. An empty key is no key.
+- Inside a session, only a create reads its key, so a wait moves the clock each time that it's sent.
+  Starting a session, editing an endpoint or giving a role under a key that was used in the last day
+  gets the first reply again, or 409 `key_reused` if the request differs.
 - An impatient try, or one that gets `key_reused`, doesn't count toward `tries`. An empty page does.
   Tries at a page go by its place in the list, and add up over the whole session.
 - A cursor works only in the session that gave it. New records go at the end of the list.

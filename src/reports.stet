@@ -1,7 +1,7 @@
 // The routes that finish a session and show how it went.
 import error
 import json { Json }
-import server/http { Request, Response, SignedIn, Staff }
+import server/http { Request, SignedIn, Staff }
 import server/private_rows { Private }
 import server/verbs { Verbs }
 import ./access { Viewer }
@@ -31,19 +31,17 @@ fn report(session: Session, remarks: List<Remark>) -> Report {
 
 // The report is saved, so a later release's way of grading can't change it. Finishing again just
 // shows it.
-fn finish(developer: Developer, request: Request, id: Str) -> Response {
-  database.write(request, developer.caller, (state, tx) => {
+fn finish(developer: Developer, id: Str) -> Report {
+  database.change(developer.caller, (state, tx) => {
     viewer = access.writer_for(tx)
     var session = viewer.session(state, id)
-    if state.remarks.get(id) is some(saved) {
-      return http.json_of(200, report(session, viewer.open(saved)))
-    }
+    if state.remarks.get(id) is some(saved) { return report(session, viewer.open(saved)) }
 
     made = assess(state, viewer, id, sessions.script_of(state, session).contract)
     session.grade = made.grade
     state.sessions.put(id, Private(tx.user_id, session))
     state.remarks.insert(id, Private(tx.user_id, made.findings))
-    http.json_of(200, made)
+    made
   })
 }
 

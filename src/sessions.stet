@@ -100,11 +100,10 @@ pub fn session_for(state: State, caller: SignedIn<Text>, id: Str) -> SessionView
   view(state, id, access.review(state, caller, id).session(state))
 }
 
-fn delete(developer: Developer, request: Request, id: Str) -> Response {
-  database.write(request, developer.caller, (state, tx) => {
+fn delete(developer: Developer, id: Str) {
+  database.change(developer.caller, (state, tx) => {
     _ = access.writer_for(tx).session(state, id)
     state.remove_session(id)
-    http.empty(204)
   })
 }
 
@@ -113,12 +112,12 @@ data Wait is Json { ms: WaitLength }
 data ClockView is Json { clock_ms: Int }
 
 // A client calls this in place of sleeping. Nothing else moves the clock.
-fn wait(developer: Developer, request: Request, id: Str, wanted: Wait) -> Response {
-  database.write(request, developer.caller, (state, tx) => {
+fn wait(developer: Developer, id: Str, wanted: Wait) -> ClockView {
+  database.change(developer.caller, (state, tx) => {
     var session = unfinished(state, access.writer_for(tx), id)
     session.progress.clock_ms = Size.of(session.progress.clock_ms + wanted.ms)
       else fail error.conflict("the clock can't go any further", code: "quota")
     state.sessions.put(id, Private(tx.user_id, session))
-    http.json_of(200, ClockView { clock_ms: session.progress.clock_ms })
+    ClockView { clock_ms: session.progress.clock_ms }
   })
 }
