@@ -47,6 +47,17 @@ test "a lead gives roles up to their own, to people below them" with scenarios {
   })
 }
 
+test "whoever can join can be given a role" with scenarios {
+  with_server(() => {
+    for name in ["José Peña", "a%b", "a+b", "who?", "@ana", "ana@taller.example"] {
+      body = json.object().put("name", name).put("password", "a long password").finish()
+      person = as_user(name).with_login(anonymous().post("/join", body))
+      expect give_role(admin(), name.percent_encode(), "developer") == 204
+      expect person.get("/endpoints").status() == 200
+    }
+  })
+}
+
 test "a new password replaces the old one" with scenarios {
   with_server(() => {
     change = `{"old_password":"ann password","new_password":"a better one"}`
