@@ -33,7 +33,9 @@ post /sessions/$ID/finish '{}'
 
 ## Routes
 Anyone can join, as a visitor who can do nothing yet. A lead then makes them a `developer` or a
-`lead`. Each role can do what those below it can. Errors are `{"error": code, "message": text}`.
+`lead`. Nobody's name is verified, even if it's an email address, so first ask the person which name
+they joined under. Each role can do what those below it can. Errors are
+`{"error": code, "message": text}`.
 
 | Who | Route | Body or query |
 |-|-|-|

@@ -63,7 +63,8 @@ data RoleChange is Json { role: Role }
 // The library lets a lead give roles up to their own, and only to people below them.
 fn set_role(lead: Staff<Text>, request: Request, name: Str, change: RoleChange) -> Response {
   database.write(request, lead, (_, tx) => {
-    member = error.found(tx.members.by_name(name))
+    // `by_name` wouldn't find an email address, since this service never confirms one.
+    member = error.found(tx.members.any_by_name(name))
     members.set_role(edit tx, member.id, change.role.rank, members.as_staff(lead), database)
     http.empty(204)
   })
