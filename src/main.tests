@@ -524,6 +524,15 @@ test "a client can recover from a hidden save by finding its record in the list"
   })
 }
 
+test "a client can look for two hidden saves in turn, even if they're on one page" with scenarios {
+  with_server(() => {
+    run = begin(set_up(`{"page_size":2}`, [first_save_is_hidden.replace("[1]", "[1,2]")]))
+    for reference in ["A-1", "A-2", "A-3"] { _ = run.create(reference) }
+    for _ in 0..2 { expect ids_on(run.list()) == [1, 2] }
+    expect findings_in(run.finish()) == []
+  })
+}
+
 test "a session that met no fault hasn't passed" with scenarios {
   with_server(() => {
     run = begin(set_up("\{}", []))
