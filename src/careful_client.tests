@@ -14,6 +14,11 @@ pub type Job =
   | create(Recovery, Reading)
   | read_all(Reading)
   | create_while_reading(Recovery, Reading)  // after the first try at the first page
+  | create_batch(Recovery, Reading, Order)   // It sends three records before it recovers any.
+
+pub type Order = oldest_first | newest_first
+
+data Sent { reference: Text, key: Text?, status: Int }
 
 // One trip through the list. `fruitless` counts the tries after each number of records.
 data Listing {
@@ -21,6 +26,7 @@ data Listing {
   cursor: Text = "",
   position: Int = 0,
   fruitless: Map<Int, Int> = Map(),
+  shown: Set<Text> = Set(),
   end: ListingEnd? = none,
 }
 
@@ -54,6 +60,12 @@ pub fn CarefulClient.work(edit self, job: Job) {
       @create(recovery, reading)
       while listing.end is none { @read_on(edit listing) }
     }
+    :create_batch(recovery, reading, order) => {
+      var batch = List<Sent>()
+      for _ in 0..3 { batch.push(@send_new(recovery)) }
+      if order is :newest_first { batch.reverse() }
+      for sent in batch { @recover(sent, recovery, reading) }
+    }
   }
 }
 
@@ -76,17 +88,32 @@ fn CarefulClient.patiently(edit self, work: Str, send: fn(Run) -> Reply) -> Repl
 }
 
 fn CarefulClient.create(edit self, recovery: Recovery, reading: Reading) {
+  sent = @send_new(recovery)
+  @recover(sent, recovery, reading)
+}
+
+fn CarefulClient.send_new(edit self, recovery: Recovery) -> Sent {
   @sent += 1
   reference = "A-{@sent}"
   key: Text? = if recovery is :look_without_a_key { none } else { "key {reference}" }
+  Sent { reference, key, status: @send(reference, key) }
+}
+
+fn CarefulClient.send(edit self, reference: Str, key: Text?) -> Int {
+  @patiently(reference, run => run.create(reference, key)).status()
+}
+
+// It looks for one record at a time, and takes no notice of the others that it's shown.
+fn CarefulClient.recover(edit self, sent: Sent, recovery: Recovery, reading: Reading) {
+  Sent { reference, key, .. } = sent
   for attempt in 1..=@contract.tries {
-    status = @patiently(reference, run => run.create(reference, key)).status()
+    status = if attempt == 1 { sent.status } else { @send(reference, key) }
     if status == 201 { return }
     if status == 429 or recovery is :resend { continue }
 
     var listing = Listing { reading }
-    while listing.end is none and not @shown.has(reference) { @read_on(edit listing) }
-    if @shown.has(reference) { return }
+    while listing.end is none and not listing.shown.has(reference) { @read_on(edit listing) }
+    if listing.shown.has(reference) { return }
     if key is none and listing.end == :gave_up and attempt < @contract.tries {
       return @stranded.push(reference)
     }
@@ -98,7 +125,9 @@ fn CarefulClient.read_on(edit self, edit listing: Listing) {
   if reply.status() == 200 {
     ids = ids_on(reply)
     for index in 0..ids.size {
-      @shown.add(reply.text_at("records.{index}.fields.reference"))
+      reference = reply.text_at("records.{index}.fields.reference")
+      listing.shown.add(reference)
+      @shown.add(reference)
     }
 
     if reply.json_at("next") == "null" {

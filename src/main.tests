@@ -6,7 +6,7 @@ import server/request_search
 import server/scenarios { Reply, TestClient, anonymous, as_user, kill, power_loss, start }
 import server/two_worlds
 import ./any_client { AnyClient, Step }
-import ./careful_client { CarefulClient, Job }
+import ./careful_client { CarefulClient, Job, Order, Reading, Recovery }
 import ./contract { Contract, RetryWait }
 import ./faults { Effect, Failure, Percent, Seed, Trigger }
 import ./runs { Run, begin, findings_in, ids_on }
@@ -130,6 +130,7 @@ test "developers can list the endpoints, and visitors can't" with scenarios {
 // ## Faults
 
 const first_save_is_hidden = `{"effect":{"kind":"save_then_fail"},"when":{"calls":[1]}}`
+const two_saves_are_hidden = first_save_is_hidden.replace("[1]", "[1,2]")
 
 const list_is_down = `{"effect":{"kind":"failure","operation":"list"},"when":{"percent":100}}`
 const first_create_fails = `{"effect":{"kind":"failure","operation":"create"},"when":{"calls":[1]}}`
@@ -526,7 +527,7 @@ test "a client can recover from a hidden save by finding its record in the list"
 
 test "a client can look for two hidden saves in turn, even if they're on one page" with scenarios {
   with_server(() => {
-    run = begin(set_up(`{"page_size":2}`, [first_save_is_hidden.replace("[1]", "[1,2]")]))
+    run = begin(set_up(`{"page_size":2}`, [two_saves_are_hidden]))
     for reference in ["A-1", "A-2", "A-3"] { _ = run.create(reference) }
     for _ in 0..2 { expect ids_on(run.list()) == [1, 2] }
     expect findings_in(run.finish()) == []
@@ -630,11 +631,12 @@ type FewRecords = Int where 0 <= it <= 8
 type SmallPage = Int where 1 <= it <= 3
 type FewTries = Int where 1 <= it <= 4
 
+fn by_chance(script: Script) -> List<Text> {
+  script.map(((effect, percent)) => json.encode(Attached { effect, when: :percent(percent) }))
+}
+
 fn begin_with(contract: Contract, script: Script, seed: Seed) -> Run {
-  attached =
-    script.map(((effect, percent)) => json.encode(Attached { effect, when: :percent(percent) }))
-  body = json.object().put("endpoint", "orders").put("seed", seed).finish()
-  begin(set_up(json.encode(contract), attached), body)
+  begin_seeded(set_up(json.encode(contract), by_chance(script)), seed)
 }
 
 // Retries as the README asks, and no more. Returns none if it gives up.
@@ -760,6 +762,22 @@ test "a careful client isn't blamed, however it mixes its work and recovers" (
     for count in 1..=jobs.size {
       expect_fair_report(begin_seeded(ann, seed), contract, jobs[..count])
     }
+  })
+}
+
+test "a careful client isn't blamed, however it recovers a batch of hidden saves" (
+  script: Script,
+  seed: Seed,
+  existing_records: FewRecords,
+  page_size: SmallPage,
+  recovery: Recovery,
+  reading: Reading,
+  order: Order,
+) with scenarios {
+  with_server(() => {
+    contract = Contract { existing_records, page_size }
+    ann = set_up(json.encode(contract), [two_saves_are_hidden] + by_chance(script))
+    expect_fair_report(begin_seeded(ann, seed), contract, [:create_batch(recovery, reading, order)])
   })
 }
 
