@@ -19,9 +19,9 @@
   to see that the earlier page would stop coming.
 - **May a client with no request key give up when the list is down too?** We say no: that's
   abandoned work, since with a key it could have gone on safely.
-- **May a client look up a record that a page has already shown it?** Not if it stops before the
-  list's end. So one that looks for two records in turn, and was shown both the first time, is
-  blamed for missed pages. The service can't tell that from a careless listing.
+- **May a client look up a record that a page has already shown it?** Yes, with one look for each
+  create that failed. The service can't tell such a look from a careless listing that stops on the
+  same page, so that one is spared too.
 
 ## Rules that must always hold
 1. The same seed and calls always meet exactly the same faults.

@@ -89,7 +89,11 @@ seed decides. If several faults strike one call, the one that was attached first
 | `duplicate_creation` | 25 | Saved a second record for one reference | The session began with the first |
 | `impatient_retry` | 10 | Retried a record or a page before it was allowed to | The call was for other work |
 | `abandoned_work` | 20 | Never saw a record that it sent confirmed, by a 201 or on a page | It made its `tries` |
-| `missed_pages` | 20 | Stopped a listing before its end | It made its `tries` at that page or at one that it asked for afterward, a later listing got as far, or it had just found a record whose create had failed and that it hadn't yet seen confirmed |
+| `missed_pages` | 20 | Stopped a listing before its end | It made its `tries` at that page or at one that it asked for afterward, a later listing got as far, or it had just found a record that it was unsure of |
+
+A client is unsure of a record from when its create fails until it gets a 201 for it, or a page shows
+it. Each failed create also earns one look in the list, which may stop at such a record even if an
+earlier page showed it. Any listing after the failure spends a look.
 
 The score is 100 less the costs, and at least 0. Any finding makes the verdict `failed`. Otherwise
 it's `passed`, or with no score `untested` (it met no fault) or `out_of_calls`.

@@ -145,11 +145,34 @@ fn AnyClient.may_give_up_at(self, position: Int) -> Bool {
   @made_its_tries(call => call.is_stuck() and call.reach() == position)
 }
 
+fn Logged.leaves_doubt(self) -> Bool {
+  @sent is :record(_, _) and (@status == 409 or @status >= 500)
+}
+
+fn AnyClient.ends_a_listing(self, at: Int) -> Bool {
+  call = @log[at]
+  is_followed = @log.any(other => other.sent is :page(cursor) and cursor.offered_by == at + 1)
+  call.status == 200 and not is_followed and not (call.has_more and call.is_stuck())
+}
+
+// Returns whether, since some call, it has had more failed creates than it has ended listings.
+fn AnyClient.is_owed_a_look(self, before: Int) -> Bool {
+  var owed = 0
+  for at, call in reverse @log[..before] {
+    owed += Int(call.leaves_doubt()) - Int(@ends_a_listing(at))
+    if owed > 0 { return true }
+  }
+
+  false
+}
+
 fn AnyClient.is_unsure_of(self, reference: Str, before: Int) -> Bool {
+  may_look_again = @is_owed_a_look(before)
   var has_failed = false
   for call in @log[..before] {
-    if call.shows(reference) and (has_failed or call.status == 201) { return false }
-    if call.work() == reference and (call.status == 409 or call.status >= 500) { has_failed = true }
+    is_settling = call.status == 201 or (has_failed and not may_look_again)
+    if call.shows(reference) and is_settling { return false }
+    if call.work() == reference and call.leaves_doubt() { has_failed = true }
   }
 
   has_failed

@@ -172,13 +172,40 @@ pub spec fn had_learned(seen: Transcript, before: Int, reference: Str) -> Bool {
   }
 }
 
-// This call's page showed a record that the client was unsure of.
+pub spec fn had_created(seen: Transcript, before: Int, reference: Str) -> Bool {
+  before <= seen.calls.size and any at in 0..before {
+    creates(seen.calls[at], reference) and seen.calls[at].answer is :created(_)
+  }
+}
+
+// This call's page was the last, or it had records and the client never asked for the next.
+pub spec fn read_no_further(seen: Transcript, at: Int) -> Bool {
+  if not (0 <= at < seen.calls.size) { return false }
+  :page(page) = seen.calls[at].answer else return false
+  read_on = any later in at + 1..seen.calls.size { cursor_of(seen.calls[later]) == at + 1 }
+  not page.has_more or (page.start < page.end and not read_on)
+}
+
+// Each create that leaves a doubt earns a look in the list, and each listing after it spends one.
+pub spec fn looks_left(seen: Transcript, before: Int) -> Int {
+  claim result >= 0
+
+  if not (0 < before <= seen.calls.size) { return 0 }
+  (call, earlier) = (seen.calls[before - 1], looks_left(seen, before - 1))
+  if call.ask is :create(_) and call.answer is :failed(_) | :key_reused { return earlier + 1 }
+  if read_no_further(seen, before - 1) { max(earlier - 1, 0) } else { earlier }
+}
+
+// This call's page showed a record that the client was unsure of. It may have been, even though an
+// earlier page had the record, if it was looking for another one then.
 pub spec fn found_its_record(seen: Transcript, at: Int) -> Bool {
   0 <= at < seen.calls.size
     and seen.calls[at].answer is :page(page)
     and page.end <= seen.listed.size
     and any reference in seen.listed[page.start..page.end] {
-      had_doubted(seen, at, reference) and not had_learned(seen, at, reference)
+      had_doubted(seen, at, reference)
+        and (not had_learned(seen, at, reference)
+          or (looks_left(seen, at) > 0 and not had_created(seen, at, reference)))
     }
 }
 

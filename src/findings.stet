@@ -220,12 +220,19 @@ fn last_hopeless_try(seen: Transcript) -> Size? {
 }
 
 // Returns the calls whose page showed a record that the client was in doubt about. A client that's
-// checking whether a failed create was saved has no reason to read on.
+// checking whether a failed create was saved has no reason to read on. While it looks for one
+// record it may pass over another, so each failure earns it a look of its own.
 fn successful_lookups(seen: Transcript) -> Set<Int> {
   claim every at in 0..seen.calls.size { result.has(at) == evidence.found_its_record(seen, at) }
 
   var lookups = Set<Int>(), in_doubt = Set<Text>(), confirmed = Set<Text>()
+  var created = Set<Text>(), looks_left = 0
   for at, call in seen.calls {
+    invariant looks_left == evidence.looks_left(seen, at)
+    invariant every reference: Text {
+      created.has(reference) == evidence.had_created(seen, at, reference)
+    }
+
     invariant every reference: Text {
       in_doubt.has(reference) == evidence.had_doubted(seen, at, reference)
     }
@@ -240,17 +247,37 @@ fn successful_lookups(seen: Transcript) -> Set<Int> {
     }
 
     match (call.ask, call.answer) {
-      (:create(new), :created(_)) => confirmed.add(new.reference)
-      (:create(new), :failed(_) | :key_reused) => in_doubt.add(new.reference)
+      (:create(new), :created(_)) => {
+        confirmed.add(new.reference)
+        created.add(new.reference)
+      }
+      (:create(new), :failed(_) | :key_reused) => {
+        in_doubt.add(new.reference)
+        looks_left += 1
+      }
       (_, :page(page)) => {
         shown = seen.listed[page.start..page.end]
-        if settle_doubts(shown, in_doubt, edit confirmed) { lookups.add(at) }
+        is_earned = looks_left > 0
+          and shown.any(reference => in_doubt.has(reference) and not created.has(reference))
+        if settle_doubts(shown, in_doubt, edit confirmed) or is_earned { lookups.add(at) }
+        if looks_left > 0 and ends_a_listing(seen, at) { looks_left -= 1 }
       }
       else => {}
     }
   }
 
   lookups
+}
+
+// Returns whether this call got the last page, or some records and a cursor that was never used.
+fn ends_a_listing(seen: Transcript, at: Size) -> Bool {
+  require at < seen.calls.size
+  claim result == evidence.read_no_further(seen, at)
+
+  :page(page) = seen.calls[at].answer else return false
+  if not page.has_more { return true }
+  page.start < page.end
+    and not seen.calls[at + 1..].any(later => later.ask is :list(next) and next.cursor == at + 1)
 }
 
 // Confirms each record on a page that was in doubt, and returns whether there was one.

@@ -129,6 +129,25 @@ test "a client that finds the record that it was unsure of may stop reading" {
   expect found_in([failed, order(0, "2", :created(2)), lookup]) == [:missed_pages(2)]
 }
 
+test "each failed create earns one look in the list, and no more" {
+  (one, two) = (order(0, "1", :failed(500), 1), order(0, "2", :failed(500), 2))
+  (look, whole) = (read_at(0, none, page(0, 2, true)), read_at(0, none, page(0, 3, false)))
+  expect found_in([one, two, look, look]).is_empty()
+  expect found_in([one, two, look, look, look]) == [:missed_pages(4)]
+  expect found_in([one, two, whole, look]).is_empty()
+  expect found_in([one, two, whole, whole, look]) == [:missed_pages(4)]
+
+  // An earlier listing spends none, and nor does an empty page.
+  (empty_list, empty_page) =
+    (read_at(0, none, page(0, 0, false)), read_at(0, none, page(0, 0, true)))
+  expect found_in([empty_list, one, two, look, empty_page, look]).is_empty()
+
+  // A look has to find a record that no 201 confirmed.
+  unsaved = order(0, "A", :failed(500))
+  expect found_in([made(0, "1", 1), made(0, "2", 2), unsaved, look])
+    == [:abandoned_work([2]), :missed_pages(3)]
+}
+
 test "a client isn't blamed for what's unfinished when its session runs out of calls" {
   var calls = List.filled(history.max_calls - 3, read_at(0, none, page(0, 1, false)))
   calls += [order(0, "A", :failed(500)), read_at(0, none, :failed(500))]
