@@ -123,6 +123,8 @@ src/evidence.stet defines the four mistakes, with every excuse in the table abov
   - The call numbers in each of a report's findings show that mistake. Every mistake in the stored
     history is reported, exactly once. A session passes just if it has no finding, met a fault and
     had calls to spare.
+  - The history shows every stored call under its number, with its time, its reference or cursor, its
+    status, a pause's end, whether more pages followed and, once it's finished, what it saved.
   - Only a duplicate rests on anything that the client wasn't shown. A record is only ever saved by
     a call that's answered with success, or with a failure that says it may have taken effect.
   - A client has no findings if it saves each record once, waits out every refusal, sees each record

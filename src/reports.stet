@@ -117,6 +117,26 @@ pub data CallView is Json {
 
 pub data PageView is Json { first_record: Int?, size: Int, has_more: Bool }
 
+// The view has what a reader needs to check a finding that cites this call.
+spec fn is_view_of(view: CallView, call: Call, is_finished: Bool) -> Bool {
+  seen = call.seen
+  has_ask = match seen.ask {
+    :create(new) => view.operation is :create and view.reference == new.reference
+    :list(wanted) => view.operation is :list and view.after_call == wanted.cursor
+  }
+
+  has_answer = view.status == seen.answer.status() and match seen.answer {
+    :paused(until_ms) => view.retry_at_ms == until_ms
+    :page(page) => view.page?.has_more == page.has_more
+    else => true
+  }
+
+  has_ask
+    and has_answer
+    and view.at_ms == seen.at_ms
+    and if is_finished { view.saved == call.saved }
+}
+
 fn call_view(number: Int, call: Call, is_finished: Bool) -> CallView {
   // What happened behind an answer stays hidden while the client could still use it.
   claim is_finished or (result.fault is none and result.saved is none)
@@ -160,6 +180,15 @@ pub fn calls_for(state: State, caller: SignedIn<Text>, id: Str) -> CallList {
     every at, call in result.calls {
       call.number == at + 1
         and (state.remarks.row(id) is not none or (call.fault is none and call.saved is none))
+    }
+  }
+
+  // Every stored call is shown, in its place.
+  claim if succeeds {
+    review = access.review(state, caller, id)
+    stored = review.calls(state)
+    result.calls.size == stored.size and every at, view in result.calls {
+      is_view_of(view, stored[at], state.remarks.row(id) is not none)
     }
   }
 
