@@ -622,6 +622,22 @@ test "leads see a session once it's finished, and other developers never do" wit
   })
 }
 
+test "an endpoint's results are its own sessions, newest first, a page at a time" with scenarios {
+  with_server(() => {
+    (ann, lead) = (set_up("\{}", []), admin())
+    _ = lead.post("/endpoints", `{"name":"invoices"}`)
+    _ = begin(ann, `{"endpoint":"invoices","seed":1}`).finish()
+    _ = begin(ann, `{"endpoint":"orders","seed":2}`).finish()
+    _ = begin(ann, `{"endpoint":"invoices","seed":3}`).finish()
+
+    first = lead.get("/endpoints/invoices/results?limit=1")
+    second = lead.get("/endpoints/invoices/results?limit=1&cursor={first.text_at("next")}")
+    expect first.int_at("results.0.seed") == 3 and second.int_at("results.0.seed") == 1
+    expect second.json_at("next") == "null"
+    expect lead.get("/endpoints/orders/results").int_at("results.size") == 1
+  })
+}
+
 // ## Any script
 
 data Attached is json.Json { effect: Effect, when: Trigger }
