@@ -38,6 +38,7 @@ pub type CarefulClient {
   clock_ms: Int = 0,
   allowed_at_ms: Map<Text, Int> = Map(),  // by reference or cursor
   sent: Int = 0,
+  tried: List<Text> = [],  // Its records, in the order of their last tries, as a report has them.
   shown: Set<Text> = Set(),
   // Records that had no key, and that it dared not resend because the list was down too.
   stranded: List<Text> = [],
@@ -71,7 +72,7 @@ pub fn CarefulClient.work(edit self, job: Job) {
 
 // Returns the records that it left in doubt before it had made its tries.
 pub fn CarefulClient.left_in_doubt(self) -> List<Text> {
-  @stranded.filter(reference => not @shown.has(reference))
+  @tried.filter(reference => @stranded.has(reference) and not @shown.has(reference))
 }
 
 // It waits only before it repeats the same work, and not a millisecond longer than it has to.
@@ -100,6 +101,8 @@ fn CarefulClient.send_new(edit self, recovery: Recovery) -> Sent {
 }
 
 fn CarefulClient.send(edit self, reference: Str, key: Text?) -> Int {
+  @tried.retain(other => other != reference)
+  @tried.push(reference)
   @patiently(reference, run => run.create(reference, key)).status()
 }
 

@@ -817,6 +817,15 @@ test "a record with no key is abandoned if the list can't say whether it was sav
   })
 }
 
+test "abandoned records are reported in the order of their last tries" with scenarios {
+  with_server(() => {
+    run = begin(set_up("\{}", [two_saves_are_hidden, list_is_down]))
+    job: Job = :create_batch(:look_without_a_key, :keep_the_cursor, :newest_first)
+    expect_fair_report(run, Contract {}, [job])
+    expect findings_in(run.finish()) == ["abandoned_work [1]", "abandoned_work [2]"]
+  })
+}
+
 type Steps = List<Step> where it.size <= 30
 
 data SavedBy is json.Json { saved: Int? }
