@@ -8,7 +8,9 @@
   would have been safe.
 - **What has a client seen?** The service can't tell when a reply arrives, or whether the real
   network lost it. It assumes that a second call for the same record or page was sent after the
-  reply to the first. It assumes nothing about calls for different ones, which may overlap.
+  reply to the first. It assumes nothing about calls for different ones, which may overlap. So if
+  two workers ask for the first page at once and meet a pause, one is called impatient. To be sure,
+  the service would need each client to say which replies it had.
 - **Does a seed outlast an edit?** It gives the same faults on the same version of an endpoint, and
   every version is kept. A session that names no version gets the latest.
 - **Should mishandling a repeated record be a finding?** It isn't one. The service can't see what a
@@ -22,6 +24,16 @@
 - **May a client look up a record that a page has already shown it?** Yes, with one look for each
   create that failed. The service can't tell such a look from a careless listing that stops on the
   same page, so that one is spared too.
+- **Should starting a listing again get round the wait after a failure?** It does. Waits go by a
+  page's cursor, which is new each time, but tries go by its place. So a client can make all of its
+  tries at the second page without waiting, and pass. If waits went by place too, separate listings
+  that reach the same page would be blamed.
+- **Should tries at a page count once it has come?** They do, and add up over the whole session. So a
+  client that got past four failures there may later give up after one. Counting afresh would blame a
+  client that has two listings under way.
+- **How much may one developer store?** The quotas allow about 2 GB, in memory, and nobody else can
+  delete it. Once memory is full, everyone's practice calls and finishes get 507. The alternatives
+  are a quota in bytes, an expiry, or letting the admin delete sessions.
 
 ## Rules that must always hold
 1. The same seed and calls always meet exactly the same faults.
@@ -33,6 +45,7 @@
 
 ## Other rules
 - A call that's refused as malformed, or for its size, isn't in the history and meets no fault.
+  The same goes for one that the service has no room to save. None of those counts as a try.
 - A call that's turned away during a pause is in the history, but isn't counted by a fault's `when`.
 - A request key belongs to one session, never expires, and is taken only once a record is saved. A
   retry under it can meet faults. With other fields it gets 409 `key_reused`, though their order and
@@ -41,15 +54,17 @@
   Starting a session, editing an endpoint or giving a role under a key that was used in the last day
   gets the first reply again, or 409 `key_reused` if the request differs.
 - An impatient try, or one that gets `key_reused`, doesn't count toward `tries`. An empty page does.
-  Tries at a page go by its place in the list, and add up over the whole session.
-- A cursor works only in the session that gave it. New records go at the end of the list.
-- A fault that changes nothing, such as a repeat on the first page, doesn't count as met.
+- A cursor names a call of the session that it's sent to, and works only if that call gave one. New
+  records go at the end of the list.
+- A fault that changes nothing, such as a repeat on the first page, doesn't count as met. It still
+  wins over any that were attached after it.
 - Until a session is finished it has no report, and its history hides faults and hidden saves.
 - A session takes 2,000 calls. If it uses them all, it isn't blamed for abandoned work or missed
   pages, since it couldn't go on.
 - Deleting a session deletes its grade. Endpoints and accounts are never deleted: to shut someone
   out, make them a visitor.
-- Any lead can edit any endpoint. Only the admin can change a lead's role.
+- Any lead can edit any endpoint. Only the admin can change a lead's role. An admin can also give the
+  role `admin`, which nobody can take away.
 - Sizes: 4,096 bytes for a record, 200 for its reference and 255 for a key, 30 days for one wait, a
   day for a pause, and seeds below 2^53.
 - Quotas: 200 sessions for each developer, 10,000 endpoints, and for each endpoint 1,000 versions

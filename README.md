@@ -106,9 +106,10 @@ The proofs trust the store, sign-in and the JSON library, and say nothing of a r
   call meets that one or, if it gets a page, perhaps none. No real clock or fresh randomness has a
   say. A call takes one turn unless it comes during a pause, and a pause ends when the client is told
   that it will. No route changes a version of an endpoint, or a session's version or seed, or sets
-  its clock back.
+  its clock back. No request inside a session is answered with the stored reply to an earlier one.
 - **Only tested:** The draws for a `percent`, which of several faults wins, what each kind does, and
-  that a whole run repeats exactly, across restarts and beside other sessions.
+  that a whole run repeats exactly, across restarts and beside other sessions. That each call's turn
+  and pause are saved for the next, and that a wait changes only the clock.
 
 ### A request key never makes a second record
 - **Proved:** A create whose key is on one of the session's records adds no record. One with a fresh
