@@ -574,6 +574,53 @@ test "a call that races with the finish is either graded or refused" with scenar
   })
 }
 
+// ## Giving up on a page
+
+// The list has three pages, and a client has five tries.
+fn set_up_failing_lists(failing: [Int], retry_wait_ms: RetryWait = 0) -> TestClient {
+  contract = Contract { existing_records: 25, retry_wait_ms }
+  set_up(json.encode(contract), [
+    list_is_down.replace(`"percent":100`, `"calls":` + json.encode(failing)),
+  ])
+}
+
+// Reads from the first page until the end of the list, or its first failure.
+fn Run.sync(self) {
+  var page = @list()
+  while page.status() == 200 and page.json_at("next") != "null" {
+    page = @list(page.text_at("next"))
+  }
+}
+
+fn Run.outcome(self) -> (Text, Int, List<Text>) {
+  report = @finish()
+  (report.text_at("grade.verdict"), report.int_at("grade.score"), findings_in(report))
+}
+
+test "the failures of earlier syncs don't excuse a client that never retries" with scenarios {
+  with_server(() => {
+    run = begin(set_up_failing_lists([2, 7, 12, 17, 22]))
+    for _ in 0..9 {
+      run.sync()
+      _ = run.wait(3_600_000)
+    }
+
+    expect run.outcome() == ("failed", 80, ["missed_pages [21,22]"])
+  })
+}
+
+test "a listing's tries with one cursor count, even if another listing ends meanwhile"
+    with scenarios {
+  with_server(() => {
+    run = begin(set_up_failing_lists([3, 4, 5, 8, 9]))
+    (stuck, lucky) = (run.list().text_at("next"), run.list().text_at("next"))
+    for _ in 0..3 { expect run.list(stuck).status() == 500 }
+    expect run.list(run.list(lucky).text_at("next")).json_at("next") == "null"
+    for _ in 0..2 { expect run.list(stuck).status() == 500 }
+    expect run.outcome() == ("passed", 100, [])
+  })
+}
+
 // ## Histories and results
 
 test "the history shows what was behind each answer only once the session is finished"
