@@ -1,7 +1,7 @@
 // Proves what must never happen to a client, in words that don't follow the rules for findings.
 // Nothing calls this code.
 import ./evidence
-import ./grading { Kind, remarks_on }
+import ./grading { Kind, Remark, remarks_on }
 import ./history { Call, Page, Transcript }
 
 // Two clients that saw the same get the same remarks, whatever went on behind their answers. The
@@ -45,4 +45,34 @@ pub proof fn thorough_client_is_never_blamed(calls: [Call], seen: Transcript, la
   require not last_page.has_more, every call in seen.calls { evidence.reach(call) <= last_page.end }
 
   claim remarks_on(calls, seen).size == 0
+}
+
+// ## Passes that a client mustn't get
+
+spec fn is_blamed_for_pages(remarks: [Remark], at: Int) -> Bool {
+  evidence.times_reported(remarks, :missed_pages, at + 1) == 1
+}
+
+// The call asked for a page, and got no records.
+spec fn got_nothing(seen: Transcript, at: Int) -> Bool {
+  0 <= at < seen.calls.size and evidence.was_in_vain(seen.calls[at], evidence.reach(seen.calls[at]))
+}
+
+spec fn setbacks_after(seen: Transcript, end: Int) -> Int {
+  range_list(0, seen.calls.size).count(at => at > end and got_nothing(seen, at))
+}
+
+// A listing that has reached the end leaves no tries behind. Whatever went before, one that stops
+// short after it is blamed if the client has had too few setbacks since, unless it's still trying
+// a cursor that it had tried before.
+pub proof fn ended_listing_leaves_no_tries(calls: [Call], seen: Transcript, end: Size, last: Size) {
+  require evidence.is_transcript_of(calls, seen), evidence.had_room(seen)
+  require evidence.stopped_short(seen, last), not evidence.found_its_record(seen, last)
+  require end < last, seen.calls[end].answer is :page(page) and not page.has_more
+  require setbacks_after(seen, end) < seen.contract.tries
+  require if evidence.cursor_of(seen.calls[last]) is some(cursor) {
+    every at in 0..=end { evidence.cursor_of(seen.calls[at]) != cursor }
+  }
+
+  claim is_blamed_for_pages(remarks_on(calls, seen), last)
 }
