@@ -28,9 +28,6 @@
   page's cursor, which is new each time, but tries go by its place. So a client can make all of its
   tries at the second page without waiting, and pass. If waits went by place too, separate listings
   that reach the same page would be blamed.
-- **Should tries at a page count once it has come?** They do, and add up over the whole session. So a
-  client that got past four failures there may later give up after one. Counting afresh would blame a
-  client that has two listings under way.
 - **How much may one developer store?** The quotas allow about 2 GB, in memory, and nobody else can
   delete it. Once memory is full, everyone's practice calls and finishes get 507. The alternatives
   are a quota in bytes, an expiry, or letting the admin delete sessions.
@@ -42,6 +39,9 @@
 4. A client is never blamed for something that it had no way to see.
 5. Nobody else can use my session, and no other developer can see it.
 6. A call that was answered stays in the history, and a finished session's grade never changes.
+7. A client that waits as it's told, and makes its tries, is never blamed for missed pages, whether
+   it keeps its cursor or starts again.
+8. A listing that has reached the end leaves no tries behind to excuse a later one.
 
 ## Other rules
 - A call that's refused as malformed, or for its size, isn't in the history and meets no fault.

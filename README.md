@@ -91,6 +91,12 @@ seed decides. If several faults strike one call, the one that was attached first
 | `abandoned_work` | 20 | Never saw a record that it sent confirmed, by a 201 or on a page | It made its `tries` |
 | `missed_pages` | 20 | Stopped a listing before its end | It made its `tries` at that page or at one that it asked for afterward, a later listing got as far, or it had just found a record that it was unsure of |
 
+Tries at a page add up over a session's listings, whatever their cursors, and count afresh whenever
+any listing reaches the end of the list. But a listing that made all of its patient tries with one
+cursor, which never brought a record, is spared even if another ended meanwhile. An empty page's
+`next` is another cursor. **The first page has no cursor, so listings share their tries there,** and
+one that's stuck on it has to make them all again after another has ended.
+
 A client is unsure of a record from when its create fails until it gets a 201 for it, or a page shows
 it. Each failed create also earns one look in the list, which may stop at such a record even if an
 earlier page showed it. Any listing after the failure spends a look.

@@ -135,14 +135,25 @@ fn AnyClient.ignored_refusal(self, at: Int) -> Int? {
   if @log[at].at_ms < @log[previous].allowed_at_ms { previous } else { none }
 }
 
-fn AnyClient.made_its_tries(self, is_try: fn(Logged) -> Bool) -> Bool {
-  patient =
-    @calls_where((at, call) => is_try(call) and call.status != 409 and @ignored_refusal(at) is none)
-  patient.size >= @contract.tries
+fn AnyClient.patient_tries(self, is_try: fn(Logged) -> Bool) -> List<Int> {
+  @calls_where((at, call) => is_try(call) and call.status != 409 and @ignored_refusal(at) is none)
+}
+
+fn AnyClient.made_its_tries(self, work: Str) -> Bool {
+  @patient_tries(call => call.work() == work).size >= @contract.tries
 }
 
 fn AnyClient.may_give_up_at(self, position: Int) -> Bool {
-  @made_its_tries(call => call.is_stuck() and call.reach() == position)
+  last_end = @log.find_last_where(call => call.status == 200 and not call.has_more) else -1
+  tries = @patient_tries(call => call.is_stuck() and call.reach() == position)
+  tries.count(at => at > last_end) >= @contract.tries
+}
+
+fn AnyClient.may_give_up_on(self, cursor: Cursor) -> Bool {
+  work = "cursor {cursor.text}"
+  cursor.offered_by is not none
+    and not @log.any(call => call.work() == work and not call.is_stuck())
+    and @made_its_tries(work)
 }
 
 fn Logged.leaves_doubt(self) -> Bool {
@@ -205,10 +216,10 @@ pub fn AnyClient.expected_findings(self, saved: [Int]) -> List<Text> {
     match call.sent {
       :record(reference, _) => if tries.last() == at
           and not @log.any(other => other.shows(reference))
-          and not @made_its_tries(other => other.work() == reference) {
+          and not @made_its_tries(reference) {
         found.push(cite("abandoned_work", tries))
       }
-      :page(cursor) => if @missed_pages(at) {
+      :page(cursor) => if @missed_pages(at) and not @may_give_up_on(cursor) {
         offer = if call.status == 200 { none } else { cursor.offered_by }
         found.push(
           cite("missed_pages", if offer is some(number) { [number - 1, at] } else { [at] })

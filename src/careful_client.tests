@@ -14,18 +14,21 @@ pub type Job =
   | create(Recovery, Reading)
   | read_all(Reading)
   | create_while_reading(Recovery, Reading)  // after the first try at the first page
+  | read_side_by_side(Reading, Reading)      // Two listings take turns.
   | create_batch(Recovery, Reading, Order)   // It sends three records before it recovers any.
 
 pub type Order = oldest_first | newest_first
 
 data Sent { reference: Text, key: Text?, status: Int }
 
-// One trip through the list. `fruitless` counts the tries after each number of records.
+// One trip through the list. `fruitless` counts the tries after each number of records, since any
+// of the client's listings last reached the end.
 data Listing {
   reading: Reading,
   cursor: Text = "",
   position: Int = 0,
-  fruitless: Map<Int, Int> = Map(),
+  fruitless: Map<(Int, Int), Int> = Map(),  // by the client's `ends` and the position
+  tries_with_cursor: Int = 0,
   shown: Set<Text> = Set(),
   end: ListingEnd? = none,
 }
@@ -38,6 +41,7 @@ pub type CarefulClient {
   clock_ms: Int = 0,
   allowed_at_ms: Map<Text, Int> = Map(),  // by reference or cursor
   sent: Int = 0,
+  ends: Int = 0,           // How many of its listings have reached the end.
   tried: List<Text> = [],  // Its records, in the order of their last tries, as a report has them.
   shown: Set<Text> = Set(),
   // Records that had no key, and that it dared not resend because the list was down too.
@@ -60,6 +64,13 @@ pub fn CarefulClient.work(edit self, job: Job) {
       @read_on(edit listing)
       @create(recovery, reading)
       while listing.end is none { @read_on(edit listing) }
+    }
+    :read_side_by_side(reading, other_reading) => {
+      var one = Listing { reading }, other = Listing { reading: other_reading }
+      while one.end is none or other.end is none {
+        if one.end is none { @read_on(edit one) }
+        if other.end is none { @read_on(edit other) }
+      }
     }
     :create_batch(recovery, reading, order) => {
       var batch = List<Sent>()
@@ -125,6 +136,8 @@ fn CarefulClient.recover(edit self, sent: Sent, recovery: Recovery, reading: Rea
 
 fn CarefulClient.read_on(edit self, edit listing: Listing) {
   reply = @patiently("cursor {listing.cursor}", run => run.list(listing.cursor))
+  if listing.cursor != "" { listing.tries_with_cursor += 1 }
+  has_used_up_cursor = listing.tries_with_cursor == @contract.tries
   if reply.status() == 200 {
     ids = ids_on(reply)
     for index in 0..ids.size {
@@ -135,17 +148,21 @@ fn CarefulClient.read_on(edit self, edit listing: Listing) {
 
     if reply.json_at("next") == "null" {
       listing.end = :last_page
+      @ends += 1
       return
     }
 
-    listing.cursor = reply.text_at("next")
+    listing = Listing { ..listing, cursor: reply.text_at("next"), tries_with_cursor: 0 }
     if ids.last() is some(id) {
       listing.position = id
       return
     }
   }
 
-  listing.fruitless.increment(listing.position)
-  if listing.fruitless.get(listing.position) == @contract.tries { listing.end = :gave_up }
-  if listing.reading is :start_again { listing = Listing { ..listing, cursor: "", position: 0 } }
+  page = (@ends, listing.position)
+  listing.fruitless.increment(page)
+  if has_used_up_cursor or listing.fruitless.get(page) == @contract.tries { listing.end = :gave_up }
+  if listing.reading is :start_again {
+    listing = Listing { ..listing, cursor: "", position: 0, tries_with_cursor: 0 }
+  }
 }

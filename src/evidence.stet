@@ -124,11 +124,15 @@ pub spec fn reach(call: Exchange) -> Int {
   if call.answer is :page(page) { page.end } else { wanted.position }
 }
 
+pub spec fn ends_the_list(call: Exchange) -> Bool {
+  call.answer is :page(page) and not page.has_more
+}
+
 // This call's answer didn't end the list, and no later call got as far.
 pub spec fn stopped_short(seen: Transcript, last: Int) -> Bool {
   0 <= last < seen.calls.size
     and seen.calls[last].ask is :list(_)
-    and not (seen.calls[last].answer is :page(page) and not page.has_more)
+    and not ends_the_list(seen.calls[last])
     and every later in last + 1..seen.calls.size {
       reach(seen.calls[later]) < reach(seen.calls[last])
     }
@@ -139,15 +143,36 @@ pub spec fn was_in_vain(call: Exchange, position: Int) -> Bool {
   call.ask is :list(wanted) and wanted.position == position and reach(call) == position
 }
 
-pub spec fn tries_in_vain(seen: Transcript, position: Int) -> [Int] {
-  range_list(0, seen.calls.size).filter(at => was_in_vain(seen.calls[at], position))
+// The tries at a page that count, of those before this call. They count afresh whenever a listing
+// reaches the end.
+pub spec fn counted_tries(seen: Transcript, position: Int, before: Int) -> [Int] {
+  at = before - 1
+  if not (0 <= at < seen.calls.size) or ends_the_list(seen.calls[at]) { return [] }
+  earlier = counted_tries(seen, position, at)
+  counts = was_in_vain(seen.calls[at], position) and was_in_good_order(seen, at)
+  if counts { earlier + [at] } else { earlier }
+}
+
+pub spec fn made_its_tries_at(seen: Transcript, position: Int) -> Bool {
+  counted_tries(seen, position, seen.calls.size).size >= seen.contract.tries
+}
+
+// The client made all of its tries with this call's cursor, which never brought a record. Those are
+// one listing's own, whatever other listings did meanwhile.
+pub spec fn wore_out_its_cursor(seen: Transcript, at: Int) -> Bool {
+  0 <= at < seen.calls.size
+    and cursor_of(seen.calls[at]) is not none
+    and (every call in seen.calls {
+      if asks_the_same(call, seen.calls[at]) { was_in_vain(call, reach(call)) }
+    })
+    and not gave_up_early(seen, tries_like(seen, at))
 }
 
 // The call was in vain, and the client made all of its tries at that page.
 pub spec fn was_hopeless(seen: Transcript, at: Int) -> Bool {
   0 <= at < seen.calls.size
     and was_in_vain(seen.calls[at], reach(seen.calls[at]))
-    and not gave_up_early(seen, tries_in_vain(seen, reach(seen.calls[at])))
+    and made_its_tries_at(seen, reach(seen.calls[at]))
 }
 
 pub spec fn shows(seen: Transcript, at: Int, reference: Str) -> Bool {
@@ -213,7 +238,8 @@ pub spec fn found_its_record(seen: Transcript, at: Int) -> Bool {
 pub spec fn missed_pages(seen: Transcript, last: Int) -> Bool {
   had_room(seen)
     and stopped_short(seen, last)
-    and gave_up_early(seen, tries_in_vain(seen, reach(seen.calls[last])))
+    and not made_its_tries_at(seen, reach(seen.calls[last]))
+    and not wore_out_its_cursor(seen, last)
     and not found_its_record(seen, last)
     and every later in last + 1..seen.calls.size { not was_hopeless(seen, later) }
 }

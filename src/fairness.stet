@@ -58,8 +58,15 @@ spec fn got_nothing(seen: Transcript, at: Int) -> Bool {
   0 <= at < seen.calls.size and evidence.was_in_vain(seen.calls[at], evidence.reach(seen.calls[at]))
 }
 
-spec fn setbacks_after(seen: Transcript, end: Int) -> Int {
-  range_list(0, seen.calls.size).count(at => at > end and got_nothing(seen, at))
+spec fn setbacks_between(seen: Transcript, end: Int, before: Int) -> Int {
+  range_list(0, before).count(at => at > end and got_nothing(seen, at))
+}
+
+proof fn only_later_tries_count(seen: Transcript, position: Int, end: Size, before: Int) {
+  require end < before <= seen.calls.size, evidence.ends_the_list(seen.calls[end])
+  claim evidence.counted_tries(seen, position, before).size <= setbacks_between(seen, end, before)
+
+  if end + 1 < before { only_later_tries_count(seen, position, end, before - 1) }
 }
 
 // A listing that has reached the end leaves no tries behind. Whatever went before, one that stops
@@ -69,10 +76,16 @@ pub proof fn ended_listing_leaves_no_tries(calls: [Call], seen: Transcript, end:
   require evidence.is_transcript_of(calls, seen), evidence.had_room(seen)
   require evidence.stopped_short(seen, last), not evidence.found_its_record(seen, last)
   require end < last, seen.calls[end].answer is :page(page) and not page.has_more
-  require setbacks_after(seen, end) < seen.contract.tries
+  require setbacks_between(seen, end, seen.calls.size) < seen.contract.tries
   require if evidence.cursor_of(seen.calls[last]) is some(cursor) {
     every at in 0..=end { evidence.cursor_of(seen.calls[at]) != cursor }
   }
 
-  claim is_blamed_for_pages(remarks_on(calls, seen), last)
+  claim if remarks_on(calls, seen) returns remarks { is_blamed_for_pages(remarks, last) }
+
+  prove every position: Int { not evidence.made_its_tries_at(seen, position) } by {
+    only_later_tries_count(seen, position, end, seen.calls.size)
+  }
+
+  prove not evidence.wore_out_its_cursor(seen, last)
 }

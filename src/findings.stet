@@ -48,7 +48,8 @@ pub fn study(calls: [Call], seen: Transcript) -> List<Finding> uses nothing {
     if dead_end(seen, at) is some(position)
         and not lookups.has(at)
         and not (last_hopeless is some(later) and later > at)
-        and not tried_enough(seen, fruitless_tries(seen, position)) {
+        and not may_give_up_at(seen, position)
+        and not is_cursor_worn_out(seen, at) {
       found.push(:missed_pages(at))
     }
   }
@@ -149,15 +150,16 @@ fn unconfirmed_tries(seen: Transcript, at: Size) -> List<Size>? {
   indexes_where(seen.calls, call => is_same_work(call.ask, last.ask))
 }
 
-// Returns whether the client may give up after these tries. An impatient one doesn't count, and nor
-// does one that the client spoiled by reusing a key.
+// An impatient try doesn't count, and nor does one that the client spoiled by reusing a key.
+fn is_fair_try(seen: Transcript, at: Size) -> Bool {
+  seen.calls[at].answer is not :key_reused and ignored_refusal(seen, at) is none
+}
+
+// Returns whether the client may give up after these tries.
 fn tried_enough(seen: Transcript, tries: [Size]) -> Bool {
   claim result == not evidence.gave_up_early(seen, tries)
 
-  fair_tries = tries.count(
-    at => seen.calls[at].answer is not :key_reused and ignored_refusal(seen, at) is none
-  )
-  fair_tries >= seen.contract.tries
+  tries.count(at => is_fair_try(seen, at)) >= seen.contract.tries
 }
 
 // ## Missed pages
@@ -190,10 +192,35 @@ fn stuck_at(call: Exchange) -> Size? {
   if position_after(call) == wanted.position { wanted.position } else { none }
 }
 
-fn fruitless_tries(seen: Transcript, position: Size) -> List<Size> {
-  claim result == evidence.tries_in_vain(seen, position)
+// Returns whether the client has made its tries at a page since a listing last reached the end.
+fn may_give_up_at(seen: Transcript, position: Size) -> Bool {
+  claim result == evidence.made_its_tries_at(seen, position)
 
-  indexes_where(seen.calls, call => stuck_at(call) == position)
+  var counted = List<Size>()
+  for at, call in seen.calls {
+    invariant counted == evidence.counted_tries(seen, position, at)
+
+    if call.answer is :page(page) and not page.has_more {
+      counted.clear()
+    } else if stuck_at(call) == position and is_fair_try(seen, at) {
+      counted.push(at)
+    }
+  }
+
+  counted.size >= seen.contract.tries
+}
+
+// Returns whether the client made its tries with this call's cursor, and it never brought a record.
+// The first page has no cursor, so nothing shows which tries there are one listing's.
+fn is_cursor_worn_out(seen: Transcript, at: Size) -> Bool {
+  require at < seen.calls.size
+  claim result == evidence.wore_out_its_cursor(seen, at)
+
+  ask = seen.calls[at].ask
+  :list(wanted) = ask else return false
+  wanted.cursor is not none
+    and seen.calls.all(call => not is_same_work(call.ask, ask) or stuck_at(call) is not none)
+    and tried_enough(seen, indexes_where(seen.calls, call => is_same_work(call.ask, ask)))
 }
 
 // Returns the last try in vain at any page that the client may give up on. If it had started again,
@@ -206,13 +233,11 @@ fn last_hopeless_try(seen: Transcript) -> Size? {
 
   var counted = Set<Int>()
   for at, call in reverse seen.calls {
-    invariant every position in counted {
-      evidence.gave_up_early(seen, evidence.tries_in_vain(seen, position))
-    }
+    invariant every position in counted { not evidence.made_its_tries_at(seen, position) }
 
     position = stuck_at(call) else continue
     if counted.has(position) { continue }
-    if tried_enough(seen, fruitless_tries(seen, position)) { return at }
+    if may_give_up_at(seen, position) { return at }
     counted.add(position)
   }
 

@@ -111,6 +111,37 @@ test "a client may give up on a page that never comes" {
   expect found_in(calls, Contract { tries: 3 }) == [:missed_pages(2)]
 }
 
+test "tries at a page count afresh once a listing has reached the end" {
+  (down, whole) = (read_at(0, none, :failed(500)), read_at(0, none, page(0, 3, false)))
+  contract = Contract { tries: 2 }
+  expect found_in([down, whole, down, down], contract).is_empty()
+  expect found_in([down, down, whole, down], contract) == [:missed_pages(3)]
+
+  // An empty list's only page is its end, and not a try.
+  expect found_in([read_at(0, none, page(0, 0, false)), down], contract) == [:missed_pages(1)]
+
+  // Nor do old tries make a page hopeless, and so excuse a listing that got further.
+  (first, second) = (read_at(0, none, page(0, 2, true)), read_at(2, 3, :failed(500)))
+  expect found_in([down, whole, first, second, down], contract)
+    == [:missed_pages(3), :missed_pages(4)]
+}
+
+test "only patient tries with one cursor that brought nothing outlast another listing's end" {
+  (first, whole) = (read_at(0, none, page(0, 2, true)), read_at(0, none, page(0, 3, false)))
+  (failed, empty) = (read_at(2, 1, :failed(500)), read_at(2, 1, page(2, 2, true)))
+  contract = Contract { tries: 2 }
+  expect found_in([first, failed, whole, failed], contract).is_empty()
+  expect found_in([first, empty, whole, failed], contract).is_empty()
+  expect found_in([first, failed, whole, failed], Contract { tries: 2, retry_wait_ms: 1 })
+    == [:impatient_retry(1, 3), :missed_pages(3)]
+  expect found_in([first, failed, read_at(2, 1, page(2, 3, false)), failed], contract)
+    == [:missed_pages(3)]
+
+  // An empty page's cursor is another one.
+  expect found_in([first, empty, whole, read_at(2, 2, :failed(500))], contract)
+    == [:missed_pages(3)]
+}
+
 test "a client that starts again may give up on an earlier page that never comes" {
   (first, down) = (read_at(0, none, page(0, 2, true)), read_at(0, none, :failed(500)))
   second = read_at(2, 1, :failed(500))

@@ -1,5 +1,6 @@
 // These tests run the real server on a simulated network, disk and clock.
 import json
+import random
 import tasks
 import server/access_test { Customer }
 import server/request_search
@@ -8,7 +9,7 @@ import server/two_worlds
 import ./any_client { AnyClient, Step }
 import ./careful_client { CarefulClient, Job, Order, Reading, Recovery }
 import ./contract { Contract, RetryWait }
-import ./faults { Effect, Failure, Percent, Seed, Trigger }
+import ./faults { Effect, Failure, Percent, Seed, ShortPage, Trigger }
 import ./runs { Run, begin, findings_in, ids_on }
 
 fn with_server(scene: fn()) {
@@ -787,6 +788,11 @@ fn set_up_timed(contract: Contract, script: TimedScript) -> TestClient {
   set_up(json.encode(contract), attached)
 }
 
+const stumbling_lists: TimedScript = [
+  (:failure(Failure { operation: :list }), :chance(40)),
+  (:short_page(ShortPage { size: 0 }), :chance(15)),
+]
+
 fn begin_seeded(client: TestClient, seed: Seed) -> Run {
   begin(client, json.object().put("endpoint", "orders").put("seed", seed).finish())
 }
@@ -841,6 +847,20 @@ test "a careful client isn't blamed, however it recovers a batch of hidden saves
     contract = Contract { existing_records, page_size }
     ann = set_up(json.encode(contract), [two_saves_are_hidden] + by_chance(script))
     expect_fair_report(begin_seeded(ann, seed), contract, [:create_batch(recovery, reading, order)])
+  })
+}
+
+test "a careful client isn't blamed when one listing ends while another is stuck" (
+  seed: Seed,
+  tries: FewTries,
+  retry_wait_ms: RetryWait,
+) with scenarios {
+  with_server(() => {
+    contract = Contract { existing_records: 2, page_size: 1, tries, retry_wait_ms }
+    ann = set_up_timed(contract, stumbling_lists)
+    for (one, other) in Reading.all.flat_map(one => Reading.all.map(other => (one, other))) {
+      expect_fair_report(begin_seeded(ann, seed), contract, [:read_side_by_side(one, other)])
+    }
   })
 }
 
@@ -902,6 +922,31 @@ test "any client's report agrees with the replies that it got, which a second ru
     saved = List.filled_by(calls.size, at => at).filter(at => calls[at].saved is not none)
     client.expect_records_from(saved)
     expect findings_in(report) == client.expected_findings(saved)
+  })
+}
+
+// Tries at a page only add up if most calls are for the same few pages, and many of them fail. A
+// later listing makes up for an earlier one, so it's graded after each step.
+test "any reader's report agrees with the replies that it got" (seed: Seed) with scenarios {
+  set_time_limit(120s)
+  with_server(() => {
+    var rng = random.new(seed)
+    contract = Contract {
+      existing_records: 2 + rng.below(2),
+      page_size: 1,
+      tries: 2 + rng.below(2),
+      retry_wait_ms: 10 * rng.below(2),
+    }
+
+    ann = set_up_timed(contract, stumbling_lists)
+    choices: List<Step> = [:first_page, :next_page, :next_page, :older_page, :again, :wait(:enough)]
+    steps = List.filled_by(16, _ => choices[rng.below(choices.size)])
+    for count in 4..=steps.size {
+      run = begin_seeded(ann, seed)
+      var client = AnyClient(run, contract)
+      for step in steps[..count] { client.take_step(step) }
+      expect findings_in(run.finish()) == client.expected_findings([])
+    }
   })
 }
 
