@@ -622,6 +622,23 @@ test "a listing's tries with one cursor count, even if another listing ends mean
   })
 }
 
+test "a late outage doesn't excuse a client that never follows a cursor" with scenarios {
+  with_server(() => {
+    run = begin(set_up_failing_lists([2, 3, 4, 5, 6]))
+    for _ in 0..6 { _ = run.list() }
+    expect run.outcome() == ("failed", 80, ["missed_pages [1]"])
+  })
+}
+
+test "a late outage does excuse a client that tried its cursor and started again" with scenarios {
+  with_server(() => {
+    run = begin(set_up_failing_lists([2, 3, 4, 5, 6, 7]))
+    _ = run.list(run.list().text_at("next"))
+    for _ in 0..5 { _ = run.list() }
+    expect run.outcome() == ("passed", 100, [])
+  })
+}
+
 // ## Histories and results
 
 test "the history shows what was behind each answer only once the session is finished"
