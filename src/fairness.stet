@@ -89,3 +89,15 @@ pub proof fn ended_listing_leaves_no_tries(calls: [Call], seen: Transcript, end:
 
   prove not evidence.wore_out_its_cursor(seen, last)
 }
+
+// Trouble at other pages, however bad, never excuses a listing that was given records and a cursor,
+// if the client never once asked for the page that came next.
+pub proof fn page_never_asked_for_is_missed(calls: [Call], seen: Transcript, last: Size) {
+  require evidence.is_transcript_of(calls, seen), evidence.had_room(seen)
+  require evidence.stopped_short(seen, last), not evidence.found_its_record(seen, last)
+  require every call in seen.calls {
+    if call.ask is :list(wanted) { wanted.position != evidence.reach(seen.calls[last]) }
+  }
+
+  claim if remarks_on(calls, seen) returns remarks { is_blamed_for_pages(remarks, last) }
+}
