@@ -89,7 +89,7 @@ seed decides. If several faults strike one call, the one that was attached first
 | `duplicate_creation` | 25 | Saved a second record for one reference | The session began with the first |
 | `impatient_retry` | 10 | Retried a record or a page before it was allowed to | The call was for other work |
 | `abandoned_work` | 20 | Never saw a record that it sent confirmed, by a 201 or on a page | It made its `tries` |
-| `missed_pages` | 20 | Stopped a listing before its end | It made its `tries` at that page or at one that it asked for afterward, a later listing got as far, or it had just found a record that it was unsure of |
+| `missed_pages` | 20 | Stopped a listing before its end | It made its `tries` at that page, a later listing got as far, or it had just found a record that it was unsure of. If it stopped at a refusal or an empty page, its `tries` at a page that it asked for afterward will do too |
 
 Tries at a page add up over a session's listings, whatever their cursors, and count afresh whenever
 any listing reaches the end of the list. But a listing that made all of its patient tries with one

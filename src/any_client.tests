@@ -194,7 +194,8 @@ fn AnyClient.missed_pages(self, at: Int) -> Bool {
   (call.has_more or call.status != 200)
     and not later.any(other => other.reach() >= call.reach())
     and not @may_give_up_at(call.reach())
-    and not later.any(other => other.is_stuck() and @may_give_up_at(other.reach()))
+    and not (call.is_stuck()
+      and later.any(other => other.is_stuck() and @may_give_up_at(other.reach())))
     and not call.shown.any(((_, reference)) => @is_unsure_of(reference, at))
 }
 

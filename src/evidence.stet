@@ -146,6 +146,10 @@ pub spec fn was_in_vain(call: Exchange, position: Int) -> Bool {
 // The tries at a page that count, of those before this call. They count afresh whenever a listing
 // reaches the end.
 pub spec fn counted_tries(seen: Transcript, position: Int, before: Int) -> [Int] {
+  claim every counted in result {
+    0 <= counted < seen.calls.size and was_in_vain(seen.calls[counted], position)
+  }
+
   at = before - 1
   if not (0 <= at < seen.calls.size) or ends_the_list(seen.calls[at]) { return [] }
   earlier = counted_tries(seen, position, at)
@@ -173,6 +177,13 @@ pub spec fn was_hopeless(seen: Transcript, at: Int) -> Bool {
   0 <= at < seen.calls.size
     and was_in_vain(seen.calls[at], reach(seen.calls[at]))
     and made_its_tries_at(seen, reach(seen.calls[at]))
+}
+
+// This call was in vain, and a page that never came then kept the client from making up for it.
+pub spec fn was_held_back(seen: Transcript, at: Int) -> Bool {
+  0 <= at < seen.calls.size
+    and was_in_vain(seen.calls[at], reach(seen.calls[at]))
+    and any later in at + 1..seen.calls.size { was_hopeless(seen, later) }
 }
 
 pub spec fn shows(seen: Transcript, at: Int, reference: Str) -> Bool {
@@ -241,7 +252,7 @@ pub spec fn missed_pages(seen: Transcript, last: Int) -> Bool {
     and not made_its_tries_at(seen, reach(seen.calls[last]))
     and not wore_out_its_cursor(seen, last)
     and not found_its_record(seen, last)
-    and every later in last + 1..seen.calls.size { not was_hopeless(seen, later) }
+    and not was_held_back(seen, last)
 }
 
 // ## Findings

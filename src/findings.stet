@@ -45,9 +45,11 @@ pub fn study(calls: [Call], seen: Transcript) -> List<Finding> uses nothing {
       found.push(:abandoned_work(tries))
     }
 
+    is_held_back =
+      stuck_at(seen.calls[at]) is not none and last_hopeless is some(later) and later > at
     if dead_end(seen, at) is some(position)
         and not lookups.has(at)
-        and not (last_hopeless is some(later) and later > at)
+        and not is_held_back
         and not may_give_up_at(seen, position)
         and not is_cursor_worn_out(seen, at) {
       found.push(:missed_pages(at))
@@ -224,7 +226,7 @@ fn is_cursor_worn_out(seen: Transcript, at: Size) -> Bool {
 }
 
 // Returns the last try in vain at any page that the client may give up on. If it had started again,
-// that page kept it from making up for the listings before.
+// that page kept it from making up for the listings that were stuck before.
 fn last_hopeless_try(seen: Transcript) -> Size? {
   claim if result is some(last) { evidence.was_hopeless(seen, last) }
   claim every at in 0..seen.calls.size {

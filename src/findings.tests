@@ -149,6 +149,10 @@ test "a client that starts again may give up on an earlier page that never comes
   expect found_in([first, second, down, down], contract).is_empty()
   expect found_in([first, second, down], contract) == [:missed_pages(1), :missed_pages(2)]
 
+  // It has to have tried its cursor, though an empty page will do.
+  expect found_in([first, down, down], contract) == [:missed_pages(0)]
+  expect found_in([first, read_at(2, 1, page(2, 2, true)), down, down], contract).is_empty()
+
   // Trouble that it had got past is no excuse.
   expect found_in([down, down, first], contract) == [:missed_pages(2)]
 }
