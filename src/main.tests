@@ -639,6 +639,25 @@ test "a late outage does excuse a client that tried its cursor and started again
   })
 }
 
+test "starting again doesn't get round the wait after a failure" with scenarios {
+  with_server(() => {
+    ann = set_up_failing_lists([2, 4, 6, 8, 10], retry_wait_ms: 1_000)
+    for wait_ms in [0, 999, 1_000] {
+      run = begin(ann)
+      for _ in 0..5 {
+        run.sync()
+        _ = run.wait(wait_ms)
+      }
+
+      if wait_ms < 1_000 {
+        expect run.outcome() == ("failed", 80, ["missed_pages [9,10]"])
+      } else {
+        expect run.outcome() == ("passed", 100, [])
+      }
+    }
+  })
+}
+
 // ## Histories and results
 
 test "the history shows what was behind each answer only once the session is finished"
