@@ -101,3 +101,33 @@ pub proof fn page_never_asked_for_is_missed(calls: [Call], seen: Transcript, las
 
   claim if remarks_on(calls, seen) returns remarks { is_blamed_for_pages(remarks, last) }
 }
+
+// Each of the client's setbacks was a failure, and came between these times.
+spec fn only_failed_between(seen: Transcript, from_ms: Int, until_ms: Int) -> Bool {
+  every at, call in seen.calls {
+    if got_nothing(seen, at) {
+      call.answer is :failed(_) and from_ms <= call.at_ms <= until_ms
+    }
+  }
+}
+
+// Tries take time. If a client's failures all came closer together than the waits between its tries
+// add up to, they excuse nothing, whichever cursors it used.
+pub proof fn haste_is_no_excuse(
+  calls: [Call],
+  seen: Transcript,
+  from_ms: Size,
+  until_ms: Size,
+  last: Size,
+) {
+  require evidence.is_transcript_of(calls, seen), evidence.had_room(seen)
+  require evidence.stopped_short(seen, last), not evidence.found_its_record(seen, last)
+  require every at, call in seen.calls {
+    every later in at..seen.calls.size { call.at_ms <= seen.calls[later].at_ms }
+  }
+
+  require only_failed_between(seen, from_ms, until_ms)
+  require until_ms - from_ms < (seen.contract.tries - 1) * seen.contract.retry_wait_ms
+
+  claim if remarks_on(calls, seen) returns remarks { is_blamed_for_pages(remarks, last) }
+}
