@@ -24,10 +24,6 @@
 - **May a client look up a record that a page has already shown it?** Yes, with one look for each
   create that failed. The service can't tell such a look from a careless listing that stops on the
   same page, so that one is spared too.
-- **Should starting a listing again get round the wait after a failure?** It does. Waits go by a
-  page's cursor, which is new each time, but tries go by its place. So a client can make all of its
-  tries at the second page without waiting, and pass. If waits went by place too, separate listings
-  that reach the same page would be blamed.
 - **How much may one developer store?** The quotas allow about 2 GB, in memory, and nobody else can
   delete it. Once memory is full, everyone's practice calls and finishes get 507. The alternatives
   are a quota in bytes, an expiry, or letting the admin delete sessions.

@@ -91,11 +91,14 @@ seed decides. If several faults strike one call, the one that was attached first
 | `abandoned_work` | 20 | Never saw a record that it sent confirmed, by a 201 or on a page | It made its `tries` |
 | `missed_pages` | 20 | Stopped a listing before its end | It made its `tries` at that page, a later listing got as far, or it had just found a record that it was unsure of. If it stopped at a refusal or an empty page, its `tries` at a page that it asked for afterward will do too |
 
-Tries at a page add up over a session's listings, whatever their cursors, and count afresh whenever
-any listing reaches the end of the list. But a listing that made all of its patient tries with one
-cursor, which never brought a record, is spared even if another ended meanwhile. An empty page's
-`next` is another cursor. **The first page has no cursor, so listings share their tries there,** and
-one that's stuck on it has to make them all again after another has ended.
+Tries at a page add up over a session's listings, whatever their cursors:
+- They count afresh whenever any listing reaches the end of the list.
+- If the last one that counted was a failure, the next counts only once `retry_wait_ms` has passed
+  since. An early try with another cursor just doesn't count, and isn't an `impatient_retry`.
+- Despite both of those, a listing is spared if it made all of its patient tries with one cursor,
+  which never brought a record. An empty page's `next` is another cursor.
+- **The first page has no cursor, so listings share their tries there.** One that's stuck on it has
+  to make them all again after another has ended.
 
 A client is unsure of a record from when its create fails until it gets a 201 for it, or a page shows
 it. Each failed create also earns one look in the list, which may stop at such a record even if an

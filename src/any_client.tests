@@ -145,8 +145,15 @@ fn AnyClient.made_its_tries(self, work: Str) -> Bool {
 
 fn AnyClient.may_give_up_at(self, position: Int) -> Bool {
   last_end = @log.find_last_where(call => call.status == 200 and not call.has_more) else -1
-  tries = @patient_tries(call => call.is_stuck() and call.reach() == position)
-  tries.count(at => at > last_end) >= @contract.tries
+  var counted = 0, counts_from_ms = 0
+  for at in @patient_tries(call => call.is_stuck() and call.reach() == position) {
+    call = @log[at]
+    if at <= last_end or call.at_ms < counts_from_ms { continue }
+    counted += 1
+    if call.status >= 500 { counts_from_ms = call.allowed_at_ms }
+  }
+
+  counted >= @contract.tries
 }
 
 fn AnyClient.may_give_up_on(self, cursor: Cursor) -> Bool {

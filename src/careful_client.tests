@@ -39,7 +39,7 @@ pub type CarefulClient {
   run: Run,
   contract: Contract,
   clock_ms: Int = 0,
-  allowed_at_ms: Map<Text, Int> = Map(),  // by reference or cursor
+  allowed_at_ms: Map<Text, Int> = Map(),  // by reference, cursor or page
   sent: Int = 0,
   ends: Int = 0,           // How many of its listings have reached the end.
   tried: List<Text> = [],  // Its records, in the order of their last tries, as a report has them.
@@ -87,11 +87,14 @@ pub fn CarefulClient.left_in_doubt(self) -> List<Text> {
 }
 
 // It waits only before it repeats the same work, and not a millisecond longer than it has to.
-fn CarefulClient.patiently(edit self, work: Str, send: fn(Run) -> Reply) -> Reply {
+fn CarefulClient.wait_for(edit self, work: Str) {
   if @allowed_at_ms.get(work) is some(allowed_at_ms) and @clock_ms < allowed_at_ms {
     @clock_ms = @run.wait(allowed_at_ms - @clock_ms).int_at("clock_ms")
   }
+}
 
+fn CarefulClient.patiently(edit self, work: Str, send: fn(Run) -> Reply) -> Reply {
+  @wait_for(work)
   reply = send(@run)
   expect reply.status() is 200 | 201 | 429 | 500 | 502..=504
   if reply.status() == 429 { @allowed_at_ms[work] = reply.int_at("retry_at_ms") }
@@ -135,7 +138,10 @@ fn CarefulClient.recover(edit self, sent: Sent, recovery: Recovery, reading: Rea
 }
 
 fn CarefulClient.read_on(edit self, edit listing: Listing) {
+  work = "page {listing.position}"
+  @wait_for(work)
   reply = @patiently("cursor {listing.cursor}", run => run.list(listing.cursor))
+  if reply.status() >= 500 { @allowed_at_ms[work] = @clock_ms + @contract.retry_wait_ms }
   if listing.cursor != "" { listing.tries_with_cursor += 1 }
   has_used_up_cursor = listing.tries_with_cursor == @contract.tries
   if reply.status() == 200 {

@@ -143,6 +143,14 @@ pub spec fn was_in_vain(call: Exchange, position: Int) -> Bool {
   call.ask is :list(wanted) and wanted.position == position and reach(call) == position
 }
 
+// The earlier call failed, and its wait wasn't over at this one, whatever their cursors.
+pub spec fn is_too_soon_after(seen: Transcript, earlier: Int, at: Int) -> Bool {
+  0 <= earlier < seen.calls.size
+    and 0 <= at < seen.calls.size
+    and seen.calls[earlier].answer is :failed(_)
+    and seen.calls[at].at_ms - seen.calls[earlier].at_ms < seen.contract.retry_wait_ms
+}
+
 // The tries at a page that count, of those before this call. They count afresh whenever a listing
 // reaches the end.
 pub spec fn counted_tries(seen: Transcript, position: Int, before: Int) -> [Int] {
@@ -153,7 +161,9 @@ pub spec fn counted_tries(seen: Transcript, position: Int, before: Int) -> [Int]
   at = before - 1
   if not (0 <= at < seen.calls.size) or ends_the_list(seen.calls[at]) { return [] }
   earlier = counted_tries(seen, position, at)
-  counts = was_in_vain(seen.calls[at], position) and was_in_good_order(seen, at)
+  counts = was_in_vain(seen.calls[at], position)
+    and was_in_good_order(seen, at)
+    and not (earlier.last() is some(previous) and is_too_soon_after(seen, previous, at))
   if counts { earlier + [at] } else { earlier }
 }
 

@@ -2,7 +2,7 @@
 // Nothing calls this code.
 import ./evidence
 import ./grading { Kind, Remark, remarks_on }
-import ./history { Call, Page, Transcript }
+import ./history { Call, Exchange, Page, Transcript }
 
 // Two clients that saw the same get the same remarks, whatever went on behind their answers. The
 // exception is a duplicate, which a failure's "may have taken effect" had warned of.
@@ -102,6 +102,12 @@ pub proof fn page_never_asked_for_is_missed(calls: [Call], seen: Transcript, las
   claim if remarks_on(calls, seen) returns remarks { is_blamed_for_pages(remarks, last) }
 }
 
+spec fn keeps_time(seen: Transcript) -> Bool {
+  every at, call in seen.calls {
+    every later in at..seen.calls.size { call.at_ms <= seen.calls[later].at_ms }
+  }
+}
+
 // Each of the client's setbacks was a failure, and came between these times.
 spec fn only_failed_between(seen: Transcript, from_ms: Int, until_ms: Int) -> Bool {
   every at, call in seen.calls {
@@ -109,6 +115,50 @@ spec fn only_failed_between(seen: Transcript, from_ms: Int, until_ms: Int) -> Bo
       call.answer is :failed(_) and from_ms <= call.at_ms <= until_ms
     }
   }
+}
+
+proof fn counted_failures_take_time(
+  seen: Transcript,
+  from_ms: Int,
+  until_ms: Int,
+  position: Int,
+  before: Int,
+) {
+  require only_failed_between(seen, from_ms, until_ms)
+
+  spec counted = evidence.counted_tries(seen, position, before)
+  claim if counted.last() is some(at) {
+    seen.calls[at].at_ms - from_ms >= (counted.size - 1) * seen.contract.retry_wait_ms
+  }
+
+  if before > 0 {
+    counted_failures_take_time(seen, from_ms, until_ms, position, before - 1)
+  }
+}
+
+// The patient tries with one cursor, up to this call.
+spec fn patient_tries_until(seen: Transcript, like: Exchange, before: Int) -> Int {
+  if before > seen.calls.size { return 0 }
+  range_list(0, before).count(
+    at => evidence.asks_the_same(seen.calls[at], like) and evidence.was_in_good_order(seen, at)
+  )
+}
+
+proof fn patient_failures_take_time(seen: Transcript, from_ms: Int, like: Exchange, before: Size) {
+  require before <= seen.calls.size, keeps_time(seen)
+  require every call in seen.calls {
+    if evidence.asks_the_same(call, like) { call.answer is :failed(_) and from_ms <= call.at_ms }
+  }
+
+  spec tries = patient_tries_until(seen, like, before)
+  claim if seen.calls[..before].find_last_where(call => evidence.asks_the_same(call, like))
+      is some(at) {
+    seen.calls[at].at_ms - from_ms >= (tries - 1) * seen.contract.retry_wait_ms
+  } else {
+    tries == 0
+  }
+
+  if before > 0 { patient_failures_take_time(seen, from_ms, like, before - 1) }
 }
 
 // Tries take time. If a client's failures all came closer together than the waits between its tries
@@ -122,12 +172,16 @@ pub proof fn haste_is_no_excuse(
 ) {
   require evidence.is_transcript_of(calls, seen), evidence.had_room(seen)
   require evidence.stopped_short(seen, last), not evidence.found_its_record(seen, last)
-  require every at, call in seen.calls {
-    every later in at..seen.calls.size { call.at_ms <= seen.calls[later].at_ms }
-  }
-
-  require only_failed_between(seen, from_ms, until_ms)
+  require keeps_time(seen), only_failed_between(seen, from_ms, until_ms)
   require until_ms - from_ms < (seen.contract.tries - 1) * seen.contract.retry_wait_ms
 
   claim if remarks_on(calls, seen) returns remarks { is_blamed_for_pages(remarks, last) }
+
+  prove every position: Int { not evidence.made_its_tries_at(seen, position) } by {
+    counted_failures_take_time(seen, from_ms, until_ms, position, seen.calls.size)
+  }
+
+  if evidence.wore_out_its_cursor(seen, last) {
+    patient_failures_take_time(seen, from_ms, seen.calls[last], seen.calls.size)
+  }
 }

@@ -205,7 +205,11 @@ fn may_give_up_at(seen: Transcript, position: Size) -> Bool {
     if call.answer is :page(page) and not page.has_more {
       counted.clear()
     } else if stuck_at(call) == position and is_fair_try(seen, at) {
-      counted.push(at)
+      // Starting again gets a new cursor, but doesn't get round the wait.
+      is_early = counted.last() is some(previous)
+        and seen.calls[previous].answer is :failed(_)
+        and call.at_ms < seen.calls[previous].at_ms + seen.contract.retry_wait_ms
+      if not is_early { counted.push(at) }
     }
   }
 

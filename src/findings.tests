@@ -142,6 +142,28 @@ test "only patient tries with one cursor that brought nothing outlast another li
     == [:missed_pages(3)]
 }
 
+test "a try with another cursor counts once the last failure that counted has been waited out" {
+  first = read_at(0, none, page(0, 2, true))
+  contract = Contract { tries: 2, retry_wait_ms: 10 }
+  begun: List<Call> = [first, first, first, read_at(2, 1, :failed(500))]
+  early = read_at(2, 2, :failed(500), 9)
+  expect found_in(begun + [early], contract) == [:missed_pages(4)]
+  expect found_in(begun + [early, read_at(2, 3, :failed(500), 10)], contract).is_empty()
+
+  // Only a failure makes another cursor wait.
+  for answer in [page(2, 2, true), :paused(20)] {
+    expect found_in([first, first, read_at(2, 1, answer), early], contract).is_empty()
+  }
+
+  // Another listing's failure doesn't hold up one that keeps its cursor.
+  empty = read_at(2, 2, page(2, 2, true))
+  expect found_in(begun + [empty, empty], contract).is_empty()
+
+  // A failure is forgotten along with its try, when a listing reaches the end.
+  ended = begun + [read_at(2, 2, page(2, 3, false)), read_at(2, 3, :failed(500), 1)]
+  expect found_in(ended + [read_at(2, 2, :failed(500), 11)], contract).is_empty()
+}
+
 test "a client that starts again may give up on an earlier page that never comes" {
   (first, down) = (read_at(0, none, page(0, 2, true)), read_at(0, none, :failed(500)))
   second = read_at(2, 1, :failed(500))
