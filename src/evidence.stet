@@ -155,7 +155,7 @@ pub spec fn is_too_soon_after(seen: Transcript, earlier: Int, at: Int) -> Bool {
 // reaches the end.
 pub spec fn counted_tries(seen: Transcript, position: Int, before: Int) -> [Int] {
   claim every counted in result {
-    0 <= counted < seen.calls.size and was_in_vain(seen.calls[counted], position)
+    0 <= counted < min(before, seen.calls.size) and was_in_vain(seen.calls[counted], position)
   }
 
   at = before - 1

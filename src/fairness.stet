@@ -47,6 +47,66 @@ pub proof fn thorough_client_is_never_blamed(calls: [Call], seen: Transcript, la
   claim remarks_on(calls, seen).size == 0
 }
 
+// ## A client that makes its tries
+
+// It never reused a cursor before it was allowed to, or asked for a page in the wait after a
+// failure there.
+spec fn waits_as_told(seen: Transcript) -> Bool {
+  every at, call in seen.calls {
+    if call.ask is :list(wanted) {
+      call.answer is not :key_reused and every later in seen.calls[at + 1..] {
+        if later.ask is :list(next) {
+          (if call.answer is :paused(until_ms) and next.cursor == wanted.cursor {
+            later.at_ms >= until_ms
+          })
+            and if call.answer is :failed(_)
+                and (next.cursor == wanted.cursor or next.position == wanted.position) {
+                  later.at_ms >= call.at_ms + seen.contract.retry_wait_ms
+                }
+        }
+      }
+    }
+  }
+}
+
+spec fn no_listing_ends_from(seen: Transcript, from: Int) -> Bool {
+  every at, call in seen.calls { at < from or not evidence.ends_the_list(call) }
+}
+
+spec fn tries_between(seen: Transcript, position: Int, from: Int, before: Int) -> Int {
+  if before > seen.calls.size { return 0 }
+  range_list(0, before).count(at => at >= from and evidence.was_in_vain(seen.calls[at], position))
+}
+
+proof fn patient_tries_all_count(seen: Transcript, position: Int, from: Size, before: Size) {
+  require before <= seen.calls.size, waits_as_told(seen), no_listing_ends_from(seen, from)
+  claim evidence.counted_tries(seen, position, before).size
+    >= tries_between(seen, position, from, before)
+
+  if before > 0 { patient_tries_all_count(seen, position, from, before - 1) }
+}
+
+// A client isn't blamed for missed pages if it waits as it's told, reads on from every page of
+// records, and ends by making its tries at a page while no listing ends. It may use any cursors.
+pub proof fn patient_client_may_give_up(calls: [Call], seen: Transcript, from: Size, last: Size) {
+  require evidence.is_transcript_of(calls, seen), waits_as_told(seen)
+  require every at in 0..seen.calls.size {
+    if evidence.stopped_short(seen, at) { at <= last and got_nothing(seen, at) }
+  }
+
+  require got_nothing(seen, last), no_listing_ends_from(seen, from)
+
+  spec position = evidence.reach(seen.calls[last])
+
+  require tries_between(seen, position, from, seen.calls.size) >= seen.contract.tries
+
+  claim if remarks_on(calls, seen) returns remarks {
+    every remark in remarks { remark.kind is not :missed_pages }
+  }
+
+  patient_tries_all_count(seen, position, from, seen.calls.size)
+}
+
 // ## Passes that a client mustn't get
 
 spec fn is_blamed_for_pages(remarks: [Remark], at: Int) -> Bool {
