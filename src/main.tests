@@ -722,6 +722,50 @@ test "an endpoint's results are its own sessions, newest first, a page at a time
   })
 }
 
+// ## A developer's limit
+
+// Makes this many calls, in sessions that are full except for the last.
+fn use_calls(developer: TestClient, count: Int) -> List<Run> {
+  var runs = List<Run>()
+  for made in 0..count {
+    if made % 2_000 == 0 { runs.push(begin(developer)) }
+    expect runs[runs.size - 1].list().status() == 200
+  }
+
+  runs
+}
+
+fn is_over_quota(reply: Reply) -> Bool {
+  reply.status() == 409
+    and reply.text_at("error") == "quota"
+    and reply.text_at("message").contains("delete")
+}
+
+test "a developer's sessions hold 20,000 calls, and one that's refused a call takes no more"
+    with scenarios {
+  set_time_limit(5m)
+  with_server(() => {
+    ana = set_up("\{}", [first_create_fails])
+    others = use_calls(ana, 19_999)
+    _ = others[0].finish()
+    run = begin(ana)
+    expect run.create("A", "k").status() == 500
+    expect is_over_quota(run.create("A", "k"))
+    expect is_over_quota(ana.post("/sessions", `{"endpoint":"orders"}`))
+    expect begin(hire("beto", "developer")).list().status() == 200
+
+    expect ana.delete(others[0].path).status() == 204
+    kill()
+    start([])
+    expect is_over_quota(run.create("A", "k")) and is_over_quota(run.list())
+    report = run.finish()
+    expect report.json_at("grade")
+      == `{"verdict":"out_of_calls","score":null,"calls":1,"faults_met":1}`
+    expect findings_in(report) == []
+    expect begin(ana).create("A", "k").status() == 500
+  })
+}
+
 // ## Any script
 
 data Attached is json.Json { effect: Effect, when: Trigger }
