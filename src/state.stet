@@ -45,6 +45,14 @@ pub SessionIndexes is store.Indexes<Text, Private<Session>> {
   }
 }
 
+pub const max_developer_calls = 20_000  // in all of one developer's sessions
+
+pub data CallIndexes { owner: store.Index<Text> }
+
+pub CallIndexes is store.Indexes<(Text, Int), Private<Call>> {
+  fn add_keys(edit self, _id: (Text, Int), stored: Private<Call>) { @owner.add(stored.owner) }
+}
+
 // `fields` is the JSON that the client sent, with its members sorted.
 pub data Record { reference: Text, key: Text?, fields: Text }
 
@@ -64,7 +72,7 @@ pub type State {
   pub sessions: store.Table<Text, Private<Session>, store.InMemory, SessionIndexes> = store.Table(),
 
   // These two are by session and number.
-  pub calls: store.Table<(Text, Int), Private<Call>> = store.Table(),
+  pub calls: store.Table<(Text, Int), Private<Call>, store.InMemory, CallIndexes> = store.Table(),
   pub records: store.Table<(Text, Size), Private<Record>, store.InMemory, RecordIndexes> =
     store.Table(),
 
@@ -132,6 +140,15 @@ pub State is saved_state.Stored {
     )
     kept_numbers = tx.keeps_rule("calls are numbered with no gaps", has_no_gaps)
     proved require kept_numbers
+
+    // Someone who's already over the limit can still do anything that adds no call.
+    within_quota = calls.all_new_values(
+      before.calls,
+      call => call.owner,
+      owner => calls.count_by(it => it.owner, owner) <= max_developer_calls,
+    )
+    kept_quota = tx.keeps_rule("no call takes a developer past their limit", within_quota)
+    proved require kept_quota
 
     history_only_grows = calls.all_changes(
       before.calls,

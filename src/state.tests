@@ -38,7 +38,10 @@ fn sample_state() -> State {
 
 // Returns whether the rules let someone make this edit to the sample state.
 fn is_allowed(user_id: Str, role: Role, make_edit: fn(edit State)) -> Bool {
-  before = sample_state()
+  is_allowed_in(sample_state(), user_id, role, make_edit)
+}
+
+fn is_allowed_in(before: State, user_id: Str, role: Role, make_edit: fn(edit State)) -> Bool {
   var after = copy before, tx = saved_state.fake_tx(user_id, Moment.epoch(), role: role.rank)
   make_edit(edit after)
   saved_state.run_rules(before, after, edit tx)
@@ -118,6 +121,31 @@ test "calls are numbered with no gaps" {
       state => state.calls.put(("open", number), call_of("ann")),
     )
   }
+}
+
+// Ann has this many calls, of which one is in her open session. Bo has a session too.
+fn state_with_calls(count: Int) -> State {
+  var state = sample_state()
+  for number in 1..count { state.calls.insert(("done", number), call_of("ann")) }
+  state.sessions.insert("bo's", session_of("bo"))
+  state
+}
+
+test "no call takes a developer past their limit, and one who's over it loses nothing" {
+  count = each(19_999, 20_000, 32_000)
+  full = state_with_calls(count)
+  expect is_allowed_in(
+    full,
+    "ann",
+    :developer,
+    state => state.calls.put(("open", 2), call_of("ann")),
+  ) == (count < 20_000)
+  expect is_allowed_in(full, "bo", :developer, state => state.calls.put(("bo's", 1), call_of("bo")))
+  expect is_allowed_in(full, "ann", :developer, state => state.remove_session("open"))
+  expect is_allowed_in(full, "ann", :developer, state => {
+    state.sessions.put("open", Private("ann", finished_session))
+    state.remarks.put("open", Private("ann", List<Remark>()))
+  })
 }
 
 test "calls and records stay as they are until their session is deleted" {
