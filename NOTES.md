@@ -24,9 +24,6 @@
 - **May a client look up a record that a page has already shown it?** Yes, with one look for each
   create that failed. The service can't tell such a look from a careless listing that stops on the
   same page, so that one is spared too.
-- **How much may one developer store?** The quotas allow about 2 GB, in memory, and nobody else can
-  delete it. Once memory is full, everyone's practice calls and finishes get 507. The alternatives
-  are a quota in bytes, an expiry, or letting the admin delete sessions.
 
 ## Rules that must always hold
 1. The same seed and calls always meet exactly the same faults.
@@ -38,6 +35,8 @@
 7. A client that waits as it's told, and makes its tries, is never blamed for missed pages, whether
    it keeps its cursor or starts again.
 8. A listing that has reached the end leaves no tries behind to excuse a later one.
+9. No calls, even several at once, take a developer past 20,000, and no client is blamed for work
+   that this limit kept it from doing.
 
 ## Other rules
 - A call that's refused as malformed, or for its size, isn't in the history and meets no fault.
@@ -57,6 +56,8 @@
 - Until a session is finished it has no report, and its history hides faults and hidden saves.
 - A session takes 2,000 calls. If it uses them all, it isn't blamed for abandoned work or missed
   pages, since it couldn't go on.
+- The developer's limit is checked before a call's reference or cursor, so even a call with a bad one
+  cuts its session off. A refusal to start a session cuts none off.
 - Deleting a session deletes its grade. Endpoints and accounts are never deleted: to shut someone
   out, make them a visitor.
 - Any lead can edit any endpoint. Only the admin can change a lead's role. An admin can also give the

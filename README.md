@@ -58,6 +58,13 @@ they joined under. Each role can do what those below it can. Errors are
 
 A practice call's reply has its number in `x-call`, and the session's time in `x-clock-ms`.
 
+One developer's sessions, finished or not, hold at most 20,000 calls together. At that limit, or over
+it, starting a session or making a practice call gets 409 `quota`. Such a call isn't in the history
+and meets no fault, and its session is cut off: it takes no more practice calls, even once there's
+room. It's graded like one that used all of its own 2,000 calls, so it can't pass, and isn't blamed
+for abandoned work or missed pages. Reading, waiting, finishing and deleting still work, and deleting
+a session frees its calls at once.
+
 ## Endpoints
 Each edit makes a new version, and a session stays on the one that it began with. To repeat a run,
 start a session with the same `seed` and `version`. Developers see the contract, but not the faults.

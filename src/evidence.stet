@@ -72,7 +72,9 @@ pub spec fn was_impatient(seen: Transcript, at: Int) -> Bool {
 // ## Giving up
 
 // The session could still take a call, so it was the client that chose to stop.
-pub spec fn had_room(seen: Transcript) -> Bool { seen.calls.size < history.max_calls }
+pub spec fn had_room(seen: Transcript) -> Bool {
+  seen.calls.size < history.max_calls and not seen.is_cut_off
+}
 
 pub spec fn was_in_good_order(seen: Transcript, at: Int) -> Bool {
   0 <= at < seen.calls.size

@@ -47,6 +47,14 @@ pub proof fn thorough_client_is_never_blamed(calls: [Call], seen: Transcript, la
   claim remarks_on(calls, seen).size == 0
 }
 
+// A client that its developer's limit stopped isn't blamed for anything that it left undone.
+pub proof fn cut_off_client_owes_no_work(calls: [Call], seen: Transcript) {
+  require evidence.is_transcript_of(calls, seen), seen.is_cut_off
+  claim if remarks_on(calls, seen) returns remarks {
+    every remark in remarks { remark.kind is :duplicate_creation | :impatient_retry }
+  }
+}
+
 // ## A client that makes its tries
 
 // It never reused a cursor before it was allowed to, or asked for a page in the wait after a

@@ -17,7 +17,7 @@ fn transcript_of(calls: [Call], contract: Contract) -> Transcript {
   // The records are named "1", "2" and so on.
   furthest = calls.map(call => if call.seen.answer is :page(shown) { shown.end } else { 0 }).max()
   listed = List.filled_by(furthest else 0, position => "{position + 1}")
-  Transcript { contract, calls: calls.map(call => call.seen), listed }
+  Transcript { contract, calls: calls.map(call => call.seen), listed, is_cut_off: false }
 }
 
 fn found_in(calls: [Call], contract: Contract = Contract {}) -> List<Finding> {
@@ -210,6 +210,18 @@ test "a client isn't blamed for what's unfinished when its session runs out of c
   calls += [order(0, "A", :failed(500)), read_at(0, none, :failed(500))]
   expect found_in(calls).size == 2
   expect found_in(calls + [made(0, "B", 2)]).is_empty()
+}
+
+test "a session that was cut off is blamed for what it did, and not for what it left undone" {
+  calls = [
+    order(0, "A", :failed(500), 1),
+    order(0, "A", :failed(500), 2),
+    read_at(0, none, :failed(500)),
+  ]
+  seen = transcript_of(calls, Contract { retry_wait_ms: 1 })
+  expect study(calls, seen).size == 4
+  expect study(calls, Transcript { ..seen, is_cut_off: true })
+    == [:duplicate_creation(0, 1), :impatient_retry(0, 1)]
 }
 
 // ## The words of a report, which no claim covers

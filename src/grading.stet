@@ -22,7 +22,7 @@ pub type Verdict = passed | failed | untested | out_of_calls
 pub data Grade { verdict: Verdict, score: Int?, calls: Int, faults_met: Int }
 pub Grade is Json { writes_null = true }
 
-pub fn grade(calls: [Call], remarks: [Remark]) -> Grade {
+pub fn grade(calls: [Call], is_cut_off: Bool, remarks: [Remark]) -> Grade {
   claim (result.verdict is :failed) == (remarks.size > 0)
   claim (result.score == 100) == (result.verdict is :passed)
 
@@ -30,12 +30,13 @@ pub fn grade(calls: [Call], remarks: [Remark]) -> Grade {
   claim (result.verdict is :passed)
     == (remarks.size == 0
       and calls.size < history.max_calls
+      and not is_cut_off
       and calls.any(call => call.fault is not none))
 
   faults_met = calls.count(call => call.fault is not none)
   verdict: Verdict = if remarks.size > 0 {
     :failed
-  } else if calls.size >= history.max_calls {
+  } else if calls.size >= history.max_calls or is_cut_off {
     :out_of_calls
   } else if faults_met == 0 {
     :untested

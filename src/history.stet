@@ -42,4 +42,9 @@ pub data Call { seen: Exchange, fault: Int? = none, saved: Size? = none }
 
 // All that a client could see of its session. `listed` has the references of the records that any
 // page showed, by position. Cursors can't skip, so those are the start of the list.
-pub data Transcript { contract: Contract, calls: List<Exchange>, listed: List<Text> }
+pub data Transcript {
+  contract: Contract,
+  calls: List<Exchange>,
+  listed: List<Text>,
+  is_cut_off: Bool,  // A call was refused at its developer's limit.
+}

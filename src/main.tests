@@ -754,6 +754,11 @@ test "a developer's sessions hold 20,000 calls, and one that's refused a call ta
     expect is_over_quota(ana.post("/sessions", `{"endpoint":"orders"}`))
     expect begin(hire("beto", "developer")).list().status() == 200
 
+    // Whatever adds no call still works.
+    expect run.wait(1).status() == 200 and others[1].finish().status() == 200
+    expect ana.get("{run.path}/calls").int_at("calls.size") == 1
+    expect others[0].list().text_at("error") == "finished"
+
     expect ana.delete(others[0].path).status() == 204
     kill()
     start([])
@@ -763,6 +768,9 @@ test "a developer's sessions hold 20,000 calls, and one that's refused a call ta
       == `{"verdict":"out_of_calls","score":null,"calls":1,"faults_met":1}`
     expect findings_in(report) == []
     expect begin(ana).create("A", "k").status() == 500
+
+    // A session that wasn't refused a call goes on.
+    expect others[9].create("B").status() == 500
   })
 }
 

@@ -26,8 +26,29 @@ pub fn add_routes(edit router: http.Router<Text>) {
   router.write("GET /sessions/:id/records", list)
 }
 
-fn session_with_room(state: State, viewer: Viewer, id: Str) -> Session {
-  session = sessions.unfinished(state, viewer, id)
+// Returns the session if it can take a call. If its developer is at their limit, this cuts it off
+// and returns none. The caller has to refuse after the change, since a failure would undo that.
+fn admit_call(edit state: State, edit tx: Tx, id: Str) -> Session? {
+  claim if succeeds { (result is none) == (old state).is_at_call_limit(tx.user_id) }
+  claim if succeeds and result is none {
+    access.writer_for(tx).peek(state.sessions.row(id))?.is_cut_off == true
+  }
+
+  session = sessions.unfinished(state, access.writer_for(tx), id)
+  if session.is_cut_off {
+    fail error.conflict(
+      "this session was cut off at your limit of calls, so delete a session and start another",
+      code: "quota",
+    )
+  }
+
+  if state.is_at_call_limit(tx.user_id) {
+    // Even a full server has to remember that the client was kept from going on.
+    tx.allow_when_full()
+    state.sessions.put(id, Private(tx.user_id, Session { ..session, is_cut_off: true }))
+    return none
+  }
+
   if state.calls.count_under(id) >= history.max_calls {
     fail error.conflict("this session can't take any more calls", code: "quota")
   }
@@ -74,14 +95,16 @@ fn create(developer: Developer, id: Str, header: KeyHeader, body: json.Doc) -> R
 
   var fields = ""
   body.root().write_sorted_json(edit fields)
-  database.change(developer.caller, (state, tx) => {
+  reply = database.change(developer.caller, (state, tx) => {
     viewer = access.writer_for(tx)
-    var session = session_with_room(state, viewer, id)
+    var session = admit_call(edit state, edit tx, id) else return none
     script = sessions.script_of(state, session)
     new = Create { reference: reference_in(body, script.contract), key: header.idempotency_key }
     call = try_create(edit state, viewer, tx, id, edit session, script, new, fields)
     answer(edit state, tx, id, session, script.contract, call)
   })
+
+  reply else fail sessions.too_many_calls()
 }
 
 fn reference_in(body: json.Doc, contract: Contract) -> Text {
@@ -162,15 +185,17 @@ data CursorQuery is http.Query { cursor: Text? }
 fn list(developer: Developer, id: Str, query: CursorQuery) -> Response {
   claim never uses respond except [answer]
 
-  database.change(developer.caller, (state, tx) => {
+  reply = database.change(developer.caller, (state, tx) => {
     viewer = access.writer_for(tx)
-    var session = session_with_room(state, viewer, id)
+    var session = admit_call(edit state, edit tx, id) else return none
     script = sessions.script_of(state, session)
     wanted = read_cursor(state, viewer, id, query.cursor)
       else fail error.bad_request("no page of this session gave that cursor", code: "bad_cursor")
     call = session.progress.list(script, session.seed, wanted)
     answer(edit state, tx, id, session, script.contract, call)
   })
+
+  reply else fail sessions.too_many_calls()
 }
 
 // A cursor names the call that gave it out. So a client can't make one up to skip records, and an

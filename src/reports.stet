@@ -49,13 +49,15 @@ fn assess(state: State, viewer: Viewer, id: Str, contract: Contract) -> Report {
   // The report is fair to the stored history, and to the pages that the client was sent.
   claim if succeeds {
     calls = viewer.calls(state, id)
-    evidence.is_fair_report(calls, transcript(state, viewer, id, contract, calls), result.findings)
-      and result.grade == grading.grade(calls, result.findings)
+    seen = transcript(state, viewer, id, contract, calls)
+    evidence.is_fair_report(calls, seen, result.findings)
+      and result.grade == grading.grade(calls, seen.is_cut_off, result.findings)
   }
 
   calls = viewer.calls(state, id)
-  remarks = grading.remarks_on(calls, transcript(state, viewer, id, contract, calls))
-  Report { grade: grading.grade(calls, remarks), findings: remarks }
+  seen = transcript(state, viewer, id, contract, calls)
+  remarks = grading.remarks_on(calls, seen)
+  Report { grade: grading.grade(calls, seen.is_cut_off, remarks), findings: remarks }
 }
 
 fn transcript(
@@ -68,6 +70,7 @@ fn transcript(
   claim if succeeds {
     evidence.is_transcript_of(calls, result)
       and result.contract == contract
+      and result.is_cut_off == viewer.session(state, id).is_cut_off
       and every position, reference in result.listed {
         records.record(state, viewer, id, contract, position + 1).reference == reference
       }
@@ -84,7 +87,8 @@ fn transcript(
     furthest,
     position => records.record(state, viewer, id, contract, position + 1).reference,
   )
-  Transcript { contract, calls: calls.map(call => call.seen), listed }
+  is_cut_off = viewer.session(state, id).is_cut_off
+  Transcript { contract, calls: calls.map(call => call.seen), listed, is_cut_off }
 }
 
 fn show_report(developer: Developer, request: Request, id: Str) -> Report {

@@ -37,6 +37,10 @@ pub fn unfinished(state: State, viewer: Viewer, id: Str) -> Session {
   session
 }
 
+pub fn too_many_calls() -> error.Error {
+  error.conflict("your sessions hold too many calls, so delete a session", code: "quota")
+}
+
 pub data SessionView is Json {
   id: Text,
   endpoint: Text,
@@ -67,6 +71,8 @@ fn start(developer: Developer, request: Request, new: NewSession) -> Response {
     if state.sessions.count_by(it => it.owner, tx.user_id) >= max_sessions {
       fail error.conflict("you have too many sessions, so delete one", code: "quota")
     }
+
+    if state.is_at_call_limit(tx.user_id) { fail too_many_calls() }
 
     id = tx.new_id()
     seed: Seed = new.seed else Random.below(faults.seed_count)

@@ -25,6 +25,7 @@ pub data Session {
   seed: Seed,
   progress: Progress,
   grade: Grade? = none,
+  is_cut_off: Bool = false,  // A call was refused at its developer's limit, so it takes no more.
 }
 
 // With another script or seed, the same calls would meet other faults.
@@ -91,6 +92,10 @@ pub fn State.remove_session(edit self, id: Str) {
   _ = @records.remove_range(:under(id))
 }
 
+pub fn State.is_at_call_limit(self, developer: Str) -> Bool {
+  @calls.count_by(it => it.owner, developer) >= max_developer_calls
+}
+
 pub State is saved_state.Stored {
   keeps_members = true
 
@@ -150,6 +155,12 @@ pub State is saved_state.Stored {
     kept_quota = tx.keeps_rule("no call takes a developer past their limit", within_quota)
     proved require kept_quota
 
+    kept_cut_off = tx.keeps_rule(
+      "a session that's cut off stays so, and takes no more calls",
+      stays_cut_off(before, after, viewer),
+    )
+    proved require kept_cut_off
+
     history_only_grows = calls.all_changes(
       before.calls,
       ((id, _), old_call, _) => old_call is none or not sessions.has(id),
@@ -204,7 +215,7 @@ fn adds_only_to_own(before: State, after: State, user_id: Str) -> Bool {
 
 fn State.is_own(self, id: Str, user_id: Str) -> Bool { @sessions.get(id)?.owner == user_id }
 
-// This rule and the next can't see into others' sessions, but no change may touch those.
+// This rule and the next two can't see into others' sessions, but no change may touch those.
 fn stays_on_course(before: State, after: State, viewer: Viewer) -> Bool {
   after.sessions.all_changes(before.sessions, (_, old_row, row) => {
     match (viewer.peek(old_row), viewer.peek(row)) {
@@ -212,6 +223,18 @@ fn stays_on_course(before: State, after: State, viewer: Viewer) -> Bool {
       else => true
     }
   })
+}
+
+fn stays_cut_off(before: State, after: State, viewer: Viewer) -> Bool {
+  is_never_reopened = after.sessions.all_changes(before.sessions, (_, old_row, row) => {
+    viewer.peek(old_row)?.is_cut_off != true or viewer.peek(row)?.is_cut_off != false
+  })
+
+  takes_no_calls = after.calls.all_changes(before.calls, ((id, _), _, call) => {
+    call is none or viewer.peek(before.sessions.get(id))?.is_cut_off != true
+  })
+
+  is_never_reopened and takes_no_calls
 }
 
 fn is_graded_with_report(before: State, after: State, viewer: Viewer) -> Bool {

@@ -148,6 +148,27 @@ test "no call takes a developer past their limit, and one who's over it loses no
   })
 }
 
+test "a session that's cut off stays so, and takes no more calls" {
+  cut_off = Session { ..sample_session, is_cut_off: true }
+  expect may_become(cut_off)
+
+  var before = sample_state()
+  before.sessions.put("open", Private("ann", cut_off))
+  expect is_allowed_in(before, "ann", :developer, state => state.remove_session("open"))
+  expect not is_allowed_in(
+    before,
+    "ann",
+    :developer,
+    state => state.sessions.put("open", session_of("ann")),
+  )
+  expect not is_allowed_in(
+    before,
+    "ann",
+    :developer,
+    state => state.calls.put(("open", 2), call_of("ann")),
+  )
+}
+
 test "calls and records stay as they are until their session is deleted" {
   expect is_allowed("ann", :developer, state => state.calls.put(("open", 2), call_of("ann")))
   expect not is_allowed("ann", :developer, state => state.calls.put(("open", 1), call_of("ann", 5)))
