@@ -8,6 +8,7 @@ import time
 from concurrent.futures import ThreadPoolExecutor
 
 MAX_CALLS = 2000
+MAX_DEVELOPER_CALLS = 20000
 MAX_RECORD_BYTES = 4096
 PASSWORD = "a long password"
 
@@ -27,7 +28,7 @@ class Client:
         self.connection = http.client.HTTPConnection("127.0.0.1", int(os.environ["PORT"]))
         self.token = token
 
-    def call(self, status, method, path, body=None, key=None):
+    def send(self, method, path, body=None, key=None):
         headers = {"Content-Type": "application/json"}
         if self.token:
             headers["Authorization"] = f"Bearer {self.token}"
@@ -37,14 +38,21 @@ class Client:
         self.connection.request(method, path, sent, headers)
         response = self.connection.getresponse()
         reply = response.read()
-        assert response.status == status, (method, path, response.status, reply[:200])
-        return json.loads(reply) if reply else None
+        return response.status, json.loads(reply) if reply else None
+
+    def call(self, status, method, path, body=None, key=None):
+        got, reply = self.send(method, path, body, key)
+        assert got == status, (method, path, got, str(reply)[:200])
+        return reply
 
     def begin(self, name, contract, effects=(), percent=100):
         self.call(201, "POST", "/endpoints", {"name": name, "contract": contract})
         for effect in effects:
             fault = {"effect": effect, "when": {"percent": percent}}
             self.call(201, "POST", f"/endpoints/{name}/faults", fault)
+        return self.start_session(name)
+
+    def start_session(self, name):
         session = self.call(201, "POST", "/sessions", {"endpoint": name, "seed": 7})
         return "/sessions/" + session["id"]
 
@@ -120,6 +128,21 @@ def stumbles_on_every_page(client):
     assert kinds(client.finish(session)) == ["missed_pages"]
 
 
+def starts_again_without_waiting(client):
+    """Every try at the second page has a cursor of its own, and only the first one counts."""
+    contract = {"page_size": 1, "existing_records": 2, "retry_wait_ms": 1}
+    client.call(201, "POST", "/endpoints", {"name": "hasty", "contract": contract})
+    for first in range(2, MAX_CALLS, 200):
+        failure = {"kind": "failure", "operation": "list"}
+        fault = {"effect": failure, "when": {"calls": list(range(first, first + 200, 2))}}
+        client.call(201, "POST", "/endpoints/hasty/faults", fault)
+    session = client.start_session("hasty")
+    for _ in range(MAX_CALLS // 2 - 1):
+        cursor = client.call(200, "GET", f"{session}/records")["next"]
+        client.call(500, "GET", f"{session}/records?cursor={cursor}")
+    assert kinds(client.finish(session)) == ["missed_pages"]
+
+
 def fills_a_session(client):
     contract = {"page_size": 100, "existing_records": 1000}
     effects = [{"kind": "save_then_fail"}, {"kind": "repeat_records", "count": 100}]
@@ -132,6 +155,40 @@ def fills_a_session(client):
     return session, report
 
 
+def races_to_the_limit(lead):
+    """All of a developer's 200 sessions send the largest records, 16 at once, until refused."""
+    token = Client().call(200, "POST", "/join", {"name": "ana", "password": PASSWORD})["token"]
+    lead.call(204, "PUT", "/people/ana/role", {"role": "developer"})
+    ana = Client(token)
+    sessions = [ana.start_session("down") for _ in range(200)]
+
+    def work(share):
+        client, answered = Client(token), dict.fromkeys(share, 0)
+        for number in range(MAX_CALLS):
+            key = str(number).rjust(255, "k")
+            replies = [
+                client.send("POST", f"{session}/records", largest_record(number), key)
+                for session in share
+            ]
+            for session, (status, reply) in zip(share, replies):
+                assert (status, reply["error"]) in [(500, "failed"), (409, "quota")], reply
+                answered[session] += status == 500
+            if all(status == 409 for status, _ in replies):
+                return answered
+
+    with ThreadPoolExecutor(16) as pool:
+        shares = list(pool.map(work, [sessions[first::16] for first in range(16)]))
+    answered = {session: count for share in shares for session, count in share.items()}
+    assert sum(answered.values()) == MAX_DEVELOPER_CALLS
+    return token, answered
+
+
+def owes_nothing(client, answered):
+    for session, count in answered.items():
+        report = client.call(200, "POST", f"{session}/finish")
+        assert report["grade"]["verdict"] == "out_of_calls" and report["grade"]["calls"] == count
+
+
 def main():
     server = start()
     try:
@@ -141,6 +198,8 @@ def main():
         hammers_one_record(Client(token))
         leaves_every_listing(Client(token))
         stumbles_on_every_page(Client(token))
+        starts_again_without_waiting(Client(token))
+        ana_token, answered = races_to_the_limit(Client(token))
         session, report = fills_a_session(Client(token))
 
         server.kill()
@@ -149,6 +208,7 @@ def main():
         client = Client(token)
         assert client.call(200, "GET", f"{session}/report") == report
         client.call(204, "DELETE", session)
+        owes_nothing(Client(ana_token), answered)
 
         server.terminate()
         assert server.wait(30) == 0, "the server didn't stop cleanly"
