@@ -1,29 +1,14 @@
 # Notes
 
 ## Open questions about the spec
-- **How private is a session?** Only its developer can use it. Leads can read it once it's
-  finished, since otherwise nobody but the developer would see a grade. Other developers never can.
-- **Is it fair to blame a duplicate when the first save was hidden behind a failure?** We say yes.
-  The failure says that the record may have been saved, and a request key or a look at the list
-  would have been safe.
-- **What has a client seen?** The service can't tell when a reply arrives, or whether the real
-  network lost it. It assumes that a second call for the same record or page was sent after the
-  reply to the first. It assumes nothing about calls for different ones, which may overlap. So if
-  two workers ask for the first page at once and meet a pause, one is called impatient. To be sure,
-  the service would need each client to say which replies it had.
-- **Does a seed outlast an edit?** It gives the same faults on the same version of an endpoint, and
-  every version is kept. A session that names no version gets the latest.
-- **Should mishandling a repeated record be a finding?** It isn't one. The service can't see what a
-  client does with a page, unless that makes it stop early or create something twice.
-- **When may a client give up?** After the number of tries that the endpoint publishes. Otherwise
-  an endpoint that always fails would blame every client. A client that starts a listing again may
-  also give up after its tries at an earlier page. It could have kept its cursor, but it had no way
-  to see that the earlier page would stop coming.
-- **May a client with no request key give up when the list is down too?** We say no: that's
-  abandoned work, since with a key it could have gone on safely.
-- **May a client look up a record that a page has already shown it?** Yes, with one look for each
-  create that failed. The service can't tell such a look from a careless listing that stops on the
-  same page, so that one is spared too.
+- **Is the cursor that an empty page gives still "one cursor"?** We say no. So a listing that follows
+  empty pages' cursors loses its tries when another listing ends, and they don't count during the wait
+  after another's failure at that page. It's safe if it repeats its old cursor. Taking such a chain
+  as one cursor would spare it, and rule 7 could be read as asking for that.
+- **Should a pause hold back tries with other cursors, as a failure does?** It doesn't. A client that
+  has collected five cursors for a page can make its five tries during one pause, and pass.
+- **Is 20,000 calls low enough?** Calls with the largest records take about 130 MB at that limit. So
+  one developer no longer fills a 256 MB server, but two can, and then everyone gets 507.
 
 ## Rules that must always hold
 1. The same seed and calls always meet exactly the same faults.
@@ -39,6 +24,24 @@
    that this limit kept it from doing.
 
 ## Other rules
+- Only its developer can use a session. Leads can read it once it's finished, and other developers
+  never can.
+- A duplicate is blamed even if the first save was hidden behind a failure, since the failure says
+  that the record may have been saved.
+- A second call for the same record or page is taken to have been sent after the reply to the first,
+  even if the real network lost that reply. Calls for different ones may overlap.
+- A seed gives the same faults on the same version of an endpoint, and every version is kept. A
+  session that names no version gets the latest.
+- Mishandling a repeated record isn't a finding, unless it makes the client stop early or create
+  something twice.
+- A client may give up after the number of tries that the endpoint publishes. One that starts again
+  after a refusal or an empty page may also give up after its tries at an earlier page.
+- A client with no request key that gives up because the list is down too has abandoned its work.
+- A client may look up a record that a page has already shown it, once for each create that failed.
+  A careless listing that stops on the same page is spared too.
+- When tries count afresh, the first new one needn't wait for an old failure with another cursor.
+- Tries with one cursor that outlast another listing's end spare only the listing whose last call
+  used that cursor.
 - A call that's refused as malformed, or for its size, isn't in the history and meets no fault.
   The same goes for one that the service has no room to save. None of those counts as a try.
 - A call that's turned away during a pause is in the history, but isn't counted by a fault's `when`.

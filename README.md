@@ -107,12 +107,16 @@ Tries at a page add up over a session's listings, whatever their cursors:
 - **The first page has no cursor, so listings share their tries there.** One that's stuck on it has
   to make them all again after another has ended.
 
+**Two workers that ask for the same page or record at once are judged as one client retrying.** The
+service can't tell when a reply arrived, so if the first is refused, the second may be impatient.
+
 A client is unsure of a record from when its create fails until it gets a 201 for it, or a page shows
 it. Each failed create also earns one look in the list, which may stop at such a record even if an
 earlier page showed it. Any listing after the failure spends a look.
 
 The score is 100 less the costs, and at least 0. Any finding makes the verdict `failed`. Otherwise
-it's `passed`, or with no score `untested` (it met no fault) or `out_of_calls`.
+it's `passed`, or with no score `untested` (it met no fault) or `out_of_calls` (it used all of its
+calls, or was cut off).
 
 ## What's proved, and what isn't
 The proofs trust the store, sign-in and the JSON library, and say nothing of a request that panics.
@@ -135,17 +139,23 @@ The proofs trust the store, sign-in and the JSON library, and say nothing of a r
   answered with.
 
 ### Findings are proved by their calls, and are fair
-src/evidence.stet defines the four mistakes, with every excuse in the table above.
+src/evidence.stet defines the four mistakes, with every excuse under Grades.
 - **Proved:**
   - The call numbers in each of a report's findings show that mistake. Every mistake in the stored
-    history is reported, exactly once. A session passes just if it has no finding, met a fault and
-    had calls to spare.
+    history is reported, exactly once. A session passes just if it has no finding, met a fault, had
+    calls to spare and wasn't cut off.
   - The history shows every stored call under its number, with its time, its reference or cursor, its
     status, a pause's end, whether more pages followed and, once it's finished, what it saved.
   - Only a duplicate rests on anything that the client wasn't shown. A record is only ever saved by
     a call that's answered with success, or with a failure that says it may have taken effect.
   - A client has no findings if it saves each record once, waits out every refusal, sees each record
     created, and ends by reading the list to its end.
+  - A client isn't blamed for missed pages if it waits as it's told, leaves no listing at a page of
+    records, and ends by making its tries at a page, with any cursors, while no other listing ends.
+  - Tries from before a listing reached the end excuse no later one, unless that goes on with the
+    same cursor. Trouble at other pages doesn't excuse a page that was never asked for. Nor do
+    failures excuse anything if they were the client's only trouble, and all came closer together
+    than the waits between its tries add up to.
   - A reply is made from its call in the history. A page has just the records that the history says
     it has, and grading takes the client to have been shown all of those.
   - A cursor resumes where its page ended. Whatever the faults, a page never starts past that place,
@@ -157,9 +167,10 @@ src/evidence.stet defines the four mistakes, with every excuse in the table abov
   status, headers and JSON, including a cursor's text and `Retry-After`.
 
 Two generated clients go through the whole server, under generated scripts with chance faults and
-outages. A careful one mixes creates with listings, starts listings again and looks for its records
-in the list. It must never be blamed, except for a record with no key when the list is down too. The
-other does anything at all, and its report must match a plain model of the replies that it got.
+outages. A careful one mixes creates with listings, runs two side by side, starts them again and looks
+for its records in the list. It must never be blamed, except for a record with no key when the list is
+down too. The other does anything at all, and its report must match a plain model of the replies that
+it got.
 
 ### Sessions are private
 - **Proved:** A session's rows can be read only for its developer, or for a lead once it's finished.
@@ -178,5 +189,12 @@ other does anything at all, and its report must match a plain model of the repli
 - **Only tested:** That answered calls and reports survive a crash, a power loss or a full disk, and
   that deleting a session leaves none of its rows.
 
-The roles and the limits are only tested too. test/largest.py runs the largest sessions through the
-built server.
+### One developer's calls are limited
+- **Proved:** No route adds a call that leaves its developer with over 20,000. A session that's cut
+  off stays so and takes no more calls, and its report has no abandoned work or missed pages.
+- **Only tested:** That a call is refused only at the limit, with 409, and that its session is then
+  saved as cut off. That starting a session is refused, that the other routes still work, and that
+  deleting frees calls. Memory itself isn't limited: several developers can still fill the server.
+
+The roles and the other limits are only tested too. test/largest.py runs the largest sessions through
+the built server, and races a developer's sessions to their limit.
