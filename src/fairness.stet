@@ -57,23 +57,28 @@ pub proof fn cut_off_client_owes_no_work(calls: [Call], seen: Transcript) {
 
 // ## A client that makes its tries
 
-// It never reused a cursor before it was allowed to, or asked for a page in the wait after a
-// failure there.
+// The call asked for a page, and got no records.
+spec fn got_nothing(seen: Transcript, at: Int) -> Bool {
+  0 <= at < seen.calls.size and evidence.was_in_vain(seen.calls[at], evidence.reach(seen.calls[at]))
+}
+
+// A pause holds back the same cursor, and a failure any call for the same page.
+spec fn waited_for(seen: Transcript, call: Exchange, later: Exchange) -> Bool {
+  (:list(one), :list(next)) = (call.ask, later.ask) else return true
+  is_same_cursor = next.cursor == one.cursor
+  match call.answer {
+    :paused(until_ms) if is_same_cursor => later.at_ms >= until_ms
+    :failed(_) if is_same_cursor or next.position == one.position =>
+      later.at_ms >= call.at_ms + seen.contract.retry_wait_ms
+    else => true
+  }
+}
+
+// Only a create is ever answered with `key_reused`, but the types don't say so.
 spec fn waits_as_told(seen: Transcript) -> Bool {
   every at, call in seen.calls {
-    if call.ask is :list(wanted) {
-      call.answer is not :key_reused and every later in seen.calls[at + 1..] {
-        if later.ask is :list(next) {
-          (if call.answer is :paused(until_ms) and next.cursor == wanted.cursor {
-            later.at_ms >= until_ms
-          })
-            and if call.answer is :failed(_)
-                and (next.cursor == wanted.cursor or next.position == wanted.position) {
-                  later.at_ms >= call.at_ms + seen.contract.retry_wait_ms
-                }
-        }
-      }
-    }
+    (call.ask is :create(_) or call.answer is not :key_reused)
+      and every later in seen.calls[at + 1..] { waited_for(seen, call, later) }
   }
 }
 
@@ -119,11 +124,6 @@ pub proof fn patient_client_may_give_up(calls: [Call], seen: Transcript, from: S
 
 spec fn is_blamed_for_pages(remarks: [Remark], at: Int) -> Bool {
   evidence.times_reported(remarks, :missed_pages, at + 1) == 1
-}
-
-// The call asked for a page, and got no records.
-spec fn got_nothing(seen: Transcript, at: Int) -> Bool {
-  0 <= at < seen.calls.size and evidence.was_in_vain(seen.calls[at], evidence.reach(seen.calls[at]))
 }
 
 spec fn setbacks_between(seen: Transcript, end: Int, before: Int) -> Int {
@@ -204,7 +204,7 @@ proof fn counted_failures_take_time(
   }
 }
 
-// The patient tries with one cursor, up to this call.
+// How many of the calls before this one were patient tries with the cursor that `like` used.
 spec fn patient_tries_until(seen: Transcript, like: Exchange, before: Int) -> Int {
   if before > seen.calls.size { return 0 }
   range_list(0, before).count(
