@@ -1,14 +1,12 @@
 # Notes
 
 ## Open questions about the spec
-- **Is the cursor that an empty page gives still "one cursor"?** We say no. So a listing that follows
-  empty pages' cursors loses its tries when another listing ends, and they don't count during the wait
-  after another's failure at that page. It's safe if it repeats its old cursor. Taking such a chain
-  as one cursor would spare it, and rule 7 could be read as asking for that.
-- **Should a pause hold back tries with other cursors, as a failure does?** It doesn't. A client that
-  has collected five cursors for a page can make its five tries during one pause, and pass.
-- **Is 20,000 calls low enough?** Calls with the largest records take about 130 MB at that limit. So
-  one developer no longer fills a 256 MB server, but two can, and then everyone gets 507.
+- **Should a list in a body of over 64 KiB get 400?** It gets 413, even if the session is finished,
+  since a higher limit would change replies for endpoints with no job. 5,000 ids take about 30 KB,
+  unless they're deeply indented. A contract has the same limit, which only escapes or spacing reach.
+- **Should a look for a failed create count as reading the list?** We say yes, since any page can end
+  it. So a client whose look reached the end gets `lost_records` if it then gives up fairly on its
+  import, and hands in the part that it has. If it hands in nothing, it's `incomplete`.
 
 ## Rules that must always hold
 1. The same seed and calls always meet exactly the same faults.
@@ -22,6 +20,10 @@
 8. A listing that has reached the end leaves no tries behind to excuse a later one.
 9. No calls, even several at once, take a developer past 20,000, and no client is blamed for work
    that this limit kept it from doing.
+10. A job is passed only if each of its references has exactly one record and, if it imports, each
+    record that the session began with was handed in exactly once.
+11. `duplicate_import`, `lost_records`, `undone` and the refusal of a list depend only on the contract
+    and on what the client sent and was shown.
 
 ## Other rules
 - Only its developer can use a session. Leads can read it once it's finished, and other developers
@@ -32,8 +34,12 @@
   even if the real network lost that reply. Calls for different ones may overlap.
 - A seed gives the same faults on the same version of an endpoint, and every version is kept. A
   session that names no version gets the latest.
-- Mishandling a repeated record isn't a finding, unless it makes the client stop early or create
-  something twice.
+- Mishandling a repeated record isn't a finding, unless it makes the client stop early, create
+  something twice or hand in an id twice.
+- A finish ignores any field but `imported`, and a null there hands in nothing. Its body isn't read
+  at all if the session is finished, or has no import to do.
+- A job's references are compared byte for byte, so `existing-01` isn't that of an existing record.
+- A report has `undone` whatever its verdict, even if the session ran out of calls.
 - A client may give up after the number of tries that the endpoint publishes. One that starts again
   after a refusal or an empty page may also give up after its tries at an earlier page.
 - A client with no request key that gives up because the list is down too has abandoned its work.
@@ -42,6 +48,10 @@
 - When tries count afresh, the first new one needn't wait for an old failure with another cursor.
 - Tries with one cursor that outlast another listing's end spare only the listing whose last call
   used that cursor.
+- A listing that follows empty pages' cursors loses its tries when another listing ends, and they
+  don't count during the wait after another's failure at that page. It's safe if it keeps its cursor.
+- A pause doesn't hold back tries with other cursors, so a client that has five cursors for a page
+  can make its five tries during one pause.
 - A call that's refused as malformed, or for its size, isn't in the history and meets no fault.
   The same goes for one that the service has no room to save. None of those counts as a try.
 - A call that's turned away during a pause is in the history, but isn't counted by a fault's `when`.
