@@ -10,7 +10,7 @@ pub type Recovery = resend | look_then_resend | look_without_a_key
 // What it does when a page is refused, or is empty.
 pub type Reading = keep_the_cursor | start_again
 
-pub type Job =
+pub type Task =
   | create(Recovery, Reading)
   | read_all(Reading)
   | create_while_reading(Recovery, Reading)  // after the first try at the first page
@@ -52,8 +52,8 @@ pub fn CarefulClient.new(take run: Run, take contract: Contract) -> CarefulClien
   CarefulClient { run, contract }
 }
 
-pub fn CarefulClient.work(edit self, job: Job) {
-  match job {
+pub fn CarefulClient.work(edit self, task: Task) {
+  match task {
     :create(recovery, reading) => @create(recovery, reading)
     :read_all(reading) => {
       var listing = Listing { reading }

@@ -7,7 +7,7 @@ import server/request_search
 import server/scenarios { Reply, TestClient, anonymous, as_user, kill, power_loss, start }
 import server/two_worlds
 import ./any_client { AnyClient, Step }
-import ./careful_client { CarefulClient, Job, Order, Reading, Recovery }
+import ./careful_client { CarefulClient, Task, Order, Reading, Recovery }
 import ./contract { Contract, RetryWait }
 import ./faults { Effect, Failure, Percent, Seed, ShortPage, Trigger }
 import ./runs { Run, begin, findings_in, ids_on }
@@ -887,9 +887,9 @@ fn begin_seeded(client: TestClient, seed: Seed) -> Run {
 
 // A record with no key can't safely be resent while the list is down. That's the only thing that
 // this client is ever blamed for, since a key would have let it go on.
-fn expect_fair_report(run: Run, contract: Contract, jobs: [Job]) {
+fn expect_fair_report(run: Run, contract: Contract, to_do: [Task]) {
   var client = CarefulClient(run, contract)
-  for job in jobs { client.work(job) }
+  for task in to_do { client.work(task) }
 
   report = run.finish()
   in_doubt = client.left_in_doubt()
@@ -900,7 +900,7 @@ fn expect_fair_report(run: Run, contract: Contract, jobs: [Job]) {
   }
 }
 
-type Jobs = List<Job> where 1 <= it.size <= 5
+type Tasks = List<Task> where 1 <= it.size <= 5
 
 test "a careful client isn't blamed, however it mixes its work and recovers" (
   script: TimedScript,
@@ -909,15 +909,15 @@ test "a careful client isn't blamed, however it mixes its work and recovers" (
   page_size: SmallPage,
   tries: FewTries,
   retry_wait_ms: RetryWait,
-  jobs: Jobs,
+  to_do: Tasks,
 ) with scenarios {
   with_server(() => {
     contract = Contract { existing_records, page_size, tries, retry_wait_ms }
     ann = set_up_timed(contract, script)
 
-    // Later work can make up for earlier work, so it's graded after each job.
-    for count in 1..=jobs.size {
-      expect_fair_report(begin_seeded(ann, seed), contract, jobs[..count])
+    // Later work can make up for earlier work, so it's graded after each task.
+    for count in 1..=to_do.size {
+      expect_fair_report(begin_seeded(ann, seed), contract, to_do[..count])
     }
   })
 }
@@ -975,8 +975,8 @@ test "a record with no key is abandoned if the list can't say whether it was sav
 test "abandoned records are reported in the order of their last tries" with scenarios {
   with_server(() => {
     run = begin(set_up("\{}", [two_saves_are_hidden, list_is_down]))
-    job: Job = :create_batch(:look_without_a_key, :keep_the_cursor, :newest_first)
-    expect_fair_report(run, Contract {}, [job])
+    task: Task = :create_batch(:look_without_a_key, :keep_the_cursor, :newest_first)
+    expect_fair_report(run, Contract {}, [task])
     expect findings_in(run.finish()) == ["abandoned_work [1]", "abandoned_work [2]"]
   })
 }
