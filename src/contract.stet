@@ -9,6 +9,18 @@ pub type ExistingRecords = Int where 0 <= it <= 1_000
 pub type Tries = Int where 1 <= it <= 20
 pub type RetryWait = Int where 0 <= it <= 3_600_000
 
+pub type Reference = Text where 1 <= it.size <= 200
+
+pub type References = List<Reference>
+  where it.size <= 100 and Set.of(it).size == it.size, "must list at most 100 different references"
+
+// What a client has to get done. One that `imports` reads the whole list, and hands in what it
+// kept.
+pub data Job { create: References = [], imports: Bool = false }
+  where imports or create.size > 0, "must have something to create or import"
+
+pub Job is Json { imports as "import" }
+
 pub data Contract {
   description: Description = "",
   // The field of a record that says which piece of work it is, such as an order's number.
@@ -17,6 +29,25 @@ pub data Contract {
   existing_records: ExistingRecords = 0,  // How many records each session starts with.
   tries: Tries = 5,  // How many patient tries a client has to make before it may give up.
   retry_wait_ms: RetryWait = 0,  // How long a client has to wait after a failure.
+  job: Job? = none,
 }
+  where creates_only_new(job, existing_records),
+    "the job can't create a record that sessions begin with"
 
 pub Contract is Json
+
+const existing_prefix = "existing-"
+
+// The reference of a record that each session starts with.
+pub fn existing_reference(id: Int) -> Text { "{existing_prefix}{id}" }
+
+fn is_existing(reference: Str, existing_records: ExistingRecords) -> Bool {
+  digits = reference.strip_prefix(existing_prefix) else return false
+  id = digits.to_int() else return false
+  1 <= id <= existing_records and reference == existing_reference(id)
+}
+
+fn creates_only_new(job: Job?, existing_records: ExistingRecords) -> Bool {
+  asked = job else return true
+  not asked.create.any(reference => is_existing(reference, existing_records))
+}

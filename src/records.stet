@@ -11,7 +11,7 @@ import server/saved_state { Tx }
 import server/verbs { Verbs }
 import ./access { Viewer }
 import ./accounts { Developer }
-import ./contract { Contract }
+import ./contract { Contract, existing_reference }
 import ./history { Call, Create, Exchange, ListFrom, Page }
 import ./practice { KeyUse }
 import ./sessions
@@ -232,7 +232,7 @@ pub fn record(state: State, viewer: Viewer, id: Str, contract: Contract, number:
     return viewer.open(state.records.get((id, number)) else panic("records are never removed"))
   }
 
-  reference = "existing-{number}"
+  reference = existing_reference(number)
   Record {
     reference,
     key: none,
