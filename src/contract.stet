@@ -36,6 +36,8 @@ pub data Contract {
 
 pub Contract is Json
 
+pub fn Contract.imports(self) -> Bool { @job is some(job) and job.imports }
+
 const existing_prefix = "existing-"
 
 // The reference of a record that each session starts with.

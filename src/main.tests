@@ -841,6 +841,109 @@ test "a contract with no job doesn't mention one" with scenarios {
   })
 }
 
+fn ids_from(first: Int, last: Int) -> List<Int> {
+  List.filled_by(last - first + 1, index => first + index)
+}
+
+// Calls 1 to 3 get ids 1 to 10, 8 to 20 and 21 to 25. Calls 5 and 6 get 26 and 27.
+fn usual_calls(take run: Run) -> Run {
+  run.sync()
+  run.create_both()
+  run
+}
+
+fn Run.create_both(self) {
+  expect @create("A", "a").status() == 500 and @create("A", "a").int_at("id") == 26
+  expect @create("B", "b").int_at("id") == 27
+}
+
+test "a report keeps the list that was handed in, whatever is sent later" with scenarios {
+  with_server(() => {
+    run = usual_calls(begin(set_up(contract_with(usual_job), usual_faults)))
+    as_given = ids_from(1, 10) + ids_from(8, 25)
+    report = run.hand_in(as_given)
+    expect report.json_at("imported") == json.encode(as_given)
+
+    kill()
+    start([])
+    for ids in [ids_from(1, 25), ids_from(99, 99), List.filled(5_001, 1)] {
+      expect run.hand_in(ids).body == report.body
+    }
+
+    expect run.finish("nope").body == report.body
+    expect admin().get("{run.path}/report").body == report.body
+  })
+}
+
+test "a list that's refused leaves its session as it was" with scenarios {
+  with_server(() => {
+    run = usual_calls(begin(set_up(contract_with(usual_job), usual_faults)))
+    before = run.client.get(run.path).body
+    for id in [28, 0, -1, Int.min_value(), Int.max_value()] {
+      refusal = run.hand_in([27, id, 29])
+      expect refusal.status() == 400 and refusal.text_at("error") == "not_shown"
+      expect refusal.text_at("message") == "no call of this session gave record {id}"
+    }
+
+    for body in ["nope", "[1]", `{"imported":1}`, `{"imported":["1"]}`, `{"imported":[1.5]}`] {
+      expect run.finish(body).status() == 400
+      expect Run { ..run, client: admin() }.finish(body).status() == 404
+    }
+
+    expect run.hand_in(List.filled(5_001, 1)).status() == 400
+    expect run.client.get(run.path).body == before and run.list().header("x-call") == "7"
+    expect run.hand_in(List.filled(5_000, 1)).int_at("imported.size") == 5_000
+  })
+}
+
+test "handing in a guess doesn't show whether a failure hid a save" with scenarios {
+  with_server(() => {
+    (ann, lead) = (set_up(contract_with(usual_job), usual_faults), admin())
+    hidden = begin(ann)
+    _ = lead.delete("/endpoints/orders/faults/2")
+    _ = lead.post("/endpoints/orders/faults", first_create_fails)
+    plain = begin(ann)
+    for run in [hidden, plain] { expect run.create("A", "a").status() == 500 }
+
+    refusal = hidden.hand_in([26])
+    expect refusal.status() == 400 and refusal.text_at("error") == "not_shown"
+    expect plain.hand_in([26]).body == refusal.body
+  })
+}
+
+test "a finish with no list hands in nothing" with scenarios {
+  with_server(() => {
+    ann = set_up(contract_with(usual_job), [])
+    for body in ["", "\{}", `{"imported":null}`, `{"note":"done"}`] {
+      report = begin(ann).finish(body)
+      expect report.status() == 200 and not report.contains("imported")
+    }
+
+    expect begin(ann).hand_in([]).json_at("imported") == "[]"
+  })
+}
+
+test "a finish ignores its body if there's no import to do" with scenarios {
+  with_server(() => {
+    ann = set_up(each("\{}", `{"job":{"create":["A"]}}`), [])
+    plain = begin(ann).finish()
+    for body in [`{"imported":[]}`, `{"imported":[9,9]}`, `{"imported":"all"}`, "nope"] {
+      expect begin(ann).finish(body).body == plain.body
+    }
+  })
+}
+
+test "lists that race to be handed in all get the one report" with scenarios {
+  with_server(() => {
+    run = usual_calls(begin(set_up(contract_with(usual_job), usual_faults)))
+    replies =
+      simulate(only: [], () => tasks.map_index(3, index => run.hand_in(ids_from(1, 24 + index))))
+    saved = run.client.get("{run.path}/report")
+    expect saved.int_at("imported.size") is 24..=26
+    expect replies.all(reply => reply.body == saved.body)
+  })
+}
+
 // ## Any script
 
 data Attached is json.Json { effect: Effect, when: Trigger }

@@ -11,41 +11,57 @@ import ./evidence
 import ./faults { Operation }
 import ./grading { Grade, Remark }
 import ./history { Call, Transcript }
+import ./jobs { Imported }
 import ./paging { Paging }
 import ./records
 import ./sessions
 import ./state { database, EndpointName, Session, State }
 
 pub fn add_routes(edit router: http.Router<Text>) {
-  router.write("POST /sessions/:id/finish", finish)
+  router.with(http.Options { ignores_unknown_names: true }, group => {
+    group.write("POST /sessions/:id/finish", finish)
+  })
+
   router.read("GET /sessions/:id/report", show_report)
   router.read("GET /sessions/:id/calls", show_calls)
   router.read("GET /endpoints/:name/results", list_results)
 }
 
-pub data Report is Json { grade: Grade, findings: List<Remark> }
+pub data Report is Json { grade: Grade, findings: List<Remark>, imported: Imported? }
 
 fn report(session: Session, remarks: List<Remark>) -> Report {
-  Report { grade: session.grade else panic("a finished session has a grade"), findings: remarks }
+  grade = session.grade else panic("a finished session has a grade")
+  Report { grade, findings: remarks, imported: session.imported }
 }
 
+data HandIn is Json { imported: Imported? }
+
 // The report is saved, so a later release's way of grading can't change it. Finishing again just
-// shows it.
-fn finish(developer: Developer, id: Str) -> Report {
+// shows it. The body is read only if there's a list to hand in, and otherwise may be anything.
+fn finish(developer: Developer, id: Str, body: http.Body, sent: http.Later<HandIn>) -> Report {
   database.change(developer.caller, (state, tx) => {
     viewer = access.writer_for(tx)
     var session = viewer.session(state, id)
     if state.remarks.get(id) is some(saved) { return report(session, viewer.open(saved)) }
 
-    made = assess(state, viewer, id, sessions.script_of(state, session).contract)
+    contract = sessions.script_of(state, session).contract
+    imported = if contract.imports() and body.bytes.size > 0 { sent.read().imported } else { none }
+    made = assess(state, viewer, id, contract, imported)
     session.grade = made.grade
+    session.imported = made.imported
     state.sessions.put(id, Private(tx.user_id, session))
     state.remarks.insert(id, Private(tx.user_id, made.findings))
     made
   })
 }
 
-fn assess(state: State, viewer: Viewer, id: Str, contract: Contract) -> Report {
+fn assess(
+  state: State,
+  viewer: Viewer,
+  id: Str,
+  contract: Contract,
+  imported: Imported?,
+) -> Report {
   // The report is fair to the stored history, and to the pages that the client was sent.
   claim if succeeds {
     calls = viewer.calls(state, id)
@@ -56,8 +72,12 @@ fn assess(state: State, viewer: Viewer, id: Str, contract: Contract) -> Report {
 
   calls = viewer.calls(state, id)
   seen = transcript(state, viewer, id, contract, calls)
+  if imported is some(ids) and jobs.first_not_shown(seen, ids) is some(record) {
+    fail error.bad_request("no call of this session gave record {record}", code: "not_shown")
+  }
+
   remarks = grading.remarks_on(calls, seen)
-  Report { grade: grading.grade(calls, seen.is_cut_off, remarks), findings: remarks }
+  Report { grade: grading.grade(calls, seen.is_cut_off, remarks), findings: remarks, imported }
 }
 
 fn transcript(

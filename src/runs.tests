@@ -28,7 +28,9 @@ pub fn ids_on(page: Reply) -> List<Int> {
   List.filled_by(page.int_at("records.size"), index => page.int_at("records.{index}.id"))
 }
 
-pub fn Run.finish(self) -> Reply { @client.post("{@path}/finish", "") }
+pub fn Run.finish(self, body: Str = "") -> Reply { @client.post("{@path}/finish", body) }
+
+pub fn Run.hand_in(self, ids: [Int]) -> Reply { @finish(`{"imported":` + json.encode(ids) + "}") }
 
 // Returns each finding's kind and the calls that it cites.
 pub fn findings_in(report: Reply) -> List<Text> {

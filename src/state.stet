@@ -8,6 +8,7 @@ import ./contract { Contract }
 import ./faults { Fault, Seed }
 import ./grading { Grade, Remark }
 import ./history { Call }
+import ./jobs { Imported }
 import ./practice { Progress }
 
 const name_bytes = ascii_set_where(c => c is 'a'..='z' | '0'..='9' | '-' | '_')
@@ -25,7 +26,8 @@ pub data Session {
   seed: Seed,
   progress: Progress,
   grade: Grade? = none,
-  is_cut_off: Bool = false,  // A call was refused at its developer's limit, so it takes no more.
+  is_cut_off: Bool = false,    // A call was refused at its developer's limit, so it takes no more.
+  imported: Imported? = none,  // What was handed in at the finish.
 }
 
 // With another script or seed, the same calls would meet other faults.
