@@ -276,6 +276,7 @@ pub spec fn is_mistake(calls: [Call], seen: Transcript, kind: Kind, at: Int) -> 
     :impatient_retry => was_impatient(seen, at)
     :abandoned_work => abandoned_work(seen, at)
     :missed_pages => missed_pages(seen, at)
+    :duplicate_import | :lost_records => false  // These are made at the finish, and not in a call.
   }
 }
 

@@ -23,8 +23,7 @@ pub fn study(calls: [Call], seen: Transcript) -> List<Finding> uses nothing {
     }
   }
 
-  // If the session ran out of calls, the client may have meant to go on.
-  had_room = seen.calls.size < history.max_calls and not seen.is_cut_off
+  had_room = seen.had_room()
   lookups = successful_lookups(seen)
   last_hopeless = last_hopeless_try(seen)
 

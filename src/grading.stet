@@ -10,10 +10,13 @@ pub table Kind       | penalty: Int {
   abandoned_work     | 20
   missed_pages       | 20
   impatient_retry    | 10
+  duplicate_import   | 25
+  lost_records       | 20
 }
 
-// A finding as it's reported. `calls` has the numbers of the calls that prove it.
-pub data Remark { kind: Kind, calls: List<Int>, message: Text }
+// A finding as it's reported. `calls` has the numbers of the calls that prove it. One about
+// the list that was handed in also has `records`, the ids at fault.
+pub data Remark { kind: Kind, calls: List<Int>, message: Text, records: List<Int>? = none }
 pub Remark is Json
 
 // A session with no findings only passes if it met a fault, and didn't run out of calls.

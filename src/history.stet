@@ -48,3 +48,6 @@ pub data Transcript {
   listed: List<Text>,
   is_cut_off: Bool,  // A call was refused at its developer's limit.
 }
+
+// If the session ran out of calls, the client may have meant to go on.
+pub fn Transcript.had_room(self) -> Bool { @calls.size < max_calls and not @is_cut_off }

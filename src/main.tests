@@ -593,8 +593,9 @@ fn Run.sync(self) {
   }
 }
 
-fn Run.outcome(self) -> (Text, Int, List<Text>) {
-  report = @finish()
+fn Run.outcome(self) -> (Text, Int, List<Text>) { outcome_in(@finish()) }
+
+fn outcome_in(report: Reply) -> (Text, Int, List<Text>) {
   (report.text_at("grade.verdict"), report.int_at("grade.score"), findings_in(report))
 }
 
@@ -863,6 +864,7 @@ test "a report keeps the list that was handed in, whatever is sent later" with s
     as_given = ids_from(1, 10) + ids_from(8, 25)
     report = run.hand_in(as_given)
     expect report.json_at("imported") == json.encode(as_given)
+    expect outcome_in(report) == ("failed", 75, ["duplicate_import [1,2] records [8,9,10]"])
 
     kill()
     start([])
@@ -941,6 +943,42 @@ test "lists that race to be handed in all get the one report" with scenarios {
     saved = run.client.get("{run.path}/report")
     expect saved.int_at("imported.size") is 24..=26
     expect replies.all(reply => reply.body == saved.body)
+  })
+}
+
+test "a list is blamed for the records that it repeats, and then for those that it lacks"
+    with scenarios {
+  with_server(() => {
+    ann = set_up(contract_with(usual_job), usual_faults)
+    report = usual_calls(begin(ann)).hand_in(ids_from(1, 8) + ids_from(10, 24) + [1])
+    expect outcome_in(report)
+      == ("failed", 55, ["duplicate_import [1] records [1]", "lost_records [1,3] records [9,25]"])
+    expect report.text_at("findings.0.message") == "The client handed in 1 record more than once."
+    expect report.text_at("findings.1.message").contains("didn't hand in 2 records that")
+
+    // Both come after the findings about calls.
+    run = usual_calls(begin(ann))
+    _ = run.create("B")
+    expect findings_in(run.hand_in(ids_from(2, 25) + [2])) == [
+      "duplicate_creation [6,7]",
+      "duplicate_import [1] records [2]",
+      "lost_records [1] records [1]",
+    ]
+  })
+}
+
+test "a client may keep its own records or leave them out, but not keep them twice" with scenarios {
+  with_server(() => {
+    ann = set_up(contract_with(usual_job), usual_faults)
+    (careful, careless) = (begin(ann), begin(ann))
+    for run in [careful, careless] {
+      run.create_both()
+      run.sync()
+    }
+
+    expect outcome_in(careful.hand_in(ids_from(1, 25))) == ("passed", 100, [])
+    expect outcome_in(careless.hand_in(ids_from(26, 27) + ids_from(1, 27)))
+      == ("failed", 75, ["duplicate_import [2,3,6] records [26,27]"])
   })
 }
 

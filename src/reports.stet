@@ -76,7 +76,7 @@ fn assess(
     fail error.bad_request("no call of this session gave record {record}", code: "not_shown")
   }
 
-  remarks = grading.remarks_on(calls, seen)
+  remarks = grading.remarks_on(calls, seen) + jobs.remarks_on(seen, imported)
   Report { grade: grading.grade(calls, seen.is_cut_off, remarks), findings: remarks, imported }
 }
 

@@ -32,9 +32,12 @@ pub fn Run.finish(self, body: Str = "") -> Reply { @client.post("{@path}/finish"
 
 pub fn Run.hand_in(self, ids: [Int]) -> Reply { @finish(`{"imported":` + json.encode(ids) + "}") }
 
-// Returns each finding's kind and the calls that it cites.
+data Cited is json.Json { kind: Text, calls: List<Int>, records: List<Int>? }
+
+// Returns each finding's kind, the calls that it cites, and any records.
 pub fn findings_in(report: Reply) -> List<Text> {
-  List.filled_by(report.int_at("findings.size"), index => {
-    "{report.text_at("findings.{index}.kind")} {report.json_at("findings.{index}.calls")}"
+  json.decode<List<Cited>>(report.json_at("findings")).map(finding => {
+    cited = "{finding.kind} {json.encode(finding.calls)}"
+    if finding.records is some(ids) { "{cited} records {json.encode(ids)}" } else { cited }
   })
 }
