@@ -143,10 +143,7 @@ fn unconfirmed_tries(seen: Transcript, at: Size) -> List<Size>? {
   :create(new) = last.ask else return none
   if last.answer is :created(_) { return none }
   if seen.calls[at + 1..].any(later => is_same_work(later.ask, last.ask)) { return none }
-  if seen.listed.has(new.reference) { return none }
-  if seen.calls.any(call => call.answer is :created(_) and is_same_work(call.ask, last.ask)) {
-    return none
-  }
+  if seen.confirms(new.reference) { return none }
 
   indexes_where(seen.calls, call => is_same_work(call.ask, last.ask))
 }

@@ -19,28 +19,37 @@ pub table Kind       | penalty: Int {
 pub data Remark { kind: Kind, calls: List<Int>, message: Text, records: List<Int>? = none }
 pub Remark is Json
 
-// A session with no findings only passes if it met a fault, and didn't run out of calls.
-pub type Verdict = passed | failed | untested | out_of_calls
+// The part of a job that wasn't done. It isn't a finding, since no call proves it.
+pub data Undone { create: List<Text>, imports: Bool }
+pub Undone is Json { imports as "import" }
+
+// A session with no findings only passes if it met a fault, didn't run out of calls, and did all of
+// any job.
+pub type Verdict = passed | failed | untested | out_of_calls | incomplete
 
 pub data Grade { verdict: Verdict, score: Int?, calls: Int, faults_met: Int }
 pub Grade is Json { writes_null = true }
 
-pub fn grade(calls: [Call], is_cut_off: Bool, remarks: [Remark]) -> Grade {
+pub fn grade(calls: [Call], is_cut_off: Bool, remarks: [Remark], undone: Undone?) -> Grade {
   claim (result.verdict is :failed) == (remarks.size > 0)
   claim (result.score == 100) == (result.verdict is :passed)
 
-  // A client that made no mistake, met a fault and had calls to spare does pass.
+  claim (result.score is not none) == (result.verdict is :passed | :failed)
+
+  // A client that made no mistake, had calls to spare, did its job and met a fault does pass.
+  spec may_pass = remarks.size == 0 and calls.size < history.max_calls and not is_cut_off
+  spec did_its_job = if undone is some(left) { left.create.is_empty() and not left.imports }
   claim (result.verdict is :passed)
-    == (remarks.size == 0
-      and calls.size < history.max_calls
-      and not is_cut_off
-      and calls.any(call => call.fault is not none))
+    == (may_pass and did_its_job and calls.any(call => call.fault is not none))
+  claim (result.verdict is :incomplete) == (may_pass and not did_its_job)
 
   faults_met = calls.count(call => call.fault is not none)
   verdict: Verdict = if remarks.size > 0 {
     :failed
   } else if calls.size >= history.max_calls or is_cut_off {
     :out_of_calls
+  } else if undone is some(work) and (work.imports or work.create.size > 0) {
+    :incomplete
   } else if faults_met == 0 {
     :untested
   } else {
@@ -49,7 +58,7 @@ pub fn grade(calls: [Call], is_cut_off: Bool, remarks: [Remark]) -> Grade {
 
   score: Int? = match verdict {
     :passed | :failed => max(100 - remarks.sum(remark => remark.kind.penalty), 0)
-    :untested | :out_of_calls => none
+    :untested | :out_of_calls | :incomplete => none
   }
 
   Grade { verdict, score, calls: calls.size, faults_met }

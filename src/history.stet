@@ -51,3 +51,10 @@ pub data Transcript {
 
 // If the session ran out of calls, the client may have meant to go on.
 pub fn Transcript.had_room(self) -> Bool { @calls.size < max_calls and not @is_cut_off }
+
+// Returns whether a page or a 201 showed the client that this record exists.
+pub fn Transcript.confirms(self, reference: Str) -> Bool {
+  @listed.has(reference) or @calls.any(call => {
+    call.answer is :created(_) and call.ask is :create(new) and new.reference == reference
+  })
+}

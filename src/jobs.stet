@@ -1,6 +1,6 @@
 // Judges what a client did with its contract's job. This is only given what the client sent and was
 // shown. Calls are cited by their number.
-import ./grading { Remark }
+import ./grading { Remark, Undone }
 import ./history { Exchange, Transcript }
 
 // The id of each record that the client kept, as often as it kept it.
@@ -21,6 +21,17 @@ pub fn first_not_shown(seen: Transcript, imported: [Int]) -> Int? uses nothing {
 
 fn reached_the_end(seen: Transcript) -> Bool {
   seen.calls.any(call => call.answer is :page(page) and not page.has_more)
+}
+
+// ## Work left undone
+
+// Returns none if there's no job.
+pub fn undone(seen: Transcript, imported: Imported?) -> Undone? uses nothing {
+  job = try seen.contract.job
+  Undone {
+    create: job.create.filter(reference => not seen.confirms(reference)),
+    imports: job.imports and (imported is none or not reached_the_end(seen)),
+  }
 }
 
 // ## Findings

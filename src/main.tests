@@ -829,6 +829,7 @@ test "a job is published and versioned with its contract" with scenarios {
     expect ann.get("/endpoints/orders").json_at("contract.job")
       == `{"create":["existing-26"],"import":false}`
     expect ann.get(run.path).json_at("contract.job") == usual_job
+    expect outcome_in(usual_calls(run).hand_in(ids_from(1, 25))) == ("passed", 100, [])
   })
 }
 
@@ -910,6 +911,11 @@ test "handing in a guess doesn't show whether a failure hid a save" with scenari
     refusal = hidden.hand_in([26])
     expect refusal.status() == 400 and refusal.text_at("error") == "not_shown"
     expect plain.hand_in([26]).body == refusal.body
+
+    expect hidden.create("A", "a").header("x-call") == "2"
+    expect hidden.hand_in([26]).body
+      == `{"grade":{"verdict":"incomplete","score":null,"calls":2,"faults_met":1},"findings":[],`
+        + `"undone":{"create":["B"],"import":true},"imported":[26]}`
   })
 }
 
@@ -979,6 +985,73 @@ test "a client may keep its own records or leave them out, but not keep them twi
     expect outcome_in(careful.hand_in(ids_from(1, 25))) == ("passed", 100, [])
     expect outcome_in(careless.hand_in(ids_from(26, 27) + ids_from(1, 27)))
       == ("failed", 75, ["duplicate_import [2,3,6] records [26,27]"])
+  })
+}
+
+const nothing_undone = `{"create":[],"import":false}`
+
+test "a client that does its job passes, in whatever order it hands in its list" with scenarios {
+  with_server(() => {
+    ann = set_up(contract_with(usual_job), usual_faults)
+    for ids in [ids_from(1, 25), ids_from(1, 27).reversed()] {
+      report = usual_calls(begin(ann)).hand_in(ids)
+      expect report.json_at("grade") == `{"verdict":"passed","score":100,"calls":6,"faults_met":2}`
+      expect findings_in(report) == [] and report.json_at("undone") == nothing_undone
+    }
+  })
+}
+
+test "an empty list loses every record, and no list leaves the import undone" with scenarios {
+  with_server(() => {
+    ann = set_up(contract_with(usual_job), usual_faults)
+    empty = usual_calls(begin(ann)).hand_in([])
+    expect outcome_in(empty)
+      == ("failed", 80, ["lost_records [1,2,3] records {json.encode(ids_from(1, 25))}"])
+    expect empty.json_at("undone") == nothing_undone
+
+    expect usual_calls(begin(ann)).finish().body
+      == `{"grade":{"verdict":"incomplete","score":null,"calls":6,"faults_met":2},"findings":[],`
+        + `"undone":{"create":[],"import":true}}`
+    results = admin().get("/endpoints/orders/results")
+    expect results.text_at("results.0.grade.verdict") == "incomplete"
+  })
+}
+
+test "a client that gives up fairly passes only if it has no job" with scenarios {
+  with_server(() => {
+    outage = [
+      first_save_is_hidden.replace("[1]", "[1,2,3,4,5]"),
+      list_is_down.replace(`"percent":100`, `"calls":[2,3,4,5,6]`),
+    ]
+    with_job = begin(set_up(contract_with(usual_job), outage))
+    _ = admin().put("/endpoints/orders/contract", `{"existing_records":25}`)
+    without = begin(with_job.client)
+    for run in [with_job, without] {
+      for _ in 0..5 { _ = run.create("A", "a") }
+      _ = run.create("B", "b")
+      cursor = run.list().text_at("next")
+      for _ in 0..5 { _ = run.list(cursor) }
+    }
+
+    expect with_job.hand_in([]).body
+      == `{"grade":{"verdict":"incomplete","score":null,"calls":12,"faults_met":10},"findings":[],`
+        + `"undone":{"create":["A"],"import":true},"imported":[]}`
+    expect without.hand_in([]).body
+      == `{"grade":{"verdict":"passed","score":100,"calls":12,"faults_met":10},"findings":[]}`
+  })
+}
+
+test "a reference is undone until a page or a 201 confirms it, even if no fault was met"
+    with scenarios {
+  with_server(() => {
+    ann = set_up(`{"job":{"create":["C","A","B"]}}`, [first_save_is_hidden])
+    idle = begin(ann).finish()
+    expect idle.text_at("grade.verdict") == "incomplete"
+    expect idle.json_at("undone") == `{"create":["C","A","B"],"import":false}`
+
+    run = begin(ann)
+    _ = (run.create("A"), run.create("another"), run.list())
+    expect run.finish().json_at("undone.create") == `["C","B"]`
   })
 }
 

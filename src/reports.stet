@@ -9,7 +9,7 @@ import ./accounts { Developer }
 import ./contract { Contract }
 import ./evidence
 import ./faults { Operation }
-import ./grading { Grade, Remark }
+import ./grading { Grade, Remark, Undone }
 import ./history { Call, Transcript }
 import ./jobs { Imported }
 import ./paging { Paging }
@@ -27,11 +27,16 @@ pub fn add_routes(edit router: http.Router<Text>) {
   router.read("GET /endpoints/:name/results", list_results)
 }
 
-pub data Report is Json { grade: Grade, findings: List<Remark>, imported: Imported? }
+pub data Report is Json {
+  grade: Grade,
+  findings: List<Remark>,
+  undone: Undone?,
+  imported: Imported?,
+}
 
 fn report(session: Session, remarks: List<Remark>) -> Report {
   grade = session.grade else panic("a finished session has a grade")
-  Report { grade, findings: remarks, imported: session.imported }
+  Report { grade, findings: remarks, undone: session.undone, imported: session.imported }
 }
 
 data HandIn is Json { imported: Imported? }
@@ -47,8 +52,7 @@ fn finish(developer: Developer, id: Str, body: http.Body, sent: http.Later<HandI
     contract = sessions.script_of(state, session).contract
     imported = if contract.imports() and body.bytes.size > 0 { sent.read().imported } else { none }
     made = assess(state, viewer, id, contract, imported)
-    session.grade = made.grade
-    session.imported = made.imported
+    session = Session { ..session, grade: made.grade, undone: made.undone, imported: made.imported }
     state.sessions.put(id, Private(tx.user_id, session))
     state.remarks.insert(id, Private(tx.user_id, made.findings))
     made
@@ -67,7 +71,7 @@ fn assess(
     calls = viewer.calls(state, id)
     seen = transcript(state, viewer, id, contract, calls)
     evidence.is_fair_report(calls, seen, result.findings)
-      and result.grade == grading.grade(calls, seen.is_cut_off, result.findings)
+      and result.grade == grading.grade(calls, seen.is_cut_off, result.findings, result.undone)
   }
 
   calls = viewer.calls(state, id)
@@ -77,7 +81,9 @@ fn assess(
   }
 
   remarks = grading.remarks_on(calls, seen) + jobs.remarks_on(seen, imported)
-  Report { grade: grading.grade(calls, seen.is_cut_off, remarks), findings: remarks, imported }
+  undone = jobs.undone(seen, imported)
+  grade = grading.grade(calls, seen.is_cut_off, remarks, undone)
+  Report { grade, findings: remarks, undone, imported }
 }
 
 fn transcript(

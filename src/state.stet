@@ -6,7 +6,7 @@ import ./access { Viewer }
 import ./accounts { Role }
 import ./contract { Contract }
 import ./faults { Fault, Seed }
-import ./grading { Grade, Remark }
+import ./grading { Grade, Remark, Undone }
 import ./history { Call }
 import ./jobs { Imported }
 import ./practice { Progress }
@@ -26,8 +26,11 @@ pub data Session {
   seed: Seed,
   progress: Progress,
   grade: Grade? = none,
-  is_cut_off: Bool = false,    // A call was refused at its developer's limit, so it takes no more.
-  imported: Imported? = none,  // What was handed in at the finish.
+  is_cut_off: Bool = false,  // A call was refused at its developer's limit, so it takes no more.
+
+  // These two are parts of a job's report, and are set along with the grade.
+  undone: Undone? = none,
+  imported: Imported? = none,
 }
 
 // With another script or seed, the same calls would meet other faults.
