@@ -3,7 +3,7 @@
 // the wire what the history says that they do.
 import json
 import server/scenarios { Reply }
-import ./contract { Contract }
+import ./contract { Contract, Job }
 import ./runs { Run, ids_on }
 
 // With so few of each, steps often name the same one.
@@ -252,4 +252,51 @@ pub fn AnyClient.expect_records_from(self, saved: [Int]) {
 
   keys = saved.filter_map(at => if @log[at].sent is :record(_, key) { key } else { none })
   expect Set.of(keys).size == keys.size
+}
+
+// ## The model of a job
+
+// Returns each id as often as the replies gave it.
+pub fn AnyClient.given_ids(self) -> List<Int> {
+  @log.flat_map(call => call.shown.map(((id, _)) => id))
+}
+
+fn AnyClient.cite_records(self, kind: Str, ids: [Int], calls_for_each: Size) -> Text {
+  var cited = Set<Int>()
+  for id in ids {
+    givers = @calls_where((_, call) => call.shown.any(((given, _)) => given == id))
+    cited.extend(givers.first_items(calls_for_each))
+  }
+
+  "{cite(kind, cited.keys().sorted())} records {json.encode(ids.sorted())}"
+}
+
+fn AnyClient.saw_the_end(self) -> Bool {
+  @log.any(call => call.status == 200 and not call.has_more)
+}
+
+pub fn AnyClient.expected_for_list(self, imported: [Int]) -> List<Text> {
+  var kept = Set<Int>(), repeated = Set<Int>(), lost = List<Int>(), found = List<Text>()
+  for id in imported {
+    if kept.has(id) { repeated.add(id) }
+    kept.add(id)
+  }
+
+  for id in 1..=@contract.existing_records {
+    if @saw_the_end() and not kept.has(id) { lost.push(id) }
+  }
+
+  if repeated.size > 0 {
+    found.push(@cite_records("duplicate_import", repeated.keys(), 2))
+  }
+
+  if lost.size > 0 { found.push(@cite_records("lost_records", lost, 1)) }
+  found
+}
+
+pub fn AnyClient.expected_undone(self, job: Job, has_handed_in: Bool) -> Text {
+  json.object()
+    .put("create", job.create.filter(reference => not @log.any(call => call.shows(reference))))
+    .put("import", job.imports and not (has_handed_in and @saw_the_end()))
+    .finish()
 }

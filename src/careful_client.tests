@@ -44,6 +44,7 @@ pub type CarefulClient {
   ends: Int = 0,           // How many of its listings have reached the end.
   tried: List<Text> = [],  // Its records, in the order of their last tries, as a report has them.
   shown: Set<Text> = Set(),
+  pub readonly kept: Set<Int> = Set(),  // The ids on its pages.
   // Records that had no key, and that it dared not resend because the list was down too.
   stranded: List<Text> = [],
 }
@@ -146,6 +147,7 @@ fn CarefulClient.read_on(edit self, edit listing: Listing) {
   has_used_up_cursor = listing.tries_with_cursor == @contract.tries
   if reply.status() == 200 {
     ids = ids_on(reply)
+    @kept.extend(ids)
     for index in 0..ids.size {
       reference = reply.text_at("records.{index}.fields.reference")
       listing.shown.add(reference)

@@ -8,7 +8,7 @@ import server/scenarios { Reply, TestClient, anonymous, as_user, kill, power_los
 import server/two_worlds
 import ./any_client { AnyClient, Step }
 import ./careful_client { CarefulClient, Task, Order, Reading, Recovery }
-import ./contract { Contract, RetryWait }
+import ./contract { Contract, Job, RetryWait }
 import ./faults { Effect, Failure, Percent, Seed, ShortPage, Trigger }
 import ./runs { Run, begin, findings_in, ids_on }
 
@@ -750,6 +750,8 @@ test "a developer's sessions hold 20,000 calls, and one that's refused a call ta
     others = use_calls(ana, 19_999)
     _ = others[0].finish()
     run = begin(ana)
+    _ = admin().post("/endpoints", `{"name":"nightly","contract":{"job":{"import":true}}}`)
+    (idle, stopped) = (begin(ana, `{"endpoint":"nightly"}`), begin(ana, `{"endpoint":"nightly"}`))
     expect run.create("A", "k").status() == 500
     expect is_over_quota(run.create("A", "k"))
     expect is_over_quota(ana.post("/sessions", `{"endpoint":"orders"}`))
@@ -759,6 +761,9 @@ test "a developer's sessions hold 20,000 calls, and one that's refused a call ta
     expect run.wait(1).status() == 200 and others[1].finish().status() == 200
     expect ana.get("{run.path}/calls").int_at("calls.size") == 1
     expect others[0].list().text_at("error") == "finished"
+    expect idle.hand_in([]).text_at("grade.verdict") == "incomplete"
+    expect is_over_quota(stopped.list())
+    expect stopped.hand_in([]).text_at("grade.verdict") == "out_of_calls"
 
     expect ana.delete(others[0].path).status() == 204
     kill()
@@ -1172,7 +1177,7 @@ fn expect_fair_report(run: Run, contract: Contract, to_do: [Task]) {
   var client = CarefulClient(run, contract)
   for task in to_do { client.work(task) }
 
-  report = run.finish()
+  report = run.hand_in(client.kept.keys())
   in_doubt = client.left_in_doubt()
   expect findings_in(report).filter(finding => not finding.starts_with("abandoned_work")) == []
   expect report.int_at("findings.size") == in_doubt.size
@@ -1191,9 +1196,11 @@ test "a careful client isn't blamed, however it mixes its work and recovers" (
   tries: FewTries,
   retry_wait_ms: RetryWait,
   to_do: Tasks,
+  imports: Bool,
 ) with scenarios {
   with_server(() => {
-    contract = Contract { existing_records, page_size, tries, retry_wait_ms }
+    job: Job? = if imports { Job { imports } } else { none }
+    contract = Contract { existing_records, page_size, tries, retry_wait_ms, job }
     ann = set_up_timed(contract, script)
 
     // Later work can make up for earlier work, so it's graded after each task.
@@ -1264,7 +1271,7 @@ test "abandoned records are reported in the order of their last tries" with scen
 
 type Steps = List<Step> where it.size <= 30
 
-data SavedBy is json.Json { saved: Int? }
+data SavedBy is json.Json { reference: Text?, saved: Int? }
 data History is json.Json { calls: List<SavedBy> }
 
 test "any client's report agrees with the replies that it got, which a second run repeats" (
@@ -1315,6 +1322,68 @@ test "any reader's report agrees with the replies that it got" (seed: Seed) with
       var client = AnyClient(run, contract)
       for step in steps[..count] { client.take_step(step) }
       expect findings_in(run.finish()) == client.expected_findings([])
+    }
+  })
+}
+
+// Returns lists that a client might hand in: each id once, all as they came, and some with one
+// slip.
+fn lists_from(given: [Int], edit rng: random.Rng) -> List<List<Int>?> {
+  once = Set.of(given).keys()
+  guess = rng.below(once.size + 3)
+  [none, some(once), some(copy given), some(once.filter(id => id != guess)), some([guess] + once)]
+}
+
+test "any client's job is graded by its replies, and passes only if it's really done" (
+  script: TimedScript,
+  seed: Seed,
+  existing_records: FewRecords,
+  page_size: SmallPage,
+  steps: Steps,
+) with scenarios {
+  set_time_limit(120s)
+  with_server(() => {
+    var rng = random.new(seed)
+    job = Job { create: ["b", "a"], imports: rng.below(4) > 0 }
+    contract = Contract { existing_records, page_size, job }
+    ann = set_up_timed(contract, script)
+
+    // Steps that are drawn blindly seldom get the job done, so they lead into an attempt at it.
+    creates: List<Step> = [:create(:a, :its_own), :again, :create(:b, :its_own), :again]
+    attempt = creates + List.filled(10, Step.next_page)
+    for choice in 0..5 {
+      run = begin_seeded(ann, seed)
+      var client = AnyClient(run, contract)
+      for step in steps.first_items(rng.below(8)) + attempt.first_items(rng.below(28)) {
+        client.take_step(step)
+        client.take_step(:wait(:enough))
+      }
+
+      given = client.given_ids()
+      sent = lists_from(given, edit rng)[choice]
+      report = if sent is some(ids) { run.hand_in(ids) } else { run.finish() }
+      imported = if job.imports { sent } else { none }
+      if imported is some(ids) and not ids.all(id => given.has(id)) {
+        expect report.status() == 400 and report.text_at("error") == "not_shown"
+        continue
+      }
+
+      calls = json.decode<History>(ann.get("{run.path}/calls").body).calls
+      saved = List.filled_by(calls.size, at => at).filter(at => calls[at].saved is not none)
+      var expected = client.expected_findings(saved)
+      if imported is some(ids) { expected += client.expected_for_list(ids) }
+      expect findings_in(report) == expected
+      expect report.json_at("undone") == client.expected_undone(job, sent is not none)
+
+      if report.text_at("grade.verdict") != "passed" { continue }
+      for reference in job.create {
+        expect saved.count(at => calls[at].reference == reference) == 1
+      }
+
+      if job.imports {
+        kept = imported.map(ids => ids.filter(id => id <= existing_records).sorted())
+        expect kept == ids_from(1, existing_records)
+      }
     }
   })
 }
@@ -1375,6 +1444,16 @@ test "whatever really fails, a report that was given stays the same" with scenar
     is_open = run.create("A-1").status() == 201
     report = run.finish()
     expect report.int_at("grade.score") == if is_open { 50 } else { 75 }
+    if given.end is :status(200) { expect report.body == given.body }
+  })
+}
+
+test "whatever really fails, a list is saved along with its grade or not at all" with scenarios {
+  with_server(() => {
+    run = usual_calls(begin(set_up(contract_with(usual_job), usual_faults)))
+    given = simulate(() => run.hand_in([]))
+    report = run.hand_in(ids_from(1, 25))
+    expect (report.int_at("imported.size"), report.int_at("grade.score")) is (0, 80) | (25, 100)
     if given.end is :status(200) { expect report.body == given.body }
   })
 }
@@ -1478,4 +1557,31 @@ test "each route keeps developers apart" with scenarios {
 
 test "no sequence of requests breaks a rule" (seed: request_search.Seed) with scenarios {
   request_search.run(with_endpoint, seed, set_up_customer)
+}
+
+fn with_job_endpoint(scene: fn()) {
+  with_server(() => {
+    _ = admin().post("/endpoints", `{"name":"orders","contract":` + contract_with(usual_job) + "}")
+    scene()
+  })
+}
+
+// There's no lead here, since one could script a 500, which the search would take for a real one.
+fn set_up_importer(name: Str) -> Customer {
+  developer = hire(name, "developer")
+  (open, done) = (begin(developer), begin(developer))
+  for run in [open, done] {
+    run.sync()
+    _ = (run.create("A", "a"), run.wait(5))
+  }
+
+  _ = done.hand_in([1, 1, 26])
+  spare = enter("/login", name)
+  Customer { people: [developer], leavers: [(spare, spare.new_request("POST", "/logout", ""))] }
+}
+
+test "no sequence of requests for a job breaks a rule" (seed: request_search.Seed) with scenarios {
+  request_search.run(with_job_endpoint, seed, set_up_importer, except: [
+    "/endpoints/*", "/people/*", "/password",
+  ])
 }
