@@ -9,6 +9,7 @@ from concurrent.futures import ThreadPoolExecutor
 
 MAX_CALLS = 2000
 MAX_DEVELOPER_CALLS = 20000
+MAX_IMPORTED = 5000
 MAX_RECORD_BYTES = 4096
 PASSWORD = "a long password"
 
@@ -56,9 +57,9 @@ class Client:
         session = self.call(201, "POST", "/sessions", {"endpoint": name, "seed": 7})
         return "/sessions/" + session["id"]
 
-    def finish(self, session):
+    def finish(self, session, body=None):
         began = time.monotonic()
-        report = self.call(200, "POST", f"{session}/finish")
+        report = self.call(200, "POST", f"{session}/finish", body)
         calls = report["grade"]["calls"]
         print(f"graded {calls} calls in {time.monotonic() - began:.3f} s")
         assert len(self.call(200, "GET", f"{session}/calls")["calls"]) == calls
@@ -155,6 +156,27 @@ def fills_a_session(client):
     return session, report
 
 
+def botches_the_largest_job(client):
+    """It creates the wrong records, keeps each of those twice or more, and loses all the rest."""
+    references = [largest_record(MAX_CALLS + number)["reference"] for number in range(100)]
+    job = {"create": references, "import": True}
+    session = client.begin("nightly", {"page_size": 100, "existing_records": 1000, "job": job})
+    create_in_parallel(client.token, session, 201, range(1969), keyed=True)
+    read_all(client, session)
+    own = list(range(1001, 2970))
+    kept = (own[::-1] * 3)[:MAX_IMPORTED]
+
+    client.call(400, "POST", f"{session}/finish", {"imported": kept + [1]})
+    refusal = client.call(400, "POST", f"{session}/finish", {"imported": kept[1:] + [2970]})
+    assert refusal["error"] == "not_shown" and "2970" in refusal["message"]
+    report = client.finish(session, {"imported": kept})
+    assert kinds(report) == ["duplicate_import", "lost_records"]
+    assert [finding["records"] for finding in report["findings"]] == [own, list(range(1, 1001))]
+    assert report["undone"] == {"create": references, "import": False}
+    assert report["imported"] == kept
+    return session, report
+
+
 def races_to_the_limit(lead):
     """All of a developer's 200 sessions send the largest records, 16 at once, until refused."""
     token = Client().call(200, "POST", "/join", {"name": "ana", "password": PASSWORD})["token"]
@@ -199,6 +221,7 @@ def main():
         leaves_every_listing(Client(token))
         stumbles_on_every_page(Client(token))
         starts_again_without_waiting(Client(token))
+        job_session, job_report = botches_the_largest_job(Client(token))
         ana_token, answered = races_to_the_limit(Client(token))
         session, report = fills_a_session(Client(token))
 
@@ -207,6 +230,7 @@ def main():
         server = start()
         client = Client(token)
         assert client.call(200, "GET", f"{session}/report") == report
+        assert client.call(200, "GET", f"{job_session}/report") == job_report
         client.call(204, "DELETE", session)
         owes_nothing(Client(ana_token), answered)
 
