@@ -1,8 +1,9 @@
 // What it takes for calls to prove a finding. These definitions are only for claims. They share no
-// code with findings.stet, so that one slip can't change both.
+// code with findings.stet or jobs.stet, so that one slip can't change both.
 import ./findings { Finding }
-import ./grading { Kind, Remark }
+import ./grading { Kind, Remark, Undone }
 import ./history { Call, Exchange, Transcript }
+import ./jobs { Imported }
 
 // ## What the client saw
 
@@ -348,4 +349,83 @@ pub spec fn is_fair_report(calls: [Call], seen: Transcript, remarks: [Remark]) -
       times_reported(remarks, kind, at + 1) == Int(is_mistake(calls, seen, kind, at))
     }
   }
+}
+
+// ## Jobs
+
+pub spec fn gave(call: Exchange, id: Int) -> Bool {
+  is_on_page(call, id - 1) or (call.answer is :created(made) and made == id)
+}
+
+pub spec fn was_shown(seen: Transcript, id: Int) -> Bool {
+  any call in seen.calls { gave(call, id) }
+}
+
+pub spec fn saw_the_end(seen: Transcript) -> Bool {
+  any call in seen.calls { ends_the_list(call) }
+}
+
+pub spec fn is_what_is_undone(seen: Transcript, imported: Imported?, undone: Undone?) -> Bool {
+  job = seen.contract.job else return undone is none
+  undone is some(work)
+    and work.create == job.create.filter(reference => never_confirmed(seen, reference))
+    and work.imports == (job.imports and not (imported is not none and saw_the_end(seen)))
+}
+
+// Whether the list that was handed in makes this kind of mistake with this record.
+pub spec fn is_at_fault(seen: Transcript, imported: [Int], kind: Kind, id: Int) -> Bool {
+  match kind {
+    :duplicate_import => imported.count(kept => kept == id) > 1
+    :lost_records => had_room(seen)
+      and saw_the_end(seen)
+      and 1 <= id <= seen.contract.existing_records
+      and not imported.has(id)
+    :duplicate_creation | :impatient_retry | :abandoned_work | :missed_pages => false
+  }
+}
+
+// The call with this number gave the record, and fewer than `count` had given it before.
+pub spec fn is_among_first(seen: Transcript, number: Int, id: Int, count: Int) -> Bool {
+  1 <= number <= seen.calls.size
+    and gave(seen.calls[number - 1], id)
+    and seen.calls[..number - 1].count(call => gave(call, id)) < count
+}
+
+pub spec fn ascends(numbers: [Int]) -> Bool {
+  every at in 1..numbers.size { numbers[at - 1] < numbers[at] }
+}
+
+pub spec fn are_first_to_give(seen: Transcript, numbers: [Int], ids: [Int], count: Int) -> Bool {
+  ascends(numbers) and every number: Int {
+    numbers.has(number) == any id in ids { is_among_first(seen, number, id, count) }
+  }
+}
+
+// The remark has all of the records at fault and no others, and the calls that first gave them.
+pub spec fn cites_its_records(seen: Transcript, imported: [Int], remark: Remark) -> Bool {
+  remark.records is some(ids)
+    and ids.size > 0
+    and ascends(ids)
+    and (every id: Int { ids.has(id) == is_at_fault(seen, imported, remark.kind, id) })
+    and are_first_to_give(seen, remark.calls, ids, if remark.kind is :lost_records { 1 } else { 2 })
+}
+
+// Each kind of mistake in the list has one remark, with duplicates first, and there are no others.
+pub spec fn is_fair_to_list(seen: Transcript, imported: Imported?, remarks: [Remark]) -> Bool {
+  ids = imported else return remarks.size == 0
+  is_in_order = match remarks {
+    [] | [_] => true
+    [first, second] => first.kind is :duplicate_import and second.kind is :lost_records
+    else => false
+  }
+
+  is_in_order
+    and (every remark in remarks { cites_its_records(seen, ids, remark) })
+    and every kind: Kind {
+      every id: Int {
+        if is_at_fault(seen, ids, kind, id) {
+          any remark in remarks { remark.kind == kind }
+        }
+      }
+    }
 }

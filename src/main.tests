@@ -1582,6 +1582,11 @@ fn set_up_importer(name: Str) -> Customer {
 
 test "no sequence of requests for a job breaks a rule" (seed: request_search.Seed) with scenarios {
   request_search.run(with_job_endpoint, seed, set_up_importer, except: [
-    "/endpoints/*", "/people/*", "/password",
+    "POST /endpoints",
+    "PUT /endpoints/:name/contract",
+    "POST /endpoints/:name/faults",
+    "DELETE /endpoints/:name/faults/:id",
+    "PUT /people/:name/role",
+    "PUT /password",
   ])
 }

@@ -70,7 +70,15 @@ fn assess(
   claim if succeeds {
     calls = viewer.calls(state, id)
     seen = transcript(state, viewer, id, contract, calls)
-    evidence.is_fair_report(calls, seen, result.findings)
+    (on_calls, on_list) = (grading.remarks_on(calls, seen), jobs.remarks_on(seen, imported))
+    result.findings == on_calls + on_list
+      and evidence.is_fair_report(calls, seen, on_calls)
+      and evidence.is_fair_to_list(seen, imported, on_list)
+      and evidence.is_what_is_undone(seen, imported, result.undone)
+      and result.imported == imported
+      and (if imported is some(ids) {
+        every kept in ids { evidence.was_shown(seen, kept) }
+      })
       and result.grade == grading.grade(calls, seen.is_cut_off, result.findings, result.undone)
   }
 
