@@ -1,8 +1,10 @@
 // Proves what must never happen to a client, in words that don't follow the rules for findings.
 // Nothing calls this code.
+import ./contract { Contract, existing_reference }
 import ./evidence
 import ./grading { Kind, Remark, remarks_on }
 import ./history { Call, Exchange, Page, Transcript }
+import ./jobs { Imported }
 
 // Two clients that saw the same get the same remarks, whatever went on behind their answers. The
 // exception is a duplicate, which a failure's "may have taken effect" had warned of.
@@ -251,5 +253,82 @@ pub proof fn haste_is_no_excuse(
 
   if evidence.wore_out_its_cursor(seen, last) {
     patient_failures_take_time(seen, from_ms, seen.calls[last], seen.calls.size)
+  }
+}
+
+// ## Jobs
+
+// A client that ran out of calls isn't blamed for records that it left out.
+pub proof fn stopped_client_loses_no_records(seen: Transcript, imported: Imported) {
+  require seen.is_cut_off or seen.calls.size >= history.max_calls
+  claim if jobs.remarks_on(seen, imported) returns remarks {
+    every remark in remarks { remark.kind is :duplicate_import }
+  }
+}
+
+// A client that kept each record once, and lost none that a page showed it, isn't blamed for its
+// list.
+pub proof fn faithful_list_is_never_blamed(calls: [Call], seen: Transcript, imported: Imported) {
+  require evidence.is_transcript_of(calls, seen)
+  require every call in seen.calls {
+    if call.answer is :page(page) { page.has_more or page.end >= seen.contract.existing_records }
+  }
+
+  require every id in imported { imported.count(kept => kept == id) == 1 }
+  require every id in 1..=seen.listed.size { imported.has(id) }
+  claim jobs.remarks_on(seen, imported).size == 0
+}
+
+spec fn saves(call: Call, reference: Str) -> Bool {
+  call.saved is not none and evidence.creates(call.seen, reference)
+}
+
+fn passes(calls: [Call], seen: Transcript, imported: Imported?) -> Bool {
+  remarks = remarks_on(calls, seen) + jobs.remarks_on(seen, imported)
+  grading.grade(calls, seen.is_cut_off, remarks, jobs.undone(seen, imported)).verdict is :passed
+}
+
+// No session begins with a record for one of its job's references.
+pub proof fn job_is_new_work(contract: Contract, id: Int) {
+  require 1 <= id <= contract.existing_records
+  claim if contract.job is some(job) { not job.create.has(existing_reference(id)) }
+
+  prove existing_reference(id).strip_prefix("existing-") is some(digits) and digits.to_int() == id
+}
+
+// A job is passed only if just one call saved each of its references, so long as no page or 201
+// confirms new work that was never saved.
+pub proof fn passed_job_saved_each_once(
+  calls: [Call],
+  seen: Transcript,
+  imported: Imported?,
+  reference: Text,
+) {
+  require evidence.is_transcript_of(calls, seen), passes(calls, seen, imported)
+  require seen.contract.job is some(job) and job.create.has(reference)
+  require evidence.never_confirmed(seen, reference) or any call in calls { saves(call, reference) }
+
+  claim any call in calls { saves(call, reference) }
+  claim every at, call in calls {
+    if saves(call, reference) {
+      every earlier in 0..at { not saves(calls[earlier], reference) }
+    }
+  }
+}
+
+// An import is passed only if each record that the session began with was handed in just once.
+pub proof fn passed_import_has_each_once(
+  calls: [Call],
+  seen: Transcript,
+  imported: Imported?,
+  id: Int,
+) {
+  require evidence.is_transcript_of(calls, seen), passes(calls, seen, imported)
+  require seen.contract.job?.imports == true, 1 <= id <= seen.contract.existing_records
+  claim imported is some(ids) and ids.count(kept => kept == id) == 1
+
+  if imported is some(ids) {
+    prove not evidence.is_at_fault(seen, ids, :duplicate_import, id)
+    prove not evidence.is_at_fault(seen, ids, :lost_records, id)
   }
 }
