@@ -2,7 +2,8 @@
 
 An HTTP service where leads define practice endpoints with scripted faults. A developer runs a
 client against a private session with a simulated clock, and gets a grade that reports duplicate
-creations, impatient retries, abandoned work and missed pages.
+creations, impatient retries, abandoned work and missed pages. A lead can also set a [job](#jobs),
+which the client has to get done to pass.
 
 ## Run it
 
@@ -31,6 +32,10 @@ post /sessions/$ID/finish '{}'
    "message":"Call 2 made another record for 'A-1', which call 1 had saved despite its failure."}]}
 ```
 
+**Allow 270 MB of memory for each developer,** and 50 MB for the server itself (`STET_MEMORY`). A
+developer at every limit, with the largest records and lists, takes about 135 MB, and the data should
+stay under half of the memory. Once three quarters is in use, everyone gets 507.
+
 ## Routes
 Anyone can join, as a visitor who can do nothing yet. A lead then makes them a `developer` or a
 `lead`. Nobody's name is verified, even if it's an email address, so first ask the person which name
@@ -53,7 +58,8 @@ they joined under. Each role can do what those below it can. Errors are
 | Its developer | `POST /sessions/:id/records` | **Practice:** a JSON object, and optionally an `Idempotency-Key` header |
 | Its developer | `GET /sessions/:id/records` | **Practice:** `?cursor=`. Returns `records` and `next`, which is null at the end |
 | Its developer | `POST /sessions/:id/wait` | `ms`. Call this in place of sleeping: nothing else moves the clock |
-| Its developer | `POST /sessions/:id/finish`, `DELETE /sessions/:id` | |
+| Its developer | `POST /sessions/:id/finish` | `imported`, if the job imports |
+| Its developer | `DELETE /sessions/:id` | |
 | Its developer, and leads once it's finished | `GET /sessions/:id`, `…/calls`, `…/report` | |
 
 A practice call's reply has its number in `x-call`, and the session's time in `x-clock-ms`.
@@ -62,8 +68,8 @@ One developer's sessions, finished or not, hold at most 20,000 calls together. A
 it, starting a session or making a practice call gets 409 `quota`. Such a call isn't in the history
 and meets no fault, and its session is cut off: it takes no more practice calls, even once there's
 room. It's graded like one that used all of its own 2,000 calls, so it can't pass, and isn't blamed
-for abandoned work or missed pages. Reading, waiting, finishing and deleting still work, and deleting
-a session frees its calls at once.
+for abandoned work, missed pages or lost records. Reading, waiting, finishing, handing in and deleting
+still work, and deleting a session frees its calls at once.
 
 ## Endpoints
 Each edit makes a new version, and a session stays on the one that it began with. To repeat a run,
@@ -77,6 +83,7 @@ start a session with the same `seed` and `version`. Developers see the contract,
 | `existing_records` | 0 | Records that each session starts with, up to 1,000 |
 | `tries` | 5 | Patient tries at a record or a page before a client may give up, up to 20 |
 | `retry_wait_ms` | 0 | How long to wait before retrying a failure, up to an hour |
+| `job` | none | What the client has to get done. See [Jobs](#jobs) |
 
 | Effect's `kind` | Other fields | What the client meets |
 |-|-|-|
@@ -114,9 +121,66 @@ A client is unsure of a record from when its create fails until it gets a 201 fo
 it. Each failed create also earns one look in the list, which may stop at such a record even if an
 earlier page showed it. Any listing after the failure spends a look.
 
-The score is 100 less the costs, and at least 0. Any finding makes the verdict `failed`. Otherwise
-it's `passed`, or with no score `untested` (it met no fault) or `out_of_calls` (it used all of its
-calls, or was cut off).
+The score is 100 less the costs, and at least 0. The verdict is the first of these that fits, and only
+`failed` and `passed` have a score.
+
+| Verdict | The session |
+|-|-|
+| `failed` | Has a finding |
+| `out_of_calls` | Used all of its calls, or was cut off |
+| `incomplete` | Left part of its job undone |
+| `untested` | Met no fault |
+| `passed` | Did none of those |
+
+## Jobs
+A contract's `job` has to ask for at least one of these:
+- `create` lists up to 100 different references, of 1 to 200 bytes, that the client must create. It
+  may create others too. None may be that of a record that sessions begin with, such as `existing-1`.
+- `import`, if true, says to read the whole list, and hand in what was kept.
+
+This goes on from the shell above. The client keeps a repeated record twice, and forgets an order:
+
+```sh
+get() { curl -s -w '\n' -H "Authorization: Bearer $TOKEN" "127.0.0.1:8080$1"; }
+
+post /endpoints '{"name":"nightly","contract":{"existing_records":3,"page_size":2,
+  "job":{"create":["A","B"],"import":true}}}'
+post /endpoints/nightly/faults '{"effect":{"kind":"repeat_records","count":1},"when":{"calls":[2]}}'
+
+ID=$(post /sessions '{"endpoint":"nightly"}' | field id)
+NEXT=$(get /sessions/$ID/records | field next)   # ids 1 and 2
+get "/sessions/$ID/records?cursor=$NEXT"         # ids 2 and 3, and the end
+post /sessions/$ID/records '{"reference":"A"}'   # 201
+post /sessions/$ID/finish '{"imported":[1,2,2,3]}'
+```
+```json
+{"grade":{"verdict":"failed","score":75,"calls":3,"faults_met":1},
+ "findings":[{"kind":"duplicate_import","calls":[1,2],
+   "message":"The client handed in 1 record more than once.","records":[2]}],
+ "undone":{"create":["B"],"import":false},"imported":[1,2,2,3]}
+```
+With `[1,2,3]` it would have been `incomplete`, and with B created too it would have passed.
+
+**Handing in.** `imported` has the id of each record that the client kept, as often as it kept it, in
+any order, and 5,000 at most. **The service takes the client's word for what it kept,** so build the
+list from where the client stored its records, and not from the pages.
+- An id that no page and no 201 of the session gave gets 400 `not_shown`, which names the first one.
+  A malformed or longer list gets 400 too, and a body over 64 KiB gets 413. The session stays open.
+- No body, or no `imported`, hands in nothing. An empty list says that the client kept no records.
+- Finishing again returns the saved report, with its own `imported`, whatever list is sent.
+- If there's no import to do, `imported` is ignored.
+
+A list can get each of these findings once, after any others. `records` has the ids at fault.
+
+| Finding | Costs | The list | For each record it cites |
+|-|-|-|-|
+| `duplicate_import` | 25 | Has ids more than once | The first two calls that gave it, or the only one |
+| `lost_records` | 20 | Lacks records that the session began with, though a page ended the list and the session didn't run out of calls | The first call that showed it |
+
+**Work left undone** isn't a finding, since no call proves it. Every report for a job has `undone`.
+Its `create` has the job's references that no 201 and no page confirmed. Its `import` is true if the
+job imports, and nothing was handed in or no page ended the list. So a client that gives up fairly on
+part of its job is `incomplete`.
 
 ## What's proved, and what isn't
 The proofs trust the store, sign-in and the JSON library, and say nothing of a request that panics.
@@ -139,17 +203,18 @@ The proofs trust the store, sign-in and the JSON library, and say nothing of a r
   answered with.
 
 ### Findings are proved by their calls, and are fair
-src/evidence.stet defines the four mistakes, with every excuse under Grades.
+src/evidence.stet defines the four mistakes, with every excuse under Grades. A list's two findings
+have their own section, below.
 - **Proved:**
   - The call numbers in each of a report's findings show that mistake. Every mistake in the stored
-    history is reported, exactly once. A session passes just if it has no finding, met a fault, had
-    calls to spare and wasn't cut off.
+    history is reported, exactly once. A session passes just if it has no finding of any kind, met a
+    fault, had calls to spare, wasn't cut off and left nothing undone.
   - The history shows every stored call under its number, with its time, its reference or cursor, its
     status, a pause's end, whether more pages followed and, once it's finished, what it saved.
   - Only a duplicate rests on anything that the client wasn't shown. A record is only ever saved by
     a call that's answered with success, or with a failure that says it may have taken effect.
-  - A client has no findings if it saves each record once, waits out every refusal, sees each record
-    created, and ends by reading the list to its end.
+  - A client has none of the four if it saves each record once, waits out every refusal, sees each
+    record created, and ends by reading the list to its end.
   - A client isn't blamed for missed pages if it waits as it's told, leaves no listing at a page of
     records, and ends by making its tries at a page, with any cursors, while no other listing ends.
   - Tries from before a listing reached the end excuse no later one, unless that goes on with the
@@ -172,6 +237,21 @@ for its records in the list. It must never be blamed, except for a record with n
 down too. The other does anything at all, and its report must match a plain model of the replies that
 it got.
 
+### A job is passed only if it was done
+- **Proved:**
+  - If a job is passed, each of its references was confirmed by a 201 or a page, no two calls saved
+    it, and the session didn't begin with it. If it imports, each record that the session began with
+    was handed in exactly once.
+  - A list's findings and `undone` are just as Jobs says, with their records, calls and order. No list
+    is graded that has an id which wasn't shown, and the id that's picked out is the first.
+  - All of those are worked out from the contract, the list and what the client sent and was shown.
+    The code is given no fault and no hidden save.
+  - A list has no findings if it repeats no id and has every record that a page showed, given that no
+    page ended the list before the last record that the session began with.
+- **Only tested:** That a reference which was confirmed has a record, which is what makes it exactly
+  one. Reading the list from the request, when it's ignored, the 400s, and that the report's `undone`
+  and `imported` are saved. Both generated clients do jobs too.
+
 ### Sessions are private
 - **Proved:** A session's rows can be read only for its developer, or for a lead once it's finished.
   Anyone else who asks for the session, its calls or its report gets just what they would if it
@@ -191,7 +271,8 @@ it got.
 
 ### One developer's calls are limited
 - **Proved:** No route adds a call that leaves its developer with over 20,000. A session that's cut
-  off stays so and takes no more calls, and its report has no abandoned work or missed pages.
+  off stays so and takes no more calls, and its report has no abandoned work, missed pages or lost
+  records.
 - **Only tested:** That a call is refused only at the limit, with 409, and that its session is then
   saved as cut off. That starting a session is refused, that the other routes still work, and that
   deleting frees calls. Memory itself isn't limited: several developers can still fill the server.
