@@ -292,8 +292,6 @@ fn passes(calls: [Call], seen: Transcript, imported: Imported?) -> Bool {
 pub proof fn job_is_new_work(contract: Contract, id: Int) {
   require 1 <= id <= contract.existing_records
   claim if contract.job is some(job) { not job.create.has(existing_reference(id)) }
-
-  prove existing_reference(id).strip_prefix("existing-") is some(digits) and digits.to_int() == id
 }
 
 // A job is passed only if just one call saved each of its references, so long as no page or 201
@@ -327,8 +325,5 @@ pub proof fn passed_import_has_each_once(
   require seen.contract.job?.imports == true, 1 <= id <= seen.contract.existing_records
   claim imported is some(ids) and ids.count(kept => kept == id) == 1
 
-  if imported is some(ids) {
-    prove not evidence.is_at_fault(seen, ids, :duplicate_import, id)
-    prove not evidence.is_at_fault(seen, ids, :lost_records, id)
-  }
+  if imported is some(ids) { prove not evidence.is_at_fault(seen, ids, :lost_records, id) }
 }
