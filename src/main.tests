@@ -12,9 +12,9 @@ import ./contract { Contract, Job, RetryWait }
 import ./faults { Effect, Failure, Percent, Seed, ShortPage, Trigger }
 import ./runs { Run, begin, findings_in, ids_on }
 
-fn with_server(scene: fn()) {
-  scenarios.run(main, settings: ["ADMIN_NAME=admin", "ADMIN_PASSWORD=admin password"], scene)
-}
+const admin_settings = ["ADMIN_NAME=admin", "ADMIN_PASSWORD=admin password"]
+
+fn with_server(scene: fn()) { scenarios.run(main, settings: admin_settings, scene) }
 
 fn enter(path: Str, name: Str) -> TestClient {
   as_user(name).with_login(anonymous().post(path, "name={name}&password={name}+password", :form))
@@ -1513,11 +1513,15 @@ test "a developer can't tell which fault is attached, or whether a failure hid a
 
 // ## Every route
 
+fn define_endpoint() {
+  lead = admin()
+  _ = lead.post("/endpoints", `{"name":"orders","contract":{"page_size":1}}`)
+  _ = lead.post("/endpoints/orders/faults", first_create_pauses.replace("[1]", "[9]"))
+}
+
 fn with_endpoint(scene: fn()) {
   with_server(() => {
-    lead = admin()
-    _ = lead.post("/endpoints", `{"name":"orders","contract":{"page_size":1}}`)
-    _ = lead.post("/endpoints/orders/faults", first_create_pauses.replace("[1]", "[9]"))
+    define_endpoint()
     scene()
   })
 }
@@ -1555,8 +1559,44 @@ test "each route keeps developers apart" with scenarios {
   ])
 }
 
+// The search fails on any 500, even from a fault that it attached itself. So it's sent those
+// as 502. They have a call's number, which a real failure never does.
+data ScriptedAs502 {}
+
+ScriptedAs502 is http.Order<Text> {
+  fn answer(self, edit arrived: http.Arrived<Text>, steps: http.OrderSteps<Text>) -> http.Response {
+    reply = http.UsualOrder {}.answer(edit arrived, steps)
+    is_scripted = reply.status == 500 and reply.get_header("x-call") is not none
+    if is_scripted { http.empty(502) } else { reply }
+  }
+}
+
+fn main_to_search() -> u8 {
+  serve(ScriptedAs502 {}) catch e {
+    Log.line("{e}")
+    return 1
+  }
+
+  0
+}
+
+fn with_endpoint_to_search(scene: fn()) {
+  scenarios.run(main_to_search, settings: admin_settings, () => {
+    define_endpoint()
+    scene()
+  })
+}
+
+test "the search isn't sent a scripted failure as a 500" with scenarios {
+  with_endpoint_to_search(() => {
+    _ = admin().post("/endpoints/orders/faults", list_is_down)
+    run = begin(admin())
+    expect run.list().status() == 502 and run.create("A").status() == 201
+  })
+}
+
 test "no sequence of requests breaks a rule" (seed: request_search.Seed) with scenarios {
-  request_search.run(with_endpoint, seed, set_up_customer)
+  request_search.run(with_endpoint_to_search, seed, set_up_customer)
 }
 
 fn with_job_endpoint(scene: fn()) {
