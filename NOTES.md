@@ -1,12 +1,10 @@
 # Notes
 
 ## Open questions about the spec
-- **Should a list in a body of over 64 KiB get 400?** It gets 413, even if the session is finished,
-  since a higher limit would change replies for endpoints with no job. 5,000 ids take about 30 KB,
-  unless they're deeply indented. A contract has the same limit, which only escapes or spacing reach.
-- **Should a look for a failed create count as reading the list?** We say yes, since any page can end
-  it. So a client whose look reached the end gets `lost_records` if it then gives up fairly on its
-  import, and hands in the part that it has. If it hands in nothing, it's `incomplete`.
+- **Should a client have to back off after a bare 429?** We say no, by rule 4: it isn't told when a
+  silent pause ends, and `retry_wait_ms` is only for failures. So its retry is never impatient, and
+  counts as a try. A client can make all of its tries at once, give up and pass, unless a job makes
+  it `incomplete`. To blame that, the contract would have to publish a wait for a bare 429.
 
 ## Rules that must always hold
 1. The same seed and calls always meet exactly the same faults.
@@ -24,6 +22,10 @@
     record that the session began with was handed in exactly once.
 11. `duplicate_import`, `lost_records`, `undone` and the refusal of a list depend only on the contract
     and on what the client sent and was shown.
+12. A silent pause turns away exactly the calls that an ordinary pause of the same length would.
+13. A session that meets no silent pause gets the same replies and the same report as it did before
+    pauses could be silent.
+14. Nothing tells a client when a silent pause ends, until its session is finished.
 
 ## Other rules
 - Only its developer can use a session. Leads can read it once it's finished, and other developers
@@ -38,6 +40,7 @@
   something twice or hand in an id twice.
 - A finish ignores any field but `imported`, and a null there hands in nothing. Its body isn't read
   at all if the session is finished, or has no import to do.
+- A body over 64 KiB gets 413, even if it's a contract, or a list for a session that's finished.
 - A job's references are compared byte for byte, so `existing-01` isn't that of an existing record.
 - A report has `undone` whatever its verdict, even if the session ran out of calls.
 - A client may give up after the number of tries that the endpoint publishes. One that starts again
@@ -55,6 +58,8 @@
 - A call that's refused as malformed, or for its size, isn't in the history and meets no fault.
   The same goes for one that the service has no room to save. None of those counts as a try.
 - A call that's turned away during a pause is in the history, but isn't counted by a fault's `when`.
+- A pause that was attached with `"silent":false` is listed with it. A null there is the same as
+  leaving it out. On another kind of fault, `silent` gets 400 whatever its value.
 - A request key belongs to one session, never expires, and is taken only once a record is saved. A
   retry under it can meet faults. With other fields it gets 409 `key_reused`, though their order and
   spacing don't matter. An empty key is no key.

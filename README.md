@@ -177,6 +177,10 @@ A list can get each of these findings once, after any others. `records` has the 
 | `duplicate_import` | 25 | Has ids more than once | The first two calls that gave it, or the only one |
 | `lost_records` | 20 | Lacks records that the session began with, though a page ended the list and the session didn't run out of calls | The first call that showed it |
 
+**Any page can end the list, even in a look for a failed create.** So a client whose look reached the
+end gets `lost_records` if it then gives up fairly on its import, and hands in the part that it has.
+If it hands in nothing, it's `incomplete`.
+
 **Work left undone** isn't a finding, since no call proves it. Every report for a job has `undone`.
 Its `create` has the job's references that no 201 and no page confirmed. Its `import` is true if the
 job imports, and nothing was handed in or no page ended the list. So a client that gives up fairly on
