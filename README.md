@@ -89,7 +89,7 @@ start a session with the same `seed` and `version`. Developers see the contract,
 |-|-|-|
 | `failure` | `operation`, `status` | A failure, and nothing is saved |
 | `save_then_fail` | `status` | The very same failure, but the record is saved |
-| `pause` | `operation`, `seconds` | 429 with `Retry-After` and `retry_at_ms`, for every call until then |
+| `pause` | `operation`, `seconds`, `silent` | 429 for every call until it ends, with `Retry-After` and `retry_at_ms` unless `silent` is true |
 | `repeat_records` | `count` | A page that begins with that many earlier records |
 | `short_page` | `size` | A page of at most that many records, even none, though more follow |
 
@@ -97,11 +97,15 @@ start a session with the same `seed` and `version`. Developers see the contract,
 `{"calls":[1,3]}`, for the first and third calls of that operation, or `{"percent":30}`, which the
 seed decides. If several faults strike one call, the one that was attached first wins.
 
+`silent` is false by default. A silent pause turns away the same creates and lists as an ordinary one,
+but with a bare 429, whose body is `{"error":"paused","message":"wait before you call again"}`. The
+history gives `retry_at_ms` for those calls only once the session is finished.
+
 ## Grades
 | Finding | Costs | The client | But it isn't blamed if |
 |-|-|-|-|
 | `duplicate_creation` | 25 | Saved a second record for one reference | The session began with the first |
-| `impatient_retry` | 10 | Retried a record or a page before it was allowed to | The call was for other work |
+| `impatient_retry` | 10 | Retried a record or a page before it was allowed to | The call was for other work, or the try before it got a bare 429 |
 | `abandoned_work` | 20 | Never saw a record that it sent confirmed, by a 201 or on a page | It made its `tries` |
 | `missed_pages` | 20 | Stopped a listing before its end | It made its `tries` at that page, a later listing got as far, or it had just found a record that it was unsure of. If it stopped at a refusal or an empty page, its `tries` at a page that it asked for afterward will do too |
 
@@ -113,6 +117,10 @@ Tries at a page add up over a session's listings, whatever their cursors:
   which never brought a record. An empty page's `next` is another cursor.
 - **The first page has no cursor, so listings share their tries there.** One that's stuck on it has
   to make them all again after another has ended.
+
+**A bare 429 sets no wait,** since the client can't see when the pause ends, and `retry_wait_ms` is only
+for failures. So the next try is patient however soon it comes, and counts toward `tries`. To make a
+client outlast a silent pause, give it a [job](#jobs).
 
 **Two workers that ask for the same page or record at once are judged as one client retrying.** The
 service can't tell when a reply arrived, so if the first is refused, the second may be impatient.

@@ -4,7 +4,7 @@
 import json
 import server/scenarios { Reply }
 import ./contract { Contract, Job }
-import ./runs { Run, ids_on }
+import ./runs { Run, ids_on, is_bare_429, longest_pause_ms }
 
 // With so few of each, steps often name the same one.
 pub type Reference = a | b | c
@@ -28,6 +28,7 @@ data Logged {
   status: Int,
   at_ms: Int,
   allowed_at_ms: Int = 0,
+  is_bare: Bool = false,
   shown: List<(Int, Text)> = [],  // each record's id and reference
   has_more: Bool = false,
 }
@@ -61,6 +62,7 @@ pub fn AnyClient.take_step(edit self, step: Step) {
       ms = match pause {
         :one_ms => 1
         :almost_enough => max(owed_ms - 1, 0)
+        :enough if @log.last()?.is_bare == true => longest_pause_ms
         :enough => max(owed_ms, 0)
       }
 
@@ -78,9 +80,9 @@ fn AnyClient.send(edit self, sent: Sent) {
 
   number = @log.size + 1
   expect reply.header("x-call") == "{number}" and reply.header("x-clock-ms") == "{@clock_ms}"
-  var call = Logged { sent, status: reply.status(), at_ms: @clock_ms }
+  var call = Logged { sent, status: reply.status(), at_ms: @clock_ms, is_bare: is_bare_429(reply) }
   if call.status >= 500 { call.allowed_at_ms = @clock_ms + @contract.retry_wait_ms }
-  if call.status == 429 {
+  if call.status == 429 and not call.is_bare {
     call.allowed_at_ms = reply.int_at("retry_at_ms")
     expect reply.header("retry-after") == "{(call.allowed_at_ms - @clock_ms + 999) / 1_000}"
   }

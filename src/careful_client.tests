@@ -2,7 +2,7 @@
 // only by its replies, and knows nothing of how they're graded.
 import server/scenarios { Reply }
 import ./contract { Contract }
-import ./runs { Run, ids_on }
+import ./runs { Run, ids_on, is_bare_429 }
 
 // What it does when a create fails. It may resend under its key, or look in the list first.
 pub type Recovery = resend | look_then_resend | look_without_a_key
@@ -98,7 +98,10 @@ fn CarefulClient.patiently(edit self, work: Str, send: fn(Run) -> Reply) -> Repl
   @wait_for(work)
   reply = send(@run)
   expect reply.status() is 200 | 201 | 429 | 500 | 502..=504
-  if reply.status() == 429 { @allowed_at_ms[work] = reply.int_at("retry_at_ms") }
+  if reply.status() == 429 and not is_bare_429(reply) {
+    @allowed_at_ms[work] = reply.int_at("retry_at_ms")
+  }
+
   if reply.status() >= 500 { @allowed_at_ms[work] = @clock_ms + @contract.retry_wait_ms }
   reply
 }

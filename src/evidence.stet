@@ -46,7 +46,7 @@ pub spec fn asks_the_same(one: Exchange, other: Exchange) -> Bool {
 }
 
 // The client asked for the same thing again, before a time that the first answer or the contract
-// had told it to wait for.
+// had told it to wait for. Neither gives a time for a silent pause.
 pub spec fn retried_early(seen: Transcript, refused: Int, retry: Int) -> Bool {
   0 <= refused < retry < seen.calls.size
     and asks_the_same(seen.calls[refused], seen.calls[retry])

@@ -12,9 +12,12 @@ pub type ShortSize = Int where 0 <= it <= 99
 
 pub data Failure { operation: Operation, status: FailureStatus = 500 }
 pub data SaveThenFail { status: FailureStatus = 500 }
-pub data Pause { operation: Operation, seconds: PauseSeconds }
 pub data RepeatRecords { count: RepeatCount }
 pub data ShortPage { size: ShortSize }
+
+// A silent pause doesn't say when it ends. The field is optional so that a pause which was attached
+// without it is listed without it.
+pub data Pause { operation: Operation, seconds: PauseSeconds, silent: Bool? = none }
 
 pub type Effect =
   | failure(Failure)

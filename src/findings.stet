@@ -93,7 +93,7 @@ pub fn retry_time(contract: Contract, call: Exchange) -> Int? {
   match call.answer {
     :paused(until_ms) => until_ms
     :failed(_) => call.at_ms + contract.retry_wait_ms
-    :created(_) | :page(_) | :key_reused => none
+    :created(_) | :page(_) | :key_reused | :paused_silently => none
   }
 }
 

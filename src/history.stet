@@ -19,9 +19,10 @@ pub data Page { start: Size, end: Size, has_more: Bool } where start <= end
 pub type Answer =
   | created(Size)  // the record's id
   | page(Page)
-  | key_reused    // The key belongs to a record with other fields.
-  | failed(u16)   // The status. The client is told that the call may have taken effect.
-  | paused(Size)  // The time at which the client may call again.
+  | key_reused       // The key belongs to a record with other fields.
+  | failed(u16)      // The status. The client is told that the call may have taken effect.
+  | paused(Size)     // The time at which the client may call again.
+  | paused_silently  // The client isn't told when it may.
 
 pub fn Answer.status(self) -> u16 {
   match self {
@@ -29,7 +30,7 @@ pub fn Answer.status(self) -> u16 {
     :page(_) => 200
     :key_reused => 409
     :failed(status) => status
-    :paused(_) => 429
+    :paused(_) | :paused_silently => 429
   }
 }
 
@@ -37,8 +38,13 @@ pub fn Answer.status(self) -> u16 {
 pub data Exchange { at_ms: Size, ask: Ask, answer: Answer }
 
 // An exchange, and what happened behind it: the id of the fault that it met, and of the record
-// that it saved.
-pub data Call { seen: Exchange, fault: Int? = none, saved: Size? = none }
+// that it saved, and the end of the silent pause that turned it away.
+pub data Call {
+  seen: Exchange,
+  fault: Int? = none,
+  saved: Size? = none,
+  silent_until_ms: Size? = none,
+}
 
 // All that a client could see of its session. `listed` has the references of the records that any
 // page showed, by position. Cursors can't skip, so those are the start of the list.

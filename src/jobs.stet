@@ -11,7 +11,7 @@ fn gives(call: Exchange, id: Int) -> Bool {
   match call.answer {
     :created(made) => made == id
     :page(page) => page.start < id <= page.end
-    :key_reused | :failed(_) | :paused(_) => false
+    :key_reused | :failed(_) | :paused(_) | :paused_silently => false
   }
 }
 

@@ -10,7 +10,7 @@ import ./any_client { AnyClient, Step }
 import ./careful_client { CarefulClient, Task, Order, Reading, Recovery }
 import ./contract { Contract, Job, RetryWait }
 import ./faults { Effect, Failure, Percent, Seed, ShortPage, Trigger }
-import ./runs { Run, begin, findings_in, ids_on }
+import ./runs { Run, begin, findings_in, ids_on, is_bare_429, longest_pause_ms }
 
 const admin_settings = ["ADMIN_NAME=admin", "ADMIN_PASSWORD=admin password"]
 
@@ -1060,6 +1060,189 @@ test "a reference is undone until a page or a 201 confirms it, even if no fault 
   })
 }
 
+// ## Silent pauses
+
+fn pause_with(silent: Str) -> Text {
+  first_create_pauses.replace(`"seconds":30`, `"seconds":30,"silent":` + silent)
+}
+
+const silent_pause = pause_with("true")
+const three_pages = `{"existing_records":25}`
+
+fn Run.expect_pass(self, calls: Int) {
+  expect @finish().body
+    == `{"grade":{"verdict":"passed","score":100,"calls":`
+      + "{calls}"
+      + `,"faults_met":1},"findings":[]}`
+}
+
+test "a silent pause doesn't say when it ends" with scenarios {
+  with_server(() => {
+    run = begin(set_up(three_pages, [silent_pause]))
+    paused = run.create("A", "a")
+    expect is_bare_429(paused)
+    expect paused.header("x-call") == "1" and paused.header("x-clock-ms") == "0"
+    _ = run.wait(30_000)
+    expect run.create("A", "a").int_at("id") == 26
+    run.expect_pass(2)
+  })
+}
+
+test "a silent pause holds back creates and lists to the millisecond" with scenarios {
+  with_server(() => {
+    run = begin(set_up(three_pages, [silent_pause]))
+    expect is_bare_429(run.create("A", "a"))
+    _ = run.wait(29_999)
+    expect is_bare_429(run.create("B", "b")) and is_bare_429(run.list())
+    _ = run.wait(1)
+    expect run.create("A", "a").int_at("id") == 26 and run.create("B", "b").int_at("id") == 27
+    run.sync()
+    run.expect_pass(8)
+  })
+}
+
+test "a pause stays silent across a restart, and the history gives its end only after the finish"
+    with scenarios {
+  with_server(() => {
+    run = begin(set_up(three_pages, [silent_pause]))
+    expect is_bare_429(run.create("A", "a"))
+    kill()
+    start([])
+    expect is_bare_429(run.create("B", "b"))
+    during = run.client.get("{run.path}/calls")
+    expect during.int_at("calls.0.status") == 429 and during.int_at("calls.1.status") == 429
+    expect not during.contains("retry_at_ms")
+
+    _ = run.wait(30_000)
+    expect run.create("A", "a").status() == 201 and run.create("B", "b").status() == 201
+    expect not run.client.get("{run.path}/calls").contains("retry_at_ms")
+    run.expect_pass(4)
+    finished = run.client.get("{run.path}/calls")
+    for at in 0..2 { expect finished.int_at("calls.{at}.retry_at_ms") == 30_000 }
+    expect finished.body.count("retry_at_ms") == 2
+  })
+}
+
+test "an ordinary pause after a silent one says when it ends, and has to be waited out"
+    with scenarios {
+  with_server(() => {
+    ordinary = first_create_pauses.replace("30", "10").replace("[1]", "[2]")
+    run = begin(set_up(three_pages, [silent_pause, ordinary]))
+    expect is_bare_429(run.create("A", "a"))
+    _ = run.wait(30_000)
+    for _ in 0..2 {
+      told = run.create("A", "a")
+      expect told.status() == 429 and told.header("retry-after") == "10"
+      expect told.int_at("retry_at_ms") == 40_000
+    }
+
+    _ = run.wait(10_000)
+    expect run.create("A", "a").status() == 201
+    report = run.finish()
+    expect report.json_at("grade") == `{"verdict":"failed","score":90,"calls":4,"faults_met":2}`
+    expect findings_in(report) == ["impatient_retry [2,3]"]
+  })
+}
+
+test "an import can wait out a silent pause" with scenarios {
+  with_server(() => {
+    fault = silent_pause.replace("create", "list").replace("30", "60").replace("[1]", "[2]")
+    run = begin(set_up(contract_with(`{"import":true}`), [fault]))
+    cursor = run.list().text_at("next")
+    expect is_bare_429(run.list(cursor))
+    _ = run.wait(60_000)
+    expect ids_on(run.list(run.list(cursor).text_at("next"))) == ids_from(21, 25)
+    report = run.hand_in(ids_from(1, 25))
+    expect report.json_at("grade") == `{"verdict":"passed","score":100,"calls":4,"faults_met":1}`
+    expect report.json_at("undone") == nothing_undone
+  })
+}
+
+test "only a pause can be silent, and it's listed as it was attached" with scenarios {
+  with_server(() => {
+    _ = set_up(three_pages, [silent_pause, first_create_pauses, pause_with("false")])
+    lead = admin()
+    for value in [`"yes"`, `"true"`, "1", "0"] {
+      expect lead.post("/endpoints/orders/faults", pause_with(value)).status() == 400
+    }
+
+    for other in [
+      first_create_fails,
+      first_save_is_hidden,
+      second_page_repeats,
+      third_page_is_empty,
+    ] {
+      for value in ["true", "false", "null"] {
+        body = other.replace(`},"when"`, `,"silent":` + value + `},"when"`)
+        expect lead.post("/endpoints/orders/faults", body).status() == 400
+      }
+    }
+
+    listed = lead.get("/endpoints/orders/faults")
+    pause = `{"kind":"pause","operation":"create","seconds":30`
+    expect listed.int_at("version") == 4
+    expect listed.json_at("faults.0.effect") == pause + `,"silent":true}`
+    expect listed.json_at("faults.1.effect") == pause + "}"
+    expect listed.json_at("faults.2.effect") == pause + `,"silent":false}`
+  })
+}
+
+test "a pause that isn't silent says when it ends" with scenarios {
+  with_server(() => {
+    told = begin(set_up(three_pages, [pause_with(each("false", "null"))])).create("A", "a")
+    expect told.status() == 429 and told.contains("retry-after")
+    expect told.header("retry-after") == "30" and told.int_at("retry_at_ms") == 30_000
+  })
+}
+
+test "retries during a silent pause aren't impatient, and use up no fault" with scenarios {
+  with_server(() => {
+    second_create_fails = first_create_fails.replace("[1]", "[2]")
+    run = begin(set_up(`{"retry_wait_ms":5000}`, [silent_pause, second_create_fails]))
+    for wait_ms in [0, 1_000, 2_000, 4_000, 8_000, 16_000] {
+      expect is_bare_429(run.create("A", "a")) and is_bare_429(run.list())
+      _ = run.wait(wait_ms)
+    }
+
+    expect run.create("A", "a").status() == 500
+    _ = run.wait(5_000)
+    expect run.create("A", "a").status() == 201 and ids_on(run.list()) == [1]
+    expect run.outcome() == ("passed", 100, [])
+  })
+}
+
+test "a client may give up during a silent pause, but only after its tries" with scenarios {
+  with_server(() => {
+    ann = set_up(three_pages, [silent_pause])
+    (short, enough) = (begin(ann), begin(ann))
+    for _ in 0..4 { _ = (short.create("A", "a"), short.list()) }
+    expect findings_in(short.finish()) == ["abandoned_work [1,3,5,7]", "missed_pages [8]"]
+    for _ in 0..5 { _ = (enough.create("A", "a"), enough.list()) }
+    enough.expect_pass(10)
+  })
+}
+
+test "an early retry of a failure is impatient, even if it meets a silent pause" with scenarios {
+  with_server(() => {
+    attached: List<Text> = [first_create_fails, silent_pause.replace("[1]", "[2]")]
+    run = begin(set_up(`{"retry_wait_ms":5000}`, attached))
+    expect run.create("A", "a").status() == 500
+    for _ in 0..2 { expect is_bare_429(run.create("A", "a")) }
+    _ = (run.wait(30_000), run.create("A", "a"))
+    expect findings_in(run.finish()) == ["impatient_retry [1,2]"]
+  })
+}
+
+test "calls that race into a silent pause all get a bare 429" with scenarios {
+  with_server(() => {
+    run = begin(set_up(three_pages, [silent_pause]))
+    replies = simulate(only: [], () => tasks.map_index(3, _ => run.create("A", "a")))
+    expect replies.all(is_bare_429)
+    _ = (run.wait(30_000), run.create("A", "a"))
+    run.expect_pass(4)
+  })
+}
+
 // ## Any script
 
 data Attached is json.Json { effect: Effect, when: Trigger }
@@ -1082,7 +1265,9 @@ fn Run.patiently(self, contract: Contract, send: fn() -> Reply) -> Reply? {
   for _ in 0..contract.tries {
     reply = send()
     if reply.status() < 300 { return reply }
-    wait_ms = if reply.status() == 429 {
+    wait_ms = if is_bare_429(reply) {
+      longest_pause_ms
+    } else if reply.status() == 429 {
       (reply.header("retry-after").to_int() else panic("it's a number")) * 1_000
     } else {
       contract.retry_wait_ms

@@ -8,6 +8,7 @@ import ./state { Script }
 pub data Progress {
   clock_ms: Size = 0,
   paused_until_ms: Size = 0,
+  is_pause_silent: Bool = false,
   records: Size = 0,
   // A call that's turned away during a pause takes no turn, so hammering can't use up the faults.
   create_turns: Size = 0,
@@ -21,13 +22,19 @@ fn Progress.call(self, take ask: Ask, answer: Answer, fault: Int? = none) -> Cal
   Call { seen: Exchange { at_ms: @clock_ms, ask, answer }, fault }
 }
 
-// Returns the answer of a fault that turns a call away without doing its work.
-fn Progress.refusal(edit self, fault: Fault) -> Answer? {
+fn Progress.paused_call(self, take ask: Ask, fault: Int? = none) -> Call {
+  if not @is_pause_silent { return @call(ask, :paused(@paused_until_ms), fault) }
+  Call { ..@call(ask, :paused_silently, fault), silent_until_ms: @paused_until_ms }
+}
+
+// Returns the call, if this fault turns it away without doing its work.
+fn Progress.refusal(edit self, ask: Ask, fault: Fault) -> Call? {
   match fault.effect {
-    :failure(failure) => :failed(failure.status)
+    :failure(failure) => @call(ask, :failed(failure.status), fault.id)
     :pause(pause) => {
       @paused_until_ms = @clock_ms + pause.seconds * 1_000
-      :paused(@paused_until_ms)
+      @is_pause_silent = pause.silent == true
+      @paused_call(ask, fault.id)
     }
     :save_then_fail(_) | :repeat_records(_) | :short_page(_) => none
   }
@@ -61,11 +68,11 @@ pub fn Progress.create(edit self, script: Script, seed: Seed, new: Create, key: 
   claim result.fault == fault_due(old self, script, seed, :create)
 
   ask: Ask = :create(new)
-  if @clock_ms < @paused_until_ms { return @call(ask, :paused(@paused_until_ms)) }
+  if @clock_ms < @paused_until_ms { return @paused_call(ask) }
 
   @create_turns += 1
   met = faults.fault_for(script.faults, seed, :create, @create_turns)
-  if met is some(fault) and @refusal(fault) is some(answer) { return @call(ask, answer, fault.id) }
+  if met is some(fault) and @refusal(ask, fault) is some(refused) { return refused }
 
   var saved: Size? = none
   honest: Answer = match key {
@@ -111,11 +118,11 @@ pub fn Progress.list(edit self, script: Script, seed: Seed, wanted: ListFrom) ->
   }
 
   ask: Ask = :list(wanted)
-  if @clock_ms < @paused_until_ms { return @call(ask, :paused(@paused_until_ms)) }
+  if @clock_ms < @paused_until_ms { return @paused_call(ask) }
 
   @list_turns += 1
   met = faults.fault_for(script.faults, seed, :list, @list_turns)
-  if met is some(fault) and @refusal(fault) is some(answer) { return @call(ask, answer, fault.id) }
+  if met is some(fault) and @refusal(ask, fault) is some(refused) { return refused }
 
   full_end = min(wanted.position + script.contract.page_size, @records)
   var start = wanted.position, end = full_end

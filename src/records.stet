@@ -285,6 +285,8 @@ fn page_view(
 
 data Problem is Json { error: Text, message: Text, retry_at_ms: Int? = none }
 
+const pause_problem = Problem { error: "paused", message: "wait before you call again" }
+
 fn refuse(status: u16, problem: Problem) -> Response { http.json(status, json.encode(problem)) }
 
 // This is only given what the client may see, so a hidden save looks like any other failure.
@@ -308,13 +310,9 @@ fn respond(
       error: "failed",
       message: "the call failed, but may have taken effect",
     })
+    :paused_silently => refuse(status, pause_problem)
     :paused(until_ms) => {
-      problem = Problem {
-        error: "paused",
-        message: "wait before you call again",
-        retry_at_ms: until_ms,
-      }
-
+      problem = Problem { ..pause_problem, retry_at_ms: until_ms }
       refuse(status, problem).header("retry-after", "{(until_ms - seen.at_ms).ceil_div(1_000)}")
     }
   }

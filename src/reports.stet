@@ -199,6 +199,7 @@ fn call_view(number: Int, call: Call, is_finished: Bool) -> CallView {
       view.page = PageView { first_record, size: page.end - page.start, has_more: page.has_more }
     }
     :paused(until_ms) => view.retry_at_ms = until_ms
+    :paused_silently => if is_finished { view.retry_at_ms = call.silent_until_ms }
     :failed(_) | :key_reused => {}
   }
 

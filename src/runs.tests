@@ -28,6 +28,14 @@ pub fn ids_on(page: Reply) -> List<Int> {
   List.filled_by(page.int_at("records.size"), index => page.int_at("records.{index}.id"))
 }
 
+pub const longest_pause_ms = 86_400_000
+
+pub fn is_bare_429(reply: Reply) -> Bool {
+  reply.status() == 429
+    and not reply.contains("retry-after")
+    and reply.body == `{"error":"paused","message":"wait before you call again"}`
+}
+
 pub fn Run.finish(self, body: Str = "") -> Reply { @client.post("{@path}/finish", body) }
 
 pub fn Run.hand_in(self, ids: [Int]) -> Reply { @finish(`{"imported":` + json.encode(ids) + "}") }
