@@ -36,7 +36,7 @@ data Logged {
 pub type AnyClient {
   run: Run,
   contract: Contract,
-  clock_ms: Int = 0,
+  pub readonly clock_ms: Int = 0,
   cursors: List<Cursor> = [Cursor {}],
   log: List<Logged> = [],
   pub readonly replies: List<Text> = [],
@@ -66,10 +66,14 @@ pub fn AnyClient.take_step(edit self, step: Step) {
         :enough => max(owed_ms, 0)
       }
 
-      @clock_ms += ms
-      expect @run.wait(ms).int_at("clock_ms") == @clock_ms
+      @wait_until(@clock_ms + ms)
     }
   }
+}
+
+pub fn AnyClient.wait_until(edit self, clock_ms: Int) {
+  expect @run.wait(clock_ms - @clock_ms).int_at("clock_ms") == clock_ms
+  @clock_ms = clock_ms
 }
 
 fn AnyClient.send(edit self, sent: Sent) {

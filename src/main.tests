@@ -9,8 +9,8 @@ import server/two_worlds
 import ./any_client { AnyClient, Step }
 import ./careful_client { CarefulClient, Task, Order, Reading, Recovery }
 import ./contract { Contract, Job, RetryWait }
-import ./faults { Effect, Failure, Percent, Seed, ShortPage, Trigger }
-import ./runs { Run, begin, findings_in, ids_on, is_bare_429, longest_pause_ms }
+import ./faults { Effect, Failure, Pause, Percent, Seed, ShortPage, Trigger }
+import ./runs { Run, bare_body, begin, findings_in, ids_on, is_bare_429, longest_pause_ms }
 
 const admin_settings = ["ADMIN_NAME=admin", "ADMIN_PASSWORD=admin password"]
 
@@ -1335,16 +1335,18 @@ type EarlyTurn = Int where 1 <= it <= 12
 type Timing = chance(Percent) | stretch(first: EarlyTurn, length: EarlyTurn)
 type TimedScript = List<(Effect, Timing)> where 1 <= it.size <= 5
 
-fn set_up_timed(contract: Contract, script: TimedScript) -> TestClient {
-  attached = script.map(((effect, timing)) => json.encode(Attached {
+fn by_timing(script: [(Effect, Timing)]) -> List<Text> {
+  script.map(((effect, timing)) => json.encode(Attached {
     effect,
     when: match timing {
       :chance(percent) => :percent(percent)
       :stretch(first, length) => :calls(List.filled_by(length, index => first + index))
     },
   }))
+}
 
-  set_up(json.encode(contract), attached)
+fn set_up_timed(contract: Contract, script: TimedScript) -> TestClient {
+  set_up(json.encode(contract), by_timing(script))
 }
 
 const stumbling_lists: TimedScript = [
@@ -1456,7 +1458,7 @@ test "abandoned records are reported in the order of their last tries" with scen
 
 type Steps = List<Step> where it.size <= 30
 
-data SavedBy is json.Json { reference: Text?, saved: Int? }
+data SavedBy is json.Json { reference: Text?, saved: Int?, fault: Int? }
 data History is json.Json { calls: List<SavedBy> }
 
 test "any client's report agrees with the replies that it got, which a second run repeats" (
@@ -1483,6 +1485,63 @@ test "any client's report agrees with the replies that it got, which a second ru
     saved = List.filled_by(calls.size, at => at).filter(at => calls[at].saved is not none)
     client.expect_records_from(saved)
     expect findings_in(report) == client.expected_findings(saved)
+  })
+}
+
+fn without_silence(effect: Effect) -> Effect {
+  if effect is :pause(pause) { :pause(Pause { ..pause, silent: none }) } else { effect }
+}
+
+test "silence changes only the 429s of its own pauses" (
+  pause: Pause,
+  percent: Percent,
+  others: TimedScript,
+  seed: Seed,
+  retry_wait_ms: RetryWait,
+  steps: Steps,
+) with scenarios {
+  with_server(() => {
+    contract = Contract { existing_records: 3, page_size: 1, retry_wait_ms }
+    var script: List<(Effect, Timing)> = [
+      (:pause(Pause { ..pause, silent: true }), :chance(percent)),
+    ]
+    script += others
+    (ann, lead) = (set_up(json.encode(contract), by_timing(script)), admin())
+    _ = lead.post("/endpoints", `{"name":"told","contract":` + json.encode(contract) + "}")
+    for fault in by_timing(script.map(((effect, timing)) => (without_silence(effect), timing))) {
+      expect lead.post("/endpoints/told/faults", fault).status() == 201
+    }
+
+    run = begin_seeded(ann, seed)
+    told_run = begin(ann, json.object().put("endpoint", "told").put("seed", seed).finish())
+    var client = AnyClient(run, contract), told = AnyClient(told_run, contract)
+    for step in steps {
+      told.take_step(step)
+      if step is :wait(_) { client.wait_until(told.clock_ms) } else { client.take_step(step) }
+    }
+
+    unfinished = ann.get("{run.path}/calls").body
+    expect unfinished.count("retry_at_ms")
+      == client.replies.count(reply => reply.contains("retry_at_ms"))
+    (report, told_report) = (run.finish(), told_run.finish())
+    history = ann.get("{run.path}/calls").body
+    expect history == ann.get("{told_run.path}/calls").body
+
+    // A 429 belongs to the latest fault that was met. Faults' ids start at 2.
+    var is_silent = false
+    for at, call in json.decode<History>(history).calls {
+      if call.fault is some(id) {
+        is_silent = script[id - 2].0 is :pause(met) and met.silent == true
+      }
+
+      is_paused = told.replies[at].starts_with("429")
+      expect told.replies[at].contains("retry_at_ms") == is_paused
+      expect client.replies[at]
+        == if is_paused and is_silent { "429 {bare_body}" } else { told.replies[at] }
+    }
+
+    if client.replies == told.replies { expect report.body == told_report.body }
+    expect findings_in(report).all(finding => findings_in(told_report).has(finding))
   })
 }
 
@@ -1693,6 +1752,25 @@ test "a developer can't tell which fault is attached, or whether a failure hid a
       () => lead.post("/endpoints/orders/faults", first_create_fails),
     )
     expect begin(ann).create("A-1", "k").status() == 500
+  })
+}
+
+test "a developer can't tell how long a silent pause is" with scenarios {
+  set_time_limit(120s)
+  two_worlds.run(with_server, except: ["POST /sessions/:id/finish"], worlds => {
+    (ann, lead) = (set_up("\{}", []), admin())
+    _ = worlds.secretly_either(
+      owner: lead,
+      outsiders: [ann],
+      () => lead.post("/endpoints/orders/faults", silent_pause),
+      () => lead.post("/endpoints/orders/faults", silent_pause.replace("30", "60")),
+    )
+    run = begin(ann)
+    expect is_bare_429(run.create("A", "a")) and is_bare_429(run.list())
+    for path in ["/sessions", run.path, "{run.path}/calls"] { expect ann.get(path).status() == 200 }
+
+    // The library goes on to try every route, and would take a 429 for a real rate limit.
+    _ = run.wait(60_000)
   })
 }
 

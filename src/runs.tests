@@ -29,11 +29,10 @@ pub fn ids_on(page: Reply) -> List<Int> {
 }
 
 pub const longest_pause_ms = 86_400_000
+pub const bare_body = `{"error":"paused","message":"wait before you call again"}`
 
 pub fn is_bare_429(reply: Reply) -> Bool {
-  reply.status() == 429
-    and not reply.contains("retry-after")
-    and reply.body == `{"error":"paused","message":"wait before you call again"}`
+  reply.status() == 429 and not reply.contains("retry-after") and reply.body == bare_body
 }
 
 pub fn Run.finish(self, body: Str = "") -> Reply { @client.post("{@path}/finish", body) }

@@ -144,6 +144,21 @@ def starts_again_without_waiting(client):
     assert kinds(client.finish(session)) == ["missed_pages"]
 
 
+def hammers_a_silent_pause(client):
+    """It isn't told when the longest pause ends, so none of its retries is impatient."""
+    pause = {"kind": "pause", "operation": "create", "seconds": 86400, "silent": True}
+    session = client.begin("silent", {"retry_wait_ms": 3600000}, [pause])
+    create_in_parallel(client.token, session, 429, [1] * (MAX_CALLS - 1), keyed=True)
+
+    def ends():
+        calls = client.call(200, "GET", f"{session}/calls")["calls"]
+        return [call.get("retry_at_ms") for call in calls]
+
+    assert ends() == [None] * (MAX_CALLS - 1)
+    assert client.finish(session)["grade"]["verdict"] == "passed"
+    assert ends() == [86400000] * (MAX_CALLS - 1)
+
+
 def fills_a_session(client):
     contract = {"page_size": 100, "existing_records": 1000}
     effects = [{"kind": "save_then_fail"}, {"kind": "repeat_records", "count": 100}]
@@ -221,6 +236,7 @@ def main():
         leaves_every_listing(Client(token))
         stumbles_on_every_page(Client(token))
         starts_again_without_waiting(Client(token))
+        hammers_a_silent_pause(Client(token))
         job_session, job_report = botches_the_largest_job(Client(token))
         ana_token, answered = races_to_the_limit(Client(token))
         session, report = fills_a_session(Client(token))
