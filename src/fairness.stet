@@ -57,6 +57,35 @@ pub proof fn cut_off_client_owes_no_work(calls: [Call], seen: Transcript) {
   }
 }
 
+// ## Silent pauses
+
+// No client is called impatient for what it did after a 429 that didn't say how long to wait.
+pub proof fn bare_429_sets_no_wait(calls: [Call], seen: Transcript, at: Size) {
+  require evidence.is_transcript_of(calls, seen)
+  require at < seen.calls.size, seen.calls[at].answer is :paused_silently
+  claim if remarks_on(calls, seen) returns remarks {
+    every remark in remarks {
+      remark.kind is not :impatient_retry or remark.calls.first() != at + 1
+    }
+  }
+}
+
+// A client may give up on a record after its tries if all got a bare 429, however soon they came.
+pub proof fn silent_tries_all_count(calls: [Call], seen: Transcript, last: Size) {
+  require evidence.is_transcript_of(calls, seen), last < seen.calls.size
+  require evidence.tries_like(seen, last).size >= seen.contract.tries
+  require every call in seen.calls {
+    if evidence.asks_the_same(call, seen.calls[last]) { call.answer is :paused_silently }
+  }
+
+  claim if remarks_on(calls, seen) returns remarks {
+    evidence.times_reported(remarks, :abandoned_work, last + 1) == 0
+  }
+
+  prove every at in evidence.tries_like(seen, last) { evidence.was_in_good_order(seen, at) }
+  prove not evidence.gave_up_early(seen, evidence.tries_like(seen, last))
+}
+
 // ## A client that makes its tries
 
 // The call asked for a page, and got no records.
@@ -64,7 +93,7 @@ spec fn got_nothing(seen: Transcript, at: Int) -> Bool {
   0 <= at < seen.calls.size and evidence.was_in_vain(seen.calls[at], evidence.reach(seen.calls[at]))
 }
 
-// A pause holds back the same cursor, and a failure any call for the same page.
+// A pause that gives its end holds back the same cursor, and a failure any call for the same page.
 spec fn waited_for(seen: Transcript, call: Exchange, later: Exchange) -> Bool {
   (:list(one), :list(next)) = (call.ask, later.ask) else return true
   is_same_cursor = next.cursor == one.cursor

@@ -87,3 +87,23 @@ pub fn fault_for(faults: [Fault], seed: Seed, operation: Operation, turn: Turn) 
 
   faults.first_where(fault => fault.strikes(seed, operation, turn))
 }
+
+spec fn is_same_but_for_silence(one: Fault, other: Fault) -> Bool {
+  one.id == other.id and one.when == other.when and match (one.effect, other.effect) {
+    (:pause(a), :pause(b)) => a.operation == b.operation and a.seconds == b.seconds
+    else => one.effect == other.effect
+  }
+}
+
+// Making pauses silent doesn't change which fault any call meets.
+pub proof fn silence_moves_no_fault(
+  one: [Fault],
+  other: [Fault],
+  seed: Seed,
+  operation: Operation,
+  turn: Turn,
+) {
+  require one.size == other.size
+  require every at in 0..one.size { is_same_but_for_silence(one[at], other[at]) }
+  claim fault_for(one, seed, operation, turn)?.id == fault_for(other, seed, operation, turn)?.id
+}

@@ -65,7 +65,8 @@ pub fn Progress.create(edit self, script: Script, seed: Seed, new: Create, key: 
 
   claim result.seen.ask == :create(new) and keeps_time(old self, self, result)
   claim takes_its_turn(old self, self, :create)
-  claim result.fault == fault_due(old self, script, seed, :create)
+  claim result.fault == fault_due(old self, script, seed, :create)?.id
+  claim pauses_as_scripted(old self, self, fault_due(old self, script, seed, :create), result)
 
   ask: Ask = :create(new)
   if @clock_ms < @paused_until_ms { return @paused_call(ask) }
@@ -114,8 +115,10 @@ pub fn Progress.list(edit self, script: Script, seed: Seed, wanted: ListFrom) ->
   claim result.seen.ask == :list(wanted) and keeps_time(old self, self, result)
   claim takes_its_turn(old self, self, :list)
   claim if result.fault is not none or result.seen.answer is not :page(_) {
-    result.fault == fault_due(old self, script, seed, :list)
+    result.fault == fault_due(old self, script, seed, :list)?.id
   }
+
+  claim pauses_as_scripted(old self, self, fault_due(old self, script, seed, :list), result)
 
   ask: Ask = :list(wanted)
   if @clock_ms < @paused_until_ms { return @paused_call(ask) }
@@ -141,16 +144,48 @@ pub fn Progress.list(edit self, script: Script, seed: Seed, wanted: ListFrom) ->
 // ## What both operations claim
 
 // The call is dated by the session's clock. A pause lasts just until the time that the client is
-// told, so one that waits until then can only be turned away by a new fault.
+// told, or that a silent one hides, so one that waits until then can only be turned away by a new
+// fault.
 spec fn keeps_time(before: Progress, after: Progress, call: Call) -> Bool {
+  pause_end = if call.seen.answer is :paused(told_ms) {
+    some(told_ms)
+  } else {
+    call.silent_until_ms
+  }
+
   call.seen.at_ms == before.clock_ms
     and after.clock_ms == before.clock_ms
-    and if call.seen.answer is :paused(until_ms) {
+    and (call.silent_until_ms is not none) == (call.seen.answer is :paused_silently)
+    and if pause_end is some(until_ms) {
       until_ms == after.paused_until_ms
         and until_ms > before.clock_ms
         and (until_ms == before.paused_until_ms or call.fault is not none)
     } else {
       after.paused_until_ms == before.paused_until_ms and before.paused_until_ms <= before.clock_ms
+    }
+}
+
+// A call is paused just if it meets a pause or comes during one, which lasts for its seconds.
+// Silence has no say in that. It only decides which 429 all of that pause's calls get.
+spec fn pauses_as_scripted(before: Progress, after: Progress, due: Fault?, call: Call) -> Bool {
+  gets_its_429 = if after.is_pause_silent {
+    call.seen.answer is :paused_silently
+  } else {
+    call.seen.answer is :paused(_)
+  }
+
+  if due?.effect is some(:pause(pause)) {
+    return gets_its_429
+      and after.paused_until_ms == before.clock_ms + pause.seconds * 1_000
+      and after.is_pause_silent == (pause.silent is some(true))
+  }
+
+  after.paused_until_ms == before.paused_until_ms
+    and after.is_pause_silent == before.is_pause_silent
+    and if before.clock_ms < before.paused_until_ms {
+      gets_its_429
+    } else {
+      call.seen.answer is not :paused(_) | :paused_silently
     }
 }
 
@@ -170,9 +205,9 @@ spec fn takes_its_turn(before: Progress, after: Progress, operation: Operation) 
   }
 }
 
-// The id of the fault that the next call is due. Nothing that the client sends has a say in it.
-fn fault_due(progress: Progress, script: Script, seed: Seed, operation: Operation) -> Int? {
+// The fault that the next call is due. Nothing that the client sends has a say in it.
+fn fault_due(progress: Progress, script: Script, seed: Seed, operation: Operation) -> Fault? {
   if progress.clock_ms < progress.paused_until_ms { return none }
   taken = if operation is :create { progress.create_turns } else { progress.list_turns }
-  faults.fault_for(script.faults, seed, operation, taken + 1)?.id
+  faults.fault_for(script.faults, seed, operation, taken + 1)
 }

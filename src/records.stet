@@ -146,7 +146,9 @@ fn try_create(
       or new.key is some(key)
         and (old state).records.rows_with(it => it.key, (id, key)).size() == 0 {
     succeeds
-      and (result.saved is not none or result.fault is not none or result.seen.answer is :paused(_))
+      and (result.saved is not none
+        or result.fault is not none
+        or result.seen.answer is :paused(_) | :paused_silently)
   }
 
   // The history says that a record was saved whenever one was.

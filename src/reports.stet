@@ -165,6 +165,8 @@ spec fn is_view_of(view: CallView, call: Call, is_finished: Bool) -> Bool {
 
   has_answer = view.status == seen.answer.status() and match seen.answer {
     :paused(until_ms) => view.retry_at_ms == until_ms
+    :paused_silently if is_finished => view.retry_at_ms == call.silent_until_ms
+    :paused_silently => view.retry_at_ms is none
     :page(page) => view.page?.has_more == page.has_more
     else => true
   }
