@@ -200,12 +200,25 @@ The proofs trust the store, sign-in and the JSON library, and say nothing of a r
 ### The same seed and calls meet the same faults
 - **Proved:** A create meets the fault that the script, the seed and its turn give it, and a list
   call meets that one or, if it gets a page, perhaps none. No real clock or fresh randomness has a
-  say. A call takes one turn unless it comes during a pause, and a pause ends when the client is told
-  that it will. No route changes a version of an endpoint, or a session's version or seed, or sets
-  its clock back. No request inside a session is answered with the stored reply to an earlier one.
+  say. A call takes one turn unless it comes during a pause, and an ordinary pause ends when the
+  client is told that it will. No route changes a version of an endpoint, or a session's version or
+  seed, or sets its clock back. No request inside a session is answered with the stored reply to an
+  earlier one.
 - **Only tested:** The draws for a `percent`, which of several faults wins, what each kind does, and
   that a whole run repeats exactly, across restarts and beside other sessions. That each call's turn
   and pause are saved for the next, and that a wait changes only the clock.
+
+### A silent pause differs only in what it says
+- **Proved:**
+  - Making a pause silent doesn't change which fault any turn meets. Silent or not, a pause lasts for
+    its `seconds`, and a create or a list is paused just if it meets one or comes during one.
+  - The 429 is bare just if that pause is silent. The history gives its end just once the session is
+    finished, and the code that writes a practice call's reply isn't handed it.
+  - The try after a bare 429 is never called impatient. A client isn't blamed for abandoning a record
+    if it made its tries and each got a bare 429.
+- **Only tested:** Reading and listing `silent`, and saving it from call to call. That a whole run
+  has the same history with ordinary pauses, and the same replies and report too if it met no silent
+  one. That no other reply gives away a silent pause's length.
 
 ### A request key never makes a second record
 - **Proved:** A create whose key is on one of the session's records adds no record. One with a fresh
@@ -222,7 +235,8 @@ have their own section, below.
     history is reported, exactly once. A session passes just if it has no finding of any kind, met a
     fault, had calls to spare, wasn't cut off and left nothing undone.
   - The history shows every stored call under its number, with its time, its reference or cursor, its
-    status, a pause's end, whether more pages followed and, once it's finished, what it saved.
+    status, an ordinary pause's end, whether more pages followed and, once it's finished, what it
+    saved.
   - Only a duplicate rests on anything that the client wasn't shown. A record is only ever saved by
     a call that's answered with success, or with a failure that says it may have taken effect.
   - A client has none of the four if it saves each record once, waits out every refusal, sees each
