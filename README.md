@@ -212,13 +212,13 @@ The proofs trust the store, sign-in and the JSON library, and say nothing of a r
 - **Proved:**
   - Making a pause silent doesn't change which fault any turn meets. Silent or not, a pause lasts for
     its `seconds`, and a create or a list is paused just if it meets one or comes during one.
-  - The 429 is bare just if that pause is silent. The history gives its end just once the session is
-    finished, and the code that writes a practice call's reply isn't handed it.
+  - A paused call's answer lacks the pause's end just if that pause is silent. The history then gives
+    the end once the session is finished, and not before.
   - The try after a bare 429 is never called impatient. A client isn't blamed for abandoning a record
     if it made its tries and each got a bare 429.
-- **Only tested:** Reading and listing `silent`, and saving it from call to call. That a whole run
-  has the same history with ordinary pauses, and the same replies and report too if it met no silent
-  one. That no other reply gives away a silent pause's length.
+- **Only tested:** Reading and listing `silent`, saving it from call to call, and writing the answer
+  as a bare 429. That a whole run has the same finished history with ordinary pauses, and the same
+  replies and report too if it met no silent one. That no other reply gives away its length.
 
 ### A request key never makes a second record
 - **Proved:** A create whose key is on one of the session's records adds no record. One with a fresh
