@@ -196,57 +196,67 @@ part of its job is `incomplete`.
 
 ## What's proved, and what isn't
 The proofs trust the store, sign-in and the JSON library, and say nothing of a request that panics.
+Several of the rules below share these gaps:
+- **Only calls in the history are covered.** One that's refused as malformed, at a limit or because
+  the real server is full isn't there. So a client can be blamed for giving up after real 507s.
+- **Grading assumes that the client got every reply,** before its next try at that record or page.
+- **Answers are proved one call at a time.** It's only tested that each call uses its session's own
+  script and seed, and starts from the turns, pause and count of records that the last call left.
 
 ### The same seed and calls meet the same faults
-- **Proved:** A create meets the fault that the script, the seed and its turn give it, and a list
-  call meets that one or, if it gets a page, perhaps none. No real clock or fresh randomness has a
-  say. A call takes one turn unless it comes during a pause, and an ordinary pause ends when the
-  client is told that it will. No route changes a version of an endpoint, or a session's version or
-  seed, or sets its clock back. No request inside a session is answered with the stored reply to an
-  earlier one.
-- **Only tested:** The draws for a `percent`, which of several faults wins, what each kind does, and
-  that a whole run repeats exactly, across restarts and beside other sessions. That each call's turn
-  and pause are saved for the next, and that a wait changes only the clock.
+A call's turn is its place among the session's creates, or among its list calls.
+- **Proved:**
+  - The script, the seed and a call's turn decide which fault it meets. No real clock or fresh
+    randomness has a say. A list call that gets a page may count as meeting none.
+  - A call takes one turn, unless it comes during a pause. An ordinary pause ends when the client is
+    told that it will.
+  - No route changes a version of an endpoint, or a session's version or seed, or sets its clock back.
+  - No request inside a session is answered with the stored reply to an earlier one.
+- **Only tested:** The draws for a `percent`, which of several faults wins, and what each kind does.
+  That a wait changes only the clock, and that a whole run repeats exactly, across restarts and beside
+  other sessions.
 
 ### A silent pause differs only in what it says
 - **Proved:**
   - Making a pause silent doesn't change which fault any turn meets. Silent or not, a pause lasts for
-    its `seconds`, and a create or a list is paused just if it meets one or comes during one.
-  - A paused call's answer lacks the pause's end just if that pause is silent. The history then gives
-    the end once the session is finished, and not before.
-  - The try after a bare 429 is never called impatient. A client isn't blamed for abandoning a record
-    if it made its tries and each got a bare 429.
-- **Only tested:** Reading and listing `silent`, saving it from call to call, and writing the answer
-  as a bare 429. That a whole run has the same finished history with ordinary pauses, and the same
-  replies and report too if it met no silent one. That no other reply gives away its length.
+    its `seconds`. It turns away the call that meets it, each create and list during it, and no others.
+  - A silent pause's answers lack its end, and an ordinary one's have it. For a silent one, the
+    history gives `retry_at_ms` once the session is finished, and not before.
+  - After a bare 429, the next try at that record or page is never called impatient. A client isn't
+    blamed for abandoning a record if it made its tries and each got a bare 429.
+- **Only tested:** Reading and listing `silent`, and writing the answer as a bare 429. That a whole
+  run has the same finished history with ordinary pauses, and the same replies and report too if it
+  met no silent one. That no other reply in the open session gives away the pause's length.
 
 ### A request key never makes a second record
 - **Proved:** A create whose key is on one of the session's records adds no record. One with a fresh
   key or none is saved, with its key, unless it meets a fault or a pause.
 - **Checked on every change:** No two of a session's records share a key.
-- **Only tested:** Reading the key and the reference from the request, and which record a retry is
-  answered with.
+- **Only tested:** Reading the key and the reference from the request, and whether a retry gets its
+  own record back or 409 `key_reused`.
 
 ### Findings are proved by their calls, and are fair
 src/evidence.stet defines the four mistakes, with every excuse under Grades. A list's two findings
 have their own section, below.
 - **Proved:**
   - The call numbers in each of a report's findings show that mistake. Every mistake in the stored
-    history is reported, exactly once. A session passes just if it has no finding of any kind, met a
-    fault, had calls to spare, wasn't cut off and left nothing undone.
+    history is reported, exactly once.
+  - A session passes if it has no finding of any kind, met a fault, had calls to spare, wasn't cut
+    off and left nothing undone. No other session passes.
   - The history shows every stored call under its number, with its time, its reference or cursor, its
     status, an ordinary pause's end, whether more pages followed and, once it's finished, what it
     saved.
   - Only a duplicate rests on anything that the client wasn't shown. A record is only ever saved by
     a call that's answered with success, or with a failure that says it may have taken effect.
-  - A client has none of the four if it saves each record once, waits out every refusal, sees each
-    record created, and ends by reading the list to its end.
-  - A client isn't blamed for missed pages if it waits as it's told, leaves no listing at a page of
-    records, and ends by making its tries at a page, with any cursors, while no other listing ends.
-  - Tries from before a listing reached the end excuse no later one, unless that goes on with the
-    same cursor. Trouble at other pages doesn't excuse a page that was never asked for. Nor do
-    failures excuse anything if they were the client's only trouble, and all came closer together
-    than the waits between its tries add up to.
+  - A client has none of the four if it saves each record once, waits out every refusal before it
+    calls again, gets a 201 for each record, and ends by reading the list to its end.
+  - A client isn't blamed for missed pages if it waits as it's told, reads on from every page that
+    has records, and ends by making its tries at one place in the list while no other listing ends.
+    It may use any cursors.
+  - None of these excuses a missed page:
+    - Tries from before a listing reached the end, unless the client goes on with the same cursor.
+    - Trouble at other pages, if the client never asked for this one.
+    - Failures that all came within less time than its tries should take, if it had no other trouble.
   - A reply is made from its call in the history. A page has just the records that the history says
     it has, and grading takes the client to have been shown all of those.
   - A cursor resumes where its page ended. Whatever the faults, a page never starts past that place,
@@ -255,7 +265,8 @@ have their own section, below.
   a record. So grading takes the client to have been shown nothing else.
 - **Only tested:** A finding's words, and the score short of 100. That the finish route grades by
   the session's own contract, and saves and sends what it worked out. How an answer is written as a
-  status, headers and JSON, including a cursor's text and `Retry-After`.
+  status, headers and JSON, including a cursor's text and `Retry-After`, and that a good cursor is
+  accepted.
 
 Two generated clients go through the whole server, under generated scripts with chance faults and
 outages. A careful one mixes creates with listings, runs two side by side, starts them again and looks
@@ -268,26 +279,27 @@ it got.
   - If a job is passed, each of its references was confirmed by a 201 or a page, no two calls saved
     it, and the session didn't begin with it. If it imports, each record that the session began with
     was handed in exactly once.
-  - A list's findings and `undone` are just as Jobs says, with their records, calls and order. No list
-    is graded that has an id which wasn't shown, and the id that's picked out is the first.
+  - A list's findings and `undone` are just as Jobs says, with their records, calls and order. A list
+    with an id that wasn't shown is never graded.
   - All of those are worked out from the contract, the list and what the client sent and was shown.
     The code is given no fault and no hidden save.
   - A list has no findings if it repeats no id and has every record that a page showed, given that no
     page ended the list before the last record that the session began with.
-- **Only tested:** That a reference which was confirmed has a record, which is what makes it exactly
-  one. Reading the list from the request, when it's ignored, the 400s, and that the report's `undone`
-  and `imported` are saved. Both generated clients do jobs too.
+- **Only tested:** That a confirmed reference really has a record. Reading the list from the request,
+  when it's ignored, which lists get 400, and that the report's `undone` and `imported` are saved.
+  Both generated clients do jobs too.
 
 ### Sessions are private
 - **Proved:** A session's rows can be read only for its developer, or for a lead once it's finished.
   Anyone else who asks for the session, its calls or its report gets just what they would if it
   didn't exist. Only its developer can change it, add to it or delete it. Until it's finished, its
-  history shows no fault and no hidden save.
+  history leaves out each call's `fault` and `saved`.
 - **Checked on every change:** Nobody edits or removes another's calls, records or report, and only
   a lead defines an endpoint.
-- **Only tested:** That each handler passes on the real caller. That no other reply, such as a list
-  or the refusal of a write, gives away a session or a fault that hasn't been met. For that, scenes
-  are played with the secret and without it, and their replies compared. Timing isn't checked.
+- **Only tested:** That each handler passes on the real caller. That nothing else, such as another
+  field of the history or the refusal of a write, gives away a session, a fault that hasn't been met,
+  or a hidden save that no page or retry has shown. The tests make the same calls with the secret and
+  without it, and compare the replies. Timing isn't checked.
 
 ### History and grades last
 - **Proved:** Saved calls and records never change, unless their session is deleted. A session gets
@@ -301,7 +313,9 @@ it got.
   records.
 - **Only tested:** That a call is refused only at the limit, with 409, and that its session is then
   saved as cut off. That starting a session is refused, that the other routes still work, and that
-  deleting frees calls. Memory itself isn't limited: several developers can still fill the server.
+  deleting frees calls.
+- **Not limited:** Memory itself. Several developers can still fill the server, and one who starts
+  thousands of sessions with request keys can take far more than their share (see REVIEWS.md).
 
 The roles and the other limits are only tested too. test/largest.py runs the largest sessions through
 the built server, and races a developer's sessions to their limit.
