@@ -70,3 +70,67 @@ And one about results:
 9. **A developer can choose what leads see.** Deleting a finished session takes it out of the
    results. Finishing one shows the faults that it met and its silent pauses' ends, which are the
    same in the next session with that seed and those calls.
+
+## 2027-01-08, again, at 6cdc5ea
+No new bug was seen. The code hasn't changed, so the two above are still open.
+
+### What was tried
+All of it went through the built server, and was right unless it's listed below.
+- Chunked, pipelined, gzipped and Latin-1 requests, doubled headers, and 16 ways to send a finish.
+- Changing an equal's role or one's own, and repeating a keyed edit after losing the role.
+- The service's own lists, with each other's cursors, 5,000 damaged ones, and deletes between pages.
+- Races: edits of one endpoint, 230 starts, a delete among calls, and results while people join.
+- The draws of 345 seeds, which match their percents. Forty were the same again on one core.
+- An upgrade from 736d24b, and going back. Sixty random runs with jobs had the same replies and
+  reports on the old build, on the new one, and when upgraded halfway.
+- 25 `kill -9`s during 110,000 calls whose sessions were being deleted. Data behind a link. A changed
+  byte in the journal, which stops the server from starting.
+- A developer at every limit in 320 MB, emptied and refilled three times, which stayed at 170 MB.
+  A full server, which still restarts, logs people in and deletes.
+
+### For the owner to decide
+None of these is listed above, and all were seen. The contract asks for 5 tries and pages of 10.
+
+A careless client passes with 100:
+1. **It creates again the records that it has just read.** It lists all 25 existing records, and then
+   creates `existing-1` to `existing-25`. README.md excuses that, though the pages had shown them.
+2. **Its workers' waits add up.** Two workers get `Retry-After: 30`, and each waits only 15,000 ms.
+   That moves their one clock to 30,000, so neither is impatient.
+3. **Its tries go on excusing a page after that page has come.** A look for a hidden save fails 5
+   times at page 2, gets it, and finds its record on page 3 of 4. A later listing stops at page 1,
+   with no trouble. Without those 5 failures it gets `missed_pages`.
+4. **It drops a record that got 400 or 413,** if there's no job. That's easy to meet: Python's
+   `http.client` sends the key `Peña` in Latin-1, which gets 400.
+5. **The script can't catch it, and the lead isn't told.** A `short_page` of 10 at 100% changes
+   nothing, but turns off every list fault that's attached after it. With only a `failure` on
+   creates, a client can retry blindly, with no key or a new one each time.
+
+A reasonable client doesn't pass:
+
+6. **It asks for a page again after reading the whole list,** as a health check might. It gets
+   `missed_pages`, even though it hands in every record exactly once.
+7. **It stops looking because it no longer needs to.** Its create fails, its look in the list fails
+   once, and its retry under the same key gets 201. It gets `missed_pages`.
+8. **It has no key, and the list is down after a hidden save.** Giving up after 5 looks gets
+   `abandoned_work`, and retrying gets `duplicate_creation`.
+9. **The real network loses a 429.** It retries at once under its key, and gets `impatient_retry` for
+   a `Retry-After` that it never saw.
+10. **It misspells `imported`,** as `Imported`. The finish gets 200, and it's `incomplete` for good.
+
+Running the service:
+
+11. **Endpoints' versions aren't in README.md's memory advice, and are never freed.** One endpoint
+    with the largest job and faults took 55 MB for its 1,000 versions. Putting the same contract
+    again makes a version, and at the limit a fault can't even be detached.
+12. **Nobody can delete the sessions of someone who's been shut out,** even if they fill the server.
+    They get 403, and the admin gets 404.
+13. **`/healthz` says `ok` while every write gets 503,** as after the data is replaced by a copy under
+    a running server. If the whole folder is swapped, a few calls are still answered first, and are
+    saved only in the old one.
+
+And two surprises:
+
+14. **A page can have more than `page_size` records.** With a `repeat_records` of 3, it has 13.
+    Developers are shown only the 10.
+15. **A bad cursor gets 200 and the first page** from `/sessions`, `/endpoints` and `…/results`, so a
+    lead's script could count grades twice. A practice list gives 400.
