@@ -10,7 +10,7 @@ import ./any_client { AnyClient, Step }
 import ./careful_client { CarefulClient, Task, Order, Reading, Recovery }
 import ./contract { Contract, Job, RetryWait }
 import ./faults { Effect, Failure, Pause, Percent, Seed, ShortPage, Trigger }
-import ./runs { Run, bare_body, begin, findings_in, ids_on, is_bare_429, longest_pause_ms }
+import ./runs { Run, bare_body, begin, findings_in, ids_on, is_bare_429, longest_pause_ms, run_of }
 
 const admin_settings = ["ADMIN_NAME=admin", "ADMIN_PASSWORD=admin password"]
 
@@ -241,6 +241,70 @@ test "a developer has at most 200 sessions, and can delete one to make room" wit
     expect ann.post("/sessions", `{"endpoint":"orders"}`).status() == 409
     expect ann.delete(runs[0].path).status() == 204 and ann.get(runs[0].path).status() == 404
     expect ann.post("/sessions", `{"endpoint":"orders"}`).status() == 201
+  })
+}
+
+fn start_under(client: TestClient, key: Str, body: Str = `{"endpoint":"orders"}`) -> Reply {
+  client.with_header("idempotency-key", key).post("/sessions", body)
+}
+
+test "a start's key is its developer's, and gives the first reply until the session is deleted"
+    with scenarios {
+  with_server(() => {
+    ana = set_up(three_pages, [])
+    first = start_under(ana, "s1")
+    run = run_of(ana, first)
+    expect first.int_at("clock_ms") == 0 and run.wait(1_000).status() == 200
+    expect admin().put("/endpoints/orders/contract", `{"tries":2}`).status() == 200
+    kill()
+    start([])
+    expect start_under(ana, "s1").body == first.body
+
+    for _ in 1..200 { _ = begin(ana) }
+    expect is_over_quota(start_under(ana, "s2"))
+    repeat = start_under(ana, "s1")
+    expect repeat.status() == 201 and repeat.body == first.body
+    expect repeat.header("x-already-done") == "1"
+    other = start_under(ana, "s1", `{"endpoint":"orders","seed":7}`)
+    expect other.status() == 409 and other.text_at("error") == "key_reused"
+    expect other.header("x-key-conflict") == "key_reused"
+    expect start_under(hire("beto", "developer"), "s1").text_at("id") != first.text_at("id")
+
+    expect ana.delete(run.path).status() == 204
+    fresh = start_under(ana, "s1")
+    expect fresh.status() == 201 and fresh.text_at("id") != first.text_at("id")
+  })
+}
+
+test "a start's key outlasts a day, and its session's finish" with scenarios {
+  with_server(() => {
+    ana = set_up("\{}", [])
+    first = start_under(ana, "s1")
+    run = run_of(ana, first)
+    expect run.create("A", "s1").status() == 201 and run.finish().status() == 200
+    scenarios.wait(72h)
+    expect start_under(ana, "s1").body == first.body
+  })
+}
+
+test "a start's key may be long, but not empty, and a refused start doesn't take it"
+    with scenarios {
+  with_server(() => {
+    ana = set_up("\{}", [])
+    for key in ["k", "K", `"k"`, "año", "k".repeat(20_000), "k".repeat(20_001)] {
+      expect start_under(ana, key, `{"endpoint":"missing"}`).status() == 404
+      first = start_under(ana, key)
+      expect first.status() == 201 and start_under(ana, key).body == first.body
+      expect start_under(ana, key, `{"endpoint":"missing"}`).text_at("error") == "key_reused"
+    }
+
+    // A header loses its spaces on the way, so the first of these arrives empty.
+    for key in [" ", `""`] {
+      refusal = start_under(ana, key)
+      expect refusal.status() == 400 and refusal.text_at("error") == "odd_key"
+    }
+
+    expect ana.get("/sessions").int_at("sessions.size") == 6
   })
 }
 
@@ -1707,7 +1771,7 @@ test "whatever really fails, a list is saved along with its grade or not at all"
 // Returns the reply that started the session, which has its id.
 fn practice_a_little(developer: TestClient, then: fn(Run)) -> Reply {
   started = developer.post("/sessions", `{"endpoint":"orders","seed":7}`)
-  run = Run { client: developer, path: "/sessions/{started.text_at("id")}" }
+  run = run_of(developer, started)
   _ = (run.create("A-1", "k"), run.create("A-1", "k"), run.list(), run.wait(5))
   then(run)
   started

@@ -6,7 +6,11 @@ import server/scenarios { Reply, TestClient }
 pub data Run { client: TestClient, path: Text }
 
 pub fn begin(client: TestClient, body: Str = `{"endpoint":"orders","seed":7}`) -> Run {
-  Run { client, path: "/sessions/{client.post("/sessions", body).text_at("id")}" }
+  run_of(client, client.post("/sessions", body))
+}
+
+pub fn run_of(client: TestClient, started: Reply) -> Run {
+  Run { client, path: "/sessions/{started.text_at("id")}" }
 }
 
 pub fn Run.wait(self, ms: Int) -> Reply {

@@ -226,11 +226,38 @@ def owes_nothing(client, answered):
         assert report["grade"]["verdict"] == "out_of_calls" and report["grade"]["calls"] == count
 
 
+def sweeps_seeds(client):
+    """Starts 10,000 sessions with the largest contract, each under a fresh key, and deletes each."""
+    job = {"create": [largest_record(number)["reference"] for number in range(100)]}
+    contract = {"description": "x" * 4000, "existing_records": 25, "job": job}
+    client.call(201, "POST", "/endpoints", {"name": "swept", "contract": contract})
+    for number in range(10000):
+        session = client.call(201, "POST", "/sessions", {"endpoint": "swept"}, f"start-{number}")
+        client.call(204, "DELETE", "/sessions/" + session["id"])
+
+
+def holds_little(server):
+    kilobytes = int(subprocess.check_output(["ps", "-o", "rss=", "-p", str(server.pid)]))
+    print(f"with no sessions, the server holds {kilobytes} KB")
+    assert kilobytes * 1024 < 60_000_000
+
+
+def restart(server):
+    server.kill()
+    server.wait()
+    return start()
+
+
 def main():
     server = start()
     try:
         login = {"name": "admin", "password": PASSWORD}
         token = Client().call(200, "POST", "/login", login)["token"]
+        sweeps_seeds(Client(token))
+        holds_little(server)
+        server = restart(server)
+        holds_little(server)
+
         abandons_everything(Client(token))
         hammers_one_record(Client(token))
         leaves_every_listing(Client(token))
@@ -241,9 +268,7 @@ def main():
         ana_token, answered = races_to_the_limit(Client(token))
         session, report = fills_a_session(Client(token))
 
-        server.kill()
-        server.wait()
-        server = start()
+        server = restart(server)
         client = Client(token)
         assert client.call(200, "GET", f"{session}/report") == report
         assert client.call(200, "GET", f"{job_session}/report") == job_report
