@@ -23,13 +23,10 @@ import ./state { database }
 // A session's rows can only be read through these functions, whose claims say for whom.
 claim never uses private_rows.read_as except [access.viewer_for, access.writer_for, access.review]
 
-// `database.write` answers a repeated request key by itself, from any of the caller's sessions. So
-// no route inside a session may use it, or the same calls could have another outcome.
-claim never uses saved_state.Database.write except [
-  accounts.add_routes,
-  endpoints.add_routes,
-  sessions.start,
-]
+// `database.write` keeps a keyed request's reply for a day, and answers a repeat by itself. So no
+// route for sessions may use it. The reply would outlast its session, and the same calls could have
+// another outcome.
+claim never uses saved_state.Database.write except [accounts.add_routes, endpoints.add_routes]
 
 fn add_routes(edit router: http.Router<Text>) {
   accounts.add_routes(edit router)

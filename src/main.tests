@@ -1696,6 +1696,47 @@ test "any client's job is graded by its replies, and passes only if it's really 
   })
 }
 
+// ## What sessions leave behind
+
+type SessionKey = one | other | no_key
+type SessionRequest = start | start_seeded | create | list | wait | finish | delete
+type SessionRequests = List<(SessionRequest, SessionKey)> where it.size <= 20
+
+// This looks at every table on the disk, including the library's.
+test "whatever is done with sessions, deleting them leaves the store as it was" (
+  requests: SessionRequests,
+) with scenarios {
+  with_server(() => {
+    ana = set_up(three_pages, [first_save_is_hidden])
+    before = scenarios.stored_rows()
+    var run = begin(ana)
+    for (request, key) in requests {
+      run.client = if key is :no_key { ana } else { ana.with_header("idempotency-key", key.name) }
+      reply = match request {
+        :start => run.client.post("/sessions", `{"endpoint":"orders"}`)
+        :start_seeded => run.client.post("/sessions", `{"endpoint":"orders","seed":7}`)
+        :create => run.create("A")
+        :list => run.list()
+        :wait => run.wait(1)
+        :finish => run.finish()
+        :delete => run.client.delete(run.path)
+      }
+
+      if request is :start | :start_seeded and reply.status() == 201 { run = run_of(ana, reply) }
+    }
+
+    left = ana.get("/sessions")
+    for at in 0..left.int_at("sessions.size") {
+      expect ana.delete("/sessions/{left.text_at("sessions.{at}.id")}").status() == 204
+    }
+
+    // The library's one row for the last id that it gave out is all that changes.
+    after = scenarios.stored_rows()
+    expect after.filter(row => not before.has(row)).map(row => row.table) == ["kit_last_id"]
+    expect after.size == before.size
+  })
+}
+
 // ## Real failures
 
 test "whatever really fails, an answered call is kept and a key makes one record" with scenarios {
