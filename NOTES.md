@@ -26,6 +26,7 @@
 13. A session that meets no silent pause gets the same replies and the same report as it did before
     pauses could be silent.
 14. Nothing tells a client when a silent pause ends, until its session is finished.
+15. Starting and deleting sessions, with keys or without, never adds to what the service keeps.
 
 ## Other rules
 - Only its developer can use a session. Leads can read it once it's finished, and other developers
@@ -64,8 +65,10 @@
   retry under it can meet faults. With other fields it gets 409 `key_reused`, though their order and
   spacing don't matter. An empty key is no key.
 - Inside a session, only a create reads its key, so a wait moves the clock each time that it's sent.
-  Starting a session, editing an endpoint or giving a role under a key that was used in the last day
-  gets the first reply again, or 409 `key_reused` if the request differs.
+- Editing an endpoint or giving a role under a key that one of those used in the last day gets the
+  first reply again, or 409 `key_reused` if the request differs. A start's key never clashes with them.
+- A repeat of a start, an edit or a role has to match its path, query and body byte for byte. An empty
+  key on any of them gets 400 `odd_key`, and a request that's refused doesn't take its key.
 - An impatient try, or one that gets `key_reused`, doesn't count toward `tries`. An empty page does.
 - A cursor names a call of the session that it's sent to, and works only if that call gave one. New
   records go at the end of the list.

@@ -53,7 +53,7 @@ they joined under. Each role can do what those below it can. Errors are
 | Lead | `GET /endpoints/:name/faults`, `DELETE /endpoints/:name/faults/:id` | `?version=` for the first |
 | Lead | `GET /endpoints/:name/results` | Finished sessions' grades. `?cursor=&limit=` |
 | Developer | `GET /endpoints`, `GET /endpoints/:name` | `?cursor=&limit=`, and `?version=` |
-| Developer | `POST /sessions` | `endpoint`, and optionally `seed` and `version` |
+| Developer | `POST /sessions` | `endpoint`, and optionally `seed`, `version` and an `Idempotency-Key` header |
 | Developer | `GET /sessions` | Their own. `?cursor=&limit=` |
 | Its developer | `POST /sessions/:id/records` | **Practice:** a JSON object, and optionally an `Idempotency-Key` header |
 | Its developer | `GET /sessions/:id/records` | **Practice:** `?cursor=`. Returns `records` and `next`, which is null at the end |
@@ -63,6 +63,10 @@ they joined under. Each role can do what those below it can. Errors are
 | Its developer, and leads once it's finished | `GET /sessions/:id`, `…/calls`, `…/report` | |
 
 A practice call's reply has its number in `x-call`, and the session's time in `x-clock-ms`.
+
+A start's request key belongs to its developer, and lasts just as long as its session. Meanwhile a
+repeat gets the first reply, even at a quota, or 409 `key_reused` if the request differs. Once the
+session is deleted, nothing of it is kept, and the key starts a new one.
 
 One developer's sessions, finished or not, hold at most 20,000 calls together. At that limit, or over
 it, starting a session or making a practice call gets 409 `quota`. Such a call isn't in the history
@@ -314,8 +318,7 @@ it got.
 - **Only tested:** That a call is refused only at the limit, with 409, and that its session is then
   saved as cut off. That starting a session is refused, that the other routes still work, and that
   deleting frees calls.
-- **Not limited:** Memory itself. Several developers can still fill the server, and one who starts
-  thousands of sessions with request keys can take far more than their share (see REVIEWS.md).
+- **Not limited:** Memory itself. Several developers can still fill the server.
 
 The roles and the other limits are only tested too. test/largest.py runs the largest sessions through
 the built server, and races a developer's sessions to their limit.

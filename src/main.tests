@@ -308,6 +308,25 @@ test "a start's key may be long, but not empty, and a refused start doesn't take
   })
 }
 
+test "starts that race under one key make one session" with scenarios {
+  with_server(() => {
+    ana = set_up("\{}", [])
+    replies = simulate(only: [], () => tasks.map_index(3, _ => start_under(ana, "s1")))
+    expect replies.all(reply => reply.status() == 201 and reply.body == replies[0].body)
+    expect ana.get("/sessions").int_at("sessions.size") == 1
+  })
+}
+
+test "an edit's key gets its first reply, whatever a start does with the same key" with scenarios {
+  with_server(() => {
+    lead = admin().with_header("idempotency-key", "k")
+    defined = lead.post("/endpoints", `{"name":"orders"}`)
+    expect lead.delete(begin(lead).path).status() == 204
+    expect lead.post("/endpoints", `{"name":"orders"}`).body == defined.body
+    expect lead.put("/endpoints/orders/contract", "\{}").text_at("error") == "key_reused"
+  })
+}
+
 // ## Creating records
 
 test "a retry after a hidden save makes a second record, unless it has the same key"
@@ -813,7 +832,8 @@ test "a developer's sessions hold 20,000 calls, and one that's refused a call ta
     ana = set_up("\{}", [first_create_fails])
     others = use_calls(ana, 19_999)
     _ = others[0].finish()
-    run = begin(ana)
+    started = start_under(ana, "s1")
+    run = run_of(ana, started)
     _ = admin().post("/endpoints", `{"name":"nightly","contract":{"job":{"import":true}}}`)
     (idle, stopped) = (begin(ana, `{"endpoint":"nightly"}`), begin(ana, `{"endpoint":"nightly"}`))
     expect run.create("A", "k").status() == 500
@@ -822,6 +842,7 @@ test "a developer's sessions hold 20,000 calls, and one that's refused a call ta
     expect begin(hire("beto", "developer")).list().status() == 200
 
     // Whatever adds no call still works.
+    expect start_under(ana, "s1").body == started.body
     expect run.wait(1).status() == 200 and others[1].finish().status() == 200
     expect ana.get("{run.path}/calls").int_at("calls.size") == 1
     expect others[0].list().text_at("error") == "finished"
@@ -1738,6 +1759,17 @@ test "whatever is done with sessions, deleting them leaves the store as it was" 
 }
 
 // ## Real failures
+
+test "whatever really fails, a start that's repeated under its key makes one session"
+    with scenarios {
+  with_server(() => {
+    ana = set_up("\{}", [])
+    first = simulate(() => start_under(ana, "s1"))
+    repeat = start_under(ana, "s1")
+    expect repeat.status() == 201 and ana.get("/sessions").int_at("sessions.size") == 1
+    if first.end is :status(201) { expect repeat.body == first.body }
+  })
+}
 
 test "whatever really fails, an answered call is kept and a key makes one record" with scenarios {
   with_server(() => {

@@ -1,8 +1,10 @@
 // The routes by which a developer starts a session, and moves its simulated clock.
 import error
 import json { Json }
+import sha256 { sha256 }
 import server/http { Created, Reply, Request, Response, SignedIn }
 import server/private_rows { Private }
+import server/saved_state { Tx }
 import server/verbs { Verbs }
 import ./access { Viewer }
 import ./accounts { Developer }
@@ -12,7 +14,7 @@ import ./faults { Seed }
 import ./grading { Grade }
 import ./paging { Paging }
 import ./practice { Progress }
-import ./state { database, EndpointName, Script, Session, State }
+import ./state { database, EndpointName, KeyedStart, Script, Session, State }
 
 const max_sessions = 200  // for each developer
 
@@ -65,8 +67,14 @@ fn view(state: State, id: Str, session: Session) -> SessionView {
 
 data NewSession is Json { endpoint: EndpointName, version: Int?, seed: Seed? }
 
-fn start(developer: Developer, request: Request, new: NewSession) -> Response {
-  database.write(request, developer.caller, (state, tx) => {
+// The request's key is kept in the session's own row, so it lasts just as long.
+fn start(developer: Developer, request: Request, body: http.Body, new: NewSession) -> Response {
+  keyed_start = keyed_start_of(request, body)
+  database.change(developer.caller, (state, tx) => {
+    if keyed_start is some(sent) and answer_repeat(state, tx, request, sent) is some(reply) {
+      return reply
+    }
+
     (version, script) = endpoints.find(state, new.endpoint, new.version)
     if state.sessions.count_by(it => it.owner, tx.user_id) >= max_sessions {
       fail error.conflict("you have too many sessions, so delete one", code: "quota")
@@ -77,10 +85,35 @@ fn start(developer: Developer, request: Request, new: NewSession) -> Response {
     id = tx.new_id()
     seed: Seed = new.seed else Random.below(faults.seed_count)
     progress = Progress { records: script.contract.existing_records }
-    session = Session { endpoint: new.endpoint, version, seed, progress }
+    session = Session { endpoint: new.endpoint, version, seed, progress, keyed_start }
     state.sessions.insert(id, Private(tx.user_id, session))
     Created(view(state, id, session)).respond()
   })
+}
+
+// This refuses the same keys as `database.write` does, and tells requests apart in the same way.
+fn keyed_start_of(request: Request, body: http.Body) -> KeyedStart? {
+  key = try (request.header("idempotency-key") catch _ { fail odd_key() })
+  if key is "" | `""` { fail odd_key() }
+  KeyedStart { key: sha256(key), request: sha256(concat([request.target(), " ", body.bytes])) }
+}
+
+fn odd_key() -> error.Error {
+  refusal = error.bad_request("must be sent once, and can't be empty", code: "odd_key")
+  error.with_field(refusal, "idempotency-key")
+}
+
+// Returns none unless one of the developer's sessions was started under this key.
+fn answer_repeat(state: State, tx: Tx, request: Request, sent: KeyedStart) -> Response? {
+  (id, stored) = try state.sessions.find(it => it.start_key, (tx.user_id, sent.key))
+  session = access.writer_for(tx).open(stored)
+  if session.keyed_start == sent {
+    first = SessionView { ..view(state, id, session), clock_ms: 0, grade: none }
+    return Created(first).respond().as_repeat()
+  }
+
+  reused = error.conflict("this key was already used for a different request", code: "key_reused")
+  http.coded_errors(request, reused).header("x-key-conflict", "key_reused")
 }
 
 data SessionList { sessions: List<SessionView>, next: Text? }

@@ -20,6 +20,10 @@ pub type EndpointName = Text
 // One version of an endpoint.
 pub data Script { contract: Contract, faults: List<Fault> = [] }
 
+// The request key that a session was started under, and that request. Both are hashes, since either
+// may be long.
+pub data KeyedStart { key: [u8; 32], request: [u8; 32] }
+
 pub data Session {
   endpoint: Text,
   version: Int,
@@ -27,6 +31,7 @@ pub data Session {
   progress: Progress,
   grade: Grade? = none,
   is_cut_off: Bool = false,  // A call was refused at its developer's limit, so it takes no more.
+  keyed_start: KeyedStart? = none,
 
   // These two are parts of a job's report, and are set along with the grade.
   undone: Undone? = none,
@@ -41,13 +46,18 @@ fn Session.follows(self, earlier: Session) -> Bool {
     and @progress.clock_ms >= earlier.progress.clock_ms
 }
 
-pub data SessionIndexes { owner: store.Index<Text>, finished_on: store.Index<Text> }
+pub data SessionIndexes {
+  owner: store.Index<Text>,
+  finished_on: store.Index<Text>,
+  start_key: store.Index<(Text, [u8; 32])>,  // by developer
+}
 
 pub SessionIndexes is store.Indexes<Text, Private<Session>> {
   fn add_keys(edit self, _id: Text, stored: Private<Session>) {
     @owner.add(stored.owner)
     session = stored.read_for_index(@finished_on)
     if session.grade is not none { @finished_on.add(session.endpoint) }
+    if session.keyed_start is some(start) { @start_key.add_unique((stored.owner, start.key)) }
   }
 }
 
