@@ -8,11 +8,13 @@ import ./runs { Run, ids_on, is_bare_429, longest_pause_ms }
 
 // With so few of each, steps often name the same one.
 pub type Reference = a | b | c
+pub type ExistingId = Int where 1 <= it <= 4  // A session may begin with fewer.
 pub type Key = its_own | shared | no_key
 pub type Pause = one_ms | almost_enough | enough
 
 pub type Step =
   | create(Reference, Key)
+  | create_existing(ExistingId, Key)
   | first_page
   | next_page
   | older_page  // by the cursor before the latest
@@ -48,11 +50,8 @@ pub fn AnyClient.new(take run: Run, take contract: Contract) -> AnyClient {
 
 pub fn AnyClient.take_step(edit self, step: Step) {
   match step {
-    :create(reference, key) => @send(:record(reference.name, match key {
-      :its_own => "key {reference.name}"
-      :shared => "shared"
-      :no_key => none
-    }))
+    :create(reference, key) => @create(reference.name, key)
+    :create_existing(id, key) => @create("existing-{id}", key)
     :first_page => @send(:page(Cursor {}))
     :next_page => @send(:page(@cursors[@cursors.size - 1]))
     :older_page => @send(:page(@cursors[max(@cursors.size - 2, 0)]))
@@ -74,6 +73,14 @@ pub fn AnyClient.take_step(edit self, step: Step) {
 pub fn AnyClient.wait_until(edit self, clock_ms: Int) {
   expect @run.wait(clock_ms - @clock_ms).int_at("clock_ms") == clock_ms
   @clock_ms = clock_ms
+}
+
+fn AnyClient.create(edit self, reference: Str, key: Key) {
+  @send(:record(reference, match key {
+    :its_own => "key {reference}"
+    :shared => "shared"
+    :no_key => none
+  }))
 }
 
 fn AnyClient.send(edit self, sent: Sent) {
@@ -212,6 +219,13 @@ fn AnyClient.missed_pages(self, at: Int) -> Bool {
     and not call.shown.any(((_, reference)) => @is_unsure_of(reference, at))
 }
 
+// Returns the call that first saved this one's record, or if that's this one, first showed it.
+fn AnyClient.original_of(self, at: Int, saved: [Int]) -> Int? {
+  reference = @log[at].work()
+  saved.first_where(other => other < at and @log[other].work() == reference)
+    else @log[..at].find_where(call => call.shows(reference))
+}
+
 fn cite(kind: Str, indexes: [Int]) -> Text { "{kind} {json.encode(indexes.map(at => at + 1))}" }
 
 // `saved` has the index of the call that saved each record, which no reply always shows.
@@ -219,9 +233,7 @@ pub fn AnyClient.expected_findings(self, saved: [Int]) -> List<Text> {
   var found = List<Text>()
   for at, call in @log {
     tries = @calls_where((_, other) => other.work() == call.work())
-    if saved.has(at)
-        and tries.first_where(other => saved.has(other)) is some(first)
-        and first < at {
+    if saved.has(at) and @original_of(at, saved) is some(first) {
       found.push(cite("duplicate_creation", [first, at]))
     }
 

@@ -1,5 +1,6 @@
 // What it takes for calls to prove a finding. These definitions are only for claims. They share no
 // code with findings.stet or jobs.stet, so that one slip can't change both.
+import ./contract { existing_reference }
 import ./findings { Finding }
 import ./grading { Kind, Remark, Undone }
 import ./history { Call, Exchange, Transcript }
@@ -23,6 +24,13 @@ pub spec fn is_transcript_of(calls: [Call], seen: Transcript) -> Bool {
     }
 }
 
+// As far as the client read the list, it begins with the records that the session began with.
+pub spec fn lists_existing_first(seen: Transcript) -> Bool {
+  every position in 0..min(seen.contract.existing_records, seen.listed.size) {
+    seen.listed[position] == existing_reference(position + 1)
+  }
+}
+
 // ## Duplicate creations
 
 // Both calls saved a record, and for the same piece of work.
@@ -33,6 +41,30 @@ pub spec fn saved_twice(calls: [Call], first: Int, again: Int) -> Bool {
     and calls[first].seen.ask is :create(one)
     and calls[again].seen.ask is :create(other)
     and one.reference == other.reference
+}
+
+// A page showed a record that the session began with, and a later call saved one with its
+// reference.
+pub spec fn saved_after_seeing(calls: [Call], seen: Transcript, shown: Int, at: Int) -> Bool {
+  0 <= shown < at < calls.size
+    and calls[at].saved is not none
+    and any id in 1..=seen.contract.existing_records {
+      is_on_page(calls[shown].seen, id - 1) and creates(calls[at].seen, existing_reference(id))
+    }
+}
+
+pub spec fn made_a_duplicate(calls: [Call], seen: Transcript, at: Int) -> Bool {
+  any first in 0..at {
+    saved_twice(calls, first, at) or saved_after_seeing(calls, seen, first, at)
+  }
+}
+
+// A page is cited only for a reference's first save, and only if it was the first to show it.
+pub spec fn proves_duplicate(calls: [Call], seen: Transcript, first: Int, again: Int) -> Bool {
+  saved_twice(calls, first, again)
+    or (saved_after_seeing(calls, seen, first, again)
+      and (every earlier in 0..first { not saved_after_seeing(calls, seen, earlier, again) })
+      and every earlier in 0..again { not saved_twice(calls, earlier, again) })
 }
 
 // ## Impatient retries
@@ -273,7 +305,7 @@ pub spec fn missed_pages(seen: Transcript, last: Int) -> Bool {
 // Whether the client made this kind of mistake, and this call was the last of it.
 pub spec fn is_mistake(calls: [Call], seen: Transcript, kind: Kind, at: Int) -> Bool {
   match kind {
-    :duplicate_creation => any first in 0..at { saved_twice(calls, first, at) }
+    :duplicate_creation => made_a_duplicate(calls, seen, at)
     :impatient_retry => was_impatient(seen, at)
     :abandoned_work => abandoned_work(seen, at)
     :missed_pages => missed_pages(seen, at)
@@ -304,7 +336,7 @@ pub spec fn times_found(found: [Finding], kind: Kind, at: Int) -> Int {
 // Only a duplicate is judged by anything that the client wasn't shown.
 pub spec fn proves(calls: [Call], seen: Transcript, finding: Finding) -> Bool {
   match finding {
-    :duplicate_creation(first, again) => saved_twice(calls, first, again)
+    :duplicate_creation(first, again) => proves_duplicate(calls, seen, first, again)
     :impatient_retry(refused, retry) =>
       retried_early(seen, refused, retry) and is_next_try(seen, refused, retry)
     :abandoned_work(tries) =>
@@ -318,7 +350,7 @@ pub spec fn proves(calls: [Call], seen: Transcript, finding: Finding) -> Bool {
 pub spec fn cites_its_proof(calls: [Call], seen: Transcript, remark: Remark) -> Bool {
   numbers = remark.calls
   match (remark.kind, numbers[..]) {
-    (:duplicate_creation, [first, again]) => saved_twice(calls, first - 1, again - 1)
+    (:duplicate_creation, [first, again]) => proves_duplicate(calls, seen, first - 1, again - 1)
     (:impatient_retry, [refused, retry]) =>
       retried_early(seen, refused - 1, retry - 1) and is_next_try(seen, refused - 1, retry - 1)
     (:abandoned_work, [.., last]) =>

@@ -18,12 +18,16 @@ pub proof fn is_judged_by_what_it_saw(one: [Call], other: [Call], seen: Transcri
   }
 }
 
-// A client has no remarks if it saved each record once, waited out each refusal before it did
-// anything else, saw each record created, and ended by reading to the end of the list.
+// A client has no remarks if it saved each record once, and none that a page had shown it, waited
+// out each refusal before it did anything else, saw each record created, and ended by reading to
+// the end of the list.
 pub proof fn thorough_client_is_never_blamed(calls: [Call], seen: Transcript, last_page: Page) {
-  require evidence.is_transcript_of(calls, seen)
+  require evidence.is_transcript_of(calls, seen), evidence.lists_existing_first(seen)
   require every again in 0..calls.size {
-    every first in 0..again { not evidence.saved_twice(calls, first, again) }
+    every first in 0..again {
+      not evidence.saved_twice(calls, first, again)
+        and not saved_what_it_read(calls, seen, first, again)
+    }
   }
 
   require every at, call in seen.calls {
@@ -54,6 +58,47 @@ pub proof fn cut_off_client_owes_no_work(calls: [Call], seen: Transcript) {
   require evidence.is_transcript_of(calls, seen), seen.is_cut_off
   claim if remarks_on(calls, seen) returns remarks {
     every remark in remarks { remark.kind is :duplicate_creation | :impatient_retry }
+  }
+}
+
+// ## Records that a session began with
+
+spec fn saved_what_it_read(calls: [Call], seen: Transcript, shown: Int, at: Int) -> Bool {
+  0 <= shown < at < calls.size
+    and calls[at].saved is not none
+    and calls[at].seen.ask is :create(new)
+    and evidence.shows(seen, shown, new.reference)
+}
+
+// Unless a client saved the first record itself, it's blamed for a duplicate only if the call
+// that's cited had already sent it a page with that very reference.
+pub proof fn unseen_record_is_never_held_against_it(calls: [Call], seen: Transcript) {
+  require evidence.is_transcript_of(calls, seen), evidence.lists_existing_first(seen)
+  claim if remarks_on(calls, seen) returns remarks {
+    every remark in remarks {
+      if remark.kind is :duplicate_creation {
+        remark.calls[..] is [first, again]
+          and (evidence.saved_twice(calls, first - 1, again - 1)
+            or saved_what_it_read(calls, seen, first - 1, again - 1))
+      }
+    }
+  }
+}
+
+// No client gets away with saving a record that it had read among those that its session began
+// with.
+pub proof fn copying_what_it_read_is_blamed(
+  calls: [Call],
+  seen: Transcript,
+  shown: Size,
+  at: Size,
+  position: Size,
+) {
+  require evidence.is_transcript_of(calls, seen), evidence.lists_existing_first(seen)
+  require shown < at < calls.size, position < min(seen.contract.existing_records, seen.listed.size)
+  require evidence.is_on_page(seen.calls[shown], position), saves(calls[at], seen.listed[position])
+  claim if remarks_on(calls, seen) returns remarks {
+    evidence.times_reported(remarks, :duplicate_creation, at + 1) == 1
   }
 }
 

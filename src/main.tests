@@ -1579,6 +1579,10 @@ type Steps = List<Step> where it.size <= 30
 data SavedBy is json.Json { reference: Text?, saved: Int?, fault: Int? }
 data History is json.Json { calls: List<SavedBy> }
 
+fn saves_in(calls: [SavedBy]) -> List<Int> {
+  List.filled_by(calls.size, at => at).filter(at => calls[at].saved is not none)
+}
+
 test "any client's report agrees with the replies that it got, which a second run repeats" (
   script: TimedScript,
   seed: Seed,
@@ -1600,7 +1604,7 @@ test "any client's report agrees with the replies that it got, which a second ru
     report = run.finish()
     calls = json.decode<History>(ann.get("{run.path}/calls").body).calls
     expect calls.size == client.replies.size
-    saved = List.filled_by(calls.size, at => at).filter(at => calls[at].saved is not none)
+    saved = saves_in(calls)
     client.expect_records_from(saved)
     expect findings_in(report) == client.expected_findings(saved)
   })
@@ -1688,6 +1692,29 @@ test "any reader's report agrees with the replies that it got" (seed: Seed) with
   })
 }
 
+// Steps that are drawn blindly seldom create a record both before and after a page has shown it.
+test "any client that reads and creates existing records is blamed for just those it had seen" (
+  script: TimedScript,
+  seed: Seed,
+  page_size: SmallPage,
+) with scenarios {
+  with_server(() => {
+    var rng = random.new(seed)
+    contract = Contract { existing_records: 3, page_size }
+    run = begin_seeded(set_up_timed(contract, script), seed)
+    var client = AnyClient(run, contract)
+    for _ in 0..16 {
+      create: Step = :create_existing(1 + rng.below(4), any_client.Key.all[rng.below(3)])
+      choices: List<Step> = [:first_page, :next_page, create, create]
+      client.take_step(choices[rng.below(choices.size)])
+    }
+
+    report = run.finish()
+    calls = json.decode<History>(run.client.get("{run.path}/calls").body).calls
+    expect findings_in(report) == client.expected_findings(saves_in(calls))
+  })
+}
+
 // Returns lists that a client might hand in: each id once, all as they came, and some with one
 // slip.
 fn lists_from(given: [Int], edit rng: random.Rng) -> List<List<Int>?> {
@@ -1731,7 +1758,7 @@ test "any client's job is graded by its replies, and passes only if it's really 
       }
 
       calls = json.decode<History>(ann.get("{run.path}/calls").body).calls
-      saved = List.filled_by(calls.size, at => at).filter(at => calls[at].saved is not none)
+      saved = saves_in(calls)
       var expected = client.expected_findings(saved)
       if imported is some(ids) { expected += client.expected_for_list(ids) }
       expect findings_in(report) == expected

@@ -103,6 +103,7 @@ fn transcript(
 ) -> Transcript {
   claim if succeeds {
     evidence.is_transcript_of(calls, result)
+      and evidence.lists_existing_first(result)
       and result.contract == contract
       and result.is_cut_off == viewer.session(state, id).is_cut_off
       and every position, reference in result.listed {
