@@ -40,6 +40,8 @@ pub fn Viewer.open<T: Copy + Owned>(self, stored: Private<T>) -> T {
 
 // Like `open`, for the store's rules, which can't fail.
 pub fn Viewer.peek<T: Copy + Owned>(self, stored: Private<T>?) -> T? {
+  claim if result is some(value) { @sees(stored, value) } else { stored?.owner != @reader.owner }
+
   row = try (try stored).read(@reader)
   copy row
 }
