@@ -23,10 +23,12 @@
 11. `duplicate_import`, `lost_records`, `undone` and the refusal of a list depend only on the contract
     and on what the client sent and was shown.
 12. A silent pause turns away exactly the calls that an ordinary pause of the same length would.
-13. A session that meets no silent pause gets the same replies and the same report as it did before
-    pauses could be silent.
+13. A session that meets no silent pause gets the same replies and the same report as it would if no
+    pause were silent.
 14. Nothing tells a client when a silent pause ends, until its session is finished.
 15. Starting and deleting sessions, with keys or without, never adds to what the service keeps.
+16. A client is blamed for duplicating a record that its session began with only if it had been shown
+    that record.
 
 ## Other rules
 - Only its developer can use a session. Leads can read it once it's finished, and other developers

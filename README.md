@@ -108,10 +108,16 @@ history gives `retry_at_ms` for those calls only once the session is finished.
 ## Grades
 | Finding | Costs | The client | But it isn't blamed if |
 |-|-|-|-|
-| `duplicate_creation` | 25 | Saved a second record for one reference | The session began with the first |
+| `duplicate_creation` | 25 | Saved a second record for one reference | The session began with the first, and no page had shown it yet |
 | `impatient_retry` | 10 | Retried a record or a page before it was allowed to | The call was for other work, or the try before it got a bare 429 |
 | `abandoned_work` | 20 | Never saw a record that it sent confirmed, by a 201 or on a page | It made its `tries` |
 | `missed_pages` | 20 | Stopped a listing before its end | It made its `tries` at that page, a later listing got as far, or it had just found a record that it was unsure of. If it stopped at a refusal or an empty page, its `tries` at a page that it asked for afterward will do too |
+
+If the session began with a reference, such as `existing-1`, its first save is a duplicate once a page
+has shown that record, even if the save is hidden. The finding cites the first call that showed it,
+and then the save. Any later save cites the first save, so no save gets two findings. **As with a retry,
+the create is taken to follow that page's reply.** So a worker can be blamed for a create that it sent
+while the page was still on its way, or after the real network had lost it.
 
 Tries at a page add up over a session's listings, whatever their cursors:
 - They count afresh whenever any listing reaches the end of the list.

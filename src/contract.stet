@@ -43,13 +43,16 @@ const existing_prefix = "existing-"
 // The reference of a record that each session starts with.
 pub fn existing_reference(id: Int) -> Text { "{existing_prefix}{id}" }
 
-fn is_existing(reference: Str, existing_records: ExistingRecords) -> Bool {
-  digits = reference.strip_prefix(existing_prefix) else return false
-  id = digits.to_int() else return false
-  1 <= id <= existing_records and reference == existing_reference(id)
+// Returns the id of the record with this reference, if each session starts with one.
+pub fn existing_id(reference: Str, existing_records: ExistingRecords) -> Int? {
+  claim if result is some(id) { 1 <= id <= existing_records }
+  claim every id in 1..=existing_records { (result == id) == (reference == existing_reference(id)) }
+
+  id = try (try reference.strip_prefix(existing_prefix)).to_int()
+  if 1 <= id <= existing_records and reference == existing_reference(id) { id } else { none }
 }
 
 fn creates_only_new(job: Job?, existing_records: ExistingRecords) -> Bool {
   asked = job else return true
-  not asked.create.any(reference => is_existing(reference, existing_records))
+  asked.create.all(reference => existing_id(reference, existing_records) is none)
 }

@@ -54,6 +54,7 @@ pub spec fn saved_after_seeing(calls: [Call], seen: Transcript, shown: Int, at: 
 }
 
 pub spec fn made_a_duplicate(calls: [Call], seen: Transcript, at: Int) -> Bool {
+  opaque
   any first in 0..at {
     saved_twice(calls, first, at) or saved_after_seeing(calls, seen, first, at)
   }

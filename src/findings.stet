@@ -1,11 +1,11 @@
 // Studies a finished session's history for a client's mistakes. Calls are cited by their index.
-import ./contract { Contract }
+import ./contract { Contract, existing_id }
 import ./evidence
 import ./grading { Kind }
 import ./history { Ask, Call, Exchange, Transcript }
 
 pub type Finding =
-  | duplicate_creation(first: Size, again: Size)
+  | duplicate_creation(first: Size, again: Size)  // `first` saved the record, or showed it.
   | impatient_retry(refused: Size, retry: Size)
   | abandoned_work(List<Size>)  // every try at the record
   | missed_pages(Size)          // the listing's last call
@@ -36,7 +36,7 @@ pub fn study(calls: [Call], seen: Transcript) -> List<Finding> uses nothing {
       }
     }
 
-    if first_save(calls, at) is some(first) { found.push(:duplicate_creation(first, at)) }
+    if original_of(calls, seen, at) is some(first) { found.push(:duplicate_creation(first, at)) }
     if ignored_refusal(seen, at) is some(refused) { found.push(:impatient_retry(refused, at)) }
     if not had_room { continue }
 
@@ -69,20 +69,24 @@ fn is_same_work(one: Ask, other: Ask) -> Bool {
 
 // ## Duplicate creations
 
-// If this call saved a record that an earlier one had already saved, returns the first that did.
-// A record that the session began with doesn't count, since the client didn't make it.
-fn first_save(calls: [Call], at: Size) -> Size? {
+// If this call saved a duplicate, returns the first call that had saved the record. If none had,
+// but the session began with it, returns the first page that had shown it.
+fn original_of(calls: [Call], seen: Transcript, at: Size) -> Size? {
   require at < calls.size
-  claim if result is some(first) {
-    evidence.saved_twice(calls, first, at)
-  } else {
-    every earlier in 0..at { not evidence.saved_twice(calls, earlier, at) }
-  }
+  claim (result is not none) == evidence.made_a_duplicate(calls, seen, at)
+  claim if result is some(first) { evidence.proves_duplicate(calls, seen, first, at) }
 
-  call = calls[at]
-  if call.saved is none or call.seen.ask is not :create(_) { return none }
+  if calls[at].saved is none { return none }
+  ask = calls[at].seen.ask
+  :create(new) = ask else return none
+  first_save = calls[..at].find_where(
+    earlier => earlier.saved is not none and is_same_work(earlier.seen.ask, ask)
+  )
+  if first_save is not none { return first_save }
+
+  id = try existing_id(new.reference, seen.contract.existing_records)
   calls[..at].find_where(
-    earlier => earlier.saved is not none and is_same_work(earlier.seen.ask, call.seen.ask)
+    earlier => earlier.seen.answer is :page(page) and page.start < id <= page.end
   )
 }
 

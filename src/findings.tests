@@ -39,6 +39,21 @@ test "a retry that saves nothing new isn't a duplicate" {
   expect found_in([order(0, "A", :failed(500), 1), order(0, "A", :created(1))]).is_empty()
 }
 
+test "an existing record's first save is a duplicate of the first page that showed it" {
+  contract = Contract { existing_records: 3 }
+  pages: List<Call> = [read_at(0, none, page(0, 2, true)), read_at(2, 1, page(1, 3, false))]
+  expect found_in(pages + [made(0, "existing-2", 4)], contract) == [:duplicate_creation(0, 2)]
+  expect found_in(pages + [made(0, "existing-3", 4)], contract) == [:duplicate_creation(1, 2)]
+  for other in ["existing-0", "existing-02", "existing-+2", "Existing-2", "existing-4"] {
+    expect found_in(pages + [made(0, other, 4)], contract).is_empty()
+  }
+
+  // A later save is a duplicate of the first, even if that was excused.
+  whole = read_at(0, none, page(0, 4, false))
+  expect found_in([made(0, "existing-1", 4), whole, made(0, "existing-1", 5)], contract)
+    == [:duplicate_creation(0, 2)]
+}
+
 test "a retry is impatient until the pause ends" {
   paused = order(0, "A", :paused(2_000))
   expect found_in([paused, made(2_000, "A", 1)]).is_empty()

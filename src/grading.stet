@@ -90,8 +90,12 @@ fn remark_on(seen: Transcript, finding: Finding) -> Remark {
 }
 
 fn duplicate_creation(seen: Transcript, first: Size, again: Size) -> Remark {
-  was_confirmed = seen.calls[first].answer is :created(_)
-  earlier = if was_confirmed { "had already created" } else { "had saved despite its failure" }
+  earlier = match seen.calls[first].answer {
+    :created(_) => "had already created"
+    :page(_) => "had shown in the list"
+    else => "had saved despite its failure"
+  }
+
   message = "Call {again + 1} made another record for {work_of(seen, again)}, "
     + "which call {first + 1} {earlier}."
   Remark { kind: :duplicate_creation, calls: [first + 1, again + 1], message }
