@@ -183,6 +183,46 @@ test "a fault that makes no sense is refused, and so is one too many" with scena
   })
 }
 
+const every_page_repeats = `{"effect":{"kind":"repeat_records","count":2},"when":{"percent":100}}`
+const second_list_fails = list_is_down.replace(`"percent":100`, `"calls":[2]`)
+
+fn attach(lead: TestClient, fault: Str) -> Reply { lead.post("/endpoints/orders/faults", fault) }
+
+fn is_blocked_by(reply: Reply, id: Int) -> Bool {
+  reply.status() == 409
+    and reply.text_at("error") == "never_strikes"
+    and reply.text_at("message") == "this fault would never strike, since fault {id} is in its way"
+}
+
+test "a fault can't be attached behind one that strikes every call of its operation"
+    with scenarios {
+  with_server(() => {
+    (_, lead) = (set_up(three_pages, [every_page_repeats]), admin())
+    short_page = `{"effect":{"kind":"short_page","size":1},"when":{"percent":30}}`
+    expect is_blocked_by(attach(lead, second_list_fails), 2)
+    expect is_blocked_by(attach(lead, short_page), 2)
+    expect attach(lead, first_create_fails.replace("[1]", "[2]")).status() == 201
+    expect lead.get("/endpoints/orders").int_at("version") == 3
+
+    _ = lead.post("/endpoints", `{"name":"other"}`)
+    expect lead.post("/endpoints/other/faults", second_list_fails).status() == 201
+    expect lead.post("/endpoints/other/faults", every_page_repeats).status() == 201
+  })
+}
+
+test "a fault can't be attached if others name all of its calls between them" with scenarios {
+  with_server(() => {
+    _ = set_up(three_pages, [two_saves_are_hidden, first_create_pauses.replace("[1]", "[3]")])
+    lead = admin()
+    expect is_blocked_by(attach(lead, first_create_fails.replace("[1]", "[1,3]")), 2)
+    for when in [`"calls":[3,4]`, `"percent":99`, `"calls":[5]`] {
+      expect attach(lead, first_create_fails.replace(`"calls":[1]`, when)).status() == 201
+    }
+
+    expect lead.get("/endpoints/orders").int_at("version") == 6
+  })
+}
+
 // ## Sessions
 
 // Defines the endpoint "orders", and returns a developer who can practice on it.
