@@ -9,7 +9,7 @@ import server/two_worlds
 import ./any_client { AnyClient, Step }
 import ./careful_client { CarefulClient, Task, Order, Reading, Recovery }
 import ./contract { Contract, Job, RetryWait }
-import ./faults { Effect, Failure, Pause, Percent, Seed, ShortPage, Trigger }
+import ./faults { Effect, Failure, Fault, Pause, Percent, Seed, ShortPage, Trigger }
 import ./runs { Run, bare_body, begin, findings_in, ids_on, is_bare_429, longest_pause_ms, run_of }
 
 const admin_settings = ["ADMIN_NAME=admin", "ADMIN_PASSWORD=admin password"]
@@ -1416,6 +1416,54 @@ fn by_chance(script: Script) -> List<Text> {
 
 fn begin_with(contract: Contract, script: Script, seed: Seed) -> Run {
   begin_seeded(set_up(json.encode(contract), by_chance(script)), seed)
+}
+
+// These are small enough that faults are often in each other's way, and that a short search finds
+// any call that can meet one.
+type FirstTurn = Int where 1 <= it <= 4
+type FewTurns = List<FirstTurn> where 1 <= it.size <= 3
+type Crowded = on(FewTurns) | sometimes | every_time
+type CrowdedScript = List<(Effect, Crowded)> where it.size <= 8
+
+fn is_ever_met(script: [Fault], fault: Fault) -> Bool {
+  for seed in 0..1_000 {
+    for turn in 1..=5 {
+      met = faults.fault_for(script, seed, fault.effect.operation(), turn)
+      if met?.id == fault.id { return true }
+    }
+  }
+
+  false
+}
+
+test "a fault is attached just if some seed and call would meet it" (script: CrowdedScript)
+    with scenarios {
+  with_server(() => {
+    (_, lead) = (set_up("\{}", []), admin())
+    var kept = List<Fault>()
+    for (effect, crowded) in script {
+      when: Trigger = match crowded {
+        :on(turns) => :calls(turns.map(turn => turn))
+        :sometimes => :percent(30)
+        :every_time => :percent(100)
+      }
+
+      fault = Fault { id: kept.size + 2, effect, when }
+      reply = attach(lead, json.encode(Attached { effect, when }))
+      if is_ever_met(kept + [fault], fault) {
+        expect reply.status() == 201
+        kept.push(fault)
+      } else {
+        expect kept.any(
+          other => other.effect.operation() == effect.operation() and is_blocked_by(reply, other.id)
+        )
+      }
+    }
+
+    listed = lead.get("/endpoints/orders/faults")
+    expect listed.int_at("version") == kept.size + 1
+    expect listed.json_at("faults") == json.encode(kept)
+  })
 }
 
 // Retries as the README asks, and no more. Returns none if it gives up.
