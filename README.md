@@ -101,6 +101,11 @@ start a session with the same `seed` and `version`. Developers see the contract,
 `{"calls":[1,3]}`, for the first and third calls of that operation, or `{"percent":30}`, which the
 seed decides. If several faults strike one call, the one that was attached first wins.
 
+Attaching a fault gets 409 `never_strikes`, and makes no version, if the endpoint's faults on the same
+operation include one at 100 percent, or between them name all of its `calls`. The message gives the id
+of one that's in its way. Any other refusal comes first. An endpoint that was saved with such a fault
+keeps it, and can still be edited.
+
 `silent` is false by default. A silent pause turns away the same creates and lists as an ordinary one,
 but with a bare 429, whose body is `{"error":"paused","message":"wait before you call again"}`. The
 history gives `retry_at_ms` for those calls only once the session is finished.

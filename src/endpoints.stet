@@ -133,6 +133,14 @@ fn attach_fault(
       faults: script.faults + [fault],
     })
 
+    // This comes last, so that a quota is refused first. Failing undoes the new version.
+    if faults.in_the_way_of(fault, script.faults) is some(rival) {
+      fail error.conflict(
+        "this fault would never strike, since fault {rival.id} is in its way",
+        code: "never_strikes",
+      )
+    }
+
     Created(fault).respond()
   })
 }

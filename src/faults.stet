@@ -88,6 +88,31 @@ pub fn fault_for(faults: [Fault], seed: Seed, operation: Operation, turn: Turn) 
   faults.first_where(fault => fault.strikes(seed, operation, turn))
 }
 
+fn Fault.names(self, turn: Turn) -> Bool { @when is :calls(turns) and turns.has(turn) }
+
+// If the attached faults would win every turn that a new one could strike, returns one of them.
+pub fn in_the_way_of(new: Fault, attached: [Fault]) -> Fault? {
+  claim if result is some(rival) {
+    attached.has(rival) and rival.effect.operation() == new.effect.operation()
+  }
+
+  // No fault is refused that any seed and call could have met.
+  claim every seed: Seed {
+    every turn: Turn {
+      if result is not none and new.strikes(seed, new.effect.operation(), turn) {
+        any rival in attached { rival.strikes(seed, new.effect.operation(), turn) }
+      }
+    }
+  }
+
+  rivals = attached.filter(fault => fault.effect.operation() == new.effect.operation())
+  if rivals.first_where(rival => rival.when is :percent(100)) is some(rival) { return rival }
+
+  :calls(turns) = new.when else return none
+  if not turns.all(turn => rivals.any(rival => rival.names(turn))) { return none }
+  rivals.first_where(rival => turns.any(turn => rival.names(turn)))
+}
+
 spec fn is_same_but_for_silence(one: Fault, other: Fault) -> Bool {
   one.id == other.id and one.when == other.when and match (one.effect, other.effect) {
     (:pause(a), :pause(b)) => a.operation == b.operation and a.seconds == b.seconds

@@ -1,4 +1,5 @@
 // These tests run the real server on a simulated network, disk and clock.
+import error
 import json
 import random
 import tasks
@@ -6,6 +7,7 @@ import server/access_test { Customer }
 import server/request_search
 import server/scenarios { Reply, TestClient, anonymous, as_user, kill, power_loss, start }
 import server/two_worlds
+import server/verbs { Verbs }
 import ./any_client { AnyClient, Step }
 import ./careful_client { CarefulClient, Task, Order, Reading, Recovery }
 import ./contract { Contract, Job, RetryWait }
@@ -144,7 +146,7 @@ test "a lead attaches and detaches faults, which developers can't see" with scen
     (lead, ann) = (admin(), hire("ann", "developer"))
     _ = lead.post("/endpoints", `{"name":"orders"}`)
     expect lead.post("/endpoints/orders/faults", first_save_is_hidden).int_at("id") == 2
-    expect lead.post("/endpoints/orders/faults", first_create_pauses).int_at("id") == 3
+    expect attach(lead, first_create_pauses.replace("[1]", "[2]")).int_at("id") == 3
     expect lead.delete("/endpoints/orders/faults/2").status() == 204
     expect lead.delete("/endpoints/orders/faults/2").status() == 404
     _ = lead.put("/endpoints/orders/contract", `{"tries":2}`)
@@ -175,11 +177,14 @@ test "a fault that makes no sense is refused, and so is one too many" with scena
       expect lead.post("/endpoints/orders/faults", body).status() == 400
     }
 
-    for _ in 0..32 {
-      expect lead.post("/endpoints/orders/faults", first_create_pauses).status() == 201
+    for turn in 1..=32 {
+      expect attach(lead, first_create_pauses.replace("[1]", "[{turn}]")).status() == 201
     }
 
-    expect lead.post("/endpoints/orders/faults", first_create_pauses).status() == 409
+    for turn in [1, 33] {
+      refusal = attach(lead, first_create_pauses.replace("[1]", "[{turn}]"))
+      expect refusal.status() == 409 and refusal.text_at("error") == "quota"
+    }
   })
 }
 
@@ -220,6 +225,54 @@ test "a fault can't be attached if others name all of its calls between them" wi
     }
 
     expect lead.get("/endpoints/orders").int_at("version") == 6
+  })
+}
+
+test "a fault's other refusals come before the one for never striking" with scenarios {
+  with_server(() => {
+    (ann, lead) = (set_up("\{}", [list_is_down]), admin())
+    expect attach(ann, list_is_down).status() == 403
+    expect attach(lead, list_is_down.replace("100", "101")).status() == 400
+    for _ in 3..=1_000 { _ = lead.put("/endpoints/orders/contract", "\{}") }
+    expect attach(lead, list_is_down).text_at("error") == "quota"
+  })
+}
+
+// Saves an endpoint with any faults at all, as earlier releases could.
+fn save_unchecked(lead: http.Staff<Text>, body: json.Doc) {
+  script = state.Script { contract: Contract {}, faults: body.root().decode<List<Fault>>() }
+  database.change(lead, (saved, _) => {
+    saved.scripts.insert(("orders", 3), script)
+    saved.latest_versions.put("orders", 3)
+  })
+}
+
+fn serve_with_unchecked_route() {
+  with saved_state.Store = database.open() {
+    members.add_admin_from_env("ADMIN_NAME", "ADMIN_PASSWORD", database, role: Role.admin.rank)
+    http_config = http.Config { staff_role: Role.lead.rank }
+    http.serve("127.0.0.1", scenarios.port, http_config, sign_in, http.coded_errors, router => {
+      add_routes(edit router)
+      router.write("POST /unchecked", save_unchecked)
+    }, store: database.upkeep())
+  }
+}
+
+test "a saved endpoint keeps a fault that never strikes, and can still be edited" with scenarios {
+  scenarios.run(() => exit_code_of(serve_with_unchecked_route), settings: admin_settings, () => {
+    lead = admin()
+    script = json.encode([
+      Fault { id: 2, effect: :short_page(ShortPage { size: 1 }), when: :percent(100) },
+      Fault { id: 3, effect: :failure(Failure { operation: :list }), when: :calls([1]) },
+    ])
+    expect lead.post("/unchecked", script).status() == 204
+    expect lead.put("/endpoints/orders/contract", three_pages).status() == 200
+    expect lead.get("/endpoints/orders/faults").json_at("faults") == script
+    expect attach(lead, first_create_fails).status() == 201
+    expect ids_on(begin(lead).list()) == [1]
+
+    expect lead.delete("/endpoints/orders/faults/2").status() == 204
+    expect begin(lead).list().status() == 500
   })
 }
 
@@ -1318,7 +1371,11 @@ test "an import can wait out a silent pause" with scenarios {
 
 test "only a pause can be silent, and it's listed as it was attached" with scenarios {
   with_server(() => {
-    _ = set_up(three_pages, [silent_pause, first_create_pauses, pause_with("false")])
+    _ = set_up(three_pages, [
+      silent_pause,
+      first_create_pauses.replace("[1]", "[2]"),
+      pause_with("false").replace("[1]", "[3]"),
+    ])
     lead = admin()
     for value in [`"yes"`, `"true"`, "1", "0"] {
       expect lead.post("/endpoints/orders/faults", pause_with(value)).status() == 400
@@ -1411,7 +1468,7 @@ type SmallPage = Int where 1 <= it <= 3
 type FewTries = Int where 1 <= it <= 4
 
 fn by_chance(script: Script) -> List<Text> {
-  script.map(((effect, percent)) => json.encode(Attached { effect, when: :percent(percent) }))
+  by_timing(script.map(((effect, percent)) => (effect, Timing.chance(percent))))
 }
 
 fn begin_with(contract: Contract, script: Script, seed: Seed) -> Run {
@@ -1541,14 +1598,28 @@ type EarlyTurn = Int where 1 <= it <= 12
 type Timing = chance(Percent) | stretch(first: EarlyTurn, length: EarlyTurn)
 type TimedScript = List<(Effect, Timing)> where 1 <= it.size <= 5
 
+fn Timing.trigger(self) -> Trigger {
+  match self {
+    :chance(percent) => :percent(percent)
+    :stretch(first, length) => :calls(List.filled_by(length, index => first + index))
+  }
+}
+
+// Leaves out the faults that would be refused, which no call could have met.
+fn attachable(script: [(Effect, Timing)]) -> List<(Effect, Timing)> {
+  var kept = List<(Effect, Timing)>(), earlier = List<Fault>()
+  for (effect, timing) in script {
+    fault = Fault { id: 0, effect, when: timing.trigger() }
+    if faults.in_the_way_of(fault, earlier) is none { kept.push((effect, timing)) }
+    earlier.push(fault)
+  }
+
+  kept
+}
+
 fn by_timing(script: [(Effect, Timing)]) -> List<Text> {
-  script.map(((effect, timing)) => json.encode(Attached {
-    effect,
-    when: match timing {
-      :chance(percent) => :percent(percent)
-      :stretch(first, length) => :calls(List.filled_by(length, index => first + index))
-    },
-  }))
+  attachable(script)
+    .map(((effect, timing)) => json.encode(Attached { effect, when: timing.trigger() }))
 }
 
 fn set_up_timed(contract: Contract, script: TimedScript) -> TestClient {
@@ -1715,7 +1786,7 @@ test "silence changes only the 429s of its own pauses" (
     var script: List<(Effect, Timing)> = [
       (:pause(Pause { ..pause, silent: true }), :chance(percent)),
     ]
-    script += others
+    script = attachable(script + others)
     (ann, lead) = (set_up(json.encode(contract), by_timing(script)), admin())
     _ = lead.post("/endpoints", `{"name":"told","contract":` + json.encode(contract) + "}")
     for fault in by_timing(script.map(((effect, timing)) => (without_silence(effect), timing))) {
@@ -2087,6 +2158,9 @@ fn set_up_customer(name: Str) -> Customer {
   }
 
   _ = done.finish()
+
+  // The library repeats this request, so it's for a fault that can be attached more than once.
+  _ = attach(lead, every_page_repeats.replace("100", "50"))
   spare = enter("/login", name)
   Customer {
     people: [developer],
@@ -2119,8 +2193,10 @@ ScriptedAs502 is http.Order<Text> {
   }
 }
 
-fn main_to_search() -> u8 {
-  serve(ScriptedAs502 {}) catch e {
+fn main_to_search() -> u8 { exit_code_of(() => serve(ScriptedAs502 {})) }
+
+fn exit_code_of(run: fn() fails error.Error | settings.Invalid) -> u8 {
+  run() catch e {
     Log.line("{e}")
     return 1
   }
