@@ -1147,6 +1147,28 @@ test "a finish with no list hands in nothing" with scenarios {
   })
 }
 
+test "a list under a misspelled name is refused, and can then be handed in" with scenarios {
+  with_server(() => {
+    ann = set_up(contract_with(`{"import":true}`), [second_list_fails.replace("[2]", "[1]")])
+    runs = List.filled_by(4, _ => begin(ann))
+    for run in runs {
+      for _ in 0..2 { run.sync() }
+    }
+
+    ids = json.encode(ids_from(1, 25))
+    misspelled = `{"Imported":` + ids + "}"
+    refusal = runs[0].finish(misspelled)
+    expect refusal.status() == 400 and refusal.text_at("message").contains("imported")
+    report = runs[0].finish(`{"note":"x","imported":` + ids + "}")
+    expect report.json_at("grade") == `{"verdict":"passed","score":100,"calls":4,"faults_met":1}`
+    expect runs[0].finish(misspelled).body == report.body
+
+    for at, body in ["", "\{}", `{"imported":null}`] {
+      expect runs[at + 1].finish(body).text_at("grade.verdict") == "incomplete"
+    }
+  })
+}
+
 test "a finish ignores its body if there's no import to do" with scenarios {
   with_server(() => {
     ann = set_up(each("\{}", `{"job":{"create":["A"]}}`), [])
