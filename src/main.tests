@@ -1169,6 +1169,50 @@ test "a list under a misspelled name is refused, and can then be handed in" with
   })
 }
 
+type OtherName = near_miss | any_other(Text)
+type OtherValue = ids | null | nested_list | deep | half_a_pair
+type OtherFields = List<(OtherName, OtherValue)> where it.size <= 3
+type ImportedField = absent | null | list
+
+fn field_text(name: OtherName, value: OtherValue) -> Text {
+  spelled: Text = match name {
+    :near_miss => "imports"
+    :any_other(text) => "{text.first_bytes(100)}_"
+  }
+
+  "{json.quote(spelled)}:" + match value {
+    :ids => "[1]"
+    :null => "null"
+    :nested_list => `{"imported":[1]}`
+    :deep => "[".repeat(200) + "]".repeat(200)
+    :half_a_pair => `"\ud800"`
+  }
+}
+
+test "an import is finished just by a body that has `imported`, or has no fields" (
+  others: OtherFields,
+  imported: ImportedField,
+) with scenarios {
+  with_server(() => {
+    ann = set_up(`{"existing_records":1,"job":{"import":true}}`, [])
+    var fields = others.map(((name, value)) => field_text(name, value))
+    if imported is :null { fields.push(`"imported":null`) }
+    if imported is :list { fields.push(`"imported":[1]`) }
+
+    for opening in ["\{", " \{\n", "\u{feff}\{"] {
+      run = begin(ann)
+      run.sync()
+      reply = run.finish(opening + fields.join(",") + "}")
+      if imported is :absent and others.size > 0 {
+        expect reply.status() == 400 and reply.text_at("message").contains("imported")
+        expect run.hand_in([1]).json_at("imported") == "[1]"
+      } else {
+        expect reply.json_at("undone.import") == "{imported is not :list}"
+      }
+    }
+  })
+}
+
 test "a finish ignores its body if there's no import to do" with scenarios {
   with_server(() => {
     ann = set_up(each("\{}", `{"job":{"create":["A"]}}`), [])
