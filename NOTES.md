@@ -41,8 +41,8 @@
   session that names no version gets the latest.
 - Mishandling a repeated record isn't a finding, unless it makes the client stop early, create
   something twice or hand in an id twice.
-- A finish ignores any field but `imported`, and a null there hands in nothing. Its body isn't read
-  at all if the session is finished, or has no import to do.
+- A finish ignores any field beside `imported`, even if that's null. Its body isn't read at all
+  if the session is finished, or has no import to do.
 - A body over 64 KiB gets 413, even if it's a contract, or a list for a session that's finished.
 - A job's references are compared byte for byte, so `existing-01` isn't that of an existing record.
 - A report has `undone` whatever its verdict, even if the session ran out of calls.

@@ -189,7 +189,8 @@ any order, and 5,000 at most. **The service takes the client's word for what it 
 list from where the client stored its records, and not from the pages.
 - An id that no page and no 201 of the session gave gets 400 `not_shown`, which names the first one.
   A malformed or longer list gets 400 too, and a body over 64 KiB gets 413. The session stays open.
-- No body, or no `imported`, hands in nothing. An empty list says that the client kept no records.
+- A body that has other fields but no `imported` gets 400 as well, since that may be a misspelling.
+- No body, `{}` or a null `imported` hands in nothing. An empty list says that the client kept none.
 - Finishing again returns the saved report, with its own `imported`, whatever list is sent.
 - If there's no import to do, `imported` is ignored.
 

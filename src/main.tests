@@ -1138,7 +1138,7 @@ test "handing in a guess doesn't show whether a failure hid a save" with scenari
 test "a finish with no list hands in nothing" with scenarios {
   with_server(() => {
     ann = set_up(contract_with(usual_job), [])
-    for body in ["", "\{}", `{"imported":null}`, `{"note":"done"}`] {
+    for body in ["", "\{}", `{"imported":null}`, `{"imported":null,"note":"done"}`] {
       report = begin(ann).finish(body)
       expect report.status() == 200 and not report.contains("imported")
     }

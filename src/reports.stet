@@ -39,7 +39,16 @@ fn report(session: Session, remarks: List<Remark>) -> Report {
   Report { grade, findings: remarks, undone: session.undone, imported: session.imported }
 }
 
-data HandIn is Json { imported: Imported? }
+data HandIn is Json { imported: Imported?? }
+
+// A finish can't be undone, so other fields alone are taken for a misspelling.
+fn list_in(sent: HandIn, body: http.Body) -> Imported? {
+  if sent.imported is some(ids) { return ids }
+
+  // The body has been read as an object, so it has a field just if it has a quote.
+  if not body.bytes.has('"') { return none }
+  fail error.with_field(error.bad_request("is needed if the body has other fields"), "imported")
+}
 
 // The report is saved, so a later release's way of grading can't change it. Finishing again just
 // shows it. The body is read only if there's a list to hand in, and otherwise may be anything.
@@ -50,7 +59,12 @@ fn finish(developer: Developer, id: Str, body: http.Body, sent: http.Later<HandI
     if state.remarks.get(id) is some(saved) { return report(session, viewer.open(saved)) }
 
     contract = sessions.script_of(state, session).contract
-    imported = if contract.imports() and body.bytes.size > 0 { sent.read().imported } else { none }
+    imported = if contract.imports() and body.bytes.size > 0 {
+      list_in(sent.read(), body)
+    } else {
+      none
+    }
+
     made = assess(state, viewer, id, contract, imported)
     session = Session { ..session, grade: made.grade, undone: made.undone, imported: made.imported }
     state.sessions.put(id, Private(tx.user_id, session))
