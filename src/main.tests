@@ -495,6 +495,23 @@ test "an odd record can be retried and listed, unless its JSON is ambiguous" wit
   })
 }
 
+fn in_lists(depth: Size, value: Str) -> Text { "[".repeat(depth) + value + "]".repeat(depth) }
+
+test "a retry may reorder fields that are deep in its record" with scenarios {
+  with_server(() => {
+    ann = set_up(three_pages, [first_save_is_hidden])
+    for depth in [99, 2_000] {
+      run = begin(ann)
+      replies = [`{"x":1,"y":2}`, `{"y":2,"x":1}`, `{"y":1,"x":2}`].map(
+        fields => run.send(`{"reference":"A","a":` + in_lists(depth, fields) + "}", "k")
+      )
+      expect replies.map(reply => reply.status()) == [500, 201, 409]
+      expect replies[2].text_at("error") == "key_reused"
+      run.expect_pass(3)
+    }
+  })
+}
+
 test "a hidden save is answered exactly as a plain failure is" with scenarios {
   with_server(() => {
     ann = set_up("\{}", [first_save_is_hidden])
