@@ -512,6 +512,40 @@ test "a retry may reorder fields that are deep in its record" with scenarios {
   })
 }
 
+// The shape depends only on `depth`, and each object's order is drawn.
+fn nested_record(core: Str, depth: Int, edit rng: random.Rng) -> Text {
+  var value: Text = core
+  for level in 0..depth {
+    var fields: List<Text> = [`"a":0`, `"b":` + value]
+    rng.shuffle(edit fields)
+    value = if level % 3 == 0 { "[{value}]" } else { "\{" + fields.join(",") + "}" }
+  }
+
+  odd_record(value)
+}
+
+test "at any depth, a retry gets its record just if it has the same fields" (seed: Seed)
+    with scenarios {
+  with_server(() => {
+    var rng = random.new(seed)
+    (run, depth) = (begin(set_up("\{}", [])), rng.below(450))
+    first = run.send(nested_record(`{"x":"ñ","y":[1,2]}`, depth, edit rng), "k")
+    expect first.status() == 201
+    for same in [`{"x":"ñ","y":[1,2]}`, `{ "y": [1, 2], "\u0078": "\u00f1" }`] {
+      expect run.send(nested_record(same, depth, edit rng), "k").body == first.body
+    }
+
+    for other in [
+      `{"x":"ñ","y":[2,1]}`,
+      `{"x":"ñ","y":[1.0,2]}`,
+      `{"y":"ñ","x":[1,2]}`,
+      `{"x":"ñ"}`,
+    ] {
+      expect run.send(nested_record(other, depth, edit rng), "k").text_at("error") == "key_reused"
+    }
+  })
+}
+
 test "a hidden save is answered exactly as a plain failure is" with scenarios {
   with_server(() => {
     ann = set_up("\{}", [first_save_is_hidden])
