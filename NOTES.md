@@ -63,9 +63,9 @@
 - A call that's turned away during a pause is in the history, but isn't counted by a fault's `when`.
 - A pause that was attached with `"silent":false` is listed with it. A null there is the same as
   leaving it out. On another kind of fault, `silent` gets 400 whatever its value.
-- A request key belongs to one session, never expires, and is taken only once a record is saved. A
+- A create's key belongs to one session, never expires, and is taken only once a record is saved. A
   retry under it can meet faults. With other fields it gets 409 `key_reused`, though their order and
-  spacing don't matter. An empty key is no key.
+  spacing don't matter at any depth. An empty key is no key.
 - Inside a session, only a create reads its key, so a wait moves the clock each time that it's sent.
 - Editing an endpoint or giving a role under a key that one of those used in the last day gets the
   first reply again, or 409 `key_reused` if the request differs. A start's key never clashes with them.

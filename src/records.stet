@@ -17,8 +17,10 @@ import ./practice { KeyUse }
 import ./sessions
 import ./state { database, Record, Script, Session, State }
 
+const max_record_bytes = 4_096
+
 pub fn add_routes(edit router: http.Router<Text>) {
-  router.with(http.Options { max_body: 4_096 }, group => {
+  router.with(http.Options { max_body: max_record_bytes }, group => {
     group.write("POST /sessions/:id/records", create)
   })
 
@@ -177,7 +179,19 @@ fn try_create(
 fn key_use(state: State, viewer: Viewer, id: Str, sent: Text?, fields: Str) -> KeyUse {
   key = sent else return :unused
   ((_, number), stored) = state.records.find(it => it.key, (id, key)) else return :unused
-  if viewer.open(stored).fields == fields { :same_fields(number) } else { :other_fields }
+  saved = viewer.open(stored).fields
+  is_same = saved == fields or fully_sorted(saved) == fully_sorted(fields)
+  if is_same { :same_fields(number) } else { :other_fields }
+}
+
+// A request's JSON is parsed only 100 levels down. Anything deeper is saved as it was sent, and may
+// even repeat a name.
+fn fully_sorted(fields: Str) -> Text {
+  options = json.Options { max_depth: max_record_bytes, allow_duplicates: true }
+  parsed = json.parse_with(fields, options) catch _ { panic("fields are written as JSON") }
+  var sorted = ""
+  parsed.root().write_sorted_json(edit sorted)
+  sorted
 }
 
 // ## Listing

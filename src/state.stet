@@ -69,7 +69,7 @@ pub CallIndexes is store.Indexes<(Text, Int), Private<Call>> {
   fn add_keys(edit self, _id: (Text, Int), stored: Private<Call>) { @owner.add(stored.owner) }
 }
 
-// `fields` is the JSON that the client sent, with its members sorted.
+// `fields` is the JSON that the client sent, with its members sorted down to 100 levels.
 pub data Record { reference: Text, key: Text?, fields: Text }
 
 pub data RecordIndexes { key: store.Index<(Text, Text)> }
