@@ -4,6 +4,7 @@ import http.client
 import json
 import os
 import subprocess
+import sys
 import time
 from concurrent.futures import ThreadPoolExecutor
 
@@ -12,6 +13,8 @@ MAX_DEVELOPER_CALLS = 20000
 MAX_IMPORTED = 5000
 MAX_RECORD_BYTES = 4096
 PASSWORD = "a long password"
+
+sys.setrecursionlimit(MAX_RECORD_BYTES)  # to read the deepest record
 
 
 def start():
@@ -35,7 +38,7 @@ class Client:
             headers["Authorization"] = f"Bearer {self.token}"
         if key:
             headers["Idempotency-Key"] = key
-        sent = None if body is None else json.dumps(body)
+        sent = body if body is None or isinstance(body, str) else json.dumps(body)
         self.connection.request(method, path, sent, headers)
         response = self.connection.getresponse()
         reply = response.read()
@@ -159,6 +162,39 @@ def hammers_a_silent_pause(client):
     assert ends() == [86400000] * (MAX_CALLS - 1)
 
 
+def copies_every_record(client):
+    """It reads the longest list a record at a time, and then creates each of them again."""
+    session = client.begin("copied", {"page_size": 1, "existing_records": 1000})
+    ids = sorted(read_all(client, session)[0])
+    for number in ids:
+        client.call(201, "POST", f"{session}/records", {"reference": f"existing-{number}"})
+    cited = [finding["calls"] for finding in client.finish(session)["findings"]]
+    assert cited == [[number, 1000 + number] for number in ids]
+    client.call(204, "DELETE", session)
+
+
+def reorders_the_deepest_record(client):
+    session = client.begin("deep", {})
+    depth = (MAX_RECORD_BYTES - len('{"reference":"A","a":{"x":1,"y":2}}')) // 2
+    for status, core in [(201, '{"x":1,"y":2}'), (201, '{"y":2,"x":1}'), (409, '{"y":1,"x":2}')]:
+        record = '{"reference":"A","a":' + "[" * depth + core + "]" * depth + "}"
+        client.call(status, "POST", f"{session}/records", record, "k")
+
+
+def crowds_the_longest_script(client):
+    """It takes all of 31 faults, of 100 calls each, to be in the way of the last."""
+
+    def attach(status, calls):
+        fault = {"effect": {"kind": "save_then_fail"}, "when": {"calls": list(calls)}}
+        return client.call(status, "POST", "/endpoints/crowded/faults", fault)
+
+    client.call(201, "POST", "/endpoints", {"name": "crowded"})
+    for first in range(1, 32):
+        attach(201, range(first, 3101, 31))
+    assert attach(409, range(3001, 3101))["error"] == "never_strikes"
+    attach(201, range(3002, 3102))
+
+
 def fills_a_session(client):
     contract = {"page_size": 100, "existing_records": 1000}
     effects = [{"kind": "save_then_fail"}, {"kind": "repeat_records", "count": 100}]
@@ -227,7 +263,7 @@ def owes_nothing(client, answered):
 
 
 def sweeps_seeds(client):
-    """Starts 10,000 sessions with the largest contract, each under a fresh key, and deletes each."""
+    """Starts and deletes 10,000 sessions with the largest contract, each under a fresh key."""
     job = {"create": [largest_record(number)["reference"] for number in range(100)]}
     contract = {"description": "x" * 4000, "existing_records": 25, "job": job}
     client.call(201, "POST", "/endpoints", {"name": "swept", "contract": contract})
@@ -264,6 +300,9 @@ def main():
         stumbles_on_every_page(Client(token))
         starts_again_without_waiting(Client(token))
         hammers_a_silent_pause(Client(token))
+        copies_every_record(Client(token))
+        reorders_the_deepest_record(Client(token))
+        crowds_the_longest_script(Client(token))
         job_session, job_report = botches_the_largest_job(Client(token))
         ana_token, answered = races_to_the_limit(Client(token))
         session, report = fills_a_session(Client(token))
