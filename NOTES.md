@@ -1,10 +1,7 @@
 # Notes
 
 ## Open questions about the spec
-- **Should a client have to back off after a bare 429?** We say no, by rule 4: it isn't told when a
-  silent pause ends, and `retry_wait_ms` is only for failures. So its retry is never impatient, and
-  counts as a try. A client can make all of its tries at once, give up and pass, unless a job makes
-  it `incomplete`. To blame that, the contract would have to publish a wait for a bare 429.
+None.
 
 ## Rules that must always hold
 1. The same seed and calls always meet exactly the same faults.
@@ -13,8 +10,9 @@
 4. A client is never blamed for something that it had no way to see.
 5. Nobody else can use my session, and no other developer can see it.
 6. A call that was answered stays in the history, and a finished session's grade never changes.
-7. A client that waits as it's told, and makes its tries, is never blamed for missed pages, whether
-   it keeps its cursor or starts again.
+7. A client that waits as it's told, and makes its tries at one place in the list, is never blamed
+   for missed pages, whether it keeps its cursor or starts again. Another listing's end can make those
+   tries count afresh.
 8. A listing that has reached the end leaves no tries behind to excuse a later one.
 9. No calls, even several at once, take a developer past 20,000, and no client is blamed for work
    that this limit kept it from doing.
