@@ -215,7 +215,8 @@ The proofs trust the store, sign-in and the JSON library, and say nothing of a r
 Several of the rules below share these gaps:
 - **Only calls in the history are covered.** One that's refused as malformed, at a limit or because
   the real server is full isn't there. So a client can be blamed for giving up after real 507s.
-- **Grading assumes that the client got every reply,** before its next try at that record or page.
+- **Grading assumes that the client got every reply,** before its next try at that record or page,
+  and got a page before it created any record that's on it.
 - **Answers are proved one call at a time.** It's only tested that each call uses its session's own
   script and seed, and starts from the turns, pause and count of records that the last call left.
 
@@ -228,9 +229,10 @@ A call's turn is its place among the session's creates, or among its list calls.
     told that it will.
   - No route changes a version of an endpoint, or a session's version or seed, or sets its clock back.
   - No request inside a session is answered with the stored reply to an earlier one.
+  - The check for `never_strikes` refuses no fault that any seed and call could have met.
 - **Only tested:** The draws for a `percent`, which of several faults wins, and what each kind does.
   That a wait changes only the clock, and that a whole run repeats exactly, across restarts and beside
-  other sessions.
+  other sessions. That a fault which can't strike is refused, and makes no version.
 
 ### A silent pause differs only in what it says
 - **Proved:**
@@ -249,7 +251,7 @@ A call's turn is its place among the session's creates, or among its list calls.
   key or none is saved, with its key, unless it meets a fault or a pause.
 - **Checked on every change:** No two of a session's records share a key.
 - **Only tested:** Reading the key and the reference from the request, and whether a retry gets its
-  own record back or 409 `key_reused`.
+  own record back or 409 `key_reused`, however its fields are ordered or nested.
 
 ### Findings are proved by their calls, and are fair
 src/evidence.stet defines the four mistakes, with every excuse under Grades. A list's two findings
@@ -264,8 +266,11 @@ have their own section, below.
     saved.
   - Only a duplicate rests on anything that the client wasn't shown. A record is only ever saved by
     a call that's answered with success, or with a failure that says it may have taken effect.
-  - A client has none of the four if it saves each record once, waits out every refusal before it
-    calls again, gets a 201 for each record, and ends by reading the list to its end.
+  - A duplicate cites an earlier call that saved the same reference, or whose page showed it. A client
+    that saves a record which the session began with, after a page has shown it, is always blamed.
+  - A client has none of the four if it saves each record once, and none that a page has shown it,
+    waits out every refusal before it calls again, gets a 201 for each record, and ends by reading the
+    list to its end.
   - A client isn't blamed for missed pages if it waits as it's told, reads on from every page that
     has records, and ends by making its tries at one place in the list while no other listing ends.
     It may use any cursors.
@@ -320,8 +325,13 @@ it got.
 ### History and grades last
 - **Proved:** Saved calls and records never change, unless their session is deleted. A session gets
   its grade and its report together, and after that it can only be deleted.
-- **Only tested:** That answered calls and reports survive a crash, a power loss or a full disk, and
-  that deleting a session leaves none of its rows.
+- **Only tested:** That answered calls and reports survive a crash, a power loss or a full disk.
+
+### A deleted session leaves nothing behind
+- **Checked by the compiler:** No route for sessions has the library keep a reply under a request key.
+- **Checked on every change:** No two of a developer's sessions were started under the same key.
+- **Only tested:** That deleting sessions leaves no row in any table, and that the server holds under
+  60 MB after 10,000 of them. What a repeated start gets, and that its key lasts as long as its session.
 
 ### One developer's calls are limited
 - **Proved:** No route adds a call that leaves its developer with over 20,000. A session that's cut
