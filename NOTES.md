@@ -34,12 +34,13 @@ None.
 - A duplicate is blamed even if the first save was hidden behind a failure, since the failure says
   that the record may have been saved.
 - A second call for the same record or page is taken to have been sent after the reply to the first,
-  even if the real network lost that reply. Calls for different ones may overlap.
+  even if the real network lost that reply. So is a create after a page that showed its record. Other
+  calls may overlap.
 - A seed gives the same faults on the same version of an endpoint, and every version is kept. A
   session that names no version gets the latest.
 - Mishandling a repeated record isn't a finding, unless it makes the client stop early, create
   something twice or hand in an id twice.
-- A finish ignores any field beside `imported`, even if that's null. Its body isn't read at all
+- A finish that has `imported`, even a null one, ignores its other fields. Its body isn't read at all
   if the session is finished, or has no import to do.
 - A body over 64 KiB gets 413, even if it's a contract, or a list for a session that's finished.
 - A job's references are compared byte for byte, so `existing-01` isn't that of an existing record.

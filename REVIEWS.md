@@ -1,4 +1,6 @@
 # Reviews
+Each is as it was written. Since then, the first review's two bugs and the second's gaps 1 and 10 have
+been fixed, and a fault that others would always beat (in its gap 5) is refused.
 
 ## 2027-01-08, at 0355145
 Two bugs were seen. Neither is in silent pauses.
