@@ -11,7 +11,12 @@ import server/verbs { Verbs }
 import ./any_client { AnyClient, Step }
 import ./careful_client { CarefulClient, Task, Order, Reading, Recovery }
 import ./contract { Contract, Job, RetryWait }
-import ./faults { Effect, Failure, Fault, Pause, Percent, Seed, ShortPage, Trigger }
+import ./faults { Effect, Failure, Fault, Pause, Percent, SaveThenFail, Seed, ShortPage, Trigger }
+import ./helpers/sample_faults {
+  NewFault, by_chance, create_failure, first_create_fails, first_create_pauses,
+  first_save_is_hidden, hidden_save, list_failure, list_is_down, on_calls, pause, repeat_records,
+  short_page, two_saves_are_hidden,
+}
 import ./runs { Run, bare_body, begin, findings_in, ids_on, is_bare_429, longest_pause_ms, run_of }
 
 const admin_settings = ["ADMIN_NAME=admin", "ADMIN_PASSWORD=admin password"]
@@ -132,21 +137,61 @@ test "developers can list the endpoints, and visitors can't" with scenarios {
 
 // ## Faults
 
-const first_save_is_hidden = `{"effect":{"kind":"save_then_fail"},"when":{"calls":[1]}}`
-const two_saves_are_hidden = first_save_is_hidden.replace("[1]", "[1,2]")
+fn attach(lead: TestClient, fault: NewFault, endpoint: Str = "orders") -> Reply {
+  attach_json(lead, json.encode(fault), endpoint)
+}
 
-const list_is_down = `{"effect":{"kind":"failure","operation":"list"},"when":{"percent":100}}`
-const first_create_fails = `{"effect":{"kind":"failure","operation":"create"},"when":{"calls":[1]}}`
+fn attach_json(lead: TestClient, body: Str, endpoint: Str = "orders") -> Reply {
+  lead.post("/endpoints/{endpoint}/faults", body)
+}
 
-const first_create_pauses =
-  `{"effect":{"kind":"pause","operation":"create","seconds":30},"when":{"calls":[1]}}`
+// Other tests write their faults with the server's own types, so they'd miss a changed name.
+test "each kind of fault is read as README.md spells it, with its defaults" with scenarios {
+  with_server(() => {
+    (_, lead) = (set_up("\{}", []), admin())
+    spellings: List<(Text, NewFault)> = [
+      (
+        `{"effect":{"kind":"failure","operation":"create"},"when":{"calls":[1,3]}}`,
+        on_calls([1, 3], :failure(Failure { operation: :create, status: 500 })),
+      ),
+      (
+        `{"effect":{"kind":"failure","operation":"list","status":503},"when":{"percent":30}}`,
+        by_chance(30, :failure(Failure { operation: :list, status: 503 })),
+      ),
+      (
+        `{"effect":{"kind":"save_then_fail"},"when":{"calls":[2]}}`,
+        on_calls([2], :save_then_fail(SaveThenFail { status: 500 })),
+      ),
+      (
+        `{"effect":{"kind":"save_then_fail","status":504},"when":{"percent":30}}`,
+        by_chance(30, :save_then_fail(SaveThenFail { status: 504 })),
+      ),
+      (
+        `{"effect":{"kind":"pause","operation":"create","seconds":30},"when":{"calls":[4]}}`,
+        on_calls([4], pause(:create, seconds: 30)),
+      ),
+      (
+        `{"effect":{"kind":"short_page","size":0},"when":{"calls":[3]}}`,
+        on_calls([3], short_page(0)),
+      ),
+      (
+        `{"effect":{"kind":"repeat_records","count":2},"when":{"percent":100}}`,
+        by_chance(100, repeat_records(2)),
+      ),
+    ]
+    for (body, fault) in spellings {
+      reply = attach_json(lead, body)
+      expect reply.status() == 201 and json.decode<NewFault>(reply.body) == fault
+    }
+  })
+}
 
 test "a lead attaches and detaches faults, which developers can't see" with scenarios {
   with_server(() => {
     (lead, ann) = (admin(), hire("ann", "developer"))
     _ = lead.post("/endpoints", `{"name":"orders"}`)
-    expect lead.post("/endpoints/orders/faults", first_save_is_hidden).int_at("id") == 2
-    expect attach(lead, first_create_pauses.replace("[1]", "[2]")).int_at("id") == 3
+    expect attach(lead, first_save_is_hidden).int_at("id") == 2
+    expect attach(lead, on_calls([2], pause(:create, seconds: 30))).int_at("id") == 3
     expect lead.delete("/endpoints/orders/faults/2").status() == 204
     expect lead.delete("/endpoints/orders/faults/2").status() == 404
     _ = lead.put("/endpoints/orders/contract", `{"tries":2}`)
@@ -157,7 +202,7 @@ test "a lead attaches and detaches faults, which developers can't see" with scen
     expect lead.get("/endpoints/orders/faults?version=3").int_at("faults.size") == 2
 
     expect ann.get("/endpoints/orders/faults").status() == 403
-    expect ann.post("/endpoints/orders/faults", first_save_is_hidden).status() == 403
+    expect attach(ann, first_save_is_hidden).status() == 403
     expect not ann.get("/endpoints/orders").contains("pause")
   })
 }
@@ -173,25 +218,18 @@ test "a fault that makes no sense is refused, and so is one too many" with scena
       `{"effect":{"kind":"save_then_fail"},"when":{"percent":101}}`,
       `{"effect":{"kind":"save_then_fail"}}`,
     ]
-    for body in bodies {
-      expect lead.post("/endpoints/orders/faults", body).status() == 400
-    }
+    for body in bodies { expect attach_json(lead, body).status() == 400 }
 
     for turn in 1..=32 {
-      expect attach(lead, first_create_pauses.replace("[1]", "[{turn}]")).status() == 201
+      expect attach(lead, on_calls([turn], pause(:create, seconds: 30))).status() == 201
     }
 
     for turn in [1, 33] {
-      refusal = attach(lead, first_create_pauses.replace("[1]", "[{turn}]"))
+      refusal = attach(lead, on_calls([turn], pause(:create, seconds: 30)))
       expect refusal.status() == 409 and refusal.text_at("error") == "quota"
     }
   })
 }
-
-const every_page_repeats = `{"effect":{"kind":"repeat_records","count":2},"when":{"percent":100}}`
-const second_list_fails = list_is_down.replace(`"percent":100`, `"calls":[2]`)
-
-fn attach(lead: TestClient, fault: Str) -> Reply { lead.post("/endpoints/orders/faults", fault) }
 
 fn is_blocked_by(reply: Reply, id: Int) -> Bool {
   reply.status() == 409
@@ -202,26 +240,27 @@ fn is_blocked_by(reply: Reply, id: Int) -> Bool {
 test "a fault can't be attached behind one that strikes every call of its operation"
     with scenarios {
   with_server(() => {
+    every_page_repeats = by_chance(100, repeat_records(2))
+    second_list_fails = on_calls([2], list_failure)
     (_, lead) = (set_up(three_pages, [every_page_repeats]), admin())
-    short_page = `{"effect":{"kind":"short_page","size":1},"when":{"percent":30}}`
     expect is_blocked_by(attach(lead, second_list_fails), 2)
-    expect is_blocked_by(attach(lead, short_page), 2)
-    expect attach(lead, first_create_fails.replace("[1]", "[2]")).status() == 201
+    expect is_blocked_by(attach(lead, by_chance(30, short_page(1))), 2)
+    expect attach(lead, on_calls([2], create_failure)).status() == 201
     expect lead.get("/endpoints/orders").int_at("version") == 3
 
     _ = lead.post("/endpoints", `{"name":"other"}`)
-    expect lead.post("/endpoints/other/faults", second_list_fails).status() == 201
-    expect lead.post("/endpoints/other/faults", every_page_repeats).status() == 201
+    expect attach(lead, second_list_fails, endpoint: "other").status() == 201
+    expect attach(lead, every_page_repeats, endpoint: "other").status() == 201
   })
 }
 
 test "a fault can't be attached if others name all of its calls between them" with scenarios {
   with_server(() => {
-    _ = set_up(three_pages, [two_saves_are_hidden, first_create_pauses.replace("[1]", "[3]")])
+    _ = set_up(three_pages, [two_saves_are_hidden, on_calls([3], pause(:create, seconds: 30))])
     lead = admin()
-    expect is_blocked_by(attach(lead, first_create_fails.replace("[1]", "[1,3]")), 2)
-    for when in [`"calls":[3,4]`, `"percent":99`, `"calls":[5]`] {
-      expect attach(lead, first_create_fails.replace(`"calls":[1]`, when)).status() == 201
+    expect is_blocked_by(attach(lead, on_calls([1, 3], create_failure)), 2)
+    for when in [Trigger.calls([3, 4]), :percent(99), :calls([5])] {
+      expect attach(lead, NewFault { effect: create_failure, when }).status() == 201
     }
 
     expect lead.get("/endpoints/orders").int_at("version") == 6
@@ -232,7 +271,8 @@ test "a fault's other refusals come before the one for never striking" with scen
   with_server(() => {
     (ann, lead) = (set_up("\{}", [list_is_down]), admin())
     expect attach(ann, list_is_down).status() == 403
-    expect attach(lead, list_is_down.replace("100", "101")).status() == 400
+    malformed = `{"effect":{"kind":"failure","operation":"list"},"when":{"percent":101}}`
+    expect attach_json(lead, malformed).status() == 400
     for _ in 3..=1_000 { _ = lead.put("/endpoints/orders/contract", "\{}") }
     expect attach(lead, list_is_down).text_at("error") == "quota"
   })
@@ -262,8 +302,8 @@ test "a saved endpoint keeps a fault that never strikes, and can still be edited
   scenarios.run(() => exit_code_of(serve_with_unchecked_route), settings: admin_settings, () => {
     lead = admin()
     script = json.encode([
-      Fault { id: 2, effect: :short_page(ShortPage { size: 1 }), when: :percent(100) },
-      Fault { id: 3, effect: :failure(Failure { operation: :list }), when: :calls([1]) },
+      Fault { id: 2, effect: short_page(1), when: :percent(100) },
+      Fault { id: 3, effect: list_failure, when: :calls([1]) },
     ])
     expect lead.post("/unchecked", script).status() == 204
     expect lead.put("/endpoints/orders/contract", three_pages).status() == 200
@@ -279,12 +319,10 @@ test "a saved endpoint keeps a fault that never strikes, and can still be edited
 // ## Sessions
 
 // Defines the endpoint "orders", and returns a developer who can practice on it.
-fn set_up(contract: Str, attached: [Str]) -> TestClient {
+fn set_up(contract: Str, attached: [NewFault]) -> TestClient {
   lead = admin()
   expect lead.post("/endpoints", `{"name":"orders","contract":` + contract + "}").status() == 201
-  for fault in attached {
-    expect lead.post("/endpoints/orders/faults", fault).status() == 201
-  }
+  for fault in attached { expect attach(lead, fault).status() == 201 }
 
   hire("ann", "developer")
 }
@@ -552,7 +590,7 @@ test "a hidden save is answered exactly as a plain failure is" with scenarios {
     hidden = begin(ann).create("A-1")
     lead = admin()
     _ = lead.delete("/endpoints/orders/faults/2")
-    _ = lead.post("/endpoints/orders/faults", first_create_fails)
+    _ = attach(lead, first_create_fails)
     run = begin(ann)
     failed = run.create("A-1")
     expect failed.status() == hidden.status() and failed.body == hidden.body
@@ -605,13 +643,10 @@ test "calls that race under one key make one record" with scenarios {
 
 // ## Listing records
 
-const second_page_repeats = `{"effect":{"kind":"repeat_records","count":1},"when":{"calls":[2]}}`
-const third_page_is_empty = `{"effect":{"kind":"short_page","size":0},"when":{"calls":[3]}}`
-
 test "the cursors lead through repeated and empty pages to every record" with scenarios {
   with_server(() => {
     contract = `{"page_size":2,"existing_records":4}`
-    run = begin(set_up(contract, [second_page_repeats, third_page_is_empty]))
+    run = begin(set_up(contract, [on_calls([2], repeat_records(1)), on_calls([3], short_page(0))]))
     first = run.list()
     expect ids_on(first) == [1, 2] and first.text_at("records.0.fields.reference") == "existing-1"
 
@@ -645,11 +680,11 @@ test "a cursor that no page gave is refused" with scenarios {
   })
 }
 
-const unlucky = [
-  `{"effect":{"kind":"save_then_fail","status":504},"when":{"percent":30}}`,
-  `{"effect":{"kind":"pause","operation":"create","seconds":2},"when":{"percent":20}}`,
-  `{"effect":{"kind":"failure","operation":"list","status":503},"when":{"percent":30}}`,
-  `{"effect":{"kind":"short_page","size":1},"when":{"percent":30}}`,
+const unlucky: List<NewFault> = [
+  by_chance(30, :save_then_fail(SaveThenFail { status: 504 })),
+  by_chance(20, pause(:create, seconds: 2)),
+  by_chance(30, :failure(Failure { operation: :list, status: 503 })),
+  by_chance(30, short_page(1)),
 ]
 
 // Makes the same calls each time, and returns their replies.
@@ -708,7 +743,7 @@ test "a run whose every request has a key can be repeated" with scenarios {
 
 test "a client that waits under its record's key isn't called impatient" with scenarios {
   with_server(() => {
-    run = begin(set_up("\{}", [first_create_pauses.replace("[1]", "[1,2]")])).keyed("k")
+    run = begin(set_up("\{}", [on_calls([1, 2], pause(:create, seconds: 30))])).keyed("k")
     for _ in 0..2 {
       expect run.create("A-1").status() == 429 and run.wait(30_000).status() == 200
     }
@@ -721,7 +756,7 @@ test "a client that waits under its record's key isn't called impatient" with sc
 
 test "a careless client gets each kind of finding, with the calls that prove it" with scenarios {
   with_server(() => {
-    third_create_pauses = first_create_pauses.replace("[1]", "[3]")
+    third_create_pauses = on_calls([3], pause(:create, seconds: 30))
     contract = `{"page_size":2,"existing_records":3}`
     run = begin(set_up(contract, [first_save_is_hidden, third_create_pauses]))
     first_page = run.list()
@@ -805,11 +840,9 @@ test "a call that races with the finish is either graded or refused" with scenar
 // ## Giving up on a page
 
 // The list has three pages, and a client has five tries.
-fn set_up_failing_lists(failing: [Int], retry_wait_ms: RetryWait = 0) -> TestClient {
+fn set_up_failing_lists(failing: faults.Turns, retry_wait_ms: RetryWait = 0) -> TestClient {
   contract = Contract { existing_records: 25, retry_wait_ms }
-  set_up(json.encode(contract), [
-    list_is_down.replace(`"percent":100`, `"calls":` + json.encode(failing)),
-  ])
+  set_up(json.encode(contract), [on_calls(failing, list_failure)])
 }
 
 // Reads from the first page until the end of the list, or its first failure.
@@ -906,7 +939,7 @@ test "a client is blamed for creating the existing records that it has read" wit
 test "a hidden save of an existing record is blamed, but no save before a page showed it"
     with scenarios {
   with_server(() => {
-    run = begin(set_up(three_pages, [first_save_is_hidden.replace("[1]", "[2]")]))
+    run = begin(set_up(three_pages, [on_calls([2], hidden_save)]))
     cursor = run.list().text_at("next")
     expect run.create("existing-11", "k11").status() == 201
     for status in [500, 201] { expect run.create("existing-10", "k10").status() == status }
@@ -1046,10 +1079,7 @@ test "a developer's sessions hold 20,000 calls, and one that's refused a call ta
 
 const usual_job = `{"create":["A","B"],"import":true}`
 
-const usual_faults: List<Text> = [
-  first_save_is_hidden,
-  second_page_repeats.replace(`"count":1`, `"count":3`),
-]
+const usual_faults: List<NewFault> = [first_save_is_hidden, on_calls([2], repeat_records(3))]
 
 fn contract_with(job: Str) -> Text { `{"existing_records":25,"job":` + job + "}" }
 
@@ -1171,7 +1201,7 @@ test "handing in a guess doesn't show whether a failure hid a save" with scenari
     (ann, lead) = (set_up(contract_with(usual_job), usual_faults), admin())
     hidden = begin(ann)
     _ = lead.delete("/endpoints/orders/faults/2")
-    _ = lead.post("/endpoints/orders/faults", first_create_fails)
+    _ = attach(lead, first_create_fails)
     plain = begin(ann)
     for run in [hidden, plain] { expect run.create("A", "a").status() == 500 }
 
@@ -1200,7 +1230,7 @@ test "a finish with no list hands in nothing" with scenarios {
 
 test "a list under a misspelled name is refused, and can then be handed in" with scenarios {
   with_server(() => {
-    ann = set_up(contract_with(`{"import":true}`), [second_list_fails.replace("[2]", "[1]")])
+    ann = set_up(contract_with(`{"import":true}`), [on_calls([1], list_failure)])
     runs = List.filled_by(4, _ => begin(ann))
     for run in runs {
       for _ in 0..2 { run.sync() }
@@ -1352,10 +1382,7 @@ test "an empty list loses every record, and no list leaves the import undone" wi
 
 test "a client that gives up fairly passes only if it has no job" with scenarios {
   with_server(() => {
-    outage = [
-      first_save_is_hidden.replace("[1]", "[1,2,3,4,5]"),
-      list_is_down.replace(`"percent":100`, `"calls":[2,3,4,5,6]`),
-    ]
+    outage = [on_calls([1, 2, 3, 4, 5], hidden_save), on_calls([2, 3, 4, 5, 6], list_failure)]
     with_job = begin(set_up(contract_with(usual_job), outage))
     _ = admin().put("/endpoints/orders/contract", `{"existing_records":25}`)
     without = begin(with_job.client)
@@ -1390,11 +1417,14 @@ test "a reference is undone until a page or a 201 confirms it, even if no fault 
 
 // ## Silent pauses
 
-fn pause_with(silent: Str) -> Text {
-  first_create_pauses.replace(`"seconds":30`, `"seconds":30,"silent":` + silent)
+// Writes a fault on the first call, whose effect has these fields and then any JSON for `silent`.
+fn json_with_silent(fields: Str, silent: Str) -> Text {
+  `{"effect":{` + fields + `,"silent":` + silent + `},"when":{"calls":[1]}}`
 }
 
-const silent_pause = pause_with("true")
+const pause_fields = `"kind":"pause","operation":"create","seconds":30`
+
+const silent_pause = on_calls([1], pause(:create, seconds: 30, silent: true))
 const three_pages = `{"existing_records":25}`
 
 fn Run.expect_pass(self, calls: Int) {
@@ -1454,7 +1484,7 @@ test "a pause stays silent across a restart, and the history gives its end only 
 test "an ordinary pause after a silent one says when it ends, and has to be waited out"
     with scenarios {
   with_server(() => {
-    ordinary = first_create_pauses.replace("30", "10").replace("[1]", "[2]")
+    ordinary = on_calls([2], pause(:create, seconds: 10))
     run = begin(set_up(three_pages, [silent_pause, ordinary]))
     expect is_bare_429(run.create("A", "a"))
     _ = run.wait(30_000)
@@ -1474,7 +1504,7 @@ test "an ordinary pause after a silent one says when it ends, and has to be wait
 
 test "an import can wait out a silent pause" with scenarios {
   with_server(() => {
-    fault = silent_pause.replace("create", "list").replace("30", "60").replace("[1]", "[2]")
+    fault = on_calls([2], pause(:list, seconds: 60, silent: true))
     run = begin(set_up(contract_with(`{"import":true}`), [fault]))
     cursor = run.list().text_at("next")
     expect is_bare_429(run.list(cursor))
@@ -1490,38 +1520,40 @@ test "only a pause can be silent, and it's listed as it was attached" with scena
   with_server(() => {
     _ = set_up(three_pages, [
       silent_pause,
-      first_create_pauses.replace("[1]", "[2]"),
-      pause_with("false").replace("[1]", "[3]"),
+      on_calls([2], pause(:create, seconds: 30)),
+      on_calls([3], pause(:create, seconds: 30, silent: false)),
     ])
     lead = admin()
     for value in [`"yes"`, `"true"`, "1", "0"] {
-      expect lead.post("/endpoints/orders/faults", pause_with(value)).status() == 400
+      expect attach_json(lead, json_with_silent(pause_fields, value)).status() == 400
     }
 
     for other in [
-      first_create_fails,
-      first_save_is_hidden,
-      second_page_repeats,
-      third_page_is_empty,
+      `"kind":"failure","operation":"create"`,
+      `"kind":"save_then_fail"`,
+      `"kind":"repeat_records","count":1`,
+      `"kind":"short_page","size":0`,
     ] {
       for value in ["true", "false", "null"] {
-        body = other.replace(`},"when"`, `,"silent":` + value + `},"when"`)
-        expect lead.post("/endpoints/orders/faults", body).status() == 400
+        expect attach_json(lead, json_with_silent(other, value)).status() == 400
       }
     }
 
     listed = lead.get("/endpoints/orders/faults")
-    pause = `{"kind":"pause","operation":"create","seconds":30`
+    opening = `{` + pause_fields
     expect listed.int_at("version") == 4
-    expect listed.json_at("faults.0.effect") == pause + `,"silent":true}`
-    expect listed.json_at("faults.1.effect") == pause + "}"
-    expect listed.json_at("faults.2.effect") == pause + `,"silent":false}`
+    expect listed.json_at("faults.0.effect") == opening + `,"silent":true}`
+    expect listed.json_at("faults.1.effect") == opening + "}"
+    expect listed.json_at("faults.2.effect") == opening + `,"silent":false}`
   })
 }
 
 test "a pause that isn't silent says when it ends" with scenarios {
   with_server(() => {
-    told = begin(set_up(three_pages, [pause_with(each("false", "null"))])).create("A", "a")
+    ann = set_up(three_pages, [])
+    expect attach_json(admin(), json_with_silent(pause_fields, each("false", "null"))).status()
+      == 201
+    told = begin(ann).create("A", "a")
     expect told.status() == 429 and told.contains("retry-after")
     expect told.header("retry-after") == "30" and told.int_at("retry_at_ms") == 30_000
   })
@@ -1529,7 +1561,7 @@ test "a pause that isn't silent says when it ends" with scenarios {
 
 test "retries during a silent pause aren't impatient, and use up no fault" with scenarios {
   with_server(() => {
-    second_create_fails = first_create_fails.replace("[1]", "[2]")
+    second_create_fails = on_calls([2], create_failure)
     run = begin(set_up(`{"retry_wait_ms":5000}`, [silent_pause, second_create_fails]))
     for wait_ms in [0, 1_000, 2_000, 4_000, 8_000, 16_000] {
       expect is_bare_429(run.create("A", "a")) and is_bare_429(run.list())
@@ -1556,7 +1588,7 @@ test "a client may give up during a silent pause, but only after its tries" with
 
 test "an early retry of a failure is impatient, even if it meets a silent pause" with scenarios {
   with_server(() => {
-    attached: List<Text> = [first_create_fails, silent_pause.replace("[1]", "[2]")]
+    attached = [first_create_fails, on_calls([2], pause(:create, seconds: 30, silent: true))]
     run = begin(set_up(`{"retry_wait_ms":5000}`, attached))
     expect run.create("A", "a").status() == 500
     for _ in 0..2 { expect is_bare_429(run.create("A", "a")) }
@@ -1577,19 +1609,17 @@ test "calls that race into a silent pause all get a bare 429" with scenarios {
 
 // ## Any script
 
-data Attached is json.Json { effect: Effect, when: Trigger }
-
 type Script = List<(Effect, Percent)> where it.size <= 5
 type FewRecords = Int where 0 <= it <= 8
 type SmallPage = Int where 1 <= it <= 3
 type FewTries = Int where 1 <= it <= 4
 
-fn by_chance(script: Script) -> List<Text> {
+fn by_chances(script: Script) -> List<NewFault> {
   by_timing(script.map(((effect, percent)) => (effect, Timing.chance(percent))))
 }
 
 fn begin_with(contract: Contract, script: Script, seed: Seed) -> Run {
-  begin_seeded(set_up(json.encode(contract), by_chance(script)), seed)
+  begin_seeded(set_up(json.encode(contract), by_chances(script)), seed)
 }
 
 // These are small enough that faults are often in each other's way, and that a short search finds
@@ -1623,7 +1653,7 @@ test "a fault is attached just if some seed and call would meet it" (script: Cro
       }
 
       fault = Fault { id: kept.size + 2, effect, when }
-      reply = attach(lead, json.encode(Attached { effect, when }))
+      reply = attach(lead, NewFault { effect, when })
       if is_ever_met(kept + [fault], fault) {
         expect reply.status() == 201
         kept.push(fault)
@@ -1734,19 +1764,15 @@ fn attachable(script: [(Effect, Timing)]) -> List<(Effect, Timing)> {
   kept
 }
 
-fn by_timing(script: [(Effect, Timing)]) -> List<Text> {
-  attachable(script)
-    .map(((effect, timing)) => json.encode(Attached { effect, when: timing.trigger() }))
+fn by_timing(script: [(Effect, Timing)]) -> List<NewFault> {
+  attachable(script).map(((effect, timing)) => NewFault { effect, when: timing.trigger() })
 }
 
 fn set_up_timed(contract: Contract, script: TimedScript) -> TestClient {
   set_up(json.encode(contract), by_timing(script))
 }
 
-const stumbling_lists: TimedScript = [
-  (:failure(Failure { operation: :list }), :chance(40)),
-  (:short_page(ShortPage { size: 0 }), :chance(15)),
-]
+const stumbling_lists: TimedScript = [(list_failure, :chance(40)), (short_page(0), :chance(15))]
 
 fn begin_seeded(client: TestClient, seed: Seed) -> Run {
   begin(client, json.object().put("endpoint", "orders").put("seed", seed).finish())
@@ -1802,7 +1828,7 @@ test "a careful client isn't blamed, however it recovers a batch of hidden saves
 ) with scenarios {
   with_server(() => {
     contract = Contract { existing_records, page_size }
-    ann = set_up(json.encode(contract), [two_saves_are_hidden] + by_chance(script))
+    ann = set_up(json.encode(contract), [two_saves_are_hidden] + by_chances(script))
     expect_fair_report(begin_seeded(ann, seed), contract, [:create_batch(recovery, reading, order)])
   })
 }
@@ -1825,7 +1851,7 @@ test "a client that starts its listing again in an outage may give up after its 
     with scenarios {
   with_server(() => {
     contract = Contract { existing_records: 2, page_size: 1, tries: 2 }
-    ann = set_up_timed(contract, [(:failure(Failure { operation: :list }), :stretch(2, 3))])
+    ann = set_up_timed(contract, [(list_failure, :stretch(2, 3))])
     expect_fair_report(begin(ann), contract, [:read_all(:start_again)])
     expect_fair_report(begin(ann), contract, [
       :create_while_reading(:look_then_resend, :start_again),
@@ -1887,11 +1913,11 @@ test "any client's report agrees with the replies that it got, which a second ru
 }
 
 fn without_silence(effect: Effect) -> Effect {
-  if effect is :pause(pause) { :pause(Pause { ..pause, silent: none }) } else { effect }
+  if effect is :pause(its) { pause(its.operation, its.seconds) } else { effect }
 }
 
 test "silence changes only the 429s of its own pauses" (
-  pause: Pause,
+  first: Pause,
   percent: Percent,
   others: TimedScript,
   seed: Seed,
@@ -1901,13 +1927,13 @@ test "silence changes only the 429s of its own pauses" (
   with_server(() => {
     contract = Contract { existing_records: 3, page_size: 1, retry_wait_ms }
     var script: List<(Effect, Timing)> = [
-      (:pause(Pause { ..pause, silent: true }), :chance(percent)),
+      (pause(first.operation, first.seconds, silent: true), :chance(percent)),
     ]
     script = attachable(script + others)
     (ann, lead) = (set_up(json.encode(contract), by_timing(script)), admin())
     _ = lead.post("/endpoints", `{"name":"told","contract":` + json.encode(contract) + "}")
     for fault in by_timing(script.map(((effect, timing)) => (without_silence(effect), timing))) {
-      expect lead.post("/endpoints/told/faults", fault).status() == 201
+      expect attach(lead, fault, endpoint: "told").status() == 201
     }
 
     run = begin_seeded(ann, seed)
@@ -2221,8 +2247,8 @@ test "a developer can't tell which fault is attached, or whether a failure hid a
     _ = worlds.secretly_either(
       owner: lead,
       outsiders: [ann],
-      () => lead.post("/endpoints/orders/faults", first_save_is_hidden),
-      () => lead.post("/endpoints/orders/faults", first_create_fails),
+      () => attach(lead, first_save_is_hidden),
+      () => attach(lead, first_create_fails),
     )
     expect begin(ann).create("A-1", "k").status() == 500
   })
@@ -2235,8 +2261,8 @@ test "a developer can't tell how long a silent pause is" with scenarios {
     _ = worlds.secretly_either(
       owner: lead,
       outsiders: [ann],
-      () => lead.post("/endpoints/orders/faults", silent_pause),
-      () => lead.post("/endpoints/orders/faults", silent_pause.replace("30", "60")),
+      () => attach(lead, on_calls([1], pause(:create, seconds: 30, silent: true))),
+      () => attach(lead, on_calls([1], pause(:create, seconds: 60, silent: true))),
     )
     run = begin(ann)
     expect is_bare_429(run.create("A", "a")) and is_bare_429(run.list())
@@ -2252,7 +2278,7 @@ test "a developer can't tell how long a silent pause is" with scenarios {
 fn define_endpoint() {
   lead = admin()
   _ = lead.post("/endpoints", `{"name":"orders","contract":{"page_size":1}}`)
-  _ = lead.post("/endpoints/orders/faults", first_create_pauses.replace("[1]", "[9]"))
+  _ = attach(lead, on_calls([9], pause(:create, seconds: 30)))
 }
 
 fn with_endpoint(scene: fn()) {
@@ -2277,7 +2303,7 @@ fn set_up_customer(name: Str) -> Customer {
   _ = done.finish()
 
   // The library repeats this request, so it's for a fault that can be attached more than once.
-  _ = attach(lead, every_page_repeats.replace("100", "50"))
+  _ = attach(lead, by_chance(50, repeat_records(2)))
   spare = enter("/login", name)
   Customer {
     people: [developer],
@@ -2330,7 +2356,7 @@ fn with_endpoint_to_search(scene: fn()) {
 
 test "the search isn't sent a scripted failure as a 500" with scenarios {
   with_endpoint_to_search(() => {
-    _ = admin().post("/endpoints/orders/faults", list_is_down)
+    _ = attach(admin(), list_is_down)
     run = begin(admin())
     expect run.list().status() == 502 and run.create("A").status() == 201
   })
