@@ -90,6 +90,20 @@ test "an endpoint is defined once, and survives a crash" with scenarios {
   })
 }
 
+// Other tests write their contracts with the server's own type, so they'd miss a changed name.
+test "a contract is read and shown as README.md spells it, with its defaults" with scenarios {
+  with_server(() => {
+    lead = admin()
+    expect lead.post("/endpoints", `{"name":"orders","contract":{}}`).json_at("contract")
+      == `{"description":"","reference_field":"reference","page_size":10,"existing_records":0,`
+        + `"tries":5,"retry_wait_ms":0}`
+
+    full = `{"description":"Sales","reference_field":"order","page_size":2,"existing_records":4,`
+      + `"tries":3,"retry_wait_ms":5000,"job":{"create":["A","B"],"import":true}}`
+    expect lead.put("/endpoints/orders/contract", full).json_at("contract") == full
+  })
+}
+
 test "an endpoint that makes no sense is refused" with scenarios {
   with_server(() => {
     lead = admin()
@@ -148,7 +162,7 @@ fn attach_json(lead: TestClient, body: Str, endpoint: Str = "orders") -> Reply {
 // Other tests write their faults with the server's own types, so they'd miss a changed name.
 test "each kind of fault is read as README.md spells it, with its defaults" with scenarios {
   with_server(() => {
-    (_, lead) = (set_up("\{}", []), admin())
+    (_, lead) = (set_up(Contract {}), admin())
     spellings: List<(Text, NewFault)> = [
       (
         `{"effect":{"kind":"failure","operation":"create"},"when":{"calls":[1,3]}}`,
@@ -269,7 +283,7 @@ test "a fault can't be attached if others name all of its calls between them" wi
 
 test "a fault's other refusals come before the one for never striking" with scenarios {
   with_server(() => {
-    (ann, lead) = (set_up("\{}", [list_is_down]), admin())
+    (ann, lead) = (set_up(Contract {}, [list_is_down]), admin())
     expect attach(ann, list_is_down).status() == 403
     malformed = `{"effect":{"kind":"failure","operation":"list"},"when":{"percent":101}}`
     expect attach_json(lead, malformed).status() == 400
@@ -306,7 +320,7 @@ test "a saved endpoint keeps a fault that never strikes, and can still be edited
       Fault { id: 3, effect: list_failure, when: :calls([1]) },
     ])
     expect lead.post("/unchecked", script).status() == 204
-    expect lead.put("/endpoints/orders/contract", three_pages).status() == 200
+    expect lead.put("/endpoints/orders/contract", json.encode(three_pages)).status() == 200
     expect lead.get("/endpoints/orders/faults").json_at("faults") == script
     expect attach(lead, first_create_fails).status() == 201
     expect ids_on(begin(lead).list()) == [1]
@@ -318,18 +332,21 @@ test "a saved endpoint keeps a fault that never strikes, and can still be edited
 
 // ## Sessions
 
-// Defines the endpoint "orders", and returns a developer who can practice on it.
-fn set_up(contract: Str, attached: [NewFault]) -> TestClient {
-  lead = admin()
-  expect lead.post("/endpoints", `{"name":"orders","contract":` + contract + "}").status() == 201
-  for fault in attached { expect attach(lead, fault).status() == 201 }
+fn define(lead: TestClient, name: Str, contract: Contract, attached: [NewFault] = []) {
+  body = json.object().put("name", name).put("contract", contract).finish()
+  expect lead.post("/endpoints", body).status() == 201
+  for fault in attached { expect attach(lead, fault, endpoint: name).status() == 201 }
+}
 
+// Defines the endpoint "orders", and returns a developer who can practice on it.
+fn set_up(contract: Contract, attached: [NewFault] = []) -> TestClient {
+  define(admin(), "orders", contract, attached)
   hire("ann", "developer")
 }
 
 test "a session's clock moves only when its client waits" with scenarios {
   with_server(() => {
-    ann = set_up("\{}", [])
+    ann = set_up(Contract {})
     (run, other) = (begin(ann), begin(ann))
     expect run.wait(1_500).int_at("clock_ms") == 1_500 and run.wait(1).int_at("clock_ms") == 1_501
     expect run.wait(-1).status() == 400
@@ -342,8 +359,8 @@ test "a session's clock moves only when its client waits" with scenarios {
 
 test "a session stays on the version that it began with" with scenarios {
   with_server(() => {
-    ann = set_up(`{"tries":2}`, [])
-    run = begin(ann, `{"endpoint":"orders"}`)
+    ann = set_up(Contract { tries: 2 })
+    run = begin(ann, seed: none)
     _ = admin().put("/endpoints/orders/contract", `{"tries":3}`)
     expect ann.get(run.path).int_at("contract.tries") == 2
     expect ann.get(begin(ann).path).int_at("contract.tries") == 3
@@ -354,7 +371,7 @@ test "a session stays on the version that it began with" with scenarios {
 
 test "nobody else can see or use a session" with scenarios {
   with_server(() => {
-    run = begin(set_up("\{}", []))
+    run = begin(set_up(Contract {}))
     for other in [hire("bo", "developer"), admin()] {
       expect other.get(run.path).status() == 404 and other.delete(run.path).status() == 404
       expect Run { ..run, client: other }.wait(1).status() == 404
@@ -367,7 +384,7 @@ test "nobody else can see or use a session" with scenarios {
 
 test "a developer has at most 200 sessions, and can delete one to make room" with scenarios {
   with_server(() => {
-    ann = set_up("\{}", [])
+    ann = set_up(Contract {})
     runs = List.filled_by(200, _ => begin(ann))
     expect ann.post("/sessions", `{"endpoint":"orders"}`).status() == 409
     expect ann.delete(runs[0].path).status() == 204 and ann.get(runs[0].path).status() == 404
@@ -382,7 +399,7 @@ fn start_under(client: TestClient, key: Str, body: Str = `{"endpoint":"orders"}`
 test "a start's key is its developer's, and gives the first reply until the session is deleted"
     with scenarios {
   with_server(() => {
-    ana = set_up(three_pages, [])
+    ana = set_up(three_pages)
     first = start_under(ana, "s1")
     run = run_of(ana, first)
     expect first.int_at("clock_ms") == 0 and run.wait(1_000).status() == 200
@@ -409,7 +426,7 @@ test "a start's key is its developer's, and gives the first reply until the sess
 
 test "a start's key outlasts a day, and its session's finish" with scenarios {
   with_server(() => {
-    ana = set_up("\{}", [])
+    ana = set_up(Contract {})
     first = start_under(ana, "s1")
     run = run_of(ana, first)
     expect run.create("A", "s1").status() == 201 and run.finish().status() == 200
@@ -421,7 +438,7 @@ test "a start's key outlasts a day, and its session's finish" with scenarios {
 test "a start's key may be long, but not empty, and a refused start doesn't take it"
     with scenarios {
   with_server(() => {
-    ana = set_up("\{}", [])
+    ana = set_up(Contract {})
     for key in ["k", "K", `"k"`, "año", "k".repeat(20_000), "k".repeat(20_001)] {
       expect start_under(ana, key, `{"endpoint":"missing"}`).status() == 404
       first = start_under(ana, key)
@@ -441,7 +458,7 @@ test "a start's key may be long, but not empty, and a refused start doesn't take
 
 test "starts that race under one key make one session" with scenarios {
   with_server(() => {
-    ana = set_up("\{}", [])
+    ana = set_up(Contract {})
     replies = simulate(only: [], () => tasks.map_index(3, _ => start_under(ana, "s1")))
     expect replies.all(reply => reply.status() == 201 and reply.body == replies[0].body)
     expect ana.get("/sessions").int_at("sessions.size") == 1
@@ -463,7 +480,7 @@ test "an edit's key gets its first reply, whatever a start does with the same ke
 test "a retry after a hidden save makes a second record, unless it has the same key"
     with scenarios {
   with_server(() => {
-    ann = set_up("\{}", [first_save_is_hidden])
+    ann = set_up(Contract {}, [first_save_is_hidden])
     (careless, careful) = (begin(ann), begin(ann))
     expect careless.create("A-1").status() == 500 and careless.create("A-1").int_at("id") == 2
     expect careful.create("A-1", "k").status() == 500
@@ -481,7 +498,7 @@ test "a retry after a hidden save makes a second record, unless it has the same 
 
 test "a key is for one record in one session, however its JSON is laid out" with scenarios {
   with_server(() => {
-    ann = set_up("\{}", [])
+    ann = set_up(Contract {})
     run = begin(ann)
     expect run.send(`{"reference":"A-1","pesos":5}`, "k").int_at("id") == 1
     expect run.send(`{ "pesos": 5, "reference": "A-1" }`, "k").int_at("id") == 1
@@ -493,7 +510,7 @@ test "a key is for one record in one session, however its JSON is laid out" with
 
 test "a key works at each edge of what's allowed" with scenarios {
   with_server(() => {
-    run = begin(set_up("\{}", []))
+    run = begin(set_up(Contract {}))
     for index, key in ["k".repeat(255), "k", "K", `"k"`, "k, k", "año"] {
       for _ in 0..2 {
         expect run.create("A-{index}", key).int_at("id") == index + 1
@@ -507,7 +524,7 @@ test "a key works at each edge of what's allowed" with scenarios {
 
 test "a reference is the same work however its JSON spells it" with scenarios {
   with_server(() => {
-    run = begin(set_up("\{}", []))
+    run = begin(set_up(Contract {}))
     (plain, escaped) = (`{"reference":"Año"}`, `{"reference":"A\u00f1o"}`)
     expect run.send(plain, "k").int_at("id") == 1 and run.send(escaped, "k").int_at("id") == 1
     expect run.send(escaped).int_at("id") == 2
@@ -519,7 +536,7 @@ fn odd_record(value: Str) -> Text { `{"reference":"A-1","odd":` + value + "}" }
 
 test "an odd record can be retried and listed, unless its JSON is ambiguous" with scenarios {
   with_server(() => {
-    ann = set_up("\{}", [])
+    ann = set_up(Contract {})
     for value in ["[".repeat(2_000) + "]".repeat(2_000), "1e999", "-0", "9".repeat(400)] {
       run = begin(ann)
       for _ in 0..2 { expect run.send(odd_record(value), "k").status() == 201 }
@@ -566,7 +583,7 @@ test "at any depth, a retry gets its record just if it has the same fields" (see
     with scenarios {
   with_server(() => {
     var rng = random.new(seed)
-    (run, depth) = (begin(set_up("\{}", [])), rng.below(450))
+    (run, depth) = (begin(set_up(Contract {})), rng.below(450))
     first = run.send(nested_record(`{"x":"ñ","y":[1,2]}`, depth, edit rng), "k")
     expect first.status() == 201
     for same in [`{"x":"ñ","y":[1,2]}`, `{ "y": [1, 2], "\u0078": "\u00f1" }`] {
@@ -586,7 +603,7 @@ test "at any depth, a retry gets its record just if it has the same fields" (see
 
 test "a hidden save is answered exactly as a plain failure is" with scenarios {
   with_server(() => {
-    ann = set_up("\{}", [first_save_is_hidden])
+    ann = set_up(Contract {}, [first_save_is_hidden])
     hidden = begin(ann).create("A-1")
     lead = admin()
     _ = lead.delete("/endpoints/orders/faults/2")
@@ -600,7 +617,7 @@ test "a hidden save is answered exactly as a plain failure is" with scenarios {
 
 test "a pause says how long is left" with scenarios {
   with_server(() => {
-    run = begin(set_up("\{}", [first_create_pauses]))
+    run = begin(set_up(Contract {}, [first_create_pauses]))
     paused = run.create("A-1")
     expect paused.status() == 429 and paused.header("retry-after") == "30"
 
@@ -614,7 +631,7 @@ test "a pause says how long is left" with scenarios {
 
 test "a malformed create isn't a call, and uses up no fault" with scenarios {
   with_server(() => {
-    run = begin(set_up(`{"reference_field":"order"}`, [first_save_is_hidden]))
+    run = begin(set_up(Contract { reference_field: "order" }, [first_save_is_hidden]))
     bodies = [
       `{"reference":"A"}`,
       `{"order":""}`,
@@ -633,7 +650,7 @@ test "a malformed create isn't a call, and uses up no fault" with scenarios {
 
 test "calls that race under one key make one record" with scenarios {
   with_server(() => {
-    run = begin(set_up("\{}", [first_save_is_hidden]))
+    run = begin(set_up(Contract {}, [first_save_is_hidden]))
     replies = simulate(only: [], () => tasks.map_index(3, _ => run.create("A-1", "k")))
     expect replies.map(reply => reply.status()).sorted() == [201, 201, 500]
     expect replies.map(reply => reply.header("x-call")).sorted() == ["1", "2", "3"]
@@ -645,7 +662,7 @@ test "calls that race under one key make one record" with scenarios {
 
 test "the cursors lead through repeated and empty pages to every record" with scenarios {
   with_server(() => {
-    contract = `{"page_size":2,"existing_records":4}`
+    contract = Contract { page_size: 2, existing_records: 4 }
     run = begin(set_up(contract, [on_calls([2], repeat_records(1)), on_calls([3], short_page(0))]))
     first = run.list()
     expect ids_on(first) == [1, 2] and first.text_at("records.0.fields.reference") == "existing-1"
@@ -662,7 +679,7 @@ test "the cursors lead through repeated and empty pages to every record" with sc
 
 test "a record whose save was hidden is in the list" with scenarios {
   with_server(() => {
-    run = begin(set_up("\{}", [first_save_is_hidden]))
+    run = begin(set_up(Contract {}, [first_save_is_hidden]))
     expect run.list().body == `{"records":[],"next":null}`
     expect run.create("A-1").status() == 500 and ids_on(run.list()) == [1]
   })
@@ -670,7 +687,7 @@ test "a record whose save was hidden is in the list" with scenarios {
 
 test "a cursor that no page gave is refused" with scenarios {
   with_server(() => {
-    run = begin(set_up("\{}", []))
+    run = begin(set_up(Contract {}))
     _ = (run.create("A-1"), run.list())
     for cursor in ["after-call-1", "after-call-2", "after-call-3", "after-call--1", "10"] {
       expect run.list(cursor).text_at("error") == "bad_cursor"
@@ -702,13 +719,13 @@ fn replies_of(run: Run, between_calls: fn(Int)) -> List<Text> {
 
 test "the same seed and calls meet the same faults, whatever else happens" with scenarios {
   with_server(() => {
-    ann = set_up("\{}", unlucky)
+    ann = set_up(Contract {}, unlucky)
     expected = replies_of(begin(ann), _ => {})
-    expect expected != replies_of(begin(ann, `{"endpoint":"orders","seed":8}`), _ => {})
+    expect expected != replies_of(begin(ann, seed: 8), _ => {})
 
     // Another developer tries it later, beside a busy session, across an edit and a restart.
     expect admin().delete("/endpoints/orders/faults/2").status() == 204
-    again = begin(hire("bo", "developer"), `{"endpoint":"orders","version":5,"seed":7}`)
+    again = begin(hire("bo", "developer"), version: 5)
     busy = begin(ann)
     replayed = replies_of(again, step => {
       _ = busy.create("B-{step}")
@@ -730,7 +747,7 @@ fn Run.keyed(self, key: Str) -> Run {
 
 test "a run whose every request has a key can be repeated" with scenarios {
   with_server(() => {
-    ann = set_up("\{}", [first_create_pauses])
+    ann = set_up(Contract {}, [first_create_pauses])
     for run in [begin(ann), begin(ann)] {
       expect run.create("A-1", "k1").status() == 429
       _ = run.keyed("k2").wait(30_000)
@@ -743,7 +760,7 @@ test "a run whose every request has a key can be repeated" with scenarios {
 
 test "a client that waits under its record's key isn't called impatient" with scenarios {
   with_server(() => {
-    run = begin(set_up("\{}", [on_calls([1, 2], pause(:create, seconds: 30))])).keyed("k")
+    run = begin(set_up(Contract {}, [on_calls([1, 2], pause(:create, seconds: 30))])).keyed("k")
     for _ in 0..2 {
       expect run.create("A-1").status() == 429 and run.wait(30_000).status() == 200
     }
@@ -757,7 +774,7 @@ test "a client that waits under its record's key isn't called impatient" with sc
 test "a careless client gets each kind of finding, with the calls that prove it" with scenarios {
   with_server(() => {
     third_create_pauses = on_calls([3], pause(:create, seconds: 30))
-    contract = `{"page_size":2,"existing_records":3}`
+    contract = Contract { page_size: 2, existing_records: 3 }
     run = begin(set_up(contract, [first_save_is_hidden, third_create_pauses]))
     first_page = run.list()
     for reference in ["A-1", "A-1", "A-2", "A-2"] { _ = run.create(reference) }
@@ -778,7 +795,7 @@ test "a careless client gets each kind of finding, with the calls that prove it"
 
 test "a client can recover from a hidden save by finding its record in the list" with scenarios {
   with_server(() => {
-    ann = set_up(`{"page_size":2,"existing_records":1}`, [first_save_is_hidden])
+    ann = set_up(Contract { page_size: 2, existing_records: 1 }, [first_save_is_hidden])
     (looks, forgets) = (begin(ann), begin(ann))
     for run in [looks, forgets] { _ = (run.create("A-1"), run.create("A-2")) }
     expect ids_on(looks.list()) == [1, 2]
@@ -790,7 +807,7 @@ test "a client can recover from a hidden save by finding its record in the list"
 
 test "a client can look for two hidden saves in turn, even if they're on one page" with scenarios {
   with_server(() => {
-    run = begin(set_up(`{"page_size":2}`, [two_saves_are_hidden]))
+    run = begin(set_up(Contract { page_size: 2 }, [two_saves_are_hidden]))
     for reference in ["A-1", "A-2", "A-3"] { _ = run.create(reference) }
     for _ in 0..2 { expect ids_on(run.list()) == [1, 2] }
     expect findings_in(run.finish()) == []
@@ -799,7 +816,7 @@ test "a client can look for two hidden saves in turn, even if they're on one pag
 
 test "a session that met no fault hasn't passed" with scenarios {
   with_server(() => {
-    run = begin(set_up("\{}", []))
+    run = begin(set_up(Contract {}))
     _ = run.create("A-1")
     expect run.finish().json_at("grade")
       == `{"verdict":"untested","score":null,"calls":1,"faults_met":0}`
@@ -808,7 +825,7 @@ test "a session that met no fault hasn't passed" with scenarios {
 
 test "a finished session takes no more calls, and keeps its report" with scenarios {
   with_server(() => {
-    run = begin(set_up("\{}", [first_save_is_hidden]))
+    run = begin(set_up(Contract {}, [first_save_is_hidden]))
     _ = run.create("A-1")
     expect Run { ..run, client: admin() }.finish().status() == 404
     report = run.finish()
@@ -826,7 +843,7 @@ test "a finished session takes no more calls, and keeps its report" with scenari
 
 test "a call that races with the finish is either graded or refused" with scenarios {
   with_server(() => {
-    run = begin(set_up("\{}", []))
+    run = begin(set_up(Contract {}))
     replies = simulate(only: [], () => tasks.map_index(2, index => if index == 0 {
       run.create("A-1")
     } else {
@@ -838,12 +855,6 @@ test "a call that races with the finish is either graded or refused" with scenar
 }
 
 // ## Giving up on a page
-
-// The list has three pages, and a client has five tries.
-fn set_up_failing_lists(failing: faults.Turns, retry_wait_ms: RetryWait = 0) -> TestClient {
-  contract = Contract { existing_records: 25, retry_wait_ms }
-  set_up(json.encode(contract), [on_calls(failing, list_failure)])
-}
 
 // Reads from the first page until the end of the list, or its first failure.
 fn Run.sync(self) {
@@ -861,7 +872,7 @@ fn outcome_in(report: Reply) -> (Text, Int, List<Text>) {
 
 test "the failures of earlier syncs don't excuse a client that never retries" with scenarios {
   with_server(() => {
-    run = begin(set_up_failing_lists([2, 7, 12, 17, 22]))
+    run = begin(set_up(three_pages, [on_calls([2, 7, 12, 17, 22], list_failure)]))
     for _ in 0..9 {
       run.sync()
       _ = run.wait(3_600_000)
@@ -874,7 +885,7 @@ test "the failures of earlier syncs don't excuse a client that never retries" wi
 test "a listing's tries with one cursor count, even if another listing ends meanwhile"
     with scenarios {
   with_server(() => {
-    run = begin(set_up_failing_lists([3, 4, 5, 8, 9]))
+    run = begin(set_up(three_pages, [on_calls([3, 4, 5, 8, 9], list_failure)]))
     (stuck, lucky) = (run.list().text_at("next"), run.list().text_at("next"))
     for _ in 0..3 { expect run.list(stuck).status() == 500 }
     expect run.list(run.list(lucky).text_at("next")).json_at("next") == "null"
@@ -885,7 +896,7 @@ test "a listing's tries with one cursor count, even if another listing ends mean
 
 test "a late outage doesn't excuse a client that never follows a cursor" with scenarios {
   with_server(() => {
-    run = begin(set_up_failing_lists([2, 3, 4, 5, 6]))
+    run = begin(set_up(three_pages, [on_calls([2, 3, 4, 5, 6], list_failure)]))
     for _ in 0..6 { _ = run.list() }
     expect run.outcome() == ("failed", 80, ["missed_pages [1]"])
   })
@@ -893,7 +904,7 @@ test "a late outage doesn't excuse a client that never follows a cursor" with sc
 
 test "a late outage does excuse a client that tried its cursor and started again" with scenarios {
   with_server(() => {
-    run = begin(set_up_failing_lists([2, 3, 4, 5, 6, 7]))
+    run = begin(set_up(three_pages, [on_calls([2, 3, 4, 5, 6, 7], list_failure)]))
     _ = run.list(run.list().text_at("next"))
     for _ in 0..5 { _ = run.list() }
     expect run.outcome() == ("passed", 100, [])
@@ -902,7 +913,8 @@ test "a late outage does excuse a client that tried its cursor and started again
 
 test "starting again doesn't get round the wait after a failure" with scenarios {
   with_server(() => {
-    ann = set_up_failing_lists([2, 4, 6, 8, 10], retry_wait_ms: 1_000)
+    contract = Contract { ..three_pages, retry_wait_ms: 1_000 }
+    ann = set_up(contract, [on_calls([2, 4, 6, 8, 10], list_failure)])
     for wait_ms in [0, 999, 1_000] {
       run = begin(ann)
       for _ in 0..5 {
@@ -923,7 +935,7 @@ test "starting again doesn't get round the wait after a failure" with scenarios 
 
 test "a client is blamed for creating the existing records that it has read" with scenarios {
   with_server(() => {
-    run = begin(set_up_failing_lists([1]))
+    run = begin(set_up(three_pages, [on_calls([1], list_failure)]))
     for _ in 0..2 { run.sync() }
     for id in [1, 25, 25, 26] { expect run.create("existing-{id}").status() == 201 }
 
@@ -957,7 +969,7 @@ test "a hidden save of an existing record is blamed, but no save before a page s
 test "the history shows what was behind each answer only once the session is finished"
     with scenarios {
   with_server(() => {
-    run = begin(set_up("\{}", [first_save_is_hidden]))
+    run = begin(set_up(Contract {}, [first_save_is_hidden]))
     _ = (run.create("A-1", "k"), run.wait(250), run.list(), run.create("A-1", "k"))
     seen = `{"number":1,"at_ms":0,"operation":"create","status":500,"reference":"A-1","key":"k"`
     expect run.client.get("{run.path}/calls").json_at("calls.0") == seen + "}"
@@ -974,7 +986,7 @@ test "the history shows what was behind each answer only once the session is fin
 
 test "leads see a session once it's finished, and other developers never do" with scenarios {
   with_server(() => {
-    run = begin(set_up("\{}", [first_save_is_hidden]))
+    run = begin(set_up(Contract {}, [first_save_is_hidden]))
     (lia, bo) = (hire("lia", "lead"), hire("bo", "developer"))
     paths = [run.path, "{run.path}/calls", "{run.path}/report"]
     _ = run.create("A-1")
@@ -1002,11 +1014,11 @@ test "leads see a session once it's finished, and other developers never do" wit
 
 test "an endpoint's results are its own sessions, newest first, a page at a time" with scenarios {
   with_server(() => {
-    (ann, lead) = (set_up("\{}", []), admin())
+    (ann, lead) = (set_up(Contract {}), admin())
     _ = lead.post("/endpoints", `{"name":"invoices"}`)
-    _ = begin(ann, `{"endpoint":"invoices","seed":1}`).finish()
-    _ = begin(ann, `{"endpoint":"orders","seed":2}`).finish()
-    _ = begin(ann, `{"endpoint":"invoices","seed":3}`).finish()
+    _ = begin(ann, seed: 1, endpoint: "invoices").finish()
+    _ = begin(ann, seed: 2).finish()
+    _ = begin(ann, seed: 3, endpoint: "invoices").finish()
 
     first = lead.get("/endpoints/invoices/results?limit=1")
     second = lead.get("/endpoints/invoices/results?limit=1&cursor={first.text_at("next")}")
@@ -1039,13 +1051,13 @@ test "a developer's sessions hold 20,000 calls, and one that's refused a call ta
     with scenarios {
   set_time_limit(5m)
   with_server(() => {
-    ana = set_up("\{}", [first_create_fails])
+    ana = set_up(Contract {}, [first_create_fails])
     others = use_calls(ana, 19_999)
     _ = others[0].finish()
     started = start_under(ana, "s1")
     run = run_of(ana, started)
-    _ = admin().post("/endpoints", `{"name":"nightly","contract":{"job":{"import":true}}}`)
-    (idle, stopped) = (begin(ana, `{"endpoint":"nightly"}`), begin(ana, `{"endpoint":"nightly"}`))
+    define(admin(), "nightly", Contract { job: Job { imports: true } })
+    (idle, stopped) = (begin(ana, endpoint: "nightly"), begin(ana, endpoint: "nightly"))
     expect run.create("A", "k").status() == 500
     expect is_over_quota(run.create("A", "k"))
     expect is_over_quota(ana.post("/sessions", `{"endpoint":"orders"}`))
@@ -1077,7 +1089,8 @@ test "a developer's sessions hold 20,000 calls, and one that's refused a call ta
 
 // ## Jobs
 
-const usual_job = `{"create":["A","B"],"import":true}`
+const usual_job = Contract { ..three_pages, job: Job { create: ["A", "B"], imports: true } }
+const import_job = Contract { ..three_pages, job: Job { imports: true } }
 
 const usual_faults: List<NewFault> = [first_save_is_hidden, on_calls([2], repeat_records(3))]
 
@@ -1087,7 +1100,7 @@ fn job_to_create(references: [Text]) -> Text { `{"create":` + json.encode(refere
 
 test "a job that makes no sense is refused, and makes no version" with scenarios {
   with_server(() => {
-    (ann, lead) = (set_up(contract_with(usual_job), []), admin())
+    (ann, lead) = (set_up(usual_job), admin())
     refused: List<Text> = [
       "\{}",
       `{"create":[],"import":false}`,
@@ -1111,7 +1124,7 @@ test "a job that makes no sense is refused, and makes no version" with scenarios
 
 test "a job is published and versioned with its contract" with scenarios {
   with_server(() => {
-    (ann, lead) = (set_up(contract_with(usual_job), usual_faults), admin())
+    (ann, lead) = (set_up(usual_job, usual_faults), admin())
     run = begin(ann)
     accepted: List<Text> = [
       job_to_create(List.filled_by(100, index => index.zero_pad(200))),
@@ -1125,14 +1138,14 @@ test "a job is published and versioned with its contract" with scenarios {
 
     expect ann.get("/endpoints/orders").json_at("contract.job")
       == `{"create":["existing-26"],"import":false}`
-    expect ann.get(run.path).json_at("contract.job") == usual_job
+    expect ann.get(run.path).json_at("contract.job") == `{"create":["A","B"],"import":true}`
     expect outcome_in(usual_calls(run).hand_in(ids_from(1, 25))) == ("passed", 100, [])
   })
 }
 
 test "a contract with no job doesn't mention one" with scenarios {
   with_server(() => {
-    run = begin(set_up("\{}", []))
+    run = begin(set_up(Contract {}))
     for path in ["/endpoints", "/endpoints/orders", "/sessions", run.path] {
       shown = run.client.get(path)
       expect shown.contains("retry_wait_ms") and not shown.contains(`"job"`)
@@ -1158,7 +1171,7 @@ fn Run.create_both(self) {
 
 test "a report keeps the list that was handed in, whatever is sent later" with scenarios {
   with_server(() => {
-    run = usual_calls(begin(set_up(contract_with(usual_job), usual_faults)))
+    run = usual_calls(begin(set_up(usual_job, usual_faults)))
     as_given = ids_from(1, 10) + ids_from(8, 25)
     report = run.hand_in(as_given)
     expect report.json_at("imported") == json.encode(as_given)
@@ -1177,7 +1190,7 @@ test "a report keeps the list that was handed in, whatever is sent later" with s
 
 test "a list that's refused leaves its session as it was" with scenarios {
   with_server(() => {
-    run = usual_calls(begin(set_up(contract_with(usual_job), usual_faults)))
+    run = usual_calls(begin(set_up(usual_job, usual_faults)))
     before = run.client.get(run.path).body
     for id in [28, 0, -1, Int.min_value(), Int.max_value()] {
       refusal = run.hand_in([27, id, 29])
@@ -1198,7 +1211,7 @@ test "a list that's refused leaves its session as it was" with scenarios {
 
 test "handing in a guess doesn't show whether a failure hid a save" with scenarios {
   with_server(() => {
-    (ann, lead) = (set_up(contract_with(usual_job), usual_faults), admin())
+    (ann, lead) = (set_up(usual_job, usual_faults), admin())
     hidden = begin(ann)
     _ = lead.delete("/endpoints/orders/faults/2")
     _ = attach(lead, first_create_fails)
@@ -1218,7 +1231,7 @@ test "handing in a guess doesn't show whether a failure hid a save" with scenari
 
 test "a finish with no list hands in nothing" with scenarios {
   with_server(() => {
-    ann = set_up(contract_with(usual_job), [])
+    ann = set_up(usual_job)
     for body in ["", "\{}", `{"imported":null}`, `{"imported":null,"note":"done"}`] {
       report = begin(ann).finish(body)
       expect report.status() == 200 and not report.contains("imported")
@@ -1230,7 +1243,7 @@ test "a finish with no list hands in nothing" with scenarios {
 
 test "a list under a misspelled name is refused, and can then be handed in" with scenarios {
   with_server(() => {
-    ann = set_up(contract_with(`{"import":true}`), [on_calls([1], list_failure)])
+    ann = set_up(import_job, [on_calls([1], list_failure)])
     runs = List.filled_by(4, _ => begin(ann))
     for run in runs {
       for _ in 0..2 { run.sync() }
@@ -1275,7 +1288,7 @@ test "an import is finished just by a body that has `imported`, or has no fields
   imported: ImportedField,
 ) with scenarios {
   with_server(() => {
-    ann = set_up(`{"existing_records":1,"job":{"import":true}}`, [])
+    ann = set_up(Contract { existing_records: 1, job: Job { imports: true } })
     var fields = others.map(((name, value)) => field_text(name, value))
     if imported is :null { fields.push(`"imported":null`) }
     if imported is :list { fields.push(`"imported":[1]`) }
@@ -1296,7 +1309,7 @@ test "an import is finished just by a body that has `imported`, or has no fields
 
 test "a finish ignores its body if there's no import to do" with scenarios {
   with_server(() => {
-    ann = set_up(each("\{}", `{"job":{"create":["A"]}}`), [])
+    ann = set_up(each(Contract {}, Contract { job: Job { create: ["A"] } }))
     plain = begin(ann).finish()
     for body in [`{"imported":[]}`, `{"imported":[9,9]}`, `{"imported":"all"}`, "nope"] {
       expect begin(ann).finish(body).body == plain.body
@@ -1306,7 +1319,7 @@ test "a finish ignores its body if there's no import to do" with scenarios {
 
 test "lists that race to be handed in all get the one report" with scenarios {
   with_server(() => {
-    run = usual_calls(begin(set_up(contract_with(usual_job), usual_faults)))
+    run = usual_calls(begin(set_up(usual_job, usual_faults)))
     replies =
       simulate(only: [], () => tasks.map_index(3, index => run.hand_in(ids_from(1, 24 + index))))
     saved = run.client.get("{run.path}/report")
@@ -1318,7 +1331,7 @@ test "lists that race to be handed in all get the one report" with scenarios {
 test "a list is blamed for the records that it repeats, and then for those that it lacks"
     with scenarios {
   with_server(() => {
-    ann = set_up(contract_with(usual_job), usual_faults)
+    ann = set_up(usual_job, usual_faults)
     report = usual_calls(begin(ann)).hand_in(ids_from(1, 8) + ids_from(10, 24) + [1])
     expect outcome_in(report)
       == ("failed", 55, ["duplicate_import [1] records [1]", "lost_records [1,3] records [9,25]"])
@@ -1338,7 +1351,7 @@ test "a list is blamed for the records that it repeats, and then for those that 
 
 test "a client may keep its own records or leave them out, but not keep them twice" with scenarios {
   with_server(() => {
-    ann = set_up(contract_with(usual_job), usual_faults)
+    ann = set_up(usual_job, usual_faults)
     (careful, careless) = (begin(ann), begin(ann))
     for run in [careful, careless] {
       run.create_both()
@@ -1355,7 +1368,7 @@ const nothing_undone = `{"create":[],"import":false}`
 
 test "a client that does its job passes, in whatever order it hands in its list" with scenarios {
   with_server(() => {
-    ann = set_up(contract_with(usual_job), usual_faults)
+    ann = set_up(usual_job, usual_faults)
     for ids in [ids_from(1, 25), ids_from(1, 27).reversed()] {
       report = usual_calls(begin(ann)).hand_in(ids)
       expect report.json_at("grade") == `{"verdict":"passed","score":100,"calls":6,"faults_met":2}`
@@ -1366,7 +1379,7 @@ test "a client that does its job passes, in whatever order it hands in its list"
 
 test "an empty list loses every record, and no list leaves the import undone" with scenarios {
   with_server(() => {
-    ann = set_up(contract_with(usual_job), usual_faults)
+    ann = set_up(usual_job, usual_faults)
     empty = usual_calls(begin(ann)).hand_in([])
     expect outcome_in(empty)
       == ("failed", 80, ["lost_records [1,2,3] records {json.encode(ids_from(1, 25))}"])
@@ -1383,7 +1396,7 @@ test "an empty list loses every record, and no list leaves the import undone" wi
 test "a client that gives up fairly passes only if it has no job" with scenarios {
   with_server(() => {
     outage = [on_calls([1, 2, 3, 4, 5], hidden_save), on_calls([2, 3, 4, 5, 6], list_failure)]
-    with_job = begin(set_up(contract_with(usual_job), outage))
+    with_job = begin(set_up(usual_job, outage))
     _ = admin().put("/endpoints/orders/contract", `{"existing_records":25}`)
     without = begin(with_job.client)
     for run in [with_job, without] {
@@ -1404,7 +1417,7 @@ test "a client that gives up fairly passes only if it has no job" with scenarios
 test "a reference is undone until a page or a 201 confirms it, even if no fault was met"
     with scenarios {
   with_server(() => {
-    ann = set_up(`{"job":{"create":["C","A","B"]}}`, [first_save_is_hidden])
+    ann = set_up(Contract { job: Job { create: ["C", "A", "B"] } }, [first_save_is_hidden])
     idle = begin(ann).finish()
     expect idle.text_at("grade.verdict") == "incomplete"
     expect idle.json_at("undone") == `{"create":["C","A","B"],"import":false}`
@@ -1425,7 +1438,9 @@ fn json_with_silent(fields: Str, silent: Str) -> Text {
 const pause_fields = `"kind":"pause","operation":"create","seconds":30`
 
 const silent_pause = on_calls([1], pause(:create, seconds: 30, silent: true))
-const three_pages = `{"existing_records":25}`
+
+// Pages have 10 records, and a client has five tries.
+const three_pages = Contract { existing_records: 25 }
 
 fn Run.expect_pass(self, calls: Int) {
   expect @finish().body
@@ -1505,7 +1520,7 @@ test "an ordinary pause after a silent one says when it ends, and has to be wait
 test "an import can wait out a silent pause" with scenarios {
   with_server(() => {
     fault = on_calls([2], pause(:list, seconds: 60, silent: true))
-    run = begin(set_up(contract_with(`{"import":true}`), [fault]))
+    run = begin(set_up(import_job, [fault]))
     cursor = run.list().text_at("next")
     expect is_bare_429(run.list(cursor))
     _ = run.wait(60_000)
@@ -1550,7 +1565,7 @@ test "only a pause can be silent, and it's listed as it was attached" with scena
 
 test "a pause that isn't silent says when it ends" with scenarios {
   with_server(() => {
-    ann = set_up(three_pages, [])
+    ann = set_up(three_pages)
     expect attach_json(admin(), json_with_silent(pause_fields, each("false", "null"))).status()
       == 201
     told = begin(ann).create("A", "a")
@@ -1562,7 +1577,7 @@ test "a pause that isn't silent says when it ends" with scenarios {
 test "retries during a silent pause aren't impatient, and use up no fault" with scenarios {
   with_server(() => {
     second_create_fails = on_calls([2], create_failure)
-    run = begin(set_up(`{"retry_wait_ms":5000}`, [silent_pause, second_create_fails]))
+    run = begin(set_up(Contract { retry_wait_ms: 5_000 }, [silent_pause, second_create_fails]))
     for wait_ms in [0, 1_000, 2_000, 4_000, 8_000, 16_000] {
       expect is_bare_429(run.create("A", "a")) and is_bare_429(run.list())
       _ = run.wait(wait_ms)
@@ -1589,7 +1604,7 @@ test "a client may give up during a silent pause, but only after its tries" with
 test "an early retry of a failure is impatient, even if it meets a silent pause" with scenarios {
   with_server(() => {
     attached = [first_create_fails, on_calls([2], pause(:create, seconds: 30, silent: true))]
-    run = begin(set_up(`{"retry_wait_ms":5000}`, attached))
+    run = begin(set_up(Contract { retry_wait_ms: 5_000 }, attached))
     expect run.create("A", "a").status() == 500
     for _ in 0..2 { expect is_bare_429(run.create("A", "a")) }
     _ = (run.wait(30_000), run.create("A", "a"))
@@ -1618,10 +1633,6 @@ fn by_chances(script: Script) -> List<NewFault> {
   by_timing(script.map(((effect, percent)) => (effect, Timing.chance(percent))))
 }
 
-fn begin_with(contract: Contract, script: Script, seed: Seed) -> Run {
-  begin_seeded(set_up(json.encode(contract), by_chances(script)), seed)
-}
-
 // These are small enough that faults are often in each other's way, and that a short search finds
 // any call that can meet one.
 type FirstTurn = Int where 1 <= it <= 4
@@ -1643,7 +1654,7 @@ fn is_ever_met(script: [Fault], fault: Fault) -> Bool {
 test "a fault is attached just if some seed and call would meet it" (script: CrowdedScript)
     with scenarios {
   with_server(() => {
-    (_, lead) = (set_up("\{}", []), admin())
+    (_, lead) = (set_up(Contract {}), admin())
     var kept = List<Fault>()
     for (effect, crowded) in script {
       when: Trigger = match crowded {
@@ -1713,7 +1724,7 @@ test "a careful client is never blamed, whatever the faults" (
 ) with scenarios {
   with_server(() => {
     contract = Contract { existing_records, page_size, tries, retry_wait_ms }
-    run = begin_with(contract, script, seed)
+    run = begin(set_up(contract, by_chances(script)), seed)
     for reference in ["A-1", "A-2", "A-3"] {
       _ = run.patiently(contract, () => run.create(reference, "key {reference}"))
     }
@@ -1731,7 +1742,7 @@ test "a client without keys is blamed once for each extra record" (script: Scrip
     with scenarios {
   with_server(() => {
     contract = Contract { tries: 8 }
-    run = begin_with(contract, script, seed)
+    run = begin(set_up(contract, by_chances(script)), seed)
     _ = run.patiently(contract, () => run.create("A-1"))
     ids = run.read_all(contract) else return
     found = findings_in(run.finish())
@@ -1768,15 +1779,7 @@ fn by_timing(script: [(Effect, Timing)]) -> List<NewFault> {
   attachable(script).map(((effect, timing)) => NewFault { effect, when: timing.trigger() })
 }
 
-fn set_up_timed(contract: Contract, script: TimedScript) -> TestClient {
-  set_up(json.encode(contract), by_timing(script))
-}
-
-const stumbling_lists: TimedScript = [(list_failure, :chance(40)), (short_page(0), :chance(15))]
-
-fn begin_seeded(client: TestClient, seed: Seed) -> Run {
-  begin(client, json.object().put("endpoint", "orders").put("seed", seed).finish())
-}
+const stumbling_lists: List<NewFault> = [by_chance(40, list_failure), by_chance(15, short_page(0))]
 
 // A record with no key can't safely be resent while the list is down. That's the only thing that
 // this client is ever blamed for, since a key would have let it go on.
@@ -1808,11 +1811,11 @@ test "a careful client isn't blamed, however it mixes its work and recovers" (
   with_server(() => {
     job: Job? = if imports { Job { imports } } else { none }
     contract = Contract { existing_records, page_size, tries, retry_wait_ms, job }
-    ann = set_up_timed(contract, script)
+    ann = set_up(contract, by_timing(script))
 
     // Later work can make up for earlier work, so it's graded after each task.
     for count in 1..=to_do.size {
-      expect_fair_report(begin_seeded(ann, seed), contract, to_do[..count])
+      expect_fair_report(begin(ann, seed), contract, to_do[..count])
     }
   })
 }
@@ -1828,8 +1831,8 @@ test "a careful client isn't blamed, however it recovers a batch of hidden saves
 ) with scenarios {
   with_server(() => {
     contract = Contract { existing_records, page_size }
-    ann = set_up(json.encode(contract), [two_saves_are_hidden] + by_chances(script))
-    expect_fair_report(begin_seeded(ann, seed), contract, [:create_batch(recovery, reading, order)])
+    ann = set_up(contract, [two_saves_are_hidden] + by_chances(script))
+    expect_fair_report(begin(ann, seed), contract, [:create_batch(recovery, reading, order)])
   })
 }
 
@@ -1840,9 +1843,9 @@ test "a careful client isn't blamed when one listing ends while another is stuck
 ) with scenarios {
   with_server(() => {
     contract = Contract { existing_records: 2, page_size: 1, tries, retry_wait_ms }
-    ann = set_up_timed(contract, stumbling_lists)
+    ann = set_up(contract, stumbling_lists)
     for (one, other) in Reading.all.flat_map(one => Reading.all.map(other => (one, other))) {
-      expect_fair_report(begin_seeded(ann, seed), contract, [:read_side_by_side(one, other)])
+      expect_fair_report(begin(ann, seed), contract, [:read_side_by_side(one, other)])
     }
   })
 }
@@ -1851,7 +1854,7 @@ test "a client that starts its listing again in an outage may give up after its 
     with scenarios {
   with_server(() => {
     contract = Contract { existing_records: 2, page_size: 1, tries: 2 }
-    ann = set_up_timed(contract, [(list_failure, :stretch(2, 3))])
+    ann = set_up(contract, [on_calls([2, 3, 4], list_failure)])
     expect_fair_report(begin(ann), contract, [:read_all(:start_again)])
     expect_fair_report(begin(ann), contract, [
       :create_while_reading(:look_then_resend, :start_again),
@@ -1861,7 +1864,7 @@ test "a client that starts its listing again in an outage may give up after its 
 
 test "a record with no key is abandoned if the list can't say whether it was saved" with scenarios {
   with_server(() => {
-    run = begin(set_up(`{"tries":2}`, [first_save_is_hidden, list_is_down]))
+    run = begin(set_up(Contract { tries: 2 }, [first_save_is_hidden, list_is_down]))
     expect_fair_report(run, Contract { tries: 2 }, [:create(:look_without_a_key, :keep_the_cursor)])
     expect findings_in(run.finish()) == ["abandoned_work [1]"]
   })
@@ -1869,7 +1872,7 @@ test "a record with no key is abandoned if the list can't say whether it was sav
 
 test "abandoned records are reported in the order of their last tries" with scenarios {
   with_server(() => {
-    run = begin(set_up("\{}", [two_saves_are_hidden, list_is_down]))
+    run = begin(set_up(Contract {}, [two_saves_are_hidden, list_is_down]))
     task: Task = :create_batch(:look_without_a_key, :keep_the_cursor, :newest_first)
     expect_fair_report(run, Contract {}, [task])
     expect findings_in(run.finish()) == ["abandoned_work [1]", "abandoned_work [2]"]
@@ -1896,8 +1899,8 @@ test "any client's report agrees with the replies that it got, which a second ru
 ) with scenarios {
   with_server(() => {
     contract = Contract { existing_records, page_size, tries, retry_wait_ms }
-    ann = set_up_timed(contract, script)
-    (run, rerun) = (begin_seeded(ann, seed), begin_seeded(ann, seed))
+    ann = set_up(contract, by_timing(script))
+    (run, rerun) = (begin(ann, seed), begin(ann, seed))
     var client = AnyClient(run, contract), second = AnyClient(rerun, contract)
     for step in steps { client.take_step(step) }
     for step in steps { second.take_step(step) }
@@ -1930,14 +1933,12 @@ test "silence changes only the 429s of its own pauses" (
       (pause(first.operation, first.seconds, silent: true), :chance(percent)),
     ]
     script = attachable(script + others)
-    (ann, lead) = (set_up(json.encode(contract), by_timing(script)), admin())
-    _ = lead.post("/endpoints", `{"name":"told","contract":` + json.encode(contract) + "}")
-    for fault in by_timing(script.map(((effect, timing)) => (without_silence(effect), timing))) {
-      expect attach(lead, fault, endpoint: "told").status() == 201
-    }
+    ann = set_up(contract, by_timing(script))
+    told_script = script.map(((effect, timing)) => (without_silence(effect), timing))
+    define(admin(), "told", contract, by_timing(told_script))
 
-    run = begin_seeded(ann, seed)
-    told_run = begin(ann, json.object().put("endpoint", "told").put("seed", seed).finish())
+    run = begin(ann, seed)
+    told_run = begin(ann, seed, endpoint: "told")
     var client = AnyClient(run, contract), told = AnyClient(told_run, contract)
     for step in steps {
       told.take_step(step)
@@ -1982,11 +1983,11 @@ test "any reader's report agrees with the replies that it got" (seed: Seed) with
       retry_wait_ms: 10 * rng.below(2),
     }
 
-    ann = set_up_timed(contract, stumbling_lists)
+    ann = set_up(contract, stumbling_lists)
     choices: List<Step> = [:first_page, :next_page, :next_page, :older_page, :again, :wait(:enough)]
     steps = List.filled_by(16, _ => choices[rng.below(choices.size)])
     for count in 4..=steps.size {
-      run = begin_seeded(ann, seed)
+      run = begin(ann, seed)
       var client = AnyClient(run, contract)
       for step in steps[..count] { client.take_step(step) }
       expect findings_in(run.finish()) == client.expected_findings([])
@@ -2003,7 +2004,7 @@ test "any client that reads and creates existing records is blamed for just thos
   with_server(() => {
     var rng = random.new(seed)
     contract = Contract { existing_records: 3, page_size }
-    run = begin_seeded(set_up_timed(contract, script), seed)
+    run = begin(set_up(contract, by_timing(script)), seed)
     var client = AnyClient(run, contract)
     for _ in 0..16 {
       create: Step = :create_existing(1 + rng.below(4), any_client.Key.all[rng.below(3)])
@@ -2037,13 +2038,13 @@ test "any client's job is graded by its replies, and passes only if it's really 
     var rng = random.new(seed)
     job = Job { create: ["b", "a"], imports: rng.below(4) > 0 }
     contract = Contract { existing_records, page_size, job }
-    ann = set_up_timed(contract, script)
+    ann = set_up(contract, by_timing(script))
 
     // Steps that are drawn blindly seldom get the job done, so they lead into an attempt at it.
     creates: List<Step> = [:create(:a, :its_own), :again, :create(:b, :its_own), :again]
     attempt = creates + List.filled(10, Step.next_page)
     for choice in 0..5 {
-      run = begin_seeded(ann, seed)
+      run = begin(ann, seed)
       var client = AnyClient(run, contract)
       for step in steps.first_items(rng.below(8)) + attempt.first_items(rng.below(28)) {
         client.take_step(step)
@@ -2125,7 +2126,7 @@ test "whatever is done with sessions, deleting them leaves the store as it was" 
 test "whatever really fails, a start that's repeated under its key makes one session"
     with scenarios {
   with_server(() => {
-    ana = set_up("\{}", [])
+    ana = set_up(Contract {})
     first = simulate(() => start_under(ana, "s1"))
     repeat = start_under(ana, "s1")
     expect repeat.status() == 201 and ana.get("/sessions").int_at("sessions.size") == 1
@@ -2135,7 +2136,7 @@ test "whatever really fails, a start that's repeated under its key makes one ses
 
 test "whatever really fails, an answered call is kept and a key makes one record" with scenarios {
   with_server(() => {
-    run = begin(set_up("\{}", [first_save_is_hidden]))
+    run = begin(set_up(Contract {}, [first_save_is_hidden]))
     replies =
       simulate(() => tasks.map_index(3, index => run.create("A-{index % 2}", "k{index % 2}")))
 
@@ -2154,7 +2155,7 @@ test "whatever really fails, an answered call is kept and a key makes one record
 
 test "whatever really fails, a scripted failure and a page are kept too" with scenarios {
   with_server(() => {
-    run = begin(set_up("\{}", [first_save_is_hidden]))
+    run = begin(set_up(Contract {}, [first_save_is_hidden]))
     replies = simulate(() => [run.create("A-1"), run.list()])
     _ = run.wait(1)
     power_loss()
@@ -2179,7 +2180,7 @@ test "whatever really fails, a scripted failure and a page are kept too" with sc
 
 test "whatever really fails, a report that was given stays the same" with scenarios {
   with_server(() => {
-    run = begin(set_up("\{}", [first_save_is_hidden]))
+    run = begin(set_up(Contract {}, [first_save_is_hidden]))
     _ = (run.create("A-1"), run.create("A-1"))
     given = simulate(() => run.finish())
 
@@ -2193,7 +2194,7 @@ test "whatever really fails, a report that was given stays the same" with scenar
 
 test "whatever really fails, a list is saved along with its grade or not at all" with scenarios {
   with_server(() => {
-    run = usual_calls(begin(set_up(contract_with(usual_job), usual_faults)))
+    run = usual_calls(begin(set_up(usual_job, usual_faults)))
     given = simulate(() => run.hand_in([]))
     report = run.hand_in(ids_from(1, 25))
     expect (report.int_at("imported.size"), report.int_at("grade.score")) is (0, 80) | (25, 100)
@@ -2215,7 +2216,7 @@ fn practice_a_little(developer: TestClient, then: fn(Run)) -> Reply {
 test "nobody else can tell that an unfinished session exists" with scenarios {
   set_time_limit(120s)
   two_worlds.run(with_server, worlds => {
-    ann = set_up("\{}", [first_save_is_hidden])
+    ann = set_up(Contract {}, [first_save_is_hidden])
     (bo, lia) = (hire("bo", "developer"), hire("lia", "lead"))
     _ = worlds.secretly(owner: ann, outsiders: [bo, lia], () => practice_a_little(ann, _ => {}))
 
@@ -2227,7 +2228,7 @@ test "nobody else can tell that an unfinished session exists" with scenarios {
 test "another developer can't tell that a finished session exists" with scenarios {
   set_time_limit(120s)
   two_worlds.run(with_server, worlds => {
-    (ann, bo) = (set_up("\{}", [first_save_is_hidden]), hire("bo", "developer"))
+    (ann, bo) = (set_up(Contract {}, [first_save_is_hidden]), hire("bo", "developer"))
     _ = worlds.secretly(
       owner: ann,
       outsiders: [bo, anonymous()],
@@ -2243,7 +2244,7 @@ test "a developer can't tell which fault is attached, or whether a failure hid a
   telling = ["POST /sessions/:id/records", "POST /sessions/:id/finish"]
   set_time_limit(120s)
   two_worlds.run(with_server, except: telling, worlds => {
-    (ann, lead) = (set_up("\{}", [list_is_down]), admin())
+    (ann, lead) = (set_up(Contract {}, [list_is_down]), admin())
     _ = worlds.secretly_either(
       owner: lead,
       outsiders: [ann],
@@ -2257,7 +2258,7 @@ test "a developer can't tell which fault is attached, or whether a failure hid a
 test "a developer can't tell how long a silent pause is" with scenarios {
   set_time_limit(120s)
   two_worlds.run(with_server, except: ["POST /sessions/:id/finish"], worlds => {
-    (ann, lead) = (set_up("\{}", []), admin())
+    (ann, lead) = (set_up(Contract {}), admin())
     _ = worlds.secretly_either(
       owner: lead,
       outsiders: [ann],
@@ -2368,7 +2369,7 @@ test "no sequence of requests breaks a rule" (seed: request_search.Seed) with sc
 
 fn with_job_endpoint(scene: fn()) {
   with_server(() => {
-    _ = admin().post("/endpoints", `{"name":"orders","contract":` + contract_with(usual_job) + "}")
+    define(admin(), "orders", usual_job)
     scene()
   })
 }

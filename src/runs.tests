@@ -5,8 +5,15 @@ import server/scenarios { Reply, TestClient }
 // A developer's client, in one session.
 pub data Run { client: TestClient, path: Text }
 
-pub fn begin(client: TestClient, body: Str = `{"endpoint":"orders","seed":7}`) -> Run {
-  run_of(client, client.post("/sessions", body))
+data NewSession is json.Json { endpoint: Text, version: Int?, seed: Int? }
+
+pub fn begin(
+  client: TestClient,
+  seed: Int? = 7,
+  endpoint: Str = "orders",
+  version: Int? = none,
+) -> Run {
+  run_of(client, client.post("/sessions", json.encode(NewSession { endpoint, version, seed })))
 }
 
 pub fn run_of(client: TestClient, started: Reply) -> Run {
