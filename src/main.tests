@@ -12,6 +12,9 @@ import ./any_client { AnyClient, Step }
 import ./careful_client { CarefulClient, Task, Order, Reading, Recovery }
 import ./contract { Contract, Job, RetryWait }
 import ./faults { Effect, Failure, Fault, Pause, Percent, SaveThenFail, Seed, ShortPage, Trigger }
+import ./helpers/drawn {
+  DrawnFault, FewRecords, FewTries, Script, SmallPage, attachable, faults_in,
+}
 import ./helpers/sample_faults {
   NewFault, by_chance, create_failure, first_create_fails, first_create_pauses,
   first_save_is_hidden, hidden_save, list_failure, list_is_down, on_calls, pause, repeat_records,
@@ -316,8 +319,8 @@ test "a saved endpoint keeps a fault that never strikes, and can still be edited
   scenarios.run(() => exit_code_of(serve_with_unchecked_route), settings: admin_settings, () => {
     lead = admin()
     script = json.encode([
-      Fault { id: 2, effect: short_page(1), when: :percent(100) },
-      Fault { id: 3, effect: list_failure, when: :calls([1]) },
+      by_chance(100, short_page(1)).with_id(2),
+      on_calls([1], list_failure).with_id(3),
     ])
     expect lead.post("/unchecked", script).status() == 204
     expect lead.put("/endpoints/orders/contract", json.encode(three_pages)).status() == 200
@@ -1624,25 +1627,19 @@ test "calls that race into a silent pause all get a bare 429" with scenarios {
 
 // ## Any script
 
-type Script = List<(Effect, Percent)> where it.size <= 5
-type FewRecords = Int where 0 <= it <= 8
-type SmallPage = Int where 1 <= it <= 3
-type FewTries = Int where 1 <= it <= 4
+type LongScript = List<DrawnFault> where it.size <= 8
 
-fn by_chances(script: Script) -> List<NewFault> {
-  by_timing(script.map(((effect, percent)) => (effect, Timing.chance(percent))))
+// Drawn chances are mostly tiny. This makes half of them certain, so that faults are often in each
+// other's way, and the rest likely enough that a short search finds any call that can meet one.
+fn with_high_chance(fault: NewFault) -> NewFault {
+  :percent(percent) = fault.when else return fault
+  by_chance(if percent % 2 == 0 { 100 } else { 30 }, fault.effect)
 }
 
-// These are small enough that faults are often in each other's way, and that a short search finds
-// any call that can meet one.
-type FirstTurn = Int where 1 <= it <= 4
-type FewTurns = List<FirstTurn> where 1 <= it.size <= 3
-type Crowded = on(FewTurns) | sometimes | every_time
-type CrowdedScript = List<(Effect, Crowded)> where it.size <= 8
-
+// This tries every turn that a drawn fault can name, and the one after.
 fn is_ever_met(script: [Fault], fault: Fault) -> Bool {
   for seed in 0..1_000 {
-    for turn in 1..=5 {
+    for turn in 1..=24 {
       met = faults.fault_for(script, seed, fault.effect.operation(), turn)
       if met?.id == fault.id { return true }
     }
@@ -1651,27 +1648,20 @@ fn is_ever_met(script: [Fault], fault: Fault) -> Bool {
   false
 }
 
-test "a fault is attached just if some seed and call would meet it" (script: CrowdedScript)
+test "a fault is attached just if some seed and call would meet it" (script: LongScript)
     with scenarios {
   with_server(() => {
     (_, lead) = (set_up(Contract {}), admin())
     var kept = List<Fault>()
-    for (effect, crowded) in script {
-      when: Trigger = match crowded {
-        :on(turns) => :calls(turns.map(turn => turn))
-        :sometimes => :percent(30)
-        :every_time => :percent(100)
-      }
-
-      fault = Fault { id: kept.size + 2, effect, when }
-      reply = attach(lead, NewFault { effect, when })
+    for new in faults_in(script).map(with_high_chance) {
+      fault = new.with_id(kept.size + 2)
+      reply = attach(lead, new)
       if is_ever_met(kept + [fault], fault) {
         expect reply.status() == 201
         kept.push(fault)
       } else {
-        expect kept.any(
-          other => other.effect.operation() == effect.operation() and is_blocked_by(reply, other.id)
-        )
+        rivals = kept.filter(other => other.effect.operation() == new.effect.operation())
+        expect rivals.any(rival => is_blocked_by(reply, rival.id))
       }
     }
 
@@ -1724,7 +1714,7 @@ test "a careful client is never blamed, whatever the faults" (
 ) with scenarios {
   with_server(() => {
     contract = Contract { existing_records, page_size, tries, retry_wait_ms }
-    run = begin(set_up(contract, by_chances(script)), seed)
+    run = begin(set_up(contract, attachable(faults_in(script))), seed)
     for reference in ["A-1", "A-2", "A-3"] {
       _ = run.patiently(contract, () => run.create(reference, "key {reference}"))
     }
@@ -1742,41 +1732,13 @@ test "a client without keys is blamed once for each extra record" (script: Scrip
     with scenarios {
   with_server(() => {
     contract = Contract { tries: 8 }
-    run = begin(set_up(contract, by_chances(script)), seed)
+    run = begin(set_up(contract, attachable(faults_in(script))), seed)
     _ = run.patiently(contract, () => run.create("A-1"))
     ids = run.read_all(contract) else return
     found = findings_in(run.finish())
     expect found.size == max(ids.size - 1, 0)
     expect found.all(finding => finding.starts_with("duplicate_creation"))
   })
-}
-
-// Faults strike by chance, or on a run of calls in a row, as an outage does.
-type EarlyTurn = Int where 1 <= it <= 12
-type Timing = chance(Percent) | stretch(first: EarlyTurn, length: EarlyTurn)
-type TimedScript = List<(Effect, Timing)> where 1 <= it.size <= 5
-
-fn Timing.trigger(self) -> Trigger {
-  match self {
-    :chance(percent) => :percent(percent)
-    :stretch(first, length) => :calls(List.filled_by(length, index => first + index))
-  }
-}
-
-// Leaves out the faults that would be refused, which no call could have met.
-fn attachable(script: [(Effect, Timing)]) -> List<(Effect, Timing)> {
-  var kept = List<(Effect, Timing)>(), earlier = List<Fault>()
-  for (effect, timing) in script {
-    fault = Fault { id: 0, effect, when: timing.trigger() }
-    if faults.in_the_way_of(fault, earlier) is none { kept.push((effect, timing)) }
-    earlier.push(fault)
-  }
-
-  kept
-}
-
-fn by_timing(script: [(Effect, Timing)]) -> List<NewFault> {
-  attachable(script).map(((effect, timing)) => NewFault { effect, when: timing.trigger() })
 }
 
 const stumbling_lists: List<NewFault> = [by_chance(40, list_failure), by_chance(15, short_page(0))]
@@ -1799,7 +1761,7 @@ fn expect_fair_report(run: Run, contract: Contract, to_do: [Task]) {
 type Tasks = List<Task> where 1 <= it.size <= 5
 
 test "a careful client isn't blamed, however it mixes its work and recovers" (
-  script: TimedScript,
+  script: Script,
   seed: Seed,
   existing_records: FewRecords,
   page_size: SmallPage,
@@ -1811,7 +1773,7 @@ test "a careful client isn't blamed, however it mixes its work and recovers" (
   with_server(() => {
     job: Job? = if imports { Job { imports } } else { none }
     contract = Contract { existing_records, page_size, tries, retry_wait_ms, job }
-    ann = set_up(contract, by_timing(script))
+    ann = set_up(contract, attachable(faults_in(script)))
 
     // Later work can make up for earlier work, so it's graded after each task.
     for count in 1..=to_do.size {
@@ -1831,7 +1793,7 @@ test "a careful client isn't blamed, however it recovers a batch of hidden saves
 ) with scenarios {
   with_server(() => {
     contract = Contract { existing_records, page_size }
-    ann = set_up(contract, [two_saves_are_hidden] + by_chances(script))
+    ann = set_up(contract, attachable([two_saves_are_hidden] + faults_in(script)))
     expect_fair_report(begin(ann, seed), contract, [:create_batch(recovery, reading, order)])
   })
 }
@@ -1889,7 +1851,7 @@ fn saves_in(calls: [SavedBy]) -> List<Int> {
 }
 
 test "any client's report agrees with the replies that it got, which a second run repeats" (
-  script: TimedScript,
+  script: Script,
   seed: Seed,
   existing_records: FewRecords,
   page_size: SmallPage,
@@ -1899,7 +1861,7 @@ test "any client's report agrees with the replies that it got, which a second ru
 ) with scenarios {
   with_server(() => {
     contract = Contract { existing_records, page_size, tries, retry_wait_ms }
-    ann = set_up(contract, by_timing(script))
+    ann = set_up(contract, attachable(faults_in(script)))
     (run, rerun) = (begin(ann, seed), begin(ann, seed))
     var client = AnyClient(run, contract), second = AnyClient(rerun, contract)
     for step in steps { client.take_step(step) }
@@ -1915,27 +1877,25 @@ test "any client's report agrees with the replies that it got, which a second ru
   })
 }
 
-fn without_silence(effect: Effect) -> Effect {
-  if effect is :pause(its) { pause(its.operation, its.seconds) } else { effect }
+fn without_silence(fault: NewFault) -> NewFault {
+  :pause(its) = fault.effect else return fault
+  NewFault { ..fault, effect: pause(its.operation, its.seconds) }
 }
 
 test "silence changes only the 429s of its own pauses" (
   first: Pause,
   percent: Percent,
-  others: TimedScript,
+  others: Script,
   seed: Seed,
   retry_wait_ms: RetryWait,
   steps: Steps,
 ) with scenarios {
   with_server(() => {
     contract = Contract { existing_records: 3, page_size: 1, retry_wait_ms }
-    var script: List<(Effect, Timing)> = [
-      (pause(first.operation, first.seconds, silent: true), :chance(percent)),
-    ]
-    script = attachable(script + others)
-    ann = set_up(contract, by_timing(script))
-    told_script = script.map(((effect, timing)) => (without_silence(effect), timing))
-    define(admin(), "told", contract, by_timing(told_script))
+    silent = by_chance(percent, pause(first.operation, first.seconds, silent: true))
+    attached = attachable([silent] + faults_in(others))
+    ann = set_up(contract, attached)
+    define(admin(), "told", contract, attached.map(without_silence))
 
     run = begin(ann, seed)
     told_run = begin(ann, seed, endpoint: "told")
@@ -1956,7 +1916,7 @@ test "silence changes only the 429s of its own pauses" (
     var is_silent = false
     for at, call in json.decode<History>(history).calls {
       if call.fault is some(id) {
-        is_silent = script[id - 2].0 is :pause(met) and met.silent == true
+        is_silent = attached[id - 2].effect is :pause(met) and met.silent == true
       }
 
       is_paused = told.replies[at].starts_with("429")
@@ -1997,14 +1957,14 @@ test "any reader's report agrees with the replies that it got" (seed: Seed) with
 
 // Steps that are drawn blindly seldom create a record both before and after a page has shown it.
 test "any client that reads and creates existing records is blamed for just those it had seen" (
-  script: TimedScript,
+  script: Script,
   seed: Seed,
   page_size: SmallPage,
 ) with scenarios {
   with_server(() => {
     var rng = random.new(seed)
     contract = Contract { existing_records: 3, page_size }
-    run = begin(set_up(contract, by_timing(script)), seed)
+    run = begin(set_up(contract, attachable(faults_in(script))), seed)
     var client = AnyClient(run, contract)
     for _ in 0..16 {
       create: Step = :create_existing(1 + rng.below(4), any_client.Key.all[rng.below(3)])
@@ -2027,7 +1987,7 @@ fn lists_from(given: [Int], edit rng: random.Rng) -> List<List<Int>?> {
 }
 
 test "any client's job is graded by its replies, and passes only if it's really done" (
-  script: TimedScript,
+  script: Script,
   seed: Seed,
   existing_records: FewRecords,
   page_size: SmallPage,
@@ -2038,7 +1998,7 @@ test "any client's job is graded by its replies, and passes only if it's really 
     var rng = random.new(seed)
     job = Job { create: ["b", "a"], imports: rng.below(4) > 0 }
     contract = Contract { existing_records, page_size, job }
-    ann = set_up(contract, by_timing(script))
+    ann = set_up(contract, attachable(faults_in(script)))
 
     // Steps that are drawn blindly seldom get the job done, so they lead into an attempt at it.
     creates: List<Step> = [:create(:a, :its_own), :again, :create(:b, :its_own), :again]

@@ -1,13 +1,15 @@
 // The faults that tests attach. A test writes one as JSON only if it's about that JSON.
 import json { Json }
 import ../faults {
-  Effect, Failure, Operation, Pause, PauseSeconds, Percent, RepeatCount, RepeatRecords,
+  Effect, Failure, Fault, Operation, Pause, PauseSeconds, Percent, RepeatCount, RepeatRecords,
   SaveThenFail, ShortPage, ShortSize, Trigger, Turns,
 }
 
 // A fault as a lead sends it, before it has an id.
 pub data NewFault { effect: Effect, when: Trigger }
 pub NewFault is Json
+
+pub fn NewFault.with_id(self, id: Int) -> Fault { Fault { id, effect: @effect, when: @when } }
 
 pub fn on_calls(turns: Turns, effect: Effect) -> NewFault {
   NewFault { effect, when: :calls(turns) }
