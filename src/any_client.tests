@@ -4,7 +4,7 @@
 import json
 import server/scenarios { Reply }
 import ./contract { Contract, Job }
-import ./runs { Run, ids_on, is_bare_429, longest_pause_ms }
+import ./helpers/runs { Run, ids_on, is_bare_429, longest_pause_ms }
 
 // With so few of each, steps often name the same one.
 pub type Reference = a | b | c

@@ -2,7 +2,7 @@
 // only by its replies, and knows nothing of how they're graded.
 import server/scenarios { Reply }
 import ./contract { Contract }
-import ./runs { Run, ids_on, is_bare_429 }
+import ./helpers/runs { Run, ids_on, is_bare_429 }
 
 // What it does when a create fails. It may resend under its key, or look in the list first.
 pub type Recovery = resend | look_then_resend | look_without_a_key

@@ -20,7 +20,10 @@ import ./helpers/sample_faults {
   first_save_is_hidden, hidden_save, list_failure, list_is_down, on_calls, pause, repeat_records,
   short_page, two_saves_are_hidden,
 }
-import ./runs { Run, bare_body, begin, findings_in, ids_on, is_bare_429, longest_pause_ms, run_of }
+import ./helpers/runs {
+  Run, ids_from, is_over_quota, outcome_in, passing_report, start_under, bare_body, begin,
+  findings_in, ids_on, is_bare_429, longest_pause_ms, run_of,
+}
 
 const admin_settings = ["ADMIN_NAME=admin", "ADMIN_PASSWORD=admin password"]
 
@@ -395,10 +398,6 @@ test "a developer has at most 200 sessions, and can delete one to make room" wit
   })
 }
 
-fn start_under(client: TestClient, key: Str, body: Str = `{"endpoint":"orders"}`) -> Reply {
-  client.with_header("idempotency-key", key).post("/sessions", body)
-}
-
 test "a start's key is its developer's, and gives the first reply until the session is deleted"
     with scenarios {
   with_server(() => {
@@ -565,7 +564,7 @@ test "a retry may reorder fields that are deep in its record" with scenarios {
       )
       expect replies.map(reply => reply.status()) == [500, 201, 409]
       expect replies[2].text_at("error") == "key_reused"
-      run.expect_pass(3)
+      expect run.finish().body == passing_report(calls: 3, faults_met: 1)
     }
   })
 }
@@ -743,11 +742,6 @@ test "the same seed and calls meet the same faults, whatever else happens" with 
   })
 }
 
-// Many HTTP libraries put a request key on every POST, and not just on a create.
-fn Run.keyed(self, key: Str) -> Run {
-  Run { ..self, client: @client.with_header("idempotency-key", key) }
-}
-
 test "a run whose every request has a key can be repeated" with scenarios {
   with_server(() => {
     ann = set_up(Contract {}, [first_create_pauses])
@@ -859,20 +853,6 @@ test "a call that races with the finish is either graded or refused" with scenar
 
 // ## Giving up on a page
 
-// Reads from the first page until the end of the list, or its first failure.
-fn Run.sync(self) {
-  var page = @list()
-  while page.status() == 200 and page.json_at("next") != "null" {
-    page = @list(page.text_at("next"))
-  }
-}
-
-fn Run.outcome(self) -> (Text, Int, List<Text>) { outcome_in(@finish()) }
-
-fn outcome_in(report: Reply) -> (Text, Int, List<Text>) {
-  (report.text_at("grade.verdict"), report.int_at("grade.score"), findings_in(report))
-}
-
 test "the failures of earlier syncs don't excuse a client that never retries" with scenarios {
   with_server(() => {
     run = begin(set_up(three_pages, [on_calls([2, 7, 12, 17, 22], list_failure)]))
@@ -881,7 +861,7 @@ test "the failures of earlier syncs don't excuse a client that never retries" wi
       _ = run.wait(3_600_000)
     }
 
-    expect run.outcome() == ("failed", 80, ["missed_pages [21,22]"])
+    expect outcome_in(run.finish()) == ("failed", 80, ["missed_pages [21,22]"])
   })
 }
 
@@ -893,7 +873,7 @@ test "a listing's tries with one cursor count, even if another listing ends mean
     for _ in 0..3 { expect run.list(stuck).status() == 500 }
     expect run.list(run.list(lucky).text_at("next")).json_at("next") == "null"
     for _ in 0..2 { expect run.list(stuck).status() == 500 }
-    expect run.outcome() == ("passed", 100, [])
+    expect outcome_in(run.finish()) == ("passed", 100, [])
   })
 }
 
@@ -901,7 +881,7 @@ test "a late outage doesn't excuse a client that never follows a cursor" with sc
   with_server(() => {
     run = begin(set_up(three_pages, [on_calls([2, 3, 4, 5, 6], list_failure)]))
     for _ in 0..6 { _ = run.list() }
-    expect run.outcome() == ("failed", 80, ["missed_pages [1]"])
+    expect outcome_in(run.finish()) == ("failed", 80, ["missed_pages [1]"])
   })
 }
 
@@ -910,7 +890,7 @@ test "a late outage does excuse a client that tried its cursor and started again
     run = begin(set_up(three_pages, [on_calls([2, 3, 4, 5, 6, 7], list_failure)]))
     _ = run.list(run.list().text_at("next"))
     for _ in 0..5 { _ = run.list() }
-    expect run.outcome() == ("passed", 100, [])
+    expect outcome_in(run.finish()) == ("passed", 100, [])
   })
 }
 
@@ -926,9 +906,9 @@ test "starting again doesn't get round the wait after a failure" with scenarios 
       }
 
       if wait_ms < 1_000 {
-        expect run.outcome() == ("failed", 80, ["missed_pages [9,10]"])
+        expect outcome_in(run.finish()) == ("failed", 80, ["missed_pages [9,10]"])
       } else {
-        expect run.outcome() == ("passed", 100, [])
+        expect outcome_in(run.finish()) == ("passed", 100, [])
       }
     }
   })
@@ -1044,12 +1024,6 @@ fn use_calls(developer: TestClient, count: Int) -> List<Run> {
   runs
 }
 
-fn is_over_quota(reply: Reply) -> Bool {
-  reply.status() == 409
-    and reply.text_at("error") == "quota"
-    and reply.text_at("message").contains("delete")
-}
-
 test "a developer's sessions hold 20,000 calls, and one that's refused a call takes no more"
     with scenarios {
   set_time_limit(5m)
@@ -1154,10 +1128,6 @@ test "a contract with no job doesn't mention one" with scenarios {
       expect shown.contains("retry_wait_ms") and not shown.contains(`"job"`)
     }
   })
-}
-
-fn ids_from(first: Int, last: Int) -> List<Int> {
-  List.filled_by(last - first + 1, index => first + index)
 }
 
 // Calls 1 to 3 get ids 1 to 10, 8 to 20 and 21 to 25. Calls 5 and 6 get 26 and 27.
@@ -1445,13 +1415,6 @@ const silent_pause = on_calls([1], pause(:create, seconds: 30, silent: true))
 // Pages have 10 records, and a client has five tries.
 const three_pages = Contract { existing_records: 25 }
 
-fn Run.expect_pass(self, calls: Int) {
-  expect @finish().body
-    == `{"grade":{"verdict":"passed","score":100,"calls":`
-      + "{calls}"
-      + `,"faults_met":1},"findings":[]}`
-}
-
 test "a silent pause doesn't say when it ends" with scenarios {
   with_server(() => {
     run = begin(set_up(three_pages, [silent_pause]))
@@ -1460,7 +1423,7 @@ test "a silent pause doesn't say when it ends" with scenarios {
     expect paused.header("x-call") == "1" and paused.header("x-clock-ms") == "0"
     _ = run.wait(30_000)
     expect run.create("A", "a").int_at("id") == 26
-    run.expect_pass(2)
+    expect run.finish().body == passing_report(calls: 2, faults_met: 1)
   })
 }
 
@@ -1473,7 +1436,7 @@ test "a silent pause holds back creates and lists to the millisecond" with scena
     _ = run.wait(1)
     expect run.create("A", "a").int_at("id") == 26 and run.create("B", "b").int_at("id") == 27
     run.sync()
-    run.expect_pass(8)
+    expect run.finish().body == passing_report(calls: 8, faults_met: 1)
   })
 }
 
@@ -1492,7 +1455,7 @@ test "a pause stays silent across a restart, and the history gives its end only 
     _ = run.wait(30_000)
     expect run.create("A", "a").status() == 201 and run.create("B", "b").status() == 201
     expect not run.client.get("{run.path}/calls").contains("retry_at_ms")
-    run.expect_pass(4)
+    expect run.finish().body == passing_report(calls: 4, faults_met: 1)
     finished = run.client.get("{run.path}/calls")
     for at in 0..2 { expect finished.int_at("calls.{at}.retry_at_ms") == 30_000 }
     expect finished.body.count("retry_at_ms") == 2
@@ -1589,7 +1552,7 @@ test "retries during a silent pause aren't impatient, and use up no fault" with 
     expect run.create("A", "a").status() == 500
     _ = run.wait(5_000)
     expect run.create("A", "a").status() == 201 and ids_on(run.list()) == [1]
-    expect run.outcome() == ("passed", 100, [])
+    expect outcome_in(run.finish()) == ("passed", 100, [])
   })
 }
 
@@ -1600,7 +1563,7 @@ test "a client may give up during a silent pause, but only after its tries" with
     for _ in 0..4 { _ = (short.create("A", "a"), short.list()) }
     expect findings_in(short.finish()) == ["abandoned_work [1,3,5,7]", "missed_pages [8]"]
     for _ in 0..5 { _ = (enough.create("A", "a"), enough.list()) }
-    enough.expect_pass(10)
+    expect enough.finish().body == passing_report(calls: 10, faults_met: 1)
   })
 }
 
@@ -1621,7 +1584,7 @@ test "calls that race into a silent pause all get a bare 429" with scenarios {
     replies = simulate(only: [], () => tasks.map_index(3, _ => run.create("A", "a")))
     expect replies.all(is_bare_429)
     _ = (run.wait(30_000), run.create("A", "a"))
-    run.expect_pass(4)
+    expect run.finish().body == passing_report(calls: 4, faults_met: 1)
   })
 }
 
