@@ -20,30 +20,19 @@ import ./helpers/sample_faults {
   first_save_is_hidden, hidden_save, list_failure, list_is_down, on_calls, pause, repeat_records,
   short_page, two_saves_are_hidden,
 }
+import ./helpers/orders { attach, attach_json, define, set_up, three_pages }
+import ./helpers/people { admin, enter, give_role, hire }
+import ./helpers/sample_jobs {
+  create_both, import_job, nothing_undone, usual_calls, usual_faults, usual_job,
+}
 import ./helpers/runs {
-  Run, ids_from, is_over_quota, outcome_in, passing_report, start_under, bare_body, begin,
-  findings_in, ids_on, is_bare_429, longest_pause_ms, run_of,
+  PastCall, calls_in, Run, ids_from, is_over_quota, outcome_in, passing_report, start_under,
+  bare_body, begin, findings_in, ids_on, is_bare_429, longest_pause_ms, run_of,
 }
 
 const admin_settings = ["ADMIN_NAME=admin", "ADMIN_PASSWORD=admin password"]
 
 fn with_server(scene: fn()) { scenarios.run(main, settings: admin_settings, scene) }
-
-fn enter(path: Str, name: Str) -> TestClient {
-  as_user(name).with_login(anonymous().post(path, "name={name}&password={name}+password", :form))
-}
-
-fn admin() -> TestClient { enter("/login", "admin") }
-
-fn give_role(by: TestClient, name: Str, role: Str) -> Int {
-  by.put("/people/{name}/role", json.object().put("role", role).finish()).status()
-}
-
-fn hire(name: Str, role: Str) -> TestClient {
-  person = enter("/join", name)
-  expect give_role(admin(), name, role) == 204
-  person
-}
 
 // ## Accounts
 
@@ -156,14 +145,6 @@ test "developers can list the endpoints, and visitors can't" with scenarios {
 }
 
 // ## Faults
-
-fn attach(lead: TestClient, fault: NewFault, endpoint: Str = "orders") -> Reply {
-  attach_json(lead, json.encode(fault), endpoint)
-}
-
-fn attach_json(lead: TestClient, body: Str, endpoint: Str = "orders") -> Reply {
-  lead.post("/endpoints/{endpoint}/faults", body)
-}
 
 // Other tests write their faults with the server's own types, so they'd miss a changed name.
 test "each kind of fault is read as README.md spells it, with its defaults" with scenarios {
@@ -337,18 +318,6 @@ test "a saved endpoint keeps a fault that never strikes, and can still be edited
 }
 
 // ## Sessions
-
-fn define(lead: TestClient, name: Str, contract: Contract, attached: [NewFault] = []) {
-  body = json.object().put("name", name).put("contract", contract).finish()
-  expect lead.post("/endpoints", body).status() == 201
-  for fault in attached { expect attach(lead, fault, endpoint: name).status() == 201 }
-}
-
-// Defines the endpoint "orders", and returns a developer who can practice on it.
-fn set_up(contract: Contract, attached: [NewFault] = []) -> TestClient {
-  define(admin(), "orders", contract, attached)
-  hire("ann", "developer")
-}
 
 test "a session's clock moves only when its client waits" with scenarios {
   with_server(() => {
@@ -955,12 +924,12 @@ test "the history shows what was behind each answer only once the session is fin
     run = begin(set_up(Contract {}, [first_save_is_hidden]))
     _ = (run.create("A-1", "k"), run.wait(250), run.list(), run.create("A-1", "k"))
     seen = `{"number":1,"at_ms":0,"operation":"create","status":500,"reference":"A-1","key":"k"`
-    expect run.client.get("{run.path}/calls").json_at("calls.0") == seen + "}"
+    expect run.history().json_at("calls.0") == seen + "}"
     expect run.client.get("{run.path}/report").status() == 409
 
     report = run.finish()
     expect run.client.get("{run.path}/report").body == report.body
-    calls = run.client.get("{run.path}/calls")
+    calls = run.history()
     expect calls.json_at("calls.0") == seen + `,"fault":2,"saved":1}`
     expect calls.json_at("calls.1.page") == `{"first_record":1,"size":1,"has_more":false}`
     expect calls.int_at("calls.2.at_ms") == 250 and calls.int_at("calls.2.record") == 1
@@ -1043,7 +1012,7 @@ test "a developer's sessions hold 20,000 calls, and one that's refused a call ta
     // Whatever adds no call still works.
     expect start_under(ana, "s1").body == started.body
     expect run.wait(1).status() == 200 and others[1].finish().status() == 200
-    expect ana.get("{run.path}/calls").int_at("calls.size") == 1
+    expect run.history().int_at("calls.size") == 1
     expect others[0].list().text_at("error") == "finished"
     expect idle.hand_in([]).text_at("grade.verdict") == "incomplete"
     expect is_over_quota(stopped.list())
@@ -1065,11 +1034,6 @@ test "a developer's sessions hold 20,000 calls, and one that's refused a call ta
 }
 
 // ## Jobs
-
-const usual_job = Contract { ..three_pages, job: Job { create: ["A", "B"], imports: true } }
-const import_job = Contract { ..three_pages, job: Job { imports: true } }
-
-const usual_faults: List<NewFault> = [first_save_is_hidden, on_calls([2], repeat_records(3))]
 
 fn contract_with(job: Str) -> Text { `{"existing_records":25,"job":` + job + "}" }
 
@@ -1128,18 +1092,6 @@ test "a contract with no job doesn't mention one" with scenarios {
       expect shown.contains("retry_wait_ms") and not shown.contains(`"job"`)
     }
   })
-}
-
-// Calls 1 to 3 get ids 1 to 10, 8 to 20 and 21 to 25. Calls 5 and 6 get 26 and 27.
-fn usual_calls(take run: Run) -> Run {
-  run.sync()
-  run.create_both()
-  run
-}
-
-fn Run.create_both(self) {
-  expect @create("A", "a").status() == 500 and @create("A", "a").int_at("id") == 26
-  expect @create("B", "b").int_at("id") == 27
 }
 
 test "a report keeps the list that was handed in, whatever is sent later" with scenarios {
@@ -1327,7 +1279,7 @@ test "a client may keep its own records or leave them out, but not keep them twi
     ann = set_up(usual_job, usual_faults)
     (careful, careless) = (begin(ann), begin(ann))
     for run in [careful, careless] {
-      run.create_both()
+      create_both(run)
       run.sync()
     }
 
@@ -1336,8 +1288,6 @@ test "a client may keep its own records or leave them out, but not keep them twi
       == ("failed", 75, ["duplicate_import [2,3,6] records [26,27]"])
   })
 }
-
-const nothing_undone = `{"create":[],"import":false}`
 
 test "a client that does its job passes, in whatever order it hands in its list" with scenarios {
   with_server(() => {
@@ -1412,9 +1362,6 @@ const pause_fields = `"kind":"pause","operation":"create","seconds":30`
 
 const silent_pause = on_calls([1], pause(:create, seconds: 30, silent: true))
 
-// Pages have 10 records, and a client has five tries.
-const three_pages = Contract { existing_records: 25 }
-
 test "a silent pause doesn't say when it ends" with scenarios {
   with_server(() => {
     run = begin(set_up(three_pages, [silent_pause]))
@@ -1448,15 +1395,15 @@ test "a pause stays silent across a restart, and the history gives its end only 
     kill()
     start([])
     expect is_bare_429(run.create("B", "b"))
-    during = run.client.get("{run.path}/calls")
+    during = run.history()
     expect during.int_at("calls.0.status") == 429 and during.int_at("calls.1.status") == 429
     expect not during.contains("retry_at_ms")
 
     _ = run.wait(30_000)
     expect run.create("A", "a").status() == 201 and run.create("B", "b").status() == 201
-    expect not run.client.get("{run.path}/calls").contains("retry_at_ms")
+    expect not run.history().contains("retry_at_ms")
     expect run.finish().body == passing_report(calls: 4, faults_met: 1)
-    finished = run.client.get("{run.path}/calls")
+    finished = run.history()
     for at in 0..2 { expect finished.int_at("calls.{at}.retry_at_ms") == 30_000 }
     expect finished.body.count("retry_at_ms") == 2
   })
@@ -1685,7 +1632,7 @@ test "a careful client is never blamed, whatever the faults" (
     listed = run.read_all(contract)
     expect findings_in(run.finish()) == []
 
-    saved = run.client.get("{run.path}/calls").body.count(`"saved":`)
+    saved = run.history().body.count(`"saved":`)
     expect saved <= 3
     if listed is some(ids) { expect ids.size == existing_records + saved }
   })
@@ -1806,10 +1753,7 @@ test "abandoned records are reported in the order of their last tries" with scen
 
 type Steps = List<Step> where it.size <= 30
 
-data SavedBy is json.Json { reference: Text?, saved: Int?, fault: Int? }
-data History is json.Json { calls: List<SavedBy> }
-
-fn saves_in(calls: [SavedBy]) -> List<Int> {
+fn saves_in(calls: [PastCall]) -> List<Int> {
   List.filled_by(calls.size, at => at).filter(at => calls[at].saved is not none)
 }
 
@@ -1832,7 +1776,7 @@ test "any client's report agrees with the replies that it got, which a second ru
     expect second.replies == client.replies
 
     report = run.finish()
-    calls = json.decode<History>(ann.get("{run.path}/calls").body).calls
+    calls = calls_in(run.history())
     expect calls.size == client.replies.size
     saved = saves_in(calls)
     client.expect_records_from(saved)
@@ -1868,16 +1812,16 @@ test "silence changes only the 429s of its own pauses" (
       if step is :wait(_) { client.wait_until(told.clock_ms) } else { client.take_step(step) }
     }
 
-    unfinished = ann.get("{run.path}/calls").body
+    unfinished = run.history().body
     expect unfinished.count("retry_at_ms")
       == client.replies.count(reply => reply.contains("retry_at_ms"))
     (report, told_report) = (run.finish(), told_run.finish())
-    history = ann.get("{run.path}/calls").body
-    expect history == ann.get("{told_run.path}/calls").body
+    history = run.history()
+    expect history.body == told_run.history().body
 
     // A 429 belongs to the latest fault that was met. Faults' ids start at 2.
     var is_silent = false
-    for at, call in json.decode<History>(history).calls {
+    for at, call in calls_in(history) {
       if call.fault is some(id) {
         is_silent = attached[id - 2].effect is :pause(met) and met.silent == true
       }
@@ -1936,7 +1880,7 @@ test "any client that reads and creates existing records is blamed for just thos
     }
 
     report = run.finish()
-    calls = json.decode<History>(run.client.get("{run.path}/calls").body).calls
+    calls = calls_in(run.history())
     expect findings_in(report) == client.expected_findings(saves_in(calls))
   })
 }
@@ -1983,7 +1927,7 @@ test "any client's job is graded by its replies, and passes only if it's really 
         continue
       }
 
-      calls = json.decode<History>(ann.get("{run.path}/calls").body).calls
+      calls = calls_in(run.history())
       saved = saves_in(calls)
       var expected = client.expected_findings(saved)
       if imported is some(ids) { expected += client.expected_for_list(ids) }
@@ -2063,7 +2007,7 @@ test "whatever really fails, an answered call is kept and a key makes one record
     replies =
       simulate(() => tasks.map_index(3, index => run.create("A-{index % 2}", "k{index % 2}")))
 
-    history = run.client.get("{run.path}/calls")
+    history = run.history()
     for reply in replies {
       if reply.end is :status(201) {
         number = reply.header("x-call").to_int() else panic("it's a number")
@@ -2085,7 +2029,7 @@ test "whatever really fails, a scripted failure and a page are kept too" with sc
     start([])
 
     // A call that a crash cut off has no answer, and a real failure has no call number.
-    history = run.client.get("{run.path}/calls")
+    history = run.history()
     for reply in replies {
       if reply.end is not :status(_) or not reply.contains("x-call") { continue }
       number = reply.header("x-call").to_int() else panic("it's a number")
@@ -2095,7 +2039,7 @@ test "whatever really fails, a scripted failure and a page are kept too" with sc
     // A record and its call are kept or lost together.
     _ = run.list()
     _ = run.finish()
-    calls = run.client.get("{run.path}/calls")
+    calls = run.history()
     last = calls.int_at("calls.size") - 1
     expect calls.int_at("calls.{last}.page.size") == calls.body.count(`"saved":`)
   })

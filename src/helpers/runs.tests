@@ -77,6 +77,15 @@ pub fn is_bare_429(reply: Reply) -> Bool {
   reply.status() == 429 and not reply.contains("retry-after") and reply.body == bare_body
 }
 
+// ## The history
+
+pub data PastCall { reference: Text?, saved: Int?, fault: Int? }
+data History is json.Json { calls: List<PastCall> }
+
+pub fn Run.history(self) -> Reply { @client.get("{@path}/calls") }
+
+pub fn calls_in(history: Reply) -> List<PastCall> { json.decode<History>(history.body).calls }
+
 // ## Reports
 
 pub fn Run.finish(self, body: Str = "") -> Reply { @client.post("{@path}/finish", body) }
