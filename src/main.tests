@@ -32,260 +32,21 @@ import ./helpers/runs {
 
 const admin_settings = ["ADMIN_NAME=admin", "ADMIN_PASSWORD=admin password"]
 
-fn with_server(scene: fn()) { scenarios.run(main, settings: admin_settings, scene) }
+pub fn with_server(scene: fn()) { scenarios.run(main, settings: admin_settings, scene) }
 
-// ## Accounts
+fn exit_code_of(run: fn() fails error.Error | settings.Invalid) -> u8 {
+  run() catch e {
+    Log.line("{e}")
+    return 1
+  }
 
-test "a lead gives roles up to their own, to people below them" with scenarios {
-  with_server(() => {
-    (lia, ann) = (hire("lia", "lead"), hire("ann", "developer"))
-    expect give_role(ann, "ann", "lead") == 403
-    expect give_role(lia, "ann", "admin") == 403
-    expect give_role(lia, "admin", "visitor") == 403
-    expect give_role(lia, "nobody", "developer") == 404
-    expect ann.post("/endpoints", `{"name":"orders"}`).status() == 403
-
-    expect give_role(lia, "ann", "lead") == 204
-    expect ann.post("/endpoints", `{"name":"orders"}`).status() == 201
-  })
+  0
 }
 
-test "whoever can join can be given a role" with scenarios {
-  with_server(() => {
-    for name in ["José Peña", "a%b", "a+b", "who?", "@ana", "ana@taller.example"] {
-      body = json.object().put("name", name).put("password", "a long password").finish()
-      person = as_user(name).with_login(anonymous().post("/join", body))
-      expect give_role(admin(), name.percent_encode(), "developer") == 204
-      expect person.get("/endpoints").status() == 200
-    }
-  })
-}
+// ## A server that can save what an earlier release could
 
-test "a new password replaces the old one" with scenarios {
-  with_server(() => {
-    change = `{"old_password":"ann password","new_password":"a better one"}`
-    expect enter("/join", "ann").put("/password", change).status() == 200
-    expect anonymous().post("/login", "name=ann&password=ann+password", :form).status() == 401
-    expect anonymous().post("/login", "name=ann&password=a+better+one", :form).status() == 200
-  })
-}
-
-// ## Endpoints
-
-test "an endpoint is defined once, and survives a crash" with scenarios {
-  with_server(() => {
-    lead = admin()
-    defined = lead.post("/endpoints", `{"name":"orders","contract":{"page_size":3}}`)
-    expect defined.status() == 201 and defined.int_at("version") == 1
-    expect defined.int_at("contract.page_size") == 3 and defined.int_at("contract.tries") == 5
-
-    kill()
-    start([])
-    expect lead.post("/endpoints", `{"name":"orders"}`).status() == 409
-  })
-}
-
-// Other tests write their contracts with the server's own type, so they'd miss a changed name.
-test "a contract is read and shown as README.md spells it, with its defaults" with scenarios {
-  with_server(() => {
-    lead = admin()
-    expect lead.post("/endpoints", `{"name":"orders","contract":{}}`).json_at("contract")
-      == `{"description":"","reference_field":"reference","page_size":10,"existing_records":0,`
-        + `"tries":5,"retry_wait_ms":0}`
-
-    full = `{"description":"Sales","reference_field":"order","page_size":2,"existing_records":4,`
-      + `"tries":3,"retry_wait_ms":5000,"job":{"create":["A","B"],"import":true}}`
-    expect lead.put("/endpoints/orders/contract", full).json_at("contract") == full
-  })
-}
-
-test "an endpoint that makes no sense is refused" with scenarios {
-  with_server(() => {
-    lead = admin()
-    for body in [`{"name":""}`, `{"name":"a/b"}`, `{"name":"a","contract":{"page_size":0}}`] {
-      expect lead.post("/endpoints", body).status() == 400
-    }
-  })
-}
-
-test "a stranger or a visitor can't define an endpoint" with scenarios {
-  with_server(() => {
-    expect anonymous().post("/endpoints", `{"name":"orders"}`).status() == 401
-    expect enter("/join", "eve").post("/endpoints", `{"name":"orders"}`).status() == 403
-  })
-}
-
-test "an edit makes a new version, and the old one stays" with scenarios {
-  with_server(() => {
-    (lead, ann) = (admin(), hire("ann", "developer"))
-    _ = lead.post("/endpoints", `{"name":"orders"}`)
-    expect ann.put("/endpoints/orders/contract", `{"tries":2}`).status() == 403
-    expect lead.put("/endpoints/orders/contract", `{"tries":2}`).int_at("version") == 2
-    expect lead.put("/endpoints/other/contract", `{"tries":2}`).status() == 404
-
-    expect ann.get("/endpoints/orders").int_at("contract.tries") == 2
-    expect ann.get("/endpoints/orders?version=1").int_at("contract.tries") == 5
-    expect ann.get("/endpoints/orders?version=3").status() == 404
-  })
-}
-
-test "developers can list the endpoints, and visitors can't" with scenarios {
-  with_server(() => {
-    (lead, ann) = (admin(), hire("ann", "developer"))
-    for body in [`{"name":"orders"}`, `{"name":"invoices"}`] { _ = lead.post("/endpoints", body) }
-
-    first = ann.get("/endpoints?limit=1")
-    expect first.text_at("endpoints.0.name") == "invoices"
-    second = ann.get("/endpoints?limit=1&cursor={first.text_at("next")}")
-    expect second.text_at("endpoints.0.name") == "orders" and second.json_at("next") == "null"
-
-    expect give_role(lead, "ann", "visitor") == 204
-    expect ann.get("/endpoints").status() == 403 and ann.get("/endpoints/orders").status() == 403
-  })
-}
-
-// ## Faults
-
-// Other tests write their faults with the server's own types, so they'd miss a changed name.
-test "each kind of fault is read as README.md spells it, with its defaults" with scenarios {
-  with_server(() => {
-    (_, lead) = (set_up(Contract {}), admin())
-    spellings: List<(Text, NewFault)> = [
-      (
-        `{"effect":{"kind":"failure","operation":"create"},"when":{"calls":[1,3]}}`,
-        on_calls([1, 3], :failure(Failure { operation: :create, status: 500 })),
-      ),
-      (
-        `{"effect":{"kind":"failure","operation":"list","status":503},"when":{"percent":30}}`,
-        by_chance(30, :failure(Failure { operation: :list, status: 503 })),
-      ),
-      (
-        `{"effect":{"kind":"save_then_fail"},"when":{"calls":[2]}}`,
-        on_calls([2], :save_then_fail(SaveThenFail { status: 500 })),
-      ),
-      (
-        `{"effect":{"kind":"save_then_fail","status":504},"when":{"percent":30}}`,
-        by_chance(30, :save_then_fail(SaveThenFail { status: 504 })),
-      ),
-      (
-        `{"effect":{"kind":"pause","operation":"create","seconds":30},"when":{"calls":[4]}}`,
-        on_calls([4], pause(:create, seconds: 30)),
-      ),
-      (
-        `{"effect":{"kind":"short_page","size":0},"when":{"calls":[3]}}`,
-        on_calls([3], short_page(0)),
-      ),
-      (
-        `{"effect":{"kind":"repeat_records","count":2},"when":{"percent":100}}`,
-        by_chance(100, repeat_records(2)),
-      ),
-    ]
-    for (body, fault) in spellings {
-      reply = attach_json(lead, body)
-      expect reply.status() == 201 and json.decode<NewFault>(reply.body) == fault
-    }
-  })
-}
-
-test "a lead attaches and detaches faults, which developers can't see" with scenarios {
-  with_server(() => {
-    (lead, ann) = (admin(), hire("ann", "developer"))
-    _ = lead.post("/endpoints", `{"name":"orders"}`)
-    expect attach(lead, first_save_is_hidden).int_at("id") == 2
-    expect attach(lead, on_calls([2], pause(:create, seconds: 30))).int_at("id") == 3
-    expect lead.delete("/endpoints/orders/faults/2").status() == 204
-    expect lead.delete("/endpoints/orders/faults/2").status() == 404
-    _ = lead.put("/endpoints/orders/contract", `{"tries":2}`)
-
-    latest = lead.get("/endpoints/orders/faults")
-    expect latest.int_at("version") == 5 and latest.int_at("faults.size") == 1
-    expect latest.text_at("faults.0.effect.kind") == "pause"
-    expect lead.get("/endpoints/orders/faults?version=3").int_at("faults.size") == 2
-
-    expect ann.get("/endpoints/orders/faults").status() == 403
-    expect attach(ann, first_save_is_hidden).status() == 403
-    expect not ann.get("/endpoints/orders").contains("pause")
-  })
-}
-
-test "a fault that makes no sense is refused, and so is one too many" with scenarios {
-  with_server(() => {
-    lead = admin()
-    _ = lead.post("/endpoints", `{"name":"orders"}`)
-    bodies = [
-      `{"effect":{"kind":"explode"},"when":{"calls":[1]}}`,
-      `{"effect":{"kind":"save_then_fail","status":400},"when":{"calls":[1]}}`,
-      `{"effect":{"kind":"save_then_fail"},"when":{"calls":[0]}}`,
-      `{"effect":{"kind":"save_then_fail"},"when":{"percent":101}}`,
-      `{"effect":{"kind":"save_then_fail"}}`,
-    ]
-    for body in bodies { expect attach_json(lead, body).status() == 400 }
-
-    for turn in 1..=32 {
-      expect attach(lead, on_calls([turn], pause(:create, seconds: 30))).status() == 201
-    }
-
-    for turn in [1, 33] {
-      refusal = attach(lead, on_calls([turn], pause(:create, seconds: 30)))
-      expect refusal.status() == 409 and refusal.text_at("error") == "quota"
-    }
-  })
-}
-
-fn is_blocked_by(reply: Reply, id: Int) -> Bool {
-  reply.status() == 409
-    and reply.text_at("error") == "never_strikes"
-    and reply.text_at("message") == "this fault would never strike, since fault {id} is in its way"
-}
-
-test "a fault can't be attached behind one that strikes every call of its operation"
-    with scenarios {
-  with_server(() => {
-    every_page_repeats = by_chance(100, repeat_records(2))
-    second_list_fails = on_calls([2], list_failure)
-    (_, lead) = (set_up(three_pages, [every_page_repeats]), admin())
-    expect is_blocked_by(attach(lead, second_list_fails), 2)
-    expect is_blocked_by(attach(lead, by_chance(30, short_page(1))), 2)
-    expect attach(lead, on_calls([2], create_failure)).status() == 201
-    expect lead.get("/endpoints/orders").int_at("version") == 3
-
-    _ = lead.post("/endpoints", `{"name":"other"}`)
-    expect attach(lead, second_list_fails, endpoint: "other").status() == 201
-    expect attach(lead, every_page_repeats, endpoint: "other").status() == 201
-  })
-}
-
-test "a fault can't be attached if others name all of its calls between them" with scenarios {
-  with_server(() => {
-    _ = set_up(three_pages, [two_saves_are_hidden, on_calls([3], pause(:create, seconds: 30))])
-    lead = admin()
-    expect is_blocked_by(attach(lead, on_calls([1, 3], create_failure)), 2)
-    for when in [Trigger.calls([3, 4]), :percent(99), :calls([5])] {
-      expect attach(lead, NewFault { effect: create_failure, when }).status() == 201
-    }
-
-    expect lead.get("/endpoints/orders").int_at("version") == 6
-  })
-}
-
-test "a fault's other refusals come before the one for never striking" with scenarios {
-  with_server(() => {
-    (ann, lead) = (set_up(Contract {}, [list_is_down]), admin())
-    expect attach(ann, list_is_down).status() == 403
-    malformed = `{"effect":{"kind":"failure","operation":"list"},"when":{"percent":101}}`
-    expect attach_json(lead, malformed).status() == 400
-    for _ in 3..=1_000 { _ = lead.put("/endpoints/orders/contract", "\{}") }
-    expect attach(lead, list_is_down).text_at("error") == "quota"
-  })
-}
-
-// Saves an endpoint with any faults at all, as earlier releases could.
-fn save_unchecked(lead: http.Staff<Text>, body: json.Doc) {
-  script = state.Script { contract: Contract {}, faults: body.root().decode<List<Fault>>() }
-  database.change(lead, (saved, _) => {
-    saved.scripts.insert(("orders", 3), script)
-    saved.latest_versions.put("orders", 3)
-  })
+pub fn with_unchecked_route(scene: fn()) {
+  scenarios.run(() => exit_code_of(serve_with_unchecked_route), settings: admin_settings, scene)
 }
 
 fn serve_with_unchecked_route() {
@@ -299,21 +60,12 @@ fn serve_with_unchecked_route() {
   }
 }
 
-test "a saved endpoint keeps a fault that never strikes, and can still be edited" with scenarios {
-  scenarios.run(() => exit_code_of(serve_with_unchecked_route), settings: admin_settings, () => {
-    lead = admin()
-    script = json.encode([
-      by_chance(100, short_page(1)).with_id(2),
-      on_calls([1], list_failure).with_id(3),
-    ])
-    expect lead.post("/unchecked", script).status() == 204
-    expect lead.put("/endpoints/orders/contract", json.encode(three_pages)).status() == 200
-    expect lead.get("/endpoints/orders/faults").json_at("faults") == script
-    expect attach(lead, first_create_fails).status() == 201
-    expect ids_on(begin(lead).list()) == [1]
-
-    expect lead.delete("/endpoints/orders/faults/2").status() == 204
-    expect begin(lead).list().status() == 500
+// Saves an endpoint with any faults at all, as earlier releases could.
+fn save_unchecked(lead: http.Staff<Text>, body: json.Doc) {
+  script = state.Script { contract: Contract {}, faults: body.root().decode<List<Fault>>() }
+  database.change(lead, (saved, _) => {
+    saved.scripts.insert(("orders", 3), script)
+    saved.latest_versions.put("orders", 3)
   })
 }
 
@@ -433,16 +185,6 @@ test "starts that race under one key make one session" with scenarios {
     replies = simulate(only: [], () => tasks.map_index(3, _ => start_under(ana, "s1")))
     expect replies.all(reply => reply.status() == 201 and reply.body == replies[0].body)
     expect ana.get("/sessions").int_at("sessions.size") == 1
-  })
-}
-
-test "an edit's key gets its first reply, whatever a start does with the same key" with scenarios {
-  with_server(() => {
-    lead = admin().with_header("idempotency-key", "k")
-    defined = lead.post("/endpoints", `{"name":"orders"}`)
-    expect lead.delete(begin(lead).path).status() == 204
-    expect lead.post("/endpoints", `{"name":"orders"}`).body == defined.body
-    expect lead.put("/endpoints/orders/contract", "\{}").text_at("error") == "key_reused"
   })
 }
 
@@ -1537,50 +1279,6 @@ test "calls that race into a silent pause all get a bare 429" with scenarios {
 
 // ## Any script
 
-type LongScript = List<DrawnFault> where it.size <= 8
-
-// Drawn chances are mostly tiny. This makes half of them certain, so that faults are often in each
-// other's way, and the rest likely enough that a short search finds any call that can meet one.
-fn with_high_chance(fault: NewFault) -> NewFault {
-  :percent(percent) = fault.when else return fault
-  by_chance(if percent % 2 == 0 { 100 } else { 30 }, fault.effect)
-}
-
-// This tries every turn that a drawn fault can name, and the one after.
-fn is_ever_met(script: [Fault], fault: Fault) -> Bool {
-  for seed in 0..1_000 {
-    for turn in 1..=24 {
-      met = faults.fault_for(script, seed, fault.effect.operation(), turn)
-      if met?.id == fault.id { return true }
-    }
-  }
-
-  false
-}
-
-test "a fault is attached just if some seed and call would meet it" (script: LongScript)
-    with scenarios {
-  with_server(() => {
-    (_, lead) = (set_up(Contract {}), admin())
-    var kept = List<Fault>()
-    for new in faults_in(script).map(with_high_chance) {
-      fault = new.with_id(kept.size + 2)
-      reply = attach(lead, new)
-      if is_ever_met(kept + [fault], fault) {
-        expect reply.status() == 201
-        kept.push(fault)
-      } else {
-        rivals = kept.filter(other => other.effect.operation() == new.effect.operation())
-        expect rivals.any(rival => is_blocked_by(reply, rival.id))
-      }
-    }
-
-    listed = lead.get("/endpoints/orders/faults")
-    expect listed.int_at("version") == kept.size + 1
-    expect listed.json_at("faults") == json.encode(kept)
-  })
-}
-
 // Retries as the README asks, and no more. Returns none if it gives up.
 fn Run.patiently(self, contract: Contract, send: fn() -> Reply) -> Reply? {
   for _ in 0..contract.tries {
@@ -2205,15 +1903,6 @@ ScriptedAs502 is http.Order<Text> {
 }
 
 fn main_to_search() -> u8 { exit_code_of(() => serve(ScriptedAs502 {})) }
-
-fn exit_code_of(run: fn() fails error.Error | settings.Invalid) -> u8 {
-  run() catch e {
-    Log.line("{e}")
-    return 1
-  }
-
-  0
-}
 
 fn with_endpoint_to_search(scene: fn()) {
   scenarios.run(main_to_search, settings: admin_settings, () => {
