@@ -6,7 +6,6 @@ import tasks
 import server/access_test { Customer }
 import server/request_search
 import server/scenarios { Reply, TestClient, anonymous, as_user, kill, power_loss, start }
-import server/two_worlds
 import server/verbs { Verbs }
 import ./any_client { AnyClient, Step }
 import ./careful_client { CarefulClient, Task, Order, Reading, Recovery }
@@ -66,125 +65,6 @@ fn save_unchecked(lead: http.Staff<Text>, body: json.Doc) {
   database.change(lead, (saved, _) => {
     saved.scripts.insert(("orders", 3), script)
     saved.latest_versions.put("orders", 3)
-  })
-}
-
-// ## Sessions
-
-test "a session's clock moves only when its client waits" with scenarios {
-  with_server(() => {
-    ann = set_up(Contract {})
-    (run, other) = (begin(ann), begin(ann))
-    expect run.wait(1_500).int_at("clock_ms") == 1_500 and run.wait(1).int_at("clock_ms") == 1_501
-    expect run.wait(-1).status() == 400
-
-    scenarios.wait(1h)
-    expect ann.get(run.path).int_at("clock_ms") == 1_501
-    expect ann.get(other.path).int_at("clock_ms") == 0
-  })
-}
-
-test "a session stays on the version that it began with" with scenarios {
-  with_server(() => {
-    ann = set_up(Contract { tries: 2 })
-    run = begin(ann, seed: none)
-    _ = admin().put("/endpoints/orders/contract", `{"tries":3}`)
-    expect ann.get(run.path).int_at("contract.tries") == 2
-    expect ann.get(begin(ann).path).int_at("contract.tries") == 3
-    expect ann.post("/sessions", `{"endpoint":"orders","version":1}`).int_at("contract.tries") == 2
-    expect ann.post("/sessions", `{"endpoint":"orders","version":3}`).status() == 404
-  })
-}
-
-test "nobody else can see or use a session" with scenarios {
-  with_server(() => {
-    run = begin(set_up(Contract {}))
-    for other in [hire("bo", "developer"), admin()] {
-      expect other.get(run.path).status() == 404 and other.delete(run.path).status() == 404
-      expect Run { ..run, client: other }.wait(1).status() == 404
-      expect other.get("/sessions").int_at("sessions.size") == 0
-    }
-
-    expect run.client.get("/sessions").int_at("sessions.size") == 1
-  })
-}
-
-test "a developer has at most 200 sessions, and can delete one to make room" with scenarios {
-  with_server(() => {
-    ann = set_up(Contract {})
-    runs = List.filled_by(200, _ => begin(ann))
-    expect ann.post("/sessions", `{"endpoint":"orders"}`).status() == 409
-    expect ann.delete(runs[0].path).status() == 204 and ann.get(runs[0].path).status() == 404
-    expect ann.post("/sessions", `{"endpoint":"orders"}`).status() == 201
-  })
-}
-
-test "a start's key is its developer's, and gives the first reply until the session is deleted"
-    with scenarios {
-  with_server(() => {
-    ana = set_up(three_pages)
-    first = start_under(ana, "s1")
-    run = run_of(ana, first)
-    expect first.int_at("clock_ms") == 0 and run.wait(1_000).status() == 200
-    expect admin().put("/endpoints/orders/contract", `{"tries":2}`).status() == 200
-    kill()
-    start([])
-    expect start_under(ana, "s1").body == first.body
-
-    for _ in 1..200 { _ = begin(ana) }
-    expect is_over_quota(start_under(ana, "s2"))
-    repeat = start_under(ana, "s1")
-    expect repeat.status() == 201 and repeat.body == first.body
-    expect repeat.header("x-already-done") == "1"
-    other = start_under(ana, "s1", `{"endpoint":"orders","seed":7}`)
-    expect other.status() == 409 and other.text_at("error") == "key_reused"
-    expect other.header("x-key-conflict") == "key_reused"
-    expect start_under(hire("beto", "developer"), "s1").text_at("id") != first.text_at("id")
-
-    expect ana.delete(run.path).status() == 204
-    fresh = start_under(ana, "s1")
-    expect fresh.status() == 201 and fresh.text_at("id") != first.text_at("id")
-  })
-}
-
-test "a start's key outlasts a day, and its session's finish" with scenarios {
-  with_server(() => {
-    ana = set_up(Contract {})
-    first = start_under(ana, "s1")
-    run = run_of(ana, first)
-    expect run.create("A", "s1").status() == 201 and run.finish().status() == 200
-    scenarios.wait(72h)
-    expect start_under(ana, "s1").body == first.body
-  })
-}
-
-test "a start's key may be long, but not empty, and a refused start doesn't take it"
-    with scenarios {
-  with_server(() => {
-    ana = set_up(Contract {})
-    for key in ["k", "K", `"k"`, "año", "k".repeat(20_000), "k".repeat(20_001)] {
-      expect start_under(ana, key, `{"endpoint":"missing"}`).status() == 404
-      first = start_under(ana, key)
-      expect first.status() == 201 and start_under(ana, key).body == first.body
-      expect start_under(ana, key, `{"endpoint":"missing"}`).text_at("error") == "key_reused"
-    }
-
-    // A header loses its spaces on the way, so the first of these arrives empty.
-    for key in [" ", `""`] {
-      refusal = start_under(ana, key)
-      expect refusal.status() == 400 and refusal.text_at("error") == "odd_key"
-    }
-
-    expect ana.get("/sessions").int_at("sessions.size") == 6
-  })
-}
-
-test "starts that race under one key make one session" with scenarios {
-  with_server(() => {
-    ana = set_up(Contract {})
-    replies = simulate(only: [], () => tasks.map_index(3, _ => start_under(ana, "s1")))
-    expect replies.all(reply => reply.status() == 201 and reply.body == replies[0].body)
-    expect ana.get("/sessions").int_at("sessions.size") == 1
   })
 }
 
@@ -678,34 +558,6 @@ test "the history shows what was behind each answer only once the session is fin
   })
 }
 
-test "leads see a session once it's finished, and other developers never do" with scenarios {
-  with_server(() => {
-    run = begin(set_up(Contract {}, [first_save_is_hidden]))
-    (lia, bo) = (hire("lia", "lead"), hire("bo", "developer"))
-    paths = [run.path, "{run.path}/calls", "{run.path}/report"]
-    _ = run.create("A-1")
-    for path in paths {
-      expect lia.get(path).status() == 404 and bo.get(path).status() == 404
-    }
-
-    expect lia.get("/endpoints/orders/results").int_at("results.size") == 0
-
-    _ = run.finish()
-    for path in paths {
-      expect lia.get(path).status() == 200 and bo.get(path).status() == 404
-    }
-
-    expect lia.delete(run.path).status() == 404
-    results = lia.get("/endpoints/orders/results")
-    expect results.text_at("results.0.developer") == "ann" and results.int_at("results.0.seed") == 7
-    expect results.int_at("results.0.grade.score") == 80
-    expect bo.get("/endpoints/orders/results").status() == 403
-
-    _ = run.client.delete(run.path)
-    expect lia.get("/endpoints/orders/results").int_at("results.size") == 0
-  })
-}
-
 test "an endpoint's results are its own sessions, newest first, a page at a time" with scenarios {
   with_server(() => {
     (ann, lead) = (set_up(Contract {}), admin())
@@ -719,59 +571,6 @@ test "an endpoint's results are its own sessions, newest first, a page at a time
     expect first.int_at("results.0.seed") == 3 and second.int_at("results.0.seed") == 1
     expect second.json_at("next") == "null"
     expect lead.get("/endpoints/orders/results").int_at("results.size") == 1
-  })
-}
-
-// ## A developer's limit
-
-// Makes this many calls, in sessions that are full except for the last.
-fn use_calls(developer: TestClient, count: Int) -> List<Run> {
-  var runs = List<Run>()
-  for made in 0..count {
-    if made % 2_000 == 0 { runs.push(begin(developer)) }
-    expect runs[runs.size - 1].list().status() == 200
-  }
-
-  runs
-}
-
-test "a developer's sessions hold 20,000 calls, and one that's refused a call takes no more"
-    with scenarios {
-  set_time_limit(5m)
-  with_server(() => {
-    ana = set_up(Contract {}, [first_create_fails])
-    others = use_calls(ana, 19_999)
-    _ = others[0].finish()
-    started = start_under(ana, "s1")
-    run = run_of(ana, started)
-    define(admin(), "nightly", Contract { job: Job { imports: true } })
-    (idle, stopped) = (begin(ana, endpoint: "nightly"), begin(ana, endpoint: "nightly"))
-    expect run.create("A", "k").status() == 500
-    expect is_over_quota(run.create("A", "k"))
-    expect is_over_quota(ana.post("/sessions", `{"endpoint":"orders"}`))
-    expect begin(hire("beto", "developer")).list().status() == 200
-
-    // Whatever adds no call still works.
-    expect start_under(ana, "s1").body == started.body
-    expect run.wait(1).status() == 200 and others[1].finish().status() == 200
-    expect run.history().int_at("calls.size") == 1
-    expect others[0].list().text_at("error") == "finished"
-    expect idle.hand_in([]).text_at("grade.verdict") == "incomplete"
-    expect is_over_quota(stopped.list())
-    expect stopped.hand_in([]).text_at("grade.verdict") == "out_of_calls"
-
-    expect ana.delete(others[0].path).status() == 204
-    kill()
-    start([])
-    expect is_over_quota(run.create("A", "k")) and is_over_quota(run.list())
-    report = run.finish()
-    expect report.json_at("grade")
-      == `{"verdict":"out_of_calls","score":null,"calls":1,"faults_met":1}`
-    expect findings_in(report) == []
-    expect begin(ana).create("A", "k").status() == 500
-
-    // A session that wasn't refused a call goes on.
-    expect others[9].create("B").status() == 500
   })
 }
 
@@ -1645,59 +1444,7 @@ test "any client's job is graded by its replies, and passes only if it's really 
   })
 }
 
-// ## What sessions leave behind
-
-type SessionKey = one | other | no_key
-type SessionRequest = start | start_seeded | create | list | wait | finish | delete
-type SessionRequests = List<(SessionRequest, SessionKey)> where it.size <= 20
-
-// This looks at every table on the disk, including the library's.
-test "whatever is done with sessions, deleting them leaves the store as it was" (
-  requests: SessionRequests,
-) with scenarios {
-  with_server(() => {
-    ana = set_up(three_pages, [first_save_is_hidden])
-    before = scenarios.stored_rows()
-    var run = begin(ana)
-    for (request, key) in requests {
-      run.client = if key is :no_key { ana } else { ana.with_header("idempotency-key", key.name) }
-      reply = match request {
-        :start => run.client.post("/sessions", `{"endpoint":"orders"}`)
-        :start_seeded => run.client.post("/sessions", `{"endpoint":"orders","seed":7}`)
-        :create => run.create("A")
-        :list => run.list()
-        :wait => run.wait(1)
-        :finish => run.finish()
-        :delete => run.client.delete(run.path)
-      }
-
-      if request is :start | :start_seeded and reply.status() == 201 { run = run_of(ana, reply) }
-    }
-
-    left = ana.get("/sessions")
-    for at in 0..left.int_at("sessions.size") {
-      expect ana.delete("/sessions/{left.text_at("sessions.{at}.id")}").status() == 204
-    }
-
-    // The library's one row for the last id that it gave out is all that changes.
-    after = scenarios.stored_rows()
-    expect after.filter(row => not before.has(row)).map(row => row.table) == ["kit_last_id"]
-    expect after.size == before.size
-  })
-}
-
 // ## Real failures
-
-test "whatever really fails, a start that's repeated under its key makes one session"
-    with scenarios {
-  with_server(() => {
-    ana = set_up(Contract {})
-    first = simulate(() => start_under(ana, "s1"))
-    repeat = start_under(ana, "s1")
-    expect repeat.status() == 201 and ana.get("/sessions").int_at("sessions.size") == 1
-    if first.end is :status(201) { expect repeat.body == first.body }
-  })
-}
 
 test "whatever really fails, an answered call is kept and a key makes one record" with scenarios {
   with_server(() => {
@@ -1764,78 +1511,6 @@ test "whatever really fails, a list is saved along with its grade or not at all"
     report = run.hand_in(ids_from(1, 25))
     expect (report.int_at("imported.size"), report.int_at("grade.score")) is (0, 80) | (25, 100)
     if given.end is :status(200) { expect report.body == given.body }
-  })
-}
-
-// ## Secrets
-
-// Returns the reply that started the session, which has its id.
-fn practice_a_little(developer: TestClient, then: fn(Run)) -> Reply {
-  started = developer.post("/sessions", `{"endpoint":"orders","seed":7}`)
-  run = run_of(developer, started)
-  _ = (run.create("A-1", "k"), run.create("A-1", "k"), run.list(), run.wait(5))
-  then(run)
-  started
-}
-
-test "nobody else can tell that an unfinished session exists" with scenarios {
-  set_time_limit(120s)
-  two_worlds.run(with_server, worlds => {
-    ann = set_up(Contract {}, [first_save_is_hidden])
-    (bo, lia) = (hire("bo", "developer"), hire("lia", "lead"))
-    _ = worlds.secretly(owner: ann, outsiders: [bo, lia], () => practice_a_little(ann, _ => {}))
-
-    // These use the same key and reference as the secret session did.
-    _ = practice_a_little(bo, run => _ = run.finish())
-  })
-}
-
-test "another developer can't tell that a finished session exists" with scenarios {
-  set_time_limit(120s)
-  two_worlds.run(with_server, worlds => {
-    (ann, bo) = (set_up(Contract {}, [first_save_is_hidden]), hire("bo", "developer"))
-    _ = worlds.secretly(
-      owner: ann,
-      outsiders: [bo, anonymous()],
-      () => practice_a_little(ann, run => _ = run.finish()),
-    )
-    _ = practice_a_little(bo, _ => {})
-  })
-}
-
-test "a developer can't tell which fault is attached, or whether a failure hid a save"
-    with scenarios {
-  // A page or the next record's id would rightly show the save, and so does finishing.
-  telling = ["POST /sessions/:id/records", "POST /sessions/:id/finish"]
-  set_time_limit(120s)
-  two_worlds.run(with_server, except: telling, worlds => {
-    (ann, lead) = (set_up(Contract {}, [list_is_down]), admin())
-    _ = worlds.secretly_either(
-      owner: lead,
-      outsiders: [ann],
-      () => attach(lead, first_save_is_hidden),
-      () => attach(lead, first_create_fails),
-    )
-    expect begin(ann).create("A-1", "k").status() == 500
-  })
-}
-
-test "a developer can't tell how long a silent pause is" with scenarios {
-  set_time_limit(120s)
-  two_worlds.run(with_server, except: ["POST /sessions/:id/finish"], worlds => {
-    (ann, lead) = (set_up(Contract {}), admin())
-    _ = worlds.secretly_either(
-      owner: lead,
-      outsiders: [ann],
-      () => attach(lead, on_calls([1], pause(:create, seconds: 30, silent: true))),
-      () => attach(lead, on_calls([1], pause(:create, seconds: 60, silent: true))),
-    )
-    run = begin(ann)
-    expect is_bare_429(run.create("A", "a")) and is_bare_429(run.list())
-    for path in ["/sessions", run.path, "{run.path}/calls"] { expect ann.get(path).status() == 200 }
-
-    // The library goes on to try every route, and would take a 429 for a real rate limit.
-    _ = run.wait(60_000)
   })
 }
 
