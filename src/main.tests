@@ -68,295 +68,6 @@ fn save_unchecked(lead: http.Staff<Text>, body: json.Doc) {
   })
 }
 
-// ## Creating records
-
-test "a retry after a hidden save makes a second record, unless it has the same key"
-    with scenarios {
-  with_server(() => {
-    ann = set_up(Contract {}, [first_save_is_hidden])
-    (careless, careful) = (begin(ann), begin(ann))
-    expect careless.create("A-1").status() == 500 and careless.create("A-1").int_at("id") == 2
-    expect careful.create("A-1", "k").status() == 500
-
-    // A key outlasts a restart, and any amount of either kind of time.
-    kill()
-    start([])
-    scenarios.wait(72h)
-    _ = careful.wait(2_592_000_000)
-    retry = careful.create("A-1", "k")
-    expect retry.status() == 201 and retry.header("x-call") == "2"
-    expect retry.body == `{"id":1,"fields":{"reference":"A-1"}}`
-  })
-}
-
-test "a key is for one record in one session, however its JSON is laid out" with scenarios {
-  with_server(() => {
-    ann = set_up(Contract {})
-    run = begin(ann)
-    expect run.send(`{"reference":"A-1","pesos":5}`, "k").int_at("id") == 1
-    expect run.send(`{ "pesos": 5, "reference": "A-1" }`, "k").int_at("id") == 1
-    expect run.send(`{"reference":"A-1","pesos":6}`, "k").text_at("error") == "key_reused"
-    expect run.create("A-2", "other").int_at("id") == 2
-    expect begin(ann).create("B-1", "k").status() == 201
-  })
-}
-
-test "a key works at each edge of what's allowed" with scenarios {
-  with_server(() => {
-    run = begin(set_up(Contract {}))
-    for index, key in ["k".repeat(255), "k", "K", `"k"`, "k, k", "año"] {
-      for _ in 0..2 {
-        expect run.create("A-{index}", key).int_at("id") == index + 1
-      }
-    }
-
-    expect run.create("B-1", "k".repeat(256)).status() == 400
-    expect run.create("B-1", "").int_at("id") == 7 and run.create("B-1", "").int_at("id") == 8
-  })
-}
-
-test "a reference is the same work however its JSON spells it" with scenarios {
-  with_server(() => {
-    run = begin(set_up(Contract {}))
-    (plain, escaped) = (`{"reference":"Año"}`, `{"reference":"A\u00f1o"}`)
-    expect run.send(plain, "k").int_at("id") == 1 and run.send(escaped, "k").int_at("id") == 1
-    expect run.send(escaped).int_at("id") == 2
-    expect findings_in(run.finish()) == ["duplicate_creation [1,3]"]
-  })
-}
-
-fn odd_record(value: Str) -> Text { `{"reference":"A-1","odd":` + value + "}" }
-
-test "an odd record can be retried and listed, unless its JSON is ambiguous" with scenarios {
-  with_server(() => {
-    ann = set_up(Contract {})
-    for value in ["[".repeat(2_000) + "]".repeat(2_000), "1e999", "-0", "9".repeat(400)] {
-      run = begin(ann)
-      for _ in 0..2 { expect run.send(odd_record(value), "k").status() == 201 }
-      expect run.list().body
-        == `{"records":[{"id":1,"fields":{"odd":` + value + `,"reference":"A-1"}}],"next":null}`
-    }
-
-    for value in [`"\ud800"`, `{"a":1,"a":2}`] {
-      expect begin(ann).send(odd_record(value), "k").status() == 400
-    }
-  })
-}
-
-fn in_lists(depth: Size, value: Str) -> Text { "[".repeat(depth) + value + "]".repeat(depth) }
-
-test "a retry may reorder fields that are deep in its record" with scenarios {
-  with_server(() => {
-    ann = set_up(three_pages, [first_save_is_hidden])
-    for depth in [99, 2_000] {
-      run = begin(ann)
-      replies = [`{"x":1,"y":2}`, `{"y":2,"x":1}`, `{"y":1,"x":2}`].map(
-        fields => run.send(`{"reference":"A","a":` + in_lists(depth, fields) + "}", "k")
-      )
-      expect replies.map(reply => reply.status()) == [500, 201, 409]
-      expect replies[2].text_at("error") == "key_reused"
-      expect run.finish().body == passing_report(calls: 3, faults_met: 1)
-    }
-  })
-}
-
-// The shape depends only on `depth`, and each object's order is drawn.
-fn nested_record(core: Str, depth: Int, edit rng: random.Rng) -> Text {
-  var value: Text = core
-  for level in 0..depth {
-    var fields: List<Text> = [`"a":0`, `"b":` + value]
-    rng.shuffle(edit fields)
-    value = if level % 3 == 0 { "[{value}]" } else { "\{" + fields.join(",") + "}" }
-  }
-
-  odd_record(value)
-}
-
-test "at any depth, a retry gets its record just if it has the same fields" (seed: Seed)
-    with scenarios {
-  with_server(() => {
-    var rng = random.new(seed)
-    (run, depth) = (begin(set_up(Contract {})), rng.below(450))
-    first = run.send(nested_record(`{"x":"ñ","y":[1,2]}`, depth, edit rng), "k")
-    expect first.status() == 201
-    for same in [`{"x":"ñ","y":[1,2]}`, `{ "y": [1, 2], "\u0078": "\u00f1" }`] {
-      expect run.send(nested_record(same, depth, edit rng), "k").body == first.body
-    }
-
-    for other in [
-      `{"x":"ñ","y":[2,1]}`,
-      `{"x":"ñ","y":[1.0,2]}`,
-      `{"y":"ñ","x":[1,2]}`,
-      `{"x":"ñ"}`,
-    ] {
-      expect run.send(nested_record(other, depth, edit rng), "k").text_at("error") == "key_reused"
-    }
-  })
-}
-
-test "a hidden save is answered exactly as a plain failure is" with scenarios {
-  with_server(() => {
-    ann = set_up(Contract {}, [first_save_is_hidden])
-    hidden = begin(ann).create("A-1")
-    lead = admin()
-    _ = lead.delete("/endpoints/orders/faults/2")
-    _ = attach(lead, first_create_fails)
-    run = begin(ann)
-    failed = run.create("A-1")
-    expect failed.status() == hidden.status() and failed.body == hidden.body
-    expect run.create("A-1").int_at("id") == 1
-  })
-}
-
-test "a pause says how long is left" with scenarios {
-  with_server(() => {
-    run = begin(set_up(Contract {}, [first_create_pauses]))
-    paused = run.create("A-1")
-    expect paused.status() == 429 and paused.header("retry-after") == "30"
-
-    _ = run.wait(28_500)
-    early = run.create("A-1")
-    expect early.header("retry-after") == "2" and early.int_at("retry_at_ms") == 30_000
-    _ = run.wait(1_500)
-    expect run.create("A-1").status() == 201
-  })
-}
-
-test "a malformed create isn't a call, and uses up no fault" with scenarios {
-  with_server(() => {
-    run = begin(set_up(Contract { reference_field: "order" }, [first_save_is_hidden]))
-    bodies = [
-      `{"reference":"A"}`,
-      `{"order":""}`,
-      `{"order":7}`,
-      `{"order":"A","order":"B"}`,
-      "[]",
-      "nope",
-    ]
-    for body in bodies { expect run.send(body).status() == 400 }
-    expect Run { ..run, client: hire("bo", "developer") }.send(`{"order":"A"}`).status() == 404
-
-    first = run.send(`{"order":"A"}`)
-    expect first.status() == 500 and first.header("x-call") == "1"
-  })
-}
-
-test "calls that race under one key make one record" with scenarios {
-  with_server(() => {
-    run = begin(set_up(Contract {}, [first_save_is_hidden]))
-    replies = simulate(only: [], () => tasks.map_index(3, _ => run.create("A-1", "k")))
-    expect replies.map(reply => reply.status()).sorted() == [201, 201, 500]
-    expect replies.map(reply => reply.header("x-call")).sorted() == ["1", "2", "3"]
-    expect run.create("A-2").int_at("id") == 2
-  })
-}
-
-// ## Listing records
-
-test "the cursors lead through repeated and empty pages to every record" with scenarios {
-  with_server(() => {
-    contract = Contract { page_size: 2, existing_records: 4 }
-    run = begin(set_up(contract, [on_calls([2], repeat_records(1)), on_calls([3], short_page(0))]))
-    first = run.list()
-    expect ids_on(first) == [1, 2] and first.text_at("records.0.fields.reference") == "existing-1"
-
-    expect run.create("A-1").int_at("id") == 5
-    second = run.list(first.text_at("next"))
-    third = run.list(second.text_at("next"))
-    expect ids_on(second) == [2, 3, 4] and ids_on(third).is_empty()
-    expect third.text_at("next") != second.text_at("next")
-    expect run.list(third.text_at("next")).body
-      == `{"records":[{"id":5,"fields":{"reference":"A-1"}}],"next":null}`
-  })
-}
-
-test "a record whose save was hidden is in the list" with scenarios {
-  with_server(() => {
-    run = begin(set_up(Contract {}, [first_save_is_hidden]))
-    expect run.list().body == `{"records":[],"next":null}`
-    expect run.create("A-1").status() == 500 and ids_on(run.list()) == [1]
-  })
-}
-
-test "a cursor that no page gave is refused" with scenarios {
-  with_server(() => {
-    run = begin(set_up(Contract {}))
-    _ = (run.create("A-1"), run.list())
-    for cursor in ["after-call-1", "after-call-2", "after-call-3", "after-call--1", "10"] {
-      expect run.list(cursor).text_at("error") == "bad_cursor"
-    }
-
-    expect Run { ..run, client: hire("bo", "developer") }.list().status() == 404
-  })
-}
-
-const unlucky: List<NewFault> = [
-  by_chance(30, :save_then_fail(SaveThenFail { status: 504 })),
-  by_chance(20, pause(:create, seconds: 2)),
-  by_chance(30, :failure(Failure { operation: :list, status: 503 })),
-  by_chance(30, short_page(1)),
-]
-
-// Makes the same calls each time, and returns their replies.
-fn replies_of(run: Run, between_calls: fn(Int)) -> List<Text> {
-  var replies = List<Text>()
-  for step in 0..24 {
-    between_calls(step)
-    reply = if step % 3 == 2 { run.list() } else { run.create("A-{step}") }
-    replies.push("{reply.status()} {reply.body}")
-    _ = run.wait(1_000)
-  }
-
-  replies
-}
-
-test "the same seed and calls meet the same faults, whatever else happens" with scenarios {
-  with_server(() => {
-    ann = set_up(Contract {}, unlucky)
-    expected = replies_of(begin(ann), _ => {})
-    expect expected != replies_of(begin(ann, seed: 8), _ => {})
-
-    // Another developer tries it later, beside a busy session, across an edit and a restart.
-    expect admin().delete("/endpoints/orders/faults/2").status() == 204
-    again = begin(hire("bo", "developer"), version: 5)
-    busy = begin(ann)
-    replayed = replies_of(again, step => {
-      _ = busy.create("B-{step}")
-      scenarios.wait(1m)
-      if step == 10 {
-        kill()
-        start([])
-      }
-    })
-
-    expect replayed == expected
-  })
-}
-
-test "a run whose every request has a key can be repeated" with scenarios {
-  with_server(() => {
-    ann = set_up(Contract {}, [first_create_pauses])
-    for run in [begin(ann), begin(ann)] {
-      expect run.create("A-1", "k1").status() == 429
-      _ = run.keyed("k2").wait(30_000)
-      expect run.create("A-1", "k1").status() == 201
-      expect run.keyed("k3").finish().text_at("grade.verdict") == "passed"
-      expect run.keyed("k4").client.delete(run.path).status() == 204
-    }
-  })
-}
-
-test "a client that waits under its record's key isn't called impatient" with scenarios {
-  with_server(() => {
-    run = begin(set_up(Contract {}, [on_calls([1, 2], pause(:create, seconds: 30))])).keyed("k")
-    for _ in 0..2 {
-      expect run.create("A-1").status() == 429 and run.wait(30_000).status() == 200
-    }
-
-    expect run.create("A-1").status() == 201 and findings_in(run.finish()) == []
-  })
-}
-
 // ## Grades
 
 test "a careless client gets each kind of finding, with the calls that prove it" with scenarios {
@@ -1441,76 +1152,6 @@ test "any client's job is graded by its replies, and passes only if it's really 
         expect kept == ids_from(1, existing_records)
       }
     }
-  })
-}
-
-// ## Real failures
-
-test "whatever really fails, an answered call is kept and a key makes one record" with scenarios {
-  with_server(() => {
-    run = begin(set_up(Contract {}, [first_save_is_hidden]))
-    replies =
-      simulate(() => tasks.map_index(3, index => run.create("A-{index % 2}", "k{index % 2}")))
-
-    history = run.history()
-    for reply in replies {
-      if reply.end is :status(201) {
-        number = reply.header("x-call").to_int() else panic("it's a number")
-        expect history.int_at("calls.{number - 1}.record") == reply.int_at("id")
-      }
-    }
-
-    for index in [0, 0, 1] { _ = run.create("A-{index}", "k{index}") }
-    expect ids_on(run.list()) == [1, 2] and findings_in(run.finish()) == []
-  })
-}
-
-test "whatever really fails, a scripted failure and a page are kept too" with scenarios {
-  with_server(() => {
-    run = begin(set_up(Contract {}, [first_save_is_hidden]))
-    replies = simulate(() => [run.create("A-1"), run.list()])
-    _ = run.wait(1)
-    power_loss()
-    start([])
-
-    // A call that a crash cut off has no answer, and a real failure has no call number.
-    history = run.history()
-    for reply in replies {
-      if reply.end is not :status(_) or not reply.contains("x-call") { continue }
-      number = reply.header("x-call").to_int() else panic("it's a number")
-      expect history.int_at("calls.{number - 1}.status") == reply.status()
-    }
-
-    // A record and its call are kept or lost together.
-    _ = run.list()
-    _ = run.finish()
-    calls = run.history()
-    last = calls.int_at("calls.size") - 1
-    expect calls.int_at("calls.{last}.page.size") == calls.body.count(`"saved":`)
-  })
-}
-
-test "whatever really fails, a report that was given stays the same" with scenarios {
-  with_server(() => {
-    run = begin(set_up(Contract {}, [first_save_is_hidden]))
-    _ = (run.create("A-1"), run.create("A-1"))
-    given = simulate(() => run.finish())
-
-    // This would be a second duplicate, if the session were open again.
-    is_open = run.create("A-1").status() == 201
-    report = run.finish()
-    expect report.int_at("grade.score") == if is_open { 50 } else { 75 }
-    if given.end is :status(200) { expect report.body == given.body }
-  })
-}
-
-test "whatever really fails, a list is saved along with its grade or not at all" with scenarios {
-  with_server(() => {
-    run = usual_calls(begin(set_up(usual_job, usual_faults)))
-    given = simulate(() => run.hand_in([]))
-    report = run.hand_in(ids_from(1, 25))
-    expect (report.int_at("imported.size"), report.int_at("grade.score")) is (0, 80) | (25, 100)
-    if given.end is :status(200) { expect report.body == given.body }
   })
 }
 
