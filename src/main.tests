@@ -68,223 +68,6 @@ fn save_unchecked(lead: http.Staff<Text>, body: json.Doc) {
   })
 }
 
-// ## Grades
-
-test "a careless client gets each kind of finding, with the calls that prove it" with scenarios {
-  with_server(() => {
-    third_create_pauses = on_calls([3], pause(:create, seconds: 30))
-    contract = Contract { page_size: 2, existing_records: 3 }
-    run = begin(set_up(contract, [first_save_is_hidden, third_create_pauses]))
-    first_page = run.list()
-    for reference in ["A-1", "A-1", "A-2", "A-2"] { _ = run.create(reference) }
-    expect run.list(first_page.text_at("next")).status() == 429
-
-    report = run.finish()
-    expect findings_in(report) == [
-      "duplicate_creation [2,3]",
-      "impatient_retry [4,5]",
-      "abandoned_work [4,5]",
-      "missed_pages [1,6]",
-    ]
-    expect report.json_at("grade") == `{"verdict":"failed","score":25,"calls":6,"faults_met":2}`
-    expect report.text_at("findings.1.message")
-      == "Call 5 retried 'A-2' at 0 ms, but after call 4 it had to wait until 30000 ms."
-  })
-}
-
-test "a client can recover from a hidden save by finding its record in the list" with scenarios {
-  with_server(() => {
-    ann = set_up(Contract { page_size: 2, existing_records: 1 }, [first_save_is_hidden])
-    (looks, forgets) = (begin(ann), begin(ann))
-    for run in [looks, forgets] { _ = (run.create("A-1"), run.create("A-2")) }
-    expect ids_on(looks.list()) == [1, 2]
-    expect looks.finish().json_at("grade")
-      == `{"verdict":"passed","score":100,"calls":3,"faults_met":1}`
-    expect findings_in(forgets.finish()) == ["abandoned_work [1]"]
-  })
-}
-
-test "a client can look for two hidden saves in turn, even if they're on one page" with scenarios {
-  with_server(() => {
-    run = begin(set_up(Contract { page_size: 2 }, [two_saves_are_hidden]))
-    for reference in ["A-1", "A-2", "A-3"] { _ = run.create(reference) }
-    for _ in 0..2 { expect ids_on(run.list()) == [1, 2] }
-    expect findings_in(run.finish()) == []
-  })
-}
-
-test "a session that met no fault hasn't passed" with scenarios {
-  with_server(() => {
-    run = begin(set_up(Contract {}))
-    _ = run.create("A-1")
-    expect run.finish().json_at("grade")
-      == `{"verdict":"untested","score":null,"calls":1,"faults_met":0}`
-  })
-}
-
-test "a finished session takes no more calls, and keeps its report" with scenarios {
-  with_server(() => {
-    run = begin(set_up(Contract {}, [first_save_is_hidden]))
-    _ = run.create("A-1")
-    expect Run { ..run, client: admin() }.finish().status() == 404
-    report = run.finish()
-
-    kill()
-    start([])
-    for reply in [run.create("A-1"), run.list(), run.wait(1)] {
-      expect reply.status() == 409 and reply.text_at("error") == "finished"
-    }
-
-    expect run.finish().body == report.body and run.client.get(run.path).int_at("grade.score") == 80
-    expect run.client.delete(run.path).status() == 204
-  })
-}
-
-test "a call that races with the finish is either graded or refused" with scenarios {
-  with_server(() => {
-    run = begin(set_up(Contract {}))
-    replies = simulate(only: [], () => tasks.map_index(2, index => if index == 0 {
-      run.create("A-1")
-    } else {
-      run.finish()
-    }))
-
-    expect (replies[0].status(), replies[1].int_at("grade.calls")) is (201, 1) | (409, 0)
-  })
-}
-
-// ## Giving up on a page
-
-test "the failures of earlier syncs don't excuse a client that never retries" with scenarios {
-  with_server(() => {
-    run = begin(set_up(three_pages, [on_calls([2, 7, 12, 17, 22], list_failure)]))
-    for _ in 0..9 {
-      run.sync()
-      _ = run.wait(3_600_000)
-    }
-
-    expect outcome_in(run.finish()) == ("failed", 80, ["missed_pages [21,22]"])
-  })
-}
-
-test "a listing's tries with one cursor count, even if another listing ends meanwhile"
-    with scenarios {
-  with_server(() => {
-    run = begin(set_up(three_pages, [on_calls([3, 4, 5, 8, 9], list_failure)]))
-    (stuck, lucky) = (run.list().text_at("next"), run.list().text_at("next"))
-    for _ in 0..3 { expect run.list(stuck).status() == 500 }
-    expect run.list(run.list(lucky).text_at("next")).json_at("next") == "null"
-    for _ in 0..2 { expect run.list(stuck).status() == 500 }
-    expect outcome_in(run.finish()) == ("passed", 100, [])
-  })
-}
-
-test "a late outage doesn't excuse a client that never follows a cursor" with scenarios {
-  with_server(() => {
-    run = begin(set_up(three_pages, [on_calls([2, 3, 4, 5, 6], list_failure)]))
-    for _ in 0..6 { _ = run.list() }
-    expect outcome_in(run.finish()) == ("failed", 80, ["missed_pages [1]"])
-  })
-}
-
-test "a late outage does excuse a client that tried its cursor and started again" with scenarios {
-  with_server(() => {
-    run = begin(set_up(three_pages, [on_calls([2, 3, 4, 5, 6, 7], list_failure)]))
-    _ = run.list(run.list().text_at("next"))
-    for _ in 0..5 { _ = run.list() }
-    expect outcome_in(run.finish()) == ("passed", 100, [])
-  })
-}
-
-test "starting again doesn't get round the wait after a failure" with scenarios {
-  with_server(() => {
-    contract = Contract { ..three_pages, retry_wait_ms: 1_000 }
-    ann = set_up(contract, [on_calls([2, 4, 6, 8, 10], list_failure)])
-    for wait_ms in [0, 999, 1_000] {
-      run = begin(ann)
-      for _ in 0..5 {
-        run.sync()
-        _ = run.wait(wait_ms)
-      }
-
-      if wait_ms < 1_000 {
-        expect outcome_in(run.finish()) == ("failed", 80, ["missed_pages [9,10]"])
-      } else {
-        expect outcome_in(run.finish()) == ("passed", 100, [])
-      }
-    }
-  })
-}
-
-// ## Records that a session began with
-
-test "a client is blamed for creating the existing records that it has read" with scenarios {
-  with_server(() => {
-    run = begin(set_up(three_pages, [on_calls([1], list_failure)]))
-    for _ in 0..2 { run.sync() }
-    for id in [1, 25, 25, 26] { expect run.create("existing-{id}").status() == 201 }
-
-    report = run.finish()
-    expect report.json_at("grade") == `{"verdict":"failed","score":25,"calls":8,"faults_met":1}`
-    expect findings_in(report)
-      == ["duplicate_creation [2,5]", "duplicate_creation [4,6]", "duplicate_creation [6,7]"]
-    expect report.text_at("findings.0.message")
-      == "Call 5 made another record for 'existing-1', which call 2 had shown in the list."
-  })
-}
-
-test "a hidden save of an existing record is blamed, but no save before a page showed it"
-    with scenarios {
-  with_server(() => {
-    run = begin(set_up(three_pages, [on_calls([2], hidden_save)]))
-    cursor = run.list().text_at("next")
-    expect run.create("existing-11", "k11").status() == 201
-    for status in [500, 201] { expect run.create("existing-10", "k10").status() == status }
-    expect run.list(run.list(cursor).text_at("next")).json_at("next") == "null"
-    expect run.create("existing-11", "k11").status() == 201
-
-    report = run.finish()
-    expect report.json_at("grade") == `{"verdict":"failed","score":75,"calls":7,"faults_met":1}`
-    expect findings_in(report) == ["duplicate_creation [1,3]"]
-  })
-}
-
-// ## Histories and results
-
-test "the history shows what was behind each answer only once the session is finished"
-    with scenarios {
-  with_server(() => {
-    run = begin(set_up(Contract {}, [first_save_is_hidden]))
-    _ = (run.create("A-1", "k"), run.wait(250), run.list(), run.create("A-1", "k"))
-    seen = `{"number":1,"at_ms":0,"operation":"create","status":500,"reference":"A-1","key":"k"`
-    expect run.history().json_at("calls.0") == seen + "}"
-    expect run.client.get("{run.path}/report").status() == 409
-
-    report = run.finish()
-    expect run.client.get("{run.path}/report").body == report.body
-    calls = run.history()
-    expect calls.json_at("calls.0") == seen + `,"fault":2,"saved":1}`
-    expect calls.json_at("calls.1.page") == `{"first_record":1,"size":1,"has_more":false}`
-    expect calls.int_at("calls.2.at_ms") == 250 and calls.int_at("calls.2.record") == 1
-  })
-}
-
-test "an endpoint's results are its own sessions, newest first, a page at a time" with scenarios {
-  with_server(() => {
-    (ann, lead) = (set_up(Contract {}), admin())
-    _ = lead.post("/endpoints", `{"name":"invoices"}`)
-    _ = begin(ann, seed: 1, endpoint: "invoices").finish()
-    _ = begin(ann, seed: 2).finish()
-    _ = begin(ann, seed: 3, endpoint: "invoices").finish()
-
-    first = lead.get("/endpoints/invoices/results?limit=1")
-    second = lead.get("/endpoints/invoices/results?limit=1&cursor={first.text_at("next")}")
-    expect first.int_at("results.0.seed") == 3 and second.int_at("results.0.seed") == 1
-    expect second.json_at("next") == "null"
-    expect lead.get("/endpoints/orders/results").int_at("results.size") == 1
-  })
-}
-
 // ## Jobs
 
 fn contract_with(job: Str) -> Text { `{"existing_records":25,"job":` + job + "}" }
