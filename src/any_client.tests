@@ -21,6 +21,8 @@ pub type Step =
   | again
   | wait(Pause)
 
+pub type Steps = List<Step> where it.size <= 30
+
 // A position is a number of records, and `offered_by` is the number of the call that gave a cursor.
 data Cursor { text: Text = "", position: Int = 0, offered_by: Int? = none }
 type Sent = record(reference: Text, key: Text?) | page(Cursor)
