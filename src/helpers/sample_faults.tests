@@ -40,3 +40,8 @@ pub const two_saves_are_hidden = on_calls([1, 2], hidden_save)
 pub const first_create_fails = on_calls([1], create_failure)
 pub const first_create_pauses = on_calls([1], pause(:create, seconds: 30))
 pub const list_is_down = by_chance(100, list_failure)
+
+pub const stumbling_lists: List<NewFault> = [
+  by_chance(40, list_failure),
+  by_chance(15, short_page(0)),
+]
