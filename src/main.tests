@@ -1,9 +1,7 @@
-// These tests run the real server on a simulated network, disk and clock.
+// Starts the real server on a simulated network, disk and clock, for the tests in scenes/.
 import error
 import json
 import tasks
-import server/access_test { Customer }
-import server/request_search
 import server/scenarios { Reply, TestClient, anonymous, as_user, kill, power_loss, start }
 import server/verbs { Verbs }
 import ./contract { Contract, Job, RetryWait }
@@ -162,56 +160,13 @@ test "a reference is undone until a page or a 201 confirms it, even if no fault 
   })
 }
 
-// ## Every route
+// ## A server for the library's search of requests
 
-fn define_endpoint() {
-  lead = admin()
-  _ = lead.post("/endpoints", `{"name":"orders","contract":{"page_size":1}}`)
-  _ = attach(lead, on_calls([9], pause(:create, seconds: 30)))
+pub fn with_server_to_search(scene: fn()) {
+  scenarios.run(main_to_search, settings: admin_settings, scene)
 }
 
-fn with_endpoint(scene: fn()) {
-  with_server(() => {
-    define_endpoint()
-    scene()
-  })
-}
-
-// To the library's tests, each developer is a customer, and leads are staff who serve them all.
-fn set_up_customer(name: Str) -> Customer {
-  password = "{name} password"
-  change = json.object().put("old_password", password).put("new_password", password).finish()
-  _ = hire(name, "developer").put("/password", change)
-
-  (developer, lead) = (enter("/login", name), admin())
-  (open, done) = (begin(developer), begin(developer))
-  for run in [open, done] {
-    _ = (run.create("{name}-1", "{name}-key"), run.create("{name}-1"), run.list(), run.wait(5))
-  }
-
-  _ = done.finish()
-
-  // The library repeats this request, so it's for a fault that can be attached more than once.
-  _ = attach(lead, by_chance(50, repeat_records(2)))
-  spare = enter("/login", name)
-  Customer {
-    people: [developer],
-    staff: [lead],
-    staff_only: [
-      "/people/*", "/endpoints/:name/contract", "/endpoints/:name/faults/*",
-      "/endpoints/:name/results",
-    ],
-    leavers: [(spare, spare.new_request("POST", "/logout", ""))],
-  }
-}
-
-test "each route keeps developers apart" with scenarios {
-  set_time_limit(5m)
-  access_test.run(with_endpoint, set_up_customer, [
-    :shared("/endpoints"),
-    :shared("/endpoints/:name"),
-  ])
-}
+fn main_to_search() -> u8 { exit_code_of(() => serve(ScriptedAs502 {})) }
 
 // The search fails on any 500, even from a fault that it attached itself. So it's sent those
 // as 502. They have a call's number, which a real failure never does.
@@ -223,57 +178,4 @@ ScriptedAs502 is http.Order<Text> {
     is_scripted = reply.status == 500 and reply.get_header("x-call") is not none
     if is_scripted { http.empty(502) } else { reply }
   }
-}
-
-fn main_to_search() -> u8 { exit_code_of(() => serve(ScriptedAs502 {})) }
-
-fn with_endpoint_to_search(scene: fn()) {
-  scenarios.run(main_to_search, settings: admin_settings, () => {
-    define_endpoint()
-    scene()
-  })
-}
-
-test "the search isn't sent a scripted failure as a 500" with scenarios {
-  with_endpoint_to_search(() => {
-    _ = attach(admin(), list_is_down)
-    run = begin(admin())
-    expect run.list().status() == 502 and run.create("A").status() == 201
-  })
-}
-
-test "no sequence of requests breaks a rule" (seed: request_search.Seed) with scenarios {
-  request_search.run(with_endpoint_to_search, seed, set_up_customer)
-}
-
-fn with_job_endpoint(scene: fn()) {
-  with_server(() => {
-    define(admin(), "orders", usual_job)
-    scene()
-  })
-}
-
-// There's no lead here, since one could script a 500, which the search would take for a real one.
-fn set_up_importer(name: Str) -> Customer {
-  developer = hire(name, "developer")
-  (open, done) = (begin(developer), begin(developer))
-  for run in [open, done] {
-    run.sync()
-    _ = (run.create("A", "a"), run.wait(5))
-  }
-
-  _ = done.hand_in([1, 1, 26])
-  spare = enter("/login", name)
-  Customer { people: [developer], leavers: [(spare, spare.new_request("POST", "/logout", ""))] }
-}
-
-test "no sequence of requests for a job breaks a rule" (seed: request_search.Seed) with scenarios {
-  request_search.run(with_job_endpoint, seed, set_up_importer, except: [
-    "POST /endpoints",
-    "PUT /endpoints/:name/contract",
-    "POST /endpoints/:name/faults",
-    "DELETE /endpoints/:name/faults/:id",
-    "PUT /people/:name/role",
-    "PUT /password",
-  ])
 }
