@@ -3,19 +3,21 @@ import json
 import server/access_test { Customer }
 import server/request_search
 import server/scenarios
+import ../contract { Contract }
 import ../helpers/orders { attach, define }
 import ../helpers/people { admin, enter, hire }
 import ../helpers/runs { begin }
-import ../helpers/sample_faults { by_chance, list_is_down, on_calls, pause, repeat_records }
+import ../helpers/sample_faults {
+  NewFault, by_chance, create_failure, hidden_save, list_failure, list_is_down, on_calls, pause,
+  repeat_records, short_page,
+}
 import ../helpers/sample_jobs { usual_job }
 import ../main { with_server, with_server_to_search }
 
 with scenarios
 
 fn define_endpoint() {
-  lead = admin()
-  _ = lead.post("/endpoints", `{"name":"orders","contract":{"page_size":1}}`)
-  _ = attach(lead, on_calls([9], pause(:create, seconds: 30)))
+  define(admin(), "orders", Contract { page_size: 1 }, [on_calls([9], pause(:create, seconds: 30))])
 }
 
 fn with_endpoint(scene: fn()) {
@@ -24,6 +26,17 @@ fn with_endpoint(scene: fn()) {
     scene()
   })
 }
+
+// The faults that the library makes up get in each other's way, so it needs these to copy.
+const every_kind_of_fault: List<NewFault> = [
+  by_chance(50, repeat_records(2)),
+  by_chance(50, short_page(1)),
+  by_chance(50, create_failure),
+  by_chance(50, list_failure),
+  by_chance(50, hidden_save),
+  by_chance(50, pause(:create, seconds: 30, silent: true)),
+  on_calls([1, 2], pause(:list, seconds: 30)),
+]
 
 // To the library's tests, each developer is a customer, and leads are staff who serve them all.
 fn set_up_customer(name: Str) -> Customer {
@@ -39,8 +52,12 @@ fn set_up_customer(name: Str) -> Customer {
 
   _ = done.finish()
 
-  // The library repeats this request, so it's for a fault that can be attached more than once.
-  _ = attach(lead, by_chance(50, repeat_records(2)))
+  // The next customer's sessions get another version, by which the library tells them apart.
+  _ = lead.put("/endpoints/orders/contract", json.encode(Contract { page_size: 1 }))
+
+  // These go on a new endpoint, since the library may already have used up the room on "orders".
+  define(lead, "faulty-{name}", Contract {}, every_kind_of_fault)
+
   spare = enter("/login", name)
   Customer {
     people: [developer],
