@@ -7,6 +7,18 @@ import ../main { with_server }
 
 with scenarios
 
+test "each extra record is blamed, and the score stops at 0" {
+  with_server(() => {
+    run = begin(set_up(three_pages))
+    for _ in 0..6 { expect run.create("A").status() == 201 }
+    report = run.finish()
+    expect report.json_at("grade") == `{"verdict":"failed","score":0,"calls":6,"faults_met":0}`
+    expect findings_in(report) == [2, 3, 4, 5, 6].map(again => "duplicate_creation [1,{again}]")
+  })
+}
+
+// ## Records that a session began with
+
 test "a client is blamed for creating the existing records that it has read" {
   with_server(() => {
     run = begin(set_up(three_pages, [on_calls([1], list_failure)]))

@@ -1,10 +1,12 @@
 // A session's history of calls, and an endpoint's results.
 import server/scenarios
 import ../contract { Contract }
-import ../helpers/orders { set_up }
+import ../helpers/orders { set_up, three_pages }
 import ../helpers/people { admin }
-import ../helpers/runs { begin }
-import ../helpers/sample_faults { first_save_is_hidden }
+import ../helpers/runs { begin, passing_report }
+import ../helpers/sample_faults {
+  first_save_is_hidden, list_failure, on_calls, repeat_records, short_page,
+}
 import ../main { with_server }
 
 with scenarios
@@ -23,6 +25,31 @@ test "the history shows what was behind each answer only once the session is fin
     expect calls.json_at("calls.0") == seen + `,"fault":2,"saved":1}`
     expect calls.json_at("calls.1.page") == `{"first_record":1,"size":1,"has_more":false}`
     expect calls.int_at("calls.2.at_ms") == 250 and calls.int_at("calls.2.record") == 1
+  })
+}
+
+test "the history gives each page's cursor and records, and only the faults that changed one" {
+  with_server(() => {
+    run = begin(set_up(three_pages, [
+      on_calls([1], repeat_records(3)),  // It has nothing to repeat, but still beats the failure.
+      on_calls([1, 5], list_failure),
+      on_calls([2], repeat_records(3)),
+      on_calls([3], short_page(0)),
+    ]))
+    run.sync()
+    expect run.finish().body == passing_report(calls: 4, faults_met: 2)
+
+    history = run.history()
+    expect history.int_at("calls.size") == 4
+    for at, rest in [
+      `"page":{"first_record":1,"size":10,"has_more":true}}`,
+      `"after_call":1,"page":{"first_record":8,"size":13,"has_more":true},"fault":4}`,
+      `"after_call":2,"page":{"size":0,"has_more":true},"fault":5}`,
+      `"after_call":3,"page":{"first_record":21,"size":5,"has_more":false}}`,
+    ] {
+      expect history.json_at("calls.{at}")
+        == `{"number":` + "{at + 1}" + `,"at_ms":0,"operation":"list","status":200,` + rest
+    }
   })
 }
 

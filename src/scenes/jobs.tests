@@ -6,7 +6,9 @@ import ../helpers/orders { set_up }
 import ../helpers/people { admin }
 import ../helpers/runs { begin, findings_in, ids_from, outcome_in }
 import ../helpers/sample_faults { first_save_is_hidden, hidden_save, list_failure, on_calls }
-import ../helpers/sample_jobs { create_both, nothing_undone, usual_calls, usual_faults, usual_job }
+import ../helpers/sample_jobs {
+  create_both, import_job, nothing_undone, usual_calls, usual_faults, usual_job,
+}
 import ../main { with_server }
 
 with scenarios
@@ -168,5 +170,27 @@ test "a reference is undone until a page or a 201 confirms it, even if no fault 
     run = begin(ann)
     _ = (run.create("A"), run.create("another"), run.list())
     expect run.finish().json_at("undone.create") == `["C","B"]`
+  })
+}
+
+test "a look for a failed create can end the list, so a partial import then loses records" {
+  with_server(() => {
+    ann = set_up(import_job, [first_save_is_hidden, on_calls([5, 6, 7, 8, 9], list_failure)])
+    (partial, empty_handed) = (begin(ann), begin(ann))
+    for run in [partial, empty_handed] {
+      expect run.create("A").status() == 500
+      run.sync()
+      cursor = run.list().text_at("next")
+      for _ in 0..5 { expect run.list(cursor).status() == 500 }
+    }
+
+    report = partial.hand_in(ids_from(1, 10))
+    expect report.json_at("grade") == `{"verdict":"failed","score":80,"calls":10,"faults_met":6}`
+    expect findings_in(report) == ["lost_records [3,4] records {json.encode(ids_from(11, 25))}"]
+    expect report.json_at("undone") == nothing_undone
+
+    expect empty_handed.finish().body
+      == `{"grade":{"verdict":"incomplete","score":null,"calls":10,"faults_met":6},"findings":[],`
+        + `"undone":{"create":[],"import":true}}`
   })
 }

@@ -1,9 +1,9 @@
 // How creates and list calls are answered.
 import server/scenarios
 import ../contract { Contract }
-import ../helpers/orders { attach, set_up }
+import ../helpers/orders { attach, set_up, three_pages }
 import ../helpers/people { admin, hire }
-import ../helpers/runs { Run, begin, ids_on }
+import ../helpers/runs { Run, begin, ids_on, passing_report }
 import ../helpers/sample_faults {
   first_create_fails, first_create_pauses, first_save_is_hidden, on_calls, repeat_records,
   short_page,
@@ -58,6 +58,27 @@ test "a malformed create isn't a call, and uses up no fault" {
 
     first = run.send(`{"order":"A"}`)
     expect first.status() == 500 and first.header("x-call") == "1"
+  })
+}
+
+fn record_of_size(bytes: Int) -> Text {
+  (opening, closing) = (`{"reference":"A","notes":"`, `"}`)
+  opening + "x".repeat(bytes - opening.size - closing.size) + closing
+}
+
+test "a record may have 4,096 bytes and its reference 200, and a larger one isn't a call" {
+  with_server(() => {
+    run = begin(set_up(three_pages, [first_create_fails]))
+    (too_large, too_long) = (run.send(record_of_size(4_097)), run.create("ñ".repeat(100) + "x"))
+    expect too_large.status() == 413
+    expect too_long.status() == 400 and too_long.text_at("error") == "bad_reference"
+    expect not too_large.contains("x-call") and not too_long.contains("x-call")
+
+    largest = record_of_size(4_096)
+    replies = [run.send(largest), run.send(largest), run.create("ñ".repeat(100))]
+    expect replies.map(reply => reply.status()) == [500, 201, 201]
+    expect replies.map(reply => reply.header("x-call")) == ["1", "2", "3"]
+    expect run.finish().body == passing_report(calls: 3, faults_met: 1)
   })
 }
 

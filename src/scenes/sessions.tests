@@ -1,5 +1,5 @@
 // A session's clock and version, and listing and deleting sessions.
-import server/scenarios { start }
+import server/scenarios { Reply, start }
 import ../contract { Contract }
 import ../helpers/orders { set_up, three_pages }
 import ../helpers/people { admin }
@@ -22,6 +22,18 @@ test "a session's clock moves only when its client waits" {
   })
 }
 
+test "a wait may be from nothing to 30 days" {
+  with_server(() => {
+    run = begin(set_up(three_pages))
+    shortest = run.wait(0)
+    expect shortest.status() == 200 and shortest.int_at("clock_ms") == 0
+    expect run.wait(2_592_000_001).status() == 400
+    longest = run.wait(2_592_000_000)
+    expect longest.status() == 200 and longest.int_at("clock_ms") == 2_592_000_000
+    expect run.create("A").header("x-clock-ms") == "2592000000"
+  })
+}
+
 test "a session stays on the version that it began with" {
   with_server(() => {
     ann = set_up(Contract { tries: 2 })
@@ -31,6 +43,25 @@ test "a session stays on the version that it began with" {
     expect ann.get(begin(ann).path).int_at("contract.tries") == 3
     expect ann.post("/sessions", `{"endpoint":"orders","version":1}`).int_at("contract.tries") == 2
     expect ann.post("/sessions", `{"endpoint":"orders","version":3}`).status() == 404
+  })
+}
+
+fn seeds_on(page: Reply) -> List<Int> {
+  List.filled_by(page.int_at("sessions.size"), at => page.int_at("sessions.{at}.seed"))
+}
+
+test "sessions are listed newest first, a page at a time, and a bad cursor gets the first page" {
+  with_server(() => {
+    ann = set_up(three_pages)
+    for seed in 1..=3 { _ = begin(ann, seed) }
+    first = ann.get("/sessions?limit=2")
+    second = ann.get("/sessions?limit=2&cursor={first.text_at("next")}")
+    expect seeds_on(first) == [3, 2] and seeds_on(second) == [1]
+    expect second.json_at("next") == "null"
+    expect seeds_on(ann.get("/sessions?limit=2&cursor=nonsense")) == [3, 2]
+
+    expect ann.get("/sessions?limit=200").status() == 200
+    for limit in [0, 201] { expect ann.get("/sessions?limit={limit}").status() == 400 }
   })
 }
 
