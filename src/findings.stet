@@ -24,8 +24,7 @@ pub fn study(calls: [Call], seen: Transcript) -> List<Finding> uses nothing {
   }
 
   had_room = seen.had_room()
-  lookups = successful_lookups(seen)
-  last_hopeless = last_hopeless_try(seen)
+  excuses = excuses_in(seen)
 
   var found = List<Finding>()
   for at in 0..calls.size {
@@ -44,13 +43,7 @@ pub fn study(calls: [Call], seen: Transcript) -> List<Finding> uses nothing {
       found.push(:abandoned_work(tries))
     }
 
-    is_held_back =
-      stuck_at(seen.calls[at]) is not none and last_hopeless is some(later) and later > at
-    if dead_end(seen, at) is some(position)
-        and not lookups.has(at)
-        and not is_held_back
-        and not may_give_up_at(seen, position)
-        and not is_cursor_worn_out(seen, at) {
+    if dead_end(seen, at) is some(position) and not is_excused(seen, excuses, at, position) {
       found.push(:missed_pages(at))
     }
   }
@@ -188,6 +181,35 @@ fn dead_end(seen: Transcript, at: Size) -> Size? {
   if is_resumed { none } else { position }
 }
 
+// ## Excuses for missed pages
+
+// Returns whether a listing had a good reason to stop at this call, which took it to `position`.
+fn is_excused(seen: Transcript, excuses: Excuses, at: Size, position: Size) -> Bool {
+  excuses.doubts_ended.has(at)
+    or excuses.earned_looks.has(at)
+    or is_held_back(seen, at, excuses.last_hopeless_try)
+    or may_give_up_at(seen, position)
+    or is_cursor_worn_out(seen, at)
+}
+
+// The parts of `is_excused` that are worked out once, for the whole history.
+data Excuses { doubts_ended: Set<Int>, earned_looks: Set<Int>, last_hopeless_try: Size? }
+
+fn excuses_in(seen: Transcript) -> Excuses {
+  claim every at in 0..seen.calls.size {
+    (result.doubts_ended.has(at) or result.earned_looks.has(at))
+      == evidence.found_its_record(seen, at)
+  }
+
+  Excuses {
+    doubts_ended: doubts_ended(seen),
+    earned_looks: earned_looks(seen),
+    last_hopeless_try: last_hopeless_try(seen),
+  }
+}
+
+// ## Giving up on a page
+
 // If a call asked for the records after a position and got none of them, returns that position.
 fn stuck_at(call: Exchange) -> Size? {
   :list(wanted) = call.ask else return none
@@ -229,75 +251,108 @@ fn is_cursor_worn_out(seen: Transcript, at: Size) -> Bool {
     and tried_enough(seen, indexes_where(seen.calls, call => is_same_work(call.ask, ask)))
 }
 
-// Returns the last try in vain at any page that the client may give up on. If it had started again,
-// that page kept it from making up for the listings that were stuck before.
+// Returns whether this call was stuck, and a page that never came then kept the client from making
+// up for it by starting again.
+fn is_held_back(seen: Transcript, at: Size, last_hopeless: Size?) -> Bool {
+  stuck_at(seen.calls[at]) is not none and last_hopeless is some(later) and later > at
+}
+
+// Returns the last try in vain at any page that the client may give up on.
 fn last_hopeless_try(seen: Transcript) -> Size? {
   claim if result is some(last) { evidence.was_hopeless(seen, last) }
   claim every at in 0..seen.calls.size {
     if evidence.was_hopeless(seen, at) { result is some(last) and at <= last }
   }
 
-  var counted = Set<Int>()
+  var examined = Set<Int>()
   for at, call in reverse seen.calls {
-    invariant every position in counted { not evidence.made_its_tries_at(seen, position) }
+    invariant every position in examined { not evidence.made_its_tries_at(seen, position) }
 
     position = stuck_at(call) else continue
-    if counted.has(position) { continue }
+    if examined.has(position) { continue }
     if may_give_up_at(seen, position) { return at }
-    counted.add(position)
+    examined.add(position)
   }
 
   none
 }
 
-// Returns the calls whose page showed a record that the client was in doubt about. A client that's
-// checking whether a failed create was saved has no reason to read on. While it looks for one
-// record it may pass over another, so each failure earns it a look of its own.
-fn successful_lookups(seen: Transcript) -> Set<Int> {
-  claim every at in 0..seen.calls.size { result.has(at) == evidence.found_its_record(seen, at) }
+// ## Looking for a record
+// A client that's checking whether a failed create was saved has no reason to read past its record.
 
-  var lookups = Set<Int>(), in_doubt = Set<Text>(), confirmed = Set<Text>()
-  var created = Set<Text>(), looks_left = 0
+// Returns the calls whose page was the first news of a record since its create had left a doubt.
+fn doubts_ended(seen: Transcript) -> Set<Int> {
+  claim every at in 0..seen.calls.size { result.has(at) == ended_a_doubt(seen, at) }
+
+  // A record is settled by a 201, or by a page that shows it once it's doubted.
+  var pages = Set<Int>(), doubted = Set<Text>(), settled = Set<Text>()
   for at, call in seen.calls {
-    invariant looks_left == evidence.looks_left(seen, at)
     invariant every reference: Text {
-      created.has(reference) == evidence.had_created(seen, at, reference)
+      doubted.has(reference) == evidence.had_doubted(seen, at, reference)
     }
 
     invariant every reference: Text {
-      in_doubt.has(reference) == evidence.had_doubted(seen, at, reference)
+      settled.has(reference) == evidence.had_learned(seen, at, reference)
     }
 
-    invariant every reference: Text {
-      confirmed.has(reference) == evidence.had_learned(seen, at, reference)
-    }
-
-    invariant every lookup in lookups { lookup < at }
-    invariant every earlier in 0..at {
-      lookups.has(earlier) == evidence.found_its_record(seen, earlier)
-    }
+    invariant every earlier in pages { earlier < at }
+    invariant every earlier in 0..at { pages.has(earlier) == ended_a_doubt(seen, earlier) }
 
     match (call.ask, call.answer) {
-      (:create(new), :created(_)) => {
-        confirmed.add(new.reference)
-        created.add(new.reference)
-      }
-      (:create(new), :failed(_) | :key_reused) => {
-        in_doubt.add(new.reference)
-        looks_left += 1
-      }
+      (:create(new), :created(_)) => settled.add(new.reference)
+      (:create(new), :failed(_) | :key_reused) => doubted.add(new.reference)
       (_, :page(page)) => {
         shown = seen.listed[page.start..page.end]
-        is_earned = looks_left > 0
-          and shown.any(reference => in_doubt.has(reference) and not created.has(reference))
-        if settle_doubts(shown, in_doubt, edit confirmed) or is_earned { lookups.add(at) }
-        if looks_left > 0 and ends_a_listing(seen, at) { looks_left -= 1 }
+        found = shown.filter(reference => doubted.has(reference) and not settled.has(reference))
+        if found.size > 0 { pages.add(at) }
+        settled.extend(found)
       }
       else => {}
     }
   }
 
-  lookups
+  pages
+}
+
+// Returns the calls whose page showed a doubted record while the client had a look to spend. While
+// it looks for one record it may pass over another, so each failure earns it a look of its own.
+// That's also why only a 201 settles a record here, and an earlier page doesn't.
+fn earned_looks(seen: Transcript) -> Set<Int> {
+  claim every at in 0..seen.calls.size { result.has(at) == was_an_earned_look(seen, at) }
+
+  var pages = Set<Int>(), doubted = Set<Text>(), got_201 = Set<Text>(), looks_left = 0
+  for at, call in seen.calls {
+    invariant looks_left == evidence.looks_left(seen, at)
+    invariant every reference: Text {
+      doubted.has(reference) == evidence.had_doubted(seen, at, reference)
+    }
+
+    invariant every reference: Text {
+      got_201.has(reference) == evidence.had_created(seen, at, reference)
+    }
+
+    invariant every earlier in pages { earlier < at }
+    invariant every earlier in 0..at { pages.has(earlier) == was_an_earned_look(seen, earlier) }
+
+    match (call.ask, call.answer) {
+      (:create(new), :created(_)) => got_201.add(new.reference)
+      (:create(new), :failed(_) | :key_reused) => {
+        doubted.add(new.reference)
+        looks_left += 1
+      }
+      (_, :page(page)) if looks_left > 0 => {
+        shown = seen.listed[page.start..page.end]
+        if shown.any(reference => doubted.has(reference) and not got_201.has(reference)) {
+          pages.add(at)
+        }
+
+        if ends_a_listing(seen, at) { looks_left -= 1 }
+      }
+      else => {}
+    }
+  }
+
+  pages
 }
 
 // Returns whether this call got the last page, or some records and a cursor that was never used.
@@ -311,18 +366,21 @@ fn ends_a_listing(seen: Transcript, at: Size) -> Bool {
     and not seen.calls[at + 1..].any(later => later.ask is :list(next) and next.cursor == at + 1)
 }
 
-// Confirms each record on a page that was in doubt, and returns whether there was one.
-fn settle_doubts(shown: [Text], in_doubt: Set<Text>, edit confirmed: Set<Text>) -> Bool {
-  claim result == any reference in shown {
-    in_doubt.has(reference) and not (old confirmed).has(reference)
+// This and the next are the two halves of `evidence.found_its_record`.
+spec fn ended_a_doubt(seen: Transcript, at: Int) -> Bool {
+  any reference in shown_by(seen, at) {
+    evidence.had_doubted(seen, at, reference) and not evidence.had_learned(seen, at, reference)
   }
+}
 
-  claim every reference: Text {
-    confirmed.has(reference)
-      == ((old confirmed).has(reference) or (shown.has(reference) and in_doubt.has(reference)))
+spec fn was_an_earned_look(seen: Transcript, at: Int) -> Bool {
+  evidence.looks_left(seen, at) > 0 and any reference in shown_by(seen, at) {
+    evidence.had_doubted(seen, at, reference) and not evidence.had_created(seen, at, reference)
   }
+}
 
-  found = shown.filter(reference => in_doubt.has(reference) and not confirmed.has(reference))
-  confirmed.extend(found)
-  found.size > 0
+spec fn shown_by(seen: Transcript, at: Int) -> [Text] {
+  if not (0 <= at < seen.calls.size) { return [] }
+  :page(page) = seen.calls[at].answer else return []
+  if page.end <= seen.listed.size { seen.listed[page.start..page.end] } else { [] }
 }
