@@ -2,14 +2,14 @@
 import server/private_rows { Private }
 import server/saved_state { Tx }
 import server/store
-import ./access { Viewer }
-import ./accounts { Role }
+import ./access
 import ./contract { Contract }
 import ./faults { Fault, Seed }
 import ./grading { Grade, Remark, Undone }
 import ./history { Call }
 import ./jobs { Imported }
 import ./practice { Progress }
+import ./rules
 
 const name_bytes = ascii_set_where(c => c is 'a'..='z' | '0'..='9' | '-' | '_')
 
@@ -36,14 +36,6 @@ pub data Session {
   // These two are parts of a job's report, and are set along with the grade.
   undone: Undone? = none,
   imported: Imported? = none,
-}
-
-// With another script or seed, the same calls would meet other faults.
-fn Session.follows(self, earlier: Session) -> Bool {
-  @endpoint == earlier.endpoint
-    and @version == earlier.version
-    and @seed == earlier.seed
-    and @progress.clock_ms >= earlier.progress.clock_ms
 }
 
 pub data SessionIndexes {
@@ -115,161 +107,74 @@ pub State is saved_state.Stored {
   keeps_members = true
 
   fn rules(before: State, after: State, edit tx: Tx) {
-    State { scripts, latest_versions, sessions, calls, records, remarks } = after
+    viewer = access.writer_for(tx)
 
-    is_lead = tx.role >= Role.lead.rank
-    by_a_lead = scripts.all_changes(before.scripts, (_, _, _) => is_lead)
-      and latest_versions.all_changes(before.latest_versions, (_, _, _) => is_lead)
-    tx.guard_rule("only a lead can define an endpoint", by_a_lead)
+    tx.guard_rule(
+      "only a lead can define an endpoint",
+      rules.only_a_lead_defines(before, after, tx.role),
+    )
 
-    scripts_are_fixed = scripts.all_old_rows(before.scripts, _ => false)
-    kept_scripts = tx.keeps_rule("a version of an endpoint never changes", scripts_are_fixed)
+    kept_scripts = tx.keeps_rule(
+      "a version of an endpoint never changes",
+      rules.versions_are_fixed(before, after),
+    )
     proved require kept_scripts
 
-    only_own = changes_only_own(before.sessions, sessions, tx.user_id)
-    kept_only_own = tx.keeps_rule("only its developer can change a session", only_own)
+    kept_only_own = tx.keeps_rule(
+      "only its developer can change a session",
+      rules.changes_only_own_sessions(before, after, tx.user_id),
+    )
     proved require kept_only_own
 
-    only_own_rows = changes_only_own(before.calls, calls, tx.user_id)
-      and changes_only_own(before.records, records, tx.user_id)
-      and changes_only_own(before.remarks, remarks, tx.user_id)
-    tx.guard_rule("only its developer can change a session's rows", only_own_rows)
+    tx.guard_rule(
+      "only its developer can change a session's rows",
+      rules.changes_only_own_rows(before, after, tx.user_id),
+    )
 
     kept_in_own_session = tx.keeps_rule(
       "only its developer can add to a session",
-      adds_only_to_own(before, after, tx.user_id),
+      rules.adds_only_to_own(before, after, tx.user_id),
     )
     proved require kept_in_own_session
 
-    viewer = access.writer_for(tx)
     kept_course = tx.keeps_rule(
       "a session keeps its script and its seed, and its clock never goes back",
-      stays_on_course(before, after, viewer),
+      rules.stays_on_course(before, after, viewer),
     )
     proved require kept_course
 
     kept_graded = tx.keeps_rule(
       "a session gets its grade and its report together",
-      is_graded_with_report(before, after, viewer),
+      rules.is_graded_with_report(before, after, viewer),
     )
     proved require kept_graded
 
-    has_no_gaps = calls.all_changes(
-      before.calls,
-      ((id, number), _, call) => call is none or 1 <= number <= calls.count_under(id),
-    )
-    kept_numbers = tx.keeps_rule("calls are numbered with no gaps", has_no_gaps)
+    kept_numbers =
+      tx.keeps_rule("calls are numbered with no gaps", rules.calls_have_no_gaps(before, after))
     proved require kept_numbers
 
-    // Someone who's already over the limit can still do anything that adds no call.
-    within_quota = calls.all_new_values(
-      before.calls,
-      call => call.owner,
-      owner => calls.count_by(it => it.owner, owner) <= max_developer_calls,
+    kept_quota = tx.keeps_rule(
+      "no call takes a developer past their limit",
+      rules.calls_are_within_quota(before, after),
     )
-    kept_quota = tx.keeps_rule("no call takes a developer past their limit", within_quota)
     proved require kept_quota
 
     kept_cut_off = tx.keeps_rule(
       "a session that's cut off stays so, and takes no more calls",
-      stays_cut_off(before, after, viewer),
+      rules.stays_cut_off(before, after, viewer),
     )
     proved require kept_cut_off
 
-    history_only_grows = calls.all_changes(
-      before.calls,
-      ((id, _), old_call, _) => old_call is none or not sessions.has(id),
-    )
-      and records.all_changes(
-        before.records,
-        ((id, _), old_record, _) => old_record is none or not sessions.has(id),
-      )
     kept_history = tx.keeps_rule(
       "calls and records stay as they are until their session is deleted",
-      history_only_grows,
+      rules.history_only_grows(before, after),
     )
     proved require kept_history
 
-    finished_is_final = sessions.all_changes(
-      before.sessions,
-      (id, old_session, session) => old_session is none
-        or session is none
-        or not before.remarks.has(id),
+    kept_final = tx.keeps_rule(
+      "a finished session can only be deleted",
+      rules.finished_is_final(before, after),
     )
-      and calls.all_changes(
-        before.calls,
-        ((id, _), _, call) => call is none or not before.remarks.has(id),
-      )
-      and records.all_changes(
-        before.records,
-        ((id, _), _, record) => record is none or not before.remarks.has(id),
-      )
-      and remarks.all_changes(
-        before.remarks,
-        (id, old_remarks, _) => old_remarks is none or not sessions.has(id),
-      )
-    kept_final = tx.keeps_rule("a finished session can only be deleted", finished_is_final)
     proved require kept_final
   }
-}
-
-fn adds_only_to_own(before: State, after: State, user_id: Str) -> Bool {
-  after.calls.all_changes(
-    before.calls,
-    ((id, _), _, row) => row is none or after.is_own(id, user_id),
-  )
-    and after.records.all_changes(
-      before.records,
-      ((id, _), _, row) => row is none or after.is_own(id, user_id),
-    )
-    and after.remarks.all_changes(
-      before.remarks,
-      (id, _, row) => row is none or after.is_own(id, user_id),
-    )
-}
-
-fn State.is_own(self, id: Str, user_id: Str) -> Bool { @sessions.get(id)?.owner == user_id }
-
-// This rule and the next two can't see into others' sessions, but no change may touch those.
-fn stays_on_course(before: State, after: State, viewer: Viewer) -> Bool {
-  after.sessions.all_changes(before.sessions, (_, old_row, row) => {
-    match (viewer.peek(old_row), viewer.peek(row)) {
-      (some(earlier), some(later)) => later.follows(earlier)
-      else => true
-    }
-  })
-}
-
-fn stays_cut_off(before: State, after: State, viewer: Viewer) -> Bool {
-  is_never_reopened = after.sessions.all_changes(before.sessions, (_, old_row, row) => {
-    viewer.peek(old_row)?.is_cut_off != true or viewer.peek(row)?.is_cut_off != false
-  })
-
-  takes_no_calls = after.calls.all_changes(before.calls, ((id, _), _, call) => {
-    call is none or viewer.peek(before.sessions.get(id))?.is_cut_off != true
-  })
-
-  is_never_reopened and takes_no_calls
-}
-
-fn is_graded_with_report(before: State, after: State, viewer: Viewer) -> Bool {
-  grade_has_report = after.sessions.all_changes(before.sessions, (id, old_row, row) => {
-    is_new_grade = viewer.peek(old_row)?.grade is none and viewer.peek(row)?.grade is not none
-    not is_new_grade or after.remarks.has(id)
-  })
-
-  report_has_grade = after.remarks.all_changes(before.remarks, (id, _, row) => {
-    row is none or viewer.peek(after.sessions.get(id))?.grade is not none
-  })
-
-  grade_has_report and report_has_grade
-}
-
-fn changes_only_own<K: store.SavedKey, V: store.Row + Copy + Owned + Equal, By: store.Indexes<K, Private<V>>>(
-  before: store.Table<K, Private<V>, store.InMemory, By>,
-  after: store.Table<K, Private<V>, store.InMemory, By>,
-  user_id: Str,
-) -> Bool {
-  after.all_old_rows(before, row => row.owner == user_id)
-    and after.all_new_values(before, row => row.owner, owner => owner == user_id)
 }

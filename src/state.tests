@@ -1,5 +1,6 @@
 // These tests break each rule in `State.rules` on purpose. The routes never do, so nothing else
 // would notice if a rule were weakened.
+import ./accounts { Role }
 import ./history { Ask, Create, Exchange }
 
 const sample_session = Session {
