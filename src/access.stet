@@ -68,6 +68,10 @@ pub spec fn Viewer.sees_history(self, state: State, id: Str, calls: [Call]) -> B
     and every at in 0..calls.size { @sees(state.calls.row((id, at + 1)), calls[at]) }
 }
 
+pub fn Viewer.remarks(self, state: State, id: Str) -> List<Remark> {
+  @open(state.remarks.get(id) else panic("only a finished session is asked for its remarks"))
+}
+
 // The right to read one session and nothing else, which leads get once it's finished.
 pub check Review { viewer: Viewer, id: Text }
 
@@ -88,7 +92,7 @@ pub fn review(state: State, caller: SignedIn<Text>, id: Str) -> Review {
   }
 
   owner = error.found(state.sessions.get(id)).owner
-  is_for_leads = caller.role >= Role.lead.rank and state.remarks.has(id)
+  is_for_leads = caller.role >= Role.lead.rank and state.is_finished(id)
   if owner != caller.id and not is_for_leads { fail error.not_found() }
   Review { viewer: Viewer { reader: private_rows.read_as(owner) }, id }
 }
@@ -97,7 +101,4 @@ pub fn Review.session(self, state: State) -> Session { @viewer.session(state, @i
 
 pub fn Review.calls(self, state: State) -> List<Call> { @viewer.calls(state, @id) }
 
-// Returns none until the session is finished.
-pub fn Review.remarks(self, state: State) -> List<Remark>? {
-  @viewer.open(try state.remarks.get(@id))
-}
+pub fn Review.remarks(self, state: State) -> List<Remark> { @viewer.remarks(state, @id) }

@@ -56,7 +56,7 @@ fn finish(developer: Developer, id: Str, body: http.Body, sent: http.Later<HandI
   database.change(developer.caller, (state, tx) => {
     viewer = access.writer_for(tx)
     var session = viewer.session(state, id)
-    if state.remarks.get(id) is some(saved) { return report(session, viewer.open(saved)) }
+    if state.is_finished(id) { return report(session, viewer.remarks(state, id)) }
 
     contract = sessions.script_of(state, session).contract
     imported = if contract.imports() and body.bytes.size > 0 {
@@ -146,9 +146,11 @@ fn show_report(developer: Developer, request: Request, id: Str) -> Report {
 
 pub fn report_for(state: State, caller: SignedIn<Text>, id: Str) -> Report {
   review = access.review(state, caller, id)
-  remarks =
-    review.remarks(state) else fail error.conflict("finish the session first", code: "unfinished")
-  report(review.session(state), remarks)
+  if not state.is_finished(id) {
+    fail error.conflict("finish the session first", code: "unfinished")
+  }
+
+  report(review.session(state), review.remarks(state))
 }
 
 // ## The history
@@ -249,7 +251,7 @@ pub fn calls_for(state: State, caller: SignedIn<Text>, id: Str) -> CallList {
   }
 
   calls = access.review(state, caller, id).calls(state)
-  is_finished = state.remarks.has(id)
+  is_finished = state.is_finished(id)
   CallList { calls: List.filled_by(calls.size, at => call_view(at + 1, calls[at], is_finished)) }
 }
 

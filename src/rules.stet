@@ -83,7 +83,7 @@ pub fn stays_cut_off(before: State, after: State, viewer: Viewer) -> Bool {
 pub fn is_graded_with_report(before: State, after: State, viewer: Viewer) -> Bool {
   grade_has_report = after.sessions.all_changes(before.sessions, (id, old_row, row) => {
     is_new_grade = viewer.peek(old_row)?.grade is none and viewer.peek(row)?.grade is not none
-    not is_new_grade or after.remarks.has(id)
+    not is_new_grade or after.is_finished(id)
   })
 
   report_has_grade = after.remarks.all_changes(before.remarks, (id, _, row) => {
@@ -95,7 +95,7 @@ pub fn is_graded_with_report(before: State, after: State, viewer: Viewer) -> Boo
 
 pub fn finished_is_final(before: State, after: State) -> Bool {
   is_never_edited = after.sessions.all_changes(before.sessions, (id, old_row, row) => {
-    old_row is none or row is none or not before.remarks.has(id)
+    old_row is none or row is none or not before.is_finished(id)
   })
 
   keeps_its_report = after.remarks.all_changes(before.remarks, (id, old_row, _) => {
@@ -104,7 +104,7 @@ pub fn finished_is_final(before: State, after: State) -> Bool {
 
   is_never_edited
     and keeps_its_report
-    and adds_history_only_to(before, after, id => not before.remarks.has(id))
+    and adds_history_only_to(before, after, id => not before.is_finished(id))
 }
 
 // ## Calls and records

@@ -32,7 +32,7 @@ pub fn script_of(state: State, session: Session) -> Script {
 
 pub fn unfinished(state: State, viewer: Viewer, id: Str) -> Session {
   session = viewer.session(state, id)
-  if state.remarks.has(id) {
+  if state.is_finished(id) {
     fail error.conflict("this session is finished", code: "finished")
   }
 

@@ -48,6 +48,8 @@ pub SessionIndexes is store.Indexes<Text, Private<Session>> {
   fn add_keys(edit self, _id: Text, stored: Private<Session>) {
     @owner.add(stored.owner)
     session = stored.read_for_index(@finished_on)
+
+    // An index sees only its own row, so it can't ask `State.is_finished`.
     if session.grade is not none { @finished_on.add(session.endpoint) }
     if session.keyed_start is some(start) { @start_key.add_unique((stored.owner, start.key)) }
   }
@@ -84,13 +86,17 @@ pub type State {
   pub records: store.Table<(Text, Size), Private<Record>, store.InMemory, RecordIndexes> =
     store.Table(),
 
-  // By session. A session is finished once it has a row here, and it gets its grade at that time.
+  // The findings in each finished session's report.
   pub remarks: store.Table<Text, Private<List<Remark>>> = store.Table(),
 }
 
 pub State is store.Tables
 
 pub const database = saved_state.Database<State>.new()
+
+// This goes by the report, since a lead may not read a session's row until it's finished. The rule
+// `is_graded_with_report` keeps the grade in step.
+pub fn State.is_finished(self, id: Str) -> Bool { @remarks.has(id) }
 
 pub fn State.remove_session(edit self, id: Str) {
   @sessions.remove(id)
