@@ -12,11 +12,13 @@ import server/private_rows
 import server/saved_state
 import ./access
 import ./accounts { Role }
+import ./call_list
 import ./endpoints
 import ./fairness
 import ./privacy
 import ./records
 import ./reports
+import ./results
 import ./sessions
 import ./state { database }
 
@@ -34,6 +36,8 @@ fn add_routes(edit router: http.Router<Text>) {
   sessions.add_routes(edit router)
   records.add_routes(edit router)
   reports.add_routes(edit router)
+  call_list.add_routes(edit router)
+  results.add_routes(edit router)
   router.health("/healthz", () => true)
 }
 

@@ -2,7 +2,8 @@
 import error
 import server/http { SignedIn }
 import ./accounts { Role }
-import ./reports { CallList, Report }
+import ./call_list { CallList }
+import ./reports { Report }
 import ./sessions { SessionView }
 import ./state { State }
 
@@ -14,7 +15,7 @@ type Outcome = session(SessionView) | calls(CallList) | report(Report) | refused
 fn outcome_of(state: State, caller: SignedIn<Text>, route: Read, id: Str) -> Outcome {
   match route {
     :session => :session(sessions.session_for(state, caller, id) catch e { return :refused(e) })
-    :calls => :calls(reports.calls_for(state, caller, id) catch e { return :refused(e) })
+    :calls => :calls(call_list.calls_for(state, caller, id) catch e { return :refused(e) })
     :report => :report(reports.report_for(state, caller, id) catch e { return :refused(e) })
   }
 }
