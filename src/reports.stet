@@ -9,6 +9,7 @@ import ./accounts { Developer }
 import ./contract { Contract }
 import ./evidence
 import ./grading { Grade, Remark, Undone }
+import ./hand_in { HandIn }
 import ./history { Call, Transcript }
 import ./jobs { Imported }
 import ./records
@@ -16,9 +17,7 @@ import ./sessions
 import ./state { database, Session, State }
 
 pub fn add_routes(edit router: http.Router<Text>) {
-  router.with(http.Options { ignores_unknown_names: true }, group => {
-    group.write("POST /sessions/:id/finish", finish)
-  })
+  router.with(hand_in.options, group => { group.write("POST /sessions/:id/finish", finish) })
 
   router.read("GET /sessions/:id/report", show_report)
 }
@@ -35,19 +34,8 @@ fn report(session: Session, remarks: List<Remark>) -> Report {
   Report { grade, findings: remarks, undone: session.undone, imported: session.imported }
 }
 
-data HandIn is Json { imported: Imported?? }
-
-// A finish can't be undone, so other fields alone are taken for a misspelling.
-fn list_in(sent: HandIn, body: http.Body) -> Imported? {
-  if sent.imported is some(ids) { return ids }
-
-  // The body has been read as an object, so it has a field just if it has a quote.
-  if not body.bytes.has('"') { return none }
-  fail error.with_field(error.bad_request("is needed if the body has other fields"), "imported")
-}
-
 // The report is saved, so a later release's way of grading can't change it. Finishing again just
-// shows it. The body is read only if there's a list to hand in, and otherwise may be anything.
+// shows it.
 fn finish(developer: Developer, id: Str, body: http.Body, sent: http.Later<HandIn>) -> Report {
   database.change(developer.caller, (state, tx) => {
     viewer = access.writer_for(tx)
@@ -55,13 +43,7 @@ fn finish(developer: Developer, id: Str, body: http.Body, sent: http.Later<HandI
     if state.is_finished(id) { return report(session, viewer.remarks(state, id)) }
 
     contract = sessions.script_of(state, session).contract
-    imported = if contract.imports() and body.bytes.size > 0 {
-      list_in(sent.read(), body)
-    } else {
-      none
-    }
-
-    made = assess(state, viewer, id, contract, imported)
+    made = assess(state, viewer, id, contract, hand_in.list_in(contract, body, sent))
     session = Session { ..session, grade: made.grade, undone: made.undone, imported: made.imported }
     state.sessions.put(id, Private(tx.user_id, session))
     state.remarks.insert(id, Private(tx.user_id, made.findings))
