@@ -9,13 +9,13 @@ import server/http { Response }
 import server/private_rows { Private }
 import server/saved_state { Tx }
 import server/verbs { Verbs }
-import ./access { Viewer }
+import ./access
 import ./accounts { Developer }
 import ./contract { Contract, existing_reference }
 import ./history { Call, Create, Exchange, ListFrom, Page }
 import ./practice { KeyUse }
-import ./sessions
-import ./state { database, Record, Script, Session, State }
+import ./sessions { LoadedSession }
+import ./state { database, Record, Session, State }
 
 const max_record_bytes = 4_096
 
@@ -30,13 +30,14 @@ pub fn add_routes(edit router: http.Router<Text>) {
 
 // Returns the session if it can take a call. If its developer is at their limit, this cuts it off
 // and returns none. The caller has to refuse after the change, since a failure would undo that.
-fn admit_call(edit state: State, edit tx: Tx, id: Str) -> Session? {
+fn admit_call(edit state: State, edit tx: Tx, id: Str) -> LoadedSession? {
   claim if succeeds { (result is none) == (old state).is_at_call_limit(tx.user_id) }
   claim if succeeds and result is none {
     access.writer_for(tx).peek(state.sessions.row(id))?.is_cut_off == true
   }
 
-  session = sessions.unfinished(state, access.writer_for(tx), id)
+  viewer = access.writer_for(tx)
+  session = sessions.unfinished(state, viewer, id)
   if session.is_cut_off {
     fail error.conflict(
       "this session was cut off at your limit of calls, so delete a session and start another",
@@ -55,36 +56,29 @@ fn admit_call(edit state: State, edit tx: Tx, id: Str) -> Session? {
     fail error.conflict("this session can't take any more calls", code: "quota")
   }
 
-  session
+  sessions.load(state, viewer, id, session)
 }
 
 // Returns the call's number.
-fn add_to_history(edit state: State, tx: Tx, id: Str, session: Session, call: Call) -> Int {
-  claim result == (old state).calls.count_in(:under(id)) + 1
-  claim state.calls.row((id, result)) == Private(tx.user_id, call)
-  claim state.sessions.row(id) == Private(tx.user_id, session)
+fn add_to_history(edit state: State, tx: Tx, session: LoadedSession, call: Call) -> Int {
+  claim result == (old state).calls.count_in(:under(session.id)) + 1
+  claim state.calls.row((session.id, result)) == Private(tx.user_id, call)
+  claim state.sessions.row(session.id) == Private(tx.user_id, session.row)
 
-  number = state.calls.count_under(id) + 1
-  state.calls.insert((id, number), Private(tx.user_id, call))
-  state.sessions.put(id, Private(tx.user_id, session))
+  number = state.calls.count_under(session.id) + 1
+  state.calls.insert((session.id, number), Private(tx.user_id, call))
+  state.sessions.put(session.id, Private(tx.user_id, session.row))
   number
 }
 
-fn answer(
-  edit state: State,
-  tx: Tx,
-  id: Str,
-  session: Session,
-  contract: Contract,
-  call: Call,
-) -> Response {
+fn answer(edit state: State, tx: Tx, session: LoadedSession, call: Call) -> Response {
   // A reply is made only from what has gone in the history, and under its number there.
   claim before respond(number: number, seen: seen) {
     last add_to_history(call: added) returned numbered and numbered == number and added.seen == seen
   }
 
-  number = add_to_history(edit state, tx, id, session, call)
-  respond(state, access.writer_for(tx), id, contract, number, call.seen)
+  number = add_to_history(edit state, tx, session, call)
+  respond(state, session, number, call.seen)
 }
 
 // ## Creating
@@ -98,12 +92,14 @@ fn create(developer: Developer, id: Str, header: KeyHeader, body: json.Doc) -> R
   var fields = ""
   body.root().write_sorted_json(edit fields)
   reply = database.change(developer.caller, (state, tx) => {
-    viewer = access.writer_for(tx)
     var session = admit_call(edit state, edit tx, id) else return none
-    script = sessions.script_of(state, session)
-    new = Create { reference: reference_in(body, script.contract), key: header.idempotency_key }
-    call = try_create(edit state, viewer, tx, id, edit session, script, new, fields)
-    answer(edit state, tx, id, session, script.contract, call)
+    new = Create {
+      reference: reference_in(body, session.script.contract),
+      key: header.idempotency_key,
+    }
+
+    call = try_create(edit state, tx, edit session, new, fields)
+    answer(edit state, tx, session, call)
   })
 
   reply else fail sessions.too_many_calls()
@@ -122,23 +118,21 @@ fn reference_in(body: json.Doc, contract: Contract) -> Text {
 
 fn try_create(
   edit state: State,
-  viewer: Viewer,
   tx: Tx,
-  id: Str,
-  edit session: Session,
-  script: Script,
+  edit session: LoadedSession,
   new: Create,
   fields: Str,
 ) -> Call {
   // If a record of this session already has the request key, no record is added or changed.
   claim if new.key is some(key)
-      and (old state).records.rows_with(it => it.key, (id, key)).size() > 0 {
+      and (old state).records.rows_with(it => it.key, (session.id, key)).size() > 0 {
     identical(state.records, old state.records)
   }
 
   // The same, said of the rows, so that it doesn't rest on how they're indexed.
   claim every number: Size {
-    if new.key is not none and viewer.peek((old state).records.row((id, number)))?.key == new.key {
+    if new.key is not none
+        and session.viewer.peek((old state).records.row((session.id, number)))?.key == new.key {
       identical(state.records, old state.records)
     }
   }
@@ -146,7 +140,7 @@ fn try_create(
   // A create with a fresh key, or with none, is saved unless a fault or a pause is in its way.
   claim if new.key is none
       or new.key is some(key)
-        and (old state).records.rows_with(it => it.key, (id, key)).size() == 0 {
+        and (old state).records.rows_with(it => it.key, (session.id, key)).size() == 0 {
     succeeds
       and (result.saved is not none
         or result.fault is not none
@@ -159,27 +153,28 @@ fn try_create(
 
   // A record is saved with its key, for a retry to find.
   claim if succeeds and result.saved is some(number) {
-    state.records.row((id, number)) is some(stored)
+    state.records.row((session.id, number)) is some(stored)
       and stored == Private(tx.user_id, Record { reference: new.reference, key: new.key, fields })
   }
 
   // Only the session's progress changes.
-  claim session == Session { ..old session, progress: session.progress }
+  claim identical(session, LoadedSession { ..old session, row: session.row })
+  claim session.row == Session { ..(old session).row, progress: session.row.progress }
 
-  key = key_use(state, viewer, id, new.key, fields)
-  call = session.progress.create(script, session.seed, new, key)
+  key = key_use(state, session, new.key, fields)
+  call = session.row.progress.create(session.script, session.row.seed, new, key)
   if call.saved is some(number) {
     record = Record { reference: new.reference, key: new.key, fields }
-    state.records.insert((id, number), Private(tx.user_id, record))
+    state.records.insert((session.id, number), Private(tx.user_id, record))
   }
 
   call
 }
 
-fn key_use(state: State, viewer: Viewer, id: Str, sent: Text?, fields: Str) -> KeyUse {
+fn key_use(state: State, session: LoadedSession, sent: Text?, fields: Str) -> KeyUse {
   key = sent else return :unused
-  ((_, number), stored) = state.records.find(it => it.key, (id, key)) else return :unused
-  saved = viewer.open(stored).fields
+  ((_, number), stored) = state.records.find(it => it.key, (session.id, key)) else return :unused
+  saved = session.viewer.open(stored).fields
   is_same = saved == fields or fully_sorted(saved) == fully_sorted(fields)
   if is_same { :same_fields(number) } else { :other_fields }
 }
@@ -202,13 +197,11 @@ fn list(developer: Developer, id: Str, query: CursorQuery) -> Response {
   claim never uses respond except [answer]
 
   reply = database.change(developer.caller, (state, tx) => {
-    viewer = access.writer_for(tx)
     var session = admit_call(edit state, edit tx, id) else return none
-    script = sessions.script_of(state, session)
-    wanted = read_cursor(state, viewer, id, query.cursor)
+    wanted = read_cursor(state, session, query.cursor)
       else fail error.bad_request("no page of this session gave that cursor", code: "bad_cursor")
-    call = session.progress.list(script, session.seed, wanted)
-    answer(edit state, tx, id, session, script.contract, call)
+    call = session.row.progress.list(session.script, session.row.seed, wanted)
+    answer(edit state, tx, session, call)
   })
 
   reply else fail sessions.too_many_calls()
@@ -218,11 +211,11 @@ fn list(developer: Developer, id: Str, query: CursorQuery) -> Response {
 // empty page still gives a new one.
 const cursor_prefix = "after-call-"
 
-fn read_cursor(state: State, viewer: Viewer, id: Str, sent: Text?) -> ListFrom? {
+fn read_cursor(state: State, session: LoadedSession, sent: Text?) -> ListFrom? {
   // A listing starts at the top, or just where the page that gave its cursor ended.
   claim if succeeds and result is some(wanted) {
     if wanted.cursor is some(number) {
-      viewer.peek(state.calls.row((id, number)))?.seen.answer is some(:page(page))
+      session.viewer.peek(state.calls.row((session.id, number)))?.seen.answer is some(:page(page))
         and page.has_more
         and wanted.position == page.end
     } else {
@@ -232,20 +225,23 @@ fn read_cursor(state: State, viewer: Viewer, id: Str, sent: Text?) -> ListFrom? 
 
   cursor = sent else return ListFrom { position: 0, cursor: none }
   number = try (try cursor.strip_prefix(cursor_prefix)).to_int()
-  :page(page) = viewer.open(try state.calls.get((id, number))).seen.answer else return none
+  offer = session.viewer.open(try state.calls.get((session.id, number)))
+  :page(page) = offer.seen.answer else return none
   if page.has_more { ListFrom { position: page.end, cursor: number } } else { none }
 }
 
 // ## Responses
 
 // The records that a session starts with aren't stored, since the contract says what they are.
-pub fn record(state: State, viewer: Viewer, id: Str, contract: Contract, number: Size) -> Record {
-  claim if succeeds and number > contract.existing_records {
-    viewer.sees(state.records.row((id, number)), result)
+pub fn record(state: State, session: LoadedSession, number: Size) -> Record {
+  claim if succeeds and number > session.script.contract.existing_records {
+    session.viewer.sees(state.records.row((session.id, number)), result)
   }
 
+  contract = session.script.contract
   if number > contract.existing_records {
-    return viewer.open(state.records.get((id, number)) else panic("records are never removed"))
+    stored = state.records.get((session.id, number)) else panic("records are never removed")
+    return session.viewer.open(stored)
   }
 
   reference = existing_reference(number)
@@ -258,14 +254,8 @@ pub fn record(state: State, viewer: Viewer, id: Str, contract: Contract, number:
 
 data RecordView is Json { id: Int, fields: json.RawJson }
 
-fn record_view(
-  state: State,
-  viewer: Viewer,
-  id: Str,
-  contract: Contract,
-  number: Size,
-) -> RecordView {
-  fields = json.RawJson.read_json(record(state, viewer, id, contract, number).fields)
+fn record_view(state: State, session: LoadedSession, number: Size) -> RecordView {
+  fields = json.RawJson.read_json(record(state, session, number).fields)
   RecordView { id: number, fields: fields else panic("fields are saved as JSON") }
 }
 
@@ -273,28 +263,20 @@ data PageView { records: List<RecordView>, next: Text? }
 PageView is Json { writes_null = true }
 
 // `number` is that of the call which got the page.
-fn page_view(
-  state: State,
-  viewer: Viewer,
-  id: Str,
-  contract: Contract,
-  number: Int,
-  page: Page,
-) -> PageView {
+fn page_view(state: State, session: LoadedSession, number: Int, page: Page) -> PageView {
   // The client is sent just the records that the history says it was, and is told of any more.
   claim if succeeds {
     (result.next is not none) == page.has_more
       and result.records.size == page.end - page.start
       and every index, sent in result.records {
         sent.id == page.start + index + 1
-          and json.RawJson.read_json(record(state, viewer, id, contract, sent.id).fields)
-            == sent.fields
+          and json.RawJson.read_json(record(state, session, sent.id).fields) == sent.fields
       }
   }
 
   records = List.filled_by(
     page.end - page.start,
-    index => record_view(state, viewer, id, contract, page.start + index + 1),
+    index => record_view(state, session, page.start + index + 1),
   )
   PageView { records, next: if page.has_more { "{cursor_prefix}{number}" } else { none } }
 }
@@ -306,18 +288,11 @@ const pause_problem = Problem { error: "paused", message: "wait before you call 
 fn refuse(status: u16, problem: Problem) -> Response { http.json(status, json.encode(problem)) }
 
 // This is only given what the client may see, so a hidden save looks like any other failure.
-fn respond(
-  state: State,
-  viewer: Viewer,
-  id: Str,
-  contract: Contract,
-  number: Int,
-  seen: Exchange,
-) -> Response {
+fn respond(state: State, session: LoadedSession, number: Int, seen: Exchange) -> Response {
   status = seen.answer.status()
   response = match seen.answer {
-    :created(made) => http.json_of(201, record_view(state, viewer, id, contract, made))
-    :page(page) => http.json_of(200, page_view(state, viewer, id, contract, number, page))
+    :created(made) => http.json_of(201, record_view(state, session, made))
+    :page(page) => http.json_of(200, page_view(state, session, number, page))
     :key_reused => refuse(status, Problem {
       error: "key_reused",
       message: "that key was used for another record",

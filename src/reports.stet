@@ -4,16 +4,15 @@ import json { Json }
 import server/http { Request, SignedIn }
 import server/private_rows { Private }
 import server/verbs { Verbs }
-import ./access { Viewer }
+import ./access
 import ./accounts { Developer }
-import ./contract { Contract }
 import ./evidence
 import ./grading { Grade, Remark, Undone }
 import ./hand_in { HandIn }
 import ./history { Call, Transcript }
 import ./jobs { Imported }
 import ./records
-import ./sessions
+import ./sessions { LoadedSession }
 import ./state { database, Session, State }
 
 pub fn add_routes(edit router: http.Router<Text>) {
@@ -39,29 +38,29 @@ fn report(session: Session, remarks: List<Remark>) -> Report {
 fn finish(developer: Developer, id: Str, body: http.Body, sent: http.Later<HandIn>) -> Report {
   database.change(developer.caller, (state, tx) => {
     viewer = access.writer_for(tx)
-    var session = viewer.session(state, id)
-    if state.is_finished(id) { return report(session, viewer.remarks(state, id)) }
+    row = viewer.session(state, id)
+    if state.is_finished(id) { return report(row, viewer.remarks(state, id)) }
 
-    contract = sessions.script_of(state, session).contract
-    made = assess(state, viewer, id, contract, hand_in.list_in(contract, body, sent))
-    session = Session { ..session, grade: made.grade, undone: made.undone, imported: made.imported }
-    state.sessions.put(id, Private(tx.user_id, session))
+    session = sessions.load(state, viewer, id, row)
+    made = assess(state, session, hand_in.list_in(session.script.contract, body, sent))
+    graded = Session {
+      ..session.row,
+      grade: made.grade,
+      undone: made.undone,
+      imported: made.imported,
+    }
+
+    state.sessions.put(id, Private(tx.user_id, graded))
     state.remarks.insert(id, Private(tx.user_id, made.findings))
     made
   })
 }
 
-fn assess(
-  state: State,
-  viewer: Viewer,
-  id: Str,
-  contract: Contract,
-  imported: Imported?,
-) -> Report {
+fn assess(state: State, session: LoadedSession, imported: Imported?) -> Report {
   // The report is fair to the stored history, and to the pages that the client was sent.
   claim if succeeds {
-    calls = viewer.calls(state, id)
-    seen = transcript(state, viewer, id, contract, calls)
+    calls = session.viewer.calls(state, session.id)
+    seen = transcript(state, session, calls)
     (on_calls, on_list) = (grading.remarks_on(calls, seen), jobs.remarks_on(seen, imported))
     result.findings == on_calls + on_list
       and evidence.is_fair_report(calls, seen, on_calls)
@@ -74,8 +73,8 @@ fn assess(
       and result.grade == grading.grade(calls, seen.is_cut_off, result.findings, result.undone)
   }
 
-  calls = viewer.calls(state, id)
-  seen = transcript(state, viewer, id, contract, calls)
+  calls = session.viewer.calls(state, session.id)
+  seen = transcript(state, session, calls)
   if imported is some(ids) and jobs.first_not_shown(seen, ids) is some(record) {
     fail error.bad_request("no call of this session gave record {record}", code: "not_shown")
   }
@@ -86,20 +85,14 @@ fn assess(
   Report { grade, findings: remarks, undone, imported }
 }
 
-fn transcript(
-  state: State,
-  viewer: Viewer,
-  id: Str,
-  contract: Contract,
-  calls: [Call],
-) -> Transcript {
+fn transcript(state: State, session: LoadedSession, calls: [Call]) -> Transcript {
   claim if succeeds {
     evidence.is_transcript_of(calls, result)
       and evidence.lists_existing_first(result)
-      and result.contract == contract
-      and result.is_cut_off == viewer.session(state, id).is_cut_off
+      and result.contract == session.script.contract
+      and result.is_cut_off == session.viewer.session(state, session.id).is_cut_off
       and every position, reference in result.listed {
-        records.record(state, viewer, id, contract, position + 1).reference == reference
+        records.record(state, session, position + 1).reference == reference
       }
   }
 
@@ -110,12 +103,15 @@ fn transcript(
     furthest = max(furthest, page.end)
   }
 
-  listed = List.filled_by(
-    furthest,
-    position => records.record(state, viewer, id, contract, position + 1).reference,
-  )
-  is_cut_off = viewer.session(state, id).is_cut_off
-  Transcript { contract, calls: calls.map(call => call.seen), listed, is_cut_off }
+  listed =
+    List.filled_by(furthest, position => records.record(state, session, position + 1).reference)
+  is_cut_off = session.viewer.session(state, session.id).is_cut_off
+  Transcript {
+    contract: session.script.contract,
+    calls: calls.map(call => call.seen),
+    listed,
+    is_cut_off,
+  }
 }
 
 fn show_report(developer: Developer, request: Request, id: Str) -> Report {

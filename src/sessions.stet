@@ -26,8 +26,17 @@ pub fn add_routes(edit router: http.Router<Text>) {
   router.write("POST /sessions/:id/wait", wait)
 }
 
-pub fn script_of(state: State, session: Session) -> Script {
+fn script_of(state: State, session: Session) -> Script {
   state.scripts.get((session.endpoint, session.version)) else panic("versions are never removed")
+}
+
+// A session that a change is working on, with its script and the right to read its rows. `row` is a
+// copy, so an edit to it has to be saved.
+pub data LoadedSession { id: Text, viewer: Viewer, row: Session, script: Script }
+
+pub fn load(state: State, take viewer: Viewer, id: Str, take row: Session) -> LoadedSession {
+  script = script_of(state, row)
+  LoadedSession { id, viewer, row, script }
 }
 
 pub fn unfinished(state: State, viewer: Viewer, id: Str) -> Session {
