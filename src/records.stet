@@ -11,7 +11,7 @@ import server/saved_state { Tx }
 import server/verbs { Verbs }
 import ./access
 import ./accounts { Developer }
-import ./contract { Contract, existing_reference }
+import ./contract { Contract, existing_reference, Reference }
 import ./history { Call, Create, Exchange, ListFrom, Page }
 import ./practice { KeyUse }
 import ./sessions { LoadedSession }
@@ -28,17 +28,48 @@ pub fn add_routes(edit router: http.Router<Text>) {
   router.write("GET /sessions/:id/records", list)
 }
 
-// Returns the session if it can take a call. If its developer is at their limit, this cuts it off
-// and returns none. The caller has to refuse after the change, since a failure would undo that.
-fn admit_call(edit state: State, edit tx: Tx, id: Str) -> LoadedSession? {
-  claim if succeeds { (result is none) == (old state).is_at_call_limit(tx.user_id) }
-  claim if succeeds and result is none {
+// ## What every call goes through
+
+// A call at its developer's limit cuts the session off. That has to be saved, so the change returns
+// this and doesn't fail.
+type Limited<T> = within_quota(T) | over_quota
+
+// `make_call` does the call's own work, if the session can take it.
+fn take_call(
+  developer: Developer,
+  id: Str,
+  make_call: fn(edit State, Tx, edit LoadedSession) -> Call fails error.Error,
+) -> Response {
+  outcome: Limited<Response> = database.change(developer.caller, (state, tx) => {
+    :within_quota(admitted) = admit_call(edit state, edit tx, id) else return :over_quota
+    var session = admitted
+    call = make_call(edit state, tx, edit session)
+    :within_quota(answer(edit state, tx, session, call))
+  })
+
+  :within_quota(reply) = take outcome else fail sessions.too_many_calls()
+  reply
+}
+
+fn admit_call(edit state: State, edit tx: Tx, id: Str) -> Limited<LoadedSession> {
+  claim if succeeds {
+    (result is :over_quota) == (old state).is_at_call_limit(tx.user_id)
+  }
+
+  claim if succeeds and result is :over_quota {
     access.writer_for(tx).peek(state.sessions.row(id))?.is_cut_off == true
   }
 
+  // A call that's admitted starts from the session as it's stored.
+  claim if succeeds and result is :within_quota(session) {
+    identical(state, old state)
+      and session.id == id
+      and access.writer_for(tx).sees(state.sessions.row(session.id), session.row)
+  }
+
   viewer = access.writer_for(tx)
-  session = sessions.unfinished(state, viewer, id)
-  if session.is_cut_off {
+  row = sessions.unfinished(state, viewer, id)
+  if row.is_cut_off {
     fail error.conflict(
       "this session was cut off at your limit of calls, so delete a session and start another",
       code: "quota",
@@ -48,15 +79,15 @@ fn admit_call(edit state: State, edit tx: Tx, id: Str) -> LoadedSession? {
   if state.is_at_call_limit(tx.user_id) {
     // Even a full server has to remember that the client was kept from going on.
     tx.allow_when_full()
-    state.sessions.put(id, Private(tx.user_id, Session { ..session, is_cut_off: true }))
-    return none
+    state.sessions.put(id, Private(tx.user_id, Session { ..row, is_cut_off: true }))
+    return :over_quota
   }
 
   if state.calls.count_under(id) >= history.max_calls {
     fail error.conflict("this session can't take any more calls", code: "quota")
   }
 
-  sessions.load(state, viewer, id, session)
+  :within_quota(sessions.load(state, viewer, id, row))
 }
 
 // Returns the call's number.
@@ -64,6 +95,11 @@ fn add_to_history(edit state: State, tx: Tx, session: LoadedSession, call: Call)
   claim result == (old state).calls.count_in(:under(session.id)) + 1
   claim state.calls.row((session.id, result)) == Private(tx.user_id, call)
   claim state.sessions.row(session.id) == Private(tx.user_id, session.row)
+
+  // The proofs of the store's rules need these three.
+  claim state.sessions.differs_only_at((old state).sessions, session.id)
+  claim access.writer_for(tx).sees(state.sessions.row(session.id), session.row)
+  claim identical(state.remarks, (old state).remarks)
 
   number = state.calls.count_under(session.id) + 1
   state.calls.insert((session.id, number), Private(tx.user_id, call))
@@ -91,24 +127,16 @@ fn create(developer: Developer, id: Str, header: KeyHeader, body: json.Doc) -> R
 
   var fields = ""
   body.root().write_sorted_json(edit fields)
-  reply = database.change(developer.caller, (state, tx) => {
-    var session = admit_call(edit state, edit tx, id) else return none
-    new = Create {
-      reference: reference_in(body, session.script.contract),
-      key: header.idempotency_key,
-    }
-
-    call = try_create(edit state, tx, edit session, new, fields)
-    answer(edit state, tx, session, call)
+  take_call(developer, id, (state, tx, session) => {
+    reference = reference_in(body, session.script.contract)
+    new = Create { reference, key: header.idempotency_key }
+    try_create(edit state, tx, edit session, new, fields)
   })
-
-  reply else fail sessions.too_many_calls()
 }
 
-fn reference_in(body: json.Doc, contract: Contract) -> Text {
-  if body.at(contract.reference_field).as_text() is some(reference) and 1 <= reference.size <= 200 {
-    return reference
-  }
+fn reference_in(body: json.Doc, contract: Contract) -> Reference {
+  sent = body.at(contract.reference_field).as_text()
+  if sent is some(text) and Reference.of(text) is some(reference) { return reference }
 
   fail error.bad_request(
     "the contract's reference_field must be a string of 1 to 200 bytes",
@@ -196,15 +224,11 @@ data CursorQuery is http.Query { cursor: Text? }
 fn list(developer: Developer, id: Str, query: CursorQuery) -> Response {
   claim never uses respond except [answer]
 
-  reply = database.change(developer.caller, (state, tx) => {
-    var session = admit_call(edit state, edit tx, id) else return none
+  take_call(developer, id, (state, _, session) => {
     wanted = read_cursor(state, session, query.cursor)
       else fail error.bad_request("no page of this session gave that cursor", code: "bad_cursor")
-    call = session.row.progress.list(session.script, session.row.seed, wanted)
-    answer(edit state, tx, session, call)
+    session.row.progress.list(session.script, session.row.seed, wanted)
   })
-
-  reply else fail sessions.too_many_calls()
 }
 
 // A cursor names the call that gave it out. So a client can't make one up to skip records, and an
@@ -287,7 +311,7 @@ const pause_problem = Problem { error: "paused", message: "wait before you call 
 
 fn refuse(status: u16, problem: Problem) -> Response { http.json(status, json.encode(problem)) }
 
-// This is only given what the client may see, so a hidden save looks like any other failure.
+// This is given only the client's side of the call, so a hidden save looks like any other failure.
 fn respond(state: State, session: LoadedSession, number: Int, seen: Exchange) -> Response {
   status = seen.answer.status()
   response = match seen.answer {

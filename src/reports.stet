@@ -16,8 +16,7 @@ import ./sessions { LoadedSession }
 import ./state { database, Session, State }
 
 pub fn add_routes(edit router: http.Router<Text>) {
-  router.with(hand_in.options, group => { group.write("POST /sessions/:id/finish", finish) })
-
+  router.with(hand_in.options, group => group.write("POST /sessions/:id/finish", finish))
   router.read("GET /sessions/:id/report", show_report)
 }
 
