@@ -34,6 +34,9 @@
 - When tries count afresh, the first new one needn't wait for an old failure with another cursor.
 - Tries with one cursor that outlast another listing's end spare only the listing whose last call
   used that cursor.
+- Rule 7 has limits for a listing that follows empty pages' cursors. It loses its tries when another
+  listing ends, and they don't count during the wait after another's failure at that page. It's safe
+  if it keeps its cursor.
 - A pause doesn't hold back tries with other cursors, so a client that has five cursors for a page
   can make its five tries during one pause.
 

@@ -412,8 +412,8 @@ A record may have 4,096 bytes, its reference 200 and its request key 255. Any ot
 it's over 64 KiB, even a contract, or a list for a session that's finished. A wait may last 30 days,
 and a pause one day. A seed has to be below 2^53.
 
-A developer may have 200 sessions. There may be 10,000 endpoints, each with 1,000 versions and 32
-faults. Going over one of these gets 409 `quota`.
+A developer may have 200 sessions, each with 2,000 calls. There may be 10,000 endpoints, each with
+1,000 versions and 32 faults. Going over one of these gets 409 `quota`.
 
 One developer's sessions, finished or not, hold at most 20,000 calls together. At that limit, or over
 it, starting a session or making a practice call gets 409 `quota`. Such a call isn't in the history
