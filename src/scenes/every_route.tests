@@ -17,7 +17,10 @@ import ../main { with_server, with_server_to_search }
 with scenarios
 
 fn define_endpoint() {
-  define(admin(), "orders", Contract { page_size: 1 }, [on_calls([9], pause(:create, seconds: 30))])
+  define(admin(), "orders", Contract { page_size: 1 }, [
+    on_calls([9], pause(:create, seconds: 30)),
+    by_chance(50, repeat_records(2)),
+  ])
 }
 
 fn with_endpoint(scene: fn()) {
